@@ -1,0 +1,33 @@
+# Notes
+
+## Open questions
+- **Do crew see the times that they typed themselves?** The brief gives crew a delay too, but they have to be able to fix a slip. So a crew pass lists its holder's own entries at once, unless they're in a private stretch. Their chart, pace and estimate still wait for the delay. Someone on the crew could find the edges of a private stretch by logging times and seeing which are listed, though never anyone else's time inside it.
+- **Does a delay count from when she passed the marker, or from when it was typed?** From when she passed it. Otherwise the order of typing would change what a follower sees.
+- **What if two entries disagree?** The brief doesn't say. Both are saved, since a refusal would tell the crew about a time that may be hidden from them. The figures use the longest series of times that always moves forward, and her log marks the rest.
+- **Is a pass good on its expiry date?** Yes, until midnight on the race's clock.
+
+## Rules that must always hold
+Who may do what:
+- Anyone may join and start a race, and is then its **runner**. Only she can change its course, its passes and its private stretches. She sees every entry, and can correct or remove any of them.
+- A **follower** is whoever signs in with the address on a pass. **Family** and **sponsors** only read. **Crew** can also log times, and correct or remove their own, until their pass ends.
+- Someone with no pass can't tell that a race exists. That includes the site's staff and admins, who only look after accounts.
+
+What a follower sees:
+- Every figure comes only from entries that their pass allows. An entry that it doesn't allow changes nothing that they're sent.
+- Nobody's figures use a time until their delay has passed since she was there.
+- Nobody sees a time that's in a stretch which is private to them. Overlapping stretches hide their whole combined span.
+- A pass that has ended, or been taken back, shows no times at all.
+- Nobody but the runner sees a private stretch, the reason for it, or someone else's pass.
+- Her preview of a pass shows exactly what its holder sees.
+
+The figures:
+- The same entries give the same chart, pace and estimate, whatever order they were typed in.
+- The chart never shows her going backward, or in two places at once.
+- Nobody can log a time that hasn't come yet, or in someone else's name.
+- Every entry is at a marker of its race's course.
+
+## Other rules
+- Every time is typed and shown on the race's clock, which is a fixed offset from UTC. Changing the offset leaves the typed times as they read.
+- A private stretch includes its first and last minute. It's hidden from everyone but the passes that she ticks, so it's also hidden from a pass that she gives later.
+- The finish is the farthest marker. The estimate assumes that she keeps her average pace since the start, rests included.
+- If two times for one marker fit equally well, the earlier one counts.
