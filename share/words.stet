@@ -1,0 +1,27 @@
+// How distances and times are written for people.
+import time
+import ./course { Km }
+import ./race_time { RaceTime, UtcOffset }
+
+const weekdays: [Str] = ["Mon", "Tue", "Wed", "Thu", "Fri", "Sat", "Sun"]
+
+pub fn km(distance: Km) -> Text {
+  if distance.units % 10 == 0 { "{distance.units / 10} km" } else { "{distance} km" }
+}
+
+pub fn weekday(date: time.Date) -> Text { weekdays[date.weekday() - 1] }
+
+pub fn day(date: time.Date) -> Text {
+  "{weekday(date)} {date.day} {time.month_names[date.month - 1].first_bytes(3)}"
+}
+
+pub fn day_and_year(date: time.Date) -> Text { "{day(date)} {date.year}" }
+
+pub fn day_and_time(at: RaceTime) -> Text { "{day(at.date())}, {at.clock_face()}" }
+
+pub fn utc_offset(offset: UtcOffset) -> Text {
+  if offset == 0 { return "UTC" }
+  sign = if offset < 0 { "−" } else { "+" }
+  (hours, minutes) = (offset.abs() / 60, offset.abs() % 60)
+  if minutes == 0 { "UTC{sign}{hours}" } else { "UTC{sign}{hours}:{minutes.zero_pad(2)}" }
+}

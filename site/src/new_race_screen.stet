@@ -1,0 +1,46 @@
+// Setting up a race.
+import router
+import /share/race_time { UtcOffset }
+import /share/words
+import /src/races
+import ./layout { Field, Narrow }
+
+view NewRaceScreen() at "/new" in Narrow {
+  <title>"New race"</title>
+  <hgroup>
+    <h1>"New race"</h1>
+    <p>"Nobody else can see it until you give them a pass."</p>
+  </hgroup>
+  <form
+    class="card"
+    on.submit={
+      _ = await Server.races.create(form)
+      router.push("/")
+    }
+  >
+    <Field label="Name of the race" name="name" required autofocus/>
+    <div class="fields">
+      <Field label="Start" name="start" type="datetime-local" required/>
+      <label>"Race clock" <select name="utc_offset" value="0"><ClockOptions/></select></label>
+    </div>
+    <small class="muted">
+      "Everyone types and reads times on the race clock, wherever they are."
+    </small>
+    <div class="fields">
+      <Field label="Distance (km)" name="distance" inputmode="decimal" required/>
+      <Field label="A marker every (km)" name="spacing" inputmode="decimal" value="10" required/>
+    </div>
+    <small class="muted">"You can rename the markers and move them afterward."</small>
+    <footer>
+      <button type="button" on.click={router.push("/")}>"Cancel"</button>
+      <button class="primary">"Create the race"</button>
+    </footer>
+  </form>
+}
+
+pub view ClockOptions() {
+  for half_hours in -24..=28 {
+    offset = UtcOffset.of(half_hours * 30) else continue
+    <option value={offset}>{words.utc_offset(offset)}</option>
+  }
+}
