@@ -1,0 +1,10 @@
+// A stretch of time that a runner keeps private, as it's saved.
+import /share/span { Span }
+
+pub type Reason = Text where it.char_count() <= 80, "Keep it to 80 characters."
+
+// It lists the ids of the passes that may see into it, and not those that may not, so that it's
+// also hidden from a pass that she gives later.
+pub data Stretch { span: Span, reason: Reason, open_to: List<Text> }
+
+pub fn Stretch.is_hidden_from(self, pass_id: Str) -> Bool { not @open_to.has(pass_id) }

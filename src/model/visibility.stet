@@ -1,0 +1,63 @@
+// Which entries a pass allows.
+import /share/race_time { RaceTime }
+import ./entry { Sighting }
+import ./pass { Pass }
+import ./stretch { Stretch }
+
+pub type Visibility = shared | delayed | private | pass_ended
+
+// All that decides what one follower may see at one moment.
+pub data Lens { pass: Pass, stretches: List<Stretch>, now: RaceTime }
+
+pub fn Lens.visibility(self, at: RaceTime) -> Visibility {
+  if not @pass.is_current(@now) { return :pass_ended }
+  if @stretches.any(it => it.is_hidden_from(@pass.id) and it.span.covers(at)) { return :private }
+  if at.minute + @pass.terms.delay > @now.minute { :delayed } else { :shared }
+}
+
+// The rule as the brief gives it, written out without the helpers that the code uses.
+pub spec fn allows(lens: Lens, at: RaceTime) -> Bool {
+  lens.now.minute < (lens.pass.terms.last_day.day_number() + 1) * 24 * 60
+    and lens.now.minute - at.minute >= lens.pass.terms.delay
+    and every it in lens.stretches {
+      it.open_to.has(lens.pass.id)
+        or at.minute < it.span.from.minute
+        or at.minute > it.span.until.minute
+    }
+}
+
+// The sightings that this follower's figures may use.
+pub fn Lens.shared(self, sightings: [Sighting]) -> List<Sighting> {
+  // Nothing gets through that shouldn't,
+  claim every shown in result { allows(self, shown.at) }
+  claim every shown in result { @pass.terms.shows_notes or shown.note == "" }
+
+  // and nothing is held back that should.
+  claim every logged in sightings {
+    if allows(self, logged.at) {
+      any shown in result {
+        shown.marker_id == logged.marker_id and shown.at == logged.at
+      }
+    }
+  }
+
+  sightings.filter(it => @visibility(it.at) is :shared).map(it => @with_allowed_note(it))
+}
+
+fn Lens.with_allowed_note(self, sighting: Sighting) -> Sighting {
+  if @pass.terms.shows_notes { sighting } else { Sighting { ..sighting, note: "" } }
+}
+
+// No minute shows between the start of one stretch and the end of another that overlaps it.
+pub proof fn overlapping_stretches_hide_their_combined_span(
+  lens: Lens,
+  a: Stretch,
+  b: Stretch,
+  at: RaceTime,
+) {
+  require lens.stretches.has(a) and not a.open_to.has(lens.pass.id)
+  require lens.stretches.has(b) and not b.open_to.has(lens.pass.id)
+  require a.span.from.minute <= b.span.from.minute <= a.span.until.minute + 1
+  require a.span.from.minute <= at.minute <= max(a.span.until.minute, b.span.until.minute)
+  claim not allows(lens, at)
+}
