@@ -1,5 +1,5 @@
 // A race, as it's saved.
-import /share/course { Markers, Name }
+import /share/course { Marker, Markers, Name }
 import /share/race_time { RaceTime, UtcOffset }
 
 pub data RaceDetails { name: Name, start: RaceTime, utc_offset: UtcOffset }
@@ -7,3 +7,5 @@ pub data RaceDetails { name: Name, start: RaceTime, utc_offset: UtcOffset }
 pub data Race { runner_id: Text, details: RaceDetails, markers: Markers }
 
 pub fn Race.clock(self, now: Moment) -> RaceTime { race_time.read_clock(@details.utc_offset, now) }
+
+pub fn Race.marker(self, id: Int) -> Marker? { @markers.first_where(marker => marker.id == id) }

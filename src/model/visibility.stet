@@ -48,6 +48,20 @@ fn Lens.with_allowed_note(self, sighting: Sighting) -> Sighting {
   if @pass.terms.shows_notes { sighting } else { Sighting { ..sighting, note: "" } }
 }
 
+// Wherever it comes in the log, a sighting that isn't allowed might as well not be there.
+pub proof fn hidden_sighting_changes_nothing(
+  lens: Lens,
+  earlier: [Sighting],
+  hidden: Sighting,
+  later: [Sighting],
+  with_it: [Sighting],
+  without_it: [Sighting],
+) {
+  require not allows(lens, hidden.at)
+  require with_it == earlier + [hidden] + later and without_it == earlier + later
+  claim lens.shared(with_it) == lens.shared(without_it)
+}
+
 // No minute shows between the start of one stretch and the end of another that overlaps it.
 pub proof fn overlapping_stretches_hide_their_combined_span(
   lens: Lens,

@@ -1,0 +1,33 @@
+import /share/course { Km }
+
+type Small = Int where 1 <= it <= 6
+type Drawn = List<(Small, Small)> where it.size <= 9
+
+fn passing(km: Int, minute: Int) -> Passing {
+  Passing {
+    marker: Marker { id: km, name: "Well", km: Km.units(km * 10) },
+    at: RaceTime { minute },
+  }
+}
+
+// Tries every way to go on from `km` at `minute`.
+fn longest_size(drawn: Drawn, km: Int, minute: Int) -> Int {
+  onward = drawn.filter(next => next.0 > km and next.1 > minute)
+  onward.map(next => 1 + longest_size(drawn, next.0, next.1)).max() else 0
+}
+
+test "no forward series is longer than the one that's chosen" (drawn: Drawn) {
+  chosen = longest_forward_series(drawn.map(((km, minute)) => passing(km, minute)))
+  expect chosen.size == longest_size(drawn, 0, 0)
+}
+
+test "one time on the wrong day doesn't push out the ones after it" {
+  right = [passing(2, 20), passing(3, 30)]
+  expect longest_forward_series([passing(1, 1450), right[0], right[1]]) == right
+}
+
+test "of two times for one marker, the earlier counts unless only the later fits" {
+  expect longest_forward_series([passing(1, 12), passing(1, 10)]) == [passing(1, 10)]
+  expect longest_forward_series([passing(1, 10), passing(2, 5), passing(2, 20)])
+    == [passing(1, 10), passing(2, 20)]
+}
