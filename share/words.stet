@@ -25,3 +25,16 @@ pub fn utc_offset(offset: UtcOffset) -> Text {
   (hours, minutes) = (offset.abs() / 60, offset.abs() % 60)
   if minutes == 0 { "UTC{sign}{hours}" } else { "UTC{sign}{hours}:{minutes.zero_pad(2)}" }
 }
+
+// Runners count a long race in hours, and not in days.
+pub fn duration(minutes: Int) -> Text {
+  match (minutes / 60, minutes % 60) {
+    (0, rest) => "{rest} min"
+    (hours, 0) => "{hours} h"
+    (hours, rest) => "{hours} h {rest} min"
+  }
+}
+
+pub fn delay(minutes: Int) -> Text {
+  if minutes == 0 { "None" } else { duration(minutes) }
+}

@@ -23,6 +23,26 @@ h1, h2, h3, p { overflow-wrap: anywhere }
 .sky .dunes { position: absolute; z-index: -1; inset: auto 0 -1px; width: 100%; height: var(--dunes, 4.5rem) }
 .sky .sun { position: absolute; z-index: -1; right: 9%; bottom: calc(var(--dunes, 4.5rem) * .4); width: var(--dunes, 4.5rem); aspect-ratio: 1; border-radius: 50%; background: #ffd38a; box-shadow: 0 0 4rem 1rem #ffb35c77 }
 
+/* The top of a race's screens. */
+.banner { display: grid; gap: .3rem; padding: 1.5rem 1.75rem 3rem; border-radius: calc(var(--radius) * 1.6) }
+.banner h1 { font-size: clamp(1.7rem, 4vw, 2.5rem); line-height: 1.1 }
+.eyebrow { font-size: .78rem; font-weight: 600; letter-spacing: .08em; text-transform: uppercase; color: #ffd9a6 }
+.sections { display: flex; gap: 0 1.5rem; overflow-x: auto; box-shadow: inset 0 -1px var(--border) }
+.sections a { padding: .6rem 0; white-space: nowrap; font-weight: 500; color: var(--muted-foreground); text-decoration: none; border-bottom: 2px solid transparent }
+.sections a:hover { color: var(--foreground) }
+.sections a[aria-current] { color: var(--foreground); border-color: var(--primary) }
+
+/* Cards. */
+.race-card { display: grid; gap: .6rem; align-content: start; color: inherit; text-decoration: none }
+.race-card:hover { border-color: var(--primary) }
+.pass { display: grid; gap: .9rem; align-content: space-between }
+.pass.ended { background: none; border-style: dashed; box-shadow: none }
+.pass > .row { --gap: .25rem }
+.holder { display: grid; grid-template-columns: auto 1fr auto; gap: .75rem; align-items: center; overflow-wrap: anywhere }
+.facts { display: flex; flex-wrap: wrap; justify-content: space-between; gap: .5rem 1rem; margin: 0; padding-block: .75rem; border-block: 1px dashed var(--border) }
+.facts dt { font-size: .8rem; color: var(--muted-foreground) }
+.facts dd { margin: 0; font-weight: 600 }
+
 /* Signing in. */
 .doorway { display: grid; grid-template-columns: 1.2fr 1fr; min-height: 100dvh }
 .doorway > aside { --dunes: 11rem; display: grid; align-content: center; gap: 1rem; padding: 3rem 10% 14rem; font-size: 1.2rem }
@@ -37,6 +57,8 @@ fieldset[name=code] { display: contents }
 
 @media (max-width: 48rem) {
   .sky { --dunes: 2.75rem }
+  .banner { padding: 1.1rem 1.1rem 3.25rem }
+  .sections { gap: 0 1rem }
   .doorway { grid-template: auto 1fr / 1fr }
   .doorway > aside { --dunes: 3.5rem; padding: 2rem 1.25rem 5.5rem; font-size: 1rem }
   .doorway > main { align-self: start }

@@ -1,10 +1,43 @@
 // Who may see and do what. Queries and mutations get their rows from these functions, and don't
 // test the user themselves.
+import calls { CallError }
 import server/backend { User }
+import ./model/pass { Pass }
 import ./model/race { Race }
 import ./state { State }
 
 // The user's races, each with its id.
 pub fn own_races(db: State, user: User) -> List<(Text, Race)> {
   db.races.all_with_key(it => it.runner, user.id).map(row => (row.key(), row.value()))
+}
+
+// A stranger gets this too, so they can't tell which races exist.
+fn no_such_race() -> CallError {
+  calls.not_found(
+    "There's no race here for you. If you were given a pass, sign in with the address that's on it."
+  )
+}
+
+// ## The runner
+
+// Only this module can make one, so a function that takes one is acting for the race's runner.
+pub check Runner { pub readonly race_id: Text, pub readonly race: Race }
+
+pub fn runner(db: State, user: User, race_id: Str) -> Runner {
+  claim succeeds == (db.races.get(race_id)?.runner_id == user.id)
+  claim if succeeds { result.race_id == race_id }
+
+  race = db.races.get(race_id) else fail no_such_race()
+  if race.runner_id != user.id { fail no_such_race() }
+  Runner { race_id, race }
+}
+
+// Each pass comes after its holder's address.
+pub fn Runner.passes(self, db: State) -> List<(Text, Pass)> {
+  db.passes.all().under(@race_id).map(row => (row.key().1, row.value()))
+}
+
+pub fn Runner.pass(self, db: State, id: Str) -> (Text, Pass) {
+  @passes(db).first_where(((_, pass)) => pass.id == id)
+    else fail calls.not_found("That pass has been taken back.")
 }

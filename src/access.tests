@@ -1,10 +1,12 @@
+import calls { Edit, Seen }
 import server/access_test { Customer }
-import server/scenarios { anonymous }
+import server/scenarios { TestClient, anonymous }
 import server/two_worlds
 import ./account { joined, signed_in }
-import ./helpers { new_race }
+import ./helpers { give_pass, new_race, terms_for }
 import ./main { play }
 import ./people { invited }
+import ./passes
 
 // This fails if a user can see or change what's another's, or use what's only for staff. It finds
 // each export by itself, so keep it when you replace the example. If the app is meant to share
@@ -46,7 +48,8 @@ fn set_up_users(name: Str) -> Customer {
   expect signed_out.post("/_calls/sign_out", "").status() == 204
   ((clerk, _), (leaver, leaver_id)) =
     (invited("clerk-{name}", :staff), invited("left-{name}", :staff))
-  _ = new_race(user, "{name}'s race")
+  race_id = new_race(user, "{name}'s race")
+  set_up_passes(user, race_id, name)
   Customer {
     people: [user],
     staff: [copy admin, copy clerk],  // They may see every user's data.
@@ -54,4 +57,13 @@ fn set_up_users(name: Str) -> Customer {
     refused: [(signed_out, "/_calls/account/my_name"), (clerk, only_for_admins)],
     leavers: [(leaver, admin.new_call(Server.people.set_disabled(leaver_id, true)))],
   }
+}
+
+// The test can't guess arguments that have to agree, so these give it a call of each kind to copy.
+fn set_up_passes(runner: TestClient, race_id: Str, name: Str) {
+  (mum, aunt) = (terms_for("mum-{name}", :family), terms_for("aunt-{name}", :family))
+  mum_id = give_pass(runner, race_id, mum.name, :family)
+  _ = runner.send(Server.passes.change(race_id, mum_id, Edit.of(mum, mum)))
+  aunt_id = give_pass(runner, race_id, aunt.name, :family)
+  runner.send(Server.passes.take_back(race_id, aunt_id, Seen.of(aunt)))
 }

@@ -1,7 +1,10 @@
 // What the scenes share.
+import email { Email }
 import server/scenarios { TestClient }
 import /share/race_time { march }
 import ./model/race { RaceDetails }
+import ./model/pass { Delay, PassKind, Terms }
+import ./passes
 import ./races
 
 // Starts a 50 km race at midnight, nine hours before a scene begins, and returns its id. Its
@@ -9,4 +12,22 @@ import ./races
 pub fn new_race(runner: TestClient, name: Str = "Dune Dash") -> Text {
   details = RaceDetails { name, start: march("01 00:00"), utc_offset: 0 }
   runner.send(Server.races.create(details, 50.0, 10.0))
+}
+
+// Terms whose last day is 2 March.
+pub fn terms_for(name: Str, kind: PassKind, delay: Delay = 0) -> Terms {
+  Terms { name, kind, delay, last_day: march("02 00:00").date(), shows_notes: kind is not :sponsor }
+}
+
+pub fn address_of(name: Str) -> Email { Email.read("{name}@example.com") else never }
+
+// Returns the pass's id.
+pub fn give_pass(
+  runner: TestClient,
+  race_id: Str,
+  name: Str,
+  kind: PassKind,
+  delay: Delay = 0,
+) -> Text {
+  runner.send(Server.passes.give(race_id, address_of(name), terms_for(name, kind, delay)))
 }

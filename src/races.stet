@@ -1,7 +1,7 @@
 // A runner's own races.
 import calls
 import server/backend { Tx, User }
-import /share/course { Distance }
+import /share/course { Distance, Markers }
 import ./access
 import ./model/race { Race, RaceDetails }
 import ./state { State }
@@ -17,6 +17,14 @@ export query mine(user: User, db: State) -> List<OwnRace> {
   })
 
   listed.sorted_by(own => -own.details.start.minute)
+}
+
+// All of a race that its runner sets.
+pub data Setup { details: RaceDetails, markers: Markers }
+
+export query setup(user: User, db: State, race_id: Text) -> Setup {
+  Race { details, markers, .. } = access.runner(db, user, race_id).race
+  Setup { details, markers }
 }
 
 // Returns the new race's id.

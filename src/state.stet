@@ -5,6 +5,7 @@ import sha256
 import server/members
 import server/saved_state
 import server/store
+import ./model/pass { Pass }
 import ./model/race { Race }
 import ./roles { Role }
 
@@ -18,15 +19,36 @@ pub RaceIndexes is store.Indexes<Text, Race> {
   fn add_keys(edit self, _id: Text, saved: Race) { @runner.add(saved.runner_id) }
 }
 
+pub data PassIndexes { address: store.Index<Text> }
+
+pub PassIndexes is store.Indexes<(Text, Text), Pass> {
+  fn add_keys(edit self, key: (Text, Text), _pass: Pass) { @address.add(key.1) }
+}
+
 pub type State {
   // By user id. Show these to others, and not email addresses.
   pub names: store.Table<Text, UserName> = store.Table(),
+
+  // By user id, the address that they sign in with, which is how their passes are found.
+  pub addresses: store.Table<Text, Text> = store.Table(),
+
   pub races: store.Table<Text, Race, store.InMemory, RaceIndexes> = store.Table(),
+
+  // By race id and the holder's address.
+  pub passes: store.Table<(Text, Text), Pass, store.InMemory, PassIndexes> = store.Table(),
 }
 
 pub State is store.Tables
 
 pub const database = saved_state.Database<State>.new()
+
+pub fn address_key(address: Str) -> Text { address.lower_ascii() }
+
+pub fn State.add_person(edit self, tx: saved_state.Tx, id: Str, name: UserName) {
+  member = tx.members.get(id) else panic("their account is added first")
+  @names.put(id, name)
+  @addresses.put(id, address_key(member.name))
+}
 
 // The store's own ids begin with a counter, whose gaps could tell a follower that something had
 // been saved. Their hashes don't.
@@ -52,7 +74,7 @@ pub State is saved_state.Stored {
   // nothing is saved. To add a rule, copy one of these, and test it in state.tests.
   fn rules(before: State, after: State, edit tx: saved_state.Tx) {
     // A new table won't compile until it's listed here. Give it a rule, or write `name: _`.
-    State { names, races } = after
+    State { names, addresses, races, passes } = after
 
     only_own_name = names.all_changes(before.names, (member_id, _, _) => member_id == tx.user_id)
     tx.guard_rule(
@@ -60,9 +82,26 @@ pub State is saved_state.Stored {
       only_own_name or tx.role >= Role.staff.rank(),
     )
 
+    true_addresses = addresses.all_changes(before.addresses, (id, _, address) => {
+      address is none or address == tx.members.get(id).map(member => address_key(member.name))
+    })
+
+    tx.guard_rule("nobody can take another address, and its passes", true_addresses)
+
     only_own_races = races.all_old_rows(before.races, saved => saved.runner_id == tx.user_id)
       and races.all_new_values(before.races, saved => saved.runner_id, id => id == tx.user_id)
     kept_races = tx.keeps_rule("only its runner can change a race", only_own_races)
     proved require kept_races
+
+    only_own_passes =
+      passes.all_changes(before.passes, (key, _, _) => is_runner(before, after, key.0, tx.user_id))
+    kept_passes =
+      tx.keeps_rule("only the runner can give, change or take back a pass", only_own_passes)
+    proved require kept_passes
   }
+}
+
+// The same change may add the race, or remove it.
+fn is_runner(before: State, after: State, race_id: Str, user_id: Str) -> Bool {
+  before.races.get(race_id)?.runner_id == user_id or after.races.get(race_id)?.runner_id == user_id
 }

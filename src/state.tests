@@ -2,6 +2,7 @@
 // rule were weakened or removed.
 import /share/course
 import /share/race_time { march }
+import ./helpers { terms_for }
 import ./model/race { RaceDetails }
 
 fn race_of(runner_id: Str) -> Race {
@@ -12,10 +13,18 @@ fn race_of(runner_id: Str) -> Race {
   }
 }
 
-// Ann is running the race "dunes".
+// Ann is running the race "dunes". Bo and Cy are her crew, and Mum is family. Di's crew pass has
+// ended.
 fn sample_state() -> State {
   var sample = State {}
   sample.races.insert("dunes", race_of("ann"))
+  for name in ["bo", "cy", "di", "mum"] {
+    var terms = terms_for(name, if name == "mum" { :family } else { :crew })
+    if name == "di" { terms.last_day = terms.last_day.plus_days(-2) else never }
+    sample.addresses.insert(name, "{name}@example.com")
+    sample.passes.insert(("dunes", "{name}@example.com"), Pass { id: name, terms })
+  }
+
   sample
 }
 
@@ -39,4 +48,17 @@ test "only its runner can change a race" {
   expect not is_allowed("bo", db => db.races.put("other", race_of("ann")))
   expect not is_allowed(each("ann", "bo"), db => db.races.put("dunes", race_of("bo")))
   expect not is_allowed("bo", Role.admin.rank(), db => db.races.remove("dunes"))
+}
+
+test "nobody can take another address, and its passes" {
+  expect not is_allowed("mum", db => db.addresses.put("mum", "bo@example.com"))
+}
+
+test "only the runner can give, change or take back a pass" {
+  user_id = each("ann", "bo", "mum")
+  key = ("dunes", each("mum@example.com", "new@example.com"))
+  promoted = Pass { id: "mum", terms: terms_for("mum", :crew) }
+  expect is_allowed(user_id, db => db.passes.put(key, promoted)) == (user_id == "ann")
+  expect is_allowed(user_id, db => db.passes.remove(("dunes", "bo@example.com")))
+    == (user_id == "ann")
 }

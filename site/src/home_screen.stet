@@ -19,8 +19,8 @@ view HomeScreen() at "/" in Shell {
 }
 
 view OwnRaceCard(own: OwnRace) {
-  <div class="card race-card">
+  <a class="card race-card" href="/races/{own.id}/passes">
     <h3>{own.details.name}</h3>
     <p class="muted">"{words.km(own.length)} · {words.day_and_year(own.details.start.date())}"</p>
-  </div>
+  </a>
 }

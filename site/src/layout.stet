@@ -1,6 +1,9 @@
 // The frames that go around the screens.
 import avatar { Avatar }
 import icons { Icon }
+import widgets/dialog
+import widgets/toasts
+import widgets/tooltips
 import /src/account
 import ./dunes { Dunes }
 import ./sign_in { SignInAgain }
@@ -50,6 +53,9 @@ pub view Shell(children: view()) in Layout {
     </header>
     children()
   </div>
+  <dialog.ConfirmDialog/>
+  <toasts.ToastList/>
+  <tooltips.Tooltips/>
 }
 
 // For a screen that's mostly one form.
@@ -58,3 +64,10 @@ pub view Narrow(children: view()) in Shell { <main class="flow narrow">children(
 // An input and its label. If what's typed is refused, Stet puts the reason after the label, inside
 // the div.
 pub view Field(label: Str, ...input) {<div><label>{label} <input .../></label></div>}
+
+pub view FormButtons(label: Str, on.cancel) {
+  <footer>
+    <button type="button" on.click={on.cancel()}>"Cancel"</button>
+    <button class="primary">{label}</button>
+  </footer>
+}

@@ -3,7 +3,7 @@ import router
 import /share/race_time { UtcOffset }
 import /share/words
 import /src/races
-import ./layout { Field, Narrow }
+import ./layout { Field, FormButtons, Narrow }
 
 view NewRaceScreen() at "/new" in Narrow {
   <title>"New race"</title>
@@ -14,8 +14,8 @@ view NewRaceScreen() at "/new" in Narrow {
   <form
     class="card"
     on.submit={
-      _ = await Server.races.create(form)
-      router.push("/")
+      id = await Server.races.create(form)
+      router.push("/races/{id}/passes")
     }
   >
     <Field label="Name of the race" name="name" required autofocus/>
@@ -31,10 +31,7 @@ view NewRaceScreen() at "/new" in Narrow {
       <Field label="A marker every (km)" name="spacing" inputmode="decimal" value="10" required/>
     </div>
     <small class="muted">"You can rename the markers and move them afterward."</small>
-    <footer>
-      <button type="button" on.click={router.push("/")}>"Cancel"</button>
-      <button class="primary">"Create the race"</button>
-    </footer>
+    <FormButtons label="Create the race" on.cancel={router.push("/")}/>
   </form>
 }
 
