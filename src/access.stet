@@ -2,6 +2,9 @@
 // test the user themselves.
 import calls { CallError }
 import server/backend { User }
+import server/private_rows { Reader }
+import /share/race_time { RaceTime }
+import ./model/entry { Entry }
 import ./model/pass { Pass }
 import ./model/race { Race }
 import ./state { State }
@@ -21,15 +24,15 @@ fn no_such_race() -> CallError {
 // ## The runner
 
 // Only this module can make one, so a function that takes one is acting for the race's runner.
-pub check Runner { pub readonly race_id: Text, pub readonly race: Race }
+pub check Runner { pub readonly race_id: Text, pub readonly race: Race, reader: Reader }
 
 pub fn runner(db: State, user: User, race_id: Str) -> Runner {
   claim succeeds == (db.races.get(race_id)?.runner_id == user.id)
-  claim if succeeds { result.race_id == race_id }
+  claim if succeeds { result.race_id == race_id and result.reader.owner == race_id }
 
   race = db.races.get(race_id) else fail no_such_race()
   if race.runner_id != user.id { fail no_such_race() }
-  Runner { race_id, race }
+  Runner { race_id, race, reader: private_rows.read_as(race_id) }
 }
 
 // Each pass comes after its holder's address.
@@ -40,4 +43,30 @@ pub fn Runner.passes(self, db: State) -> List<(Text, Pass)> {
 pub fn Runner.pass(self, db: State, id: Str) -> (Text, Pass) {
   @passes(db).first_where(((_, pass)) => pass.id == id)
     else fail calls.not_found("That pass has been taken back.")
+}
+
+pub fn Runner.entries(self, db: State) -> List<Entry> { read_entries(db, @reader) }
+
+fn read_entries(db: State, reader: Reader) -> List<Entry> {
+  stored = db.entries.all().under(reader.owner).values()
+  stored.map(row => copy (row.read(reader) else panic("a race owns its entries")))
+}
+
+// ## Logging times
+
+// Someone who may log times in this race at `now`.
+pub check Logger {
+  pub readonly race: Race,
+  pub readonly now: RaceTime,
+  pub readonly entries: List<Entry>,  // the ones that they may correct or remove
+}
+
+pub fn logger(db: State, user: User, race_id: Str, now: Moment) -> Logger {
+  owner = runner(db, user, race_id)
+  Logger { race: owner.race, now: owner.race.clock(now), entries: owner.entries(db) }
+}
+
+pub fn Logger.entry(self, id: Str) -> Entry {
+  @entries.first_where(entry => entry.id == id)
+    else fail calls.not_found("That time is no longer in your log.")
 }

@@ -3,10 +3,11 @@ import server/access_test { Customer }
 import server/scenarios { TestClient, anonymous }
 import server/two_worlds
 import ./account { joined, signed_in }
-import ./helpers { give_pass, new_race, terms_for }
+import ./helpers { give_pass, log_time, new_race, sighting, terms_for }
 import ./main { play }
 import ./people { invited }
 import ./passes
+import ./entries
 
 // This fails if a user can see or change what's another's, or use what's only for staff. It finds
 // each export by itself, so keep it when you replace the example. If the app is meant to share
@@ -50,6 +51,7 @@ fn set_up_users(name: Str) -> Customer {
     (invited("clerk-{name}", :staff), invited("left-{name}", :staff))
   race_id = new_race(user, "{name}'s race")
   set_up_passes(user, race_id, name)
+  set_up_entries(user, race_id, name)
   Customer {
     people: [user],
     staff: [copy admin, copy clerk],  // They may see every user's data.
@@ -66,4 +68,12 @@ fn set_up_passes(runner: TestClient, race_id: Str, name: Str) {
   _ = runner.send(Server.passes.change(race_id, mum_id, Edit.of(mum, mum)))
   aunt_id = give_pass(runner, race_id, aunt.name, :family)
   runner.send(Server.passes.take_back(race_id, aunt_id, Seen.of(aunt)))
+}
+
+fn set_up_entries(runner: TestClient, race_id: Str, name: Str) {
+  seen = sighting(1, "01 01:00", "{name} is limping")
+  kept_id = log_time(runner, race_id, 1, "01 01:00", seen.note)
+  _ = runner.send(Server.entries.correct(race_id, kept_id, Edit.of(seen, seen)))
+  spare_id = log_time(runner, race_id, 1, "01 01:00", seen.note)
+  runner.send(Server.entries.remove(race_id, spare_id, Seen.of(seen)))
 }

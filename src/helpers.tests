@@ -2,6 +2,8 @@
 import email { Email }
 import server/scenarios { TestClient }
 import /share/race_time { march }
+import ./entries
+import ./model/entry { Sighting }
 import ./model/race { RaceDetails }
 import ./model/pass { Delay, PassKind, Terms }
 import ./passes
@@ -30,4 +32,13 @@ pub fn give_pass(
   delay: Delay = 0,
 ) -> Text {
   runner.send(Server.passes.give(race_id, address_of(name), terms_for(name, kind, delay)))
+}
+
+pub fn sighting(marker_id: Int, at: Str, note: Str = "") -> Sighting {
+  Sighting { marker_id, at: march(at), note }
+}
+
+// Returns the entry's id.
+pub fn log_time(author: TestClient, race_id: Str, marker_id: Int, at: Str, note: Str = "") -> Text {
+  author.send(Server.entries.log(race_id, sighting(marker_id, at, note)))
 }

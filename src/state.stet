@@ -3,8 +3,10 @@
 import codec
 import sha256
 import server/members
+import server/private_rows { Private }
 import server/saved_state
 import server/store
+import ./model/entry { Entry }
 import ./model/pass { Pass }
 import ./model/race { Race }
 import ./roles { Role }
@@ -36,6 +38,9 @@ pub type State {
 
   // By race id and the holder's address.
   pub passes: store.Table<(Text, Text), Pass, store.InMemory, PassIndexes> = store.Table(),
+
+  // By race id, author's id and entry id. Each row's owner is its race.
+  pub entries: store.Table<(Text, Text, Text), Private<Entry>> = store.Table(),
 }
 
 pub State is store.Tables
@@ -48,6 +53,10 @@ pub fn State.add_person(edit self, tx: saved_state.Tx, id: Str, name: UserName) 
   member = tx.members.get(id) else panic("their account is added first")
   @names.put(id, name)
   @addresses.put(id, address_key(member.name))
+}
+
+pub fn State.put_entry(edit self, race_id: Str, logged: Entry) {
+  @entries.put((race_id, logged.author_id, logged.id), Private(race_id, logged))
 }
 
 // The store's own ids begin with a counter, whose gaps could tell a follower that something had
@@ -74,7 +83,7 @@ pub State is saved_state.Stored {
   // nothing is saved. To add a rule, copy one of these, and test it in state.tests.
   fn rules(before: State, after: State, edit tx: saved_state.Tx) {
     // A new table won't compile until it's listed here. Give it a rule, or write `name: _`.
-    State { names, addresses, races, passes } = after
+    State { names, addresses, races, passes, entries } = after
 
     only_own_name = names.all_changes(before.names, (member_id, _, _) => member_id == tx.user_id)
     tx.guard_rule(
@@ -98,6 +107,29 @@ pub State is saved_state.Stored {
     kept_passes =
       tx.keeps_rule("only the runner can give, change or take back a pass", only_own_passes)
     proved require kept_passes
+
+    only_loggers = entries.all_changes(
+      before.entries,
+      (key, _, _) => is_runner(before, after, key.0, tx.user_id),
+    )
+    kept_loggers = tx.keeps_rule("only the runner can change the log", only_loggers)
+    proved require kept_loggers
+
+    in_own_name =
+      entries.all_changes(before.entries, (key, _, saved) => saved is none or key.1 == tx.user_id)
+    kept_authors = tx.keeps_rule("nobody can log a time in someone else's name", in_own_name)
+    proved require kept_authors
+
+    are_possible = entries.all_changes(before.entries, (key, _, saved) => {
+      stored = saved else return true
+      races.get(key.0) is some(its_race)
+        and stored.read(private_rows.read_as(key.0)) is some(logged)
+        and (logged.author_id, logged.id) == (key.1, key.2)
+        and its_race.marker(logged.sighting.marker_id) is not none
+        and logged.sighting.at <= its_race.clock(tx.now)
+    })
+
+    tx.guard_rule("a time is at a marker, and isn't in the future", are_possible)
   }
 }
 

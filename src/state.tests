@@ -2,7 +2,7 @@
 // rule were weakened or removed.
 import /share/course
 import /share/race_time { march }
-import ./helpers { terms_for }
+import ./helpers { sighting, terms_for }
 import ./model/race { RaceDetails }
 
 fn race_of(runner_id: Str) -> Race {
@@ -25,7 +25,12 @@ fn sample_state() -> State {
     sample.passes.insert(("dunes", "{name}@example.com"), Pass { id: name, terms })
   }
 
+  put_entry(edit sample, "bo", 1, "01 07:00")
   sample
+}
+
+fn put_entry(edit db: State, author_id: Str, marker_id: Int = 2, at: Str = "01 12:00") {
+  db.put_entry("dunes", Entry { id: "first", author_id, sighting: sighting(marker_id, at) })
 }
 
 // Returns whether the rules let `user_id` make this edit at noon on 1 March.
@@ -61,4 +66,18 @@ test "only the runner can give, change or take back a pass" {
   expect is_allowed(user_id, db => db.passes.put(key, promoted)) == (user_id == "ann")
   expect is_allowed(user_id, db => db.passes.remove(("dunes", "bo@example.com")))
     == (user_id == "ann")
+}
+
+test "only the runner can change the log" {
+  user_id = each("ann", "mum")
+  expect is_allowed(user_id, db => put_entry(edit db, user_id)) == (user_id == "ann")
+}
+
+test "nobody can log a time in someone else's name" {
+  expect not is_allowed(each("ann", "cy"), db => put_entry(edit db, "bo"))
+}
+
+test "a time is at a marker, and isn't in the future" {
+  expect not is_allowed("ann", db => put_entry(edit db, "ann", marker_id: 4))
+  expect not is_allowed("ann", db => put_entry(edit db, "ann", at: "01 12:01"))
 }

@@ -5,6 +5,7 @@ import site
 import ./layout { Doorway }
 import ./account_screen
 import ./home_screen
+import ./log_screen
 import ./new_race_screen
 import ./passes_screen
 import ./people_screen

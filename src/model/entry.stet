@@ -1,4 +1,4 @@
-// A time that someone has logged, as it's saved.
+// A time that someone has logged.
 import /share/race_time { RaceTime }
 
 pub type Note = Text where it.char_count() <= 500, "Keep it to 500 characters."
@@ -9,4 +9,4 @@ pub data Sighting { marker_id: Int, at: RaceTime, note: Note = "" }
 Sighting is Ordered
 
 // `author_id` is whoever wrote it last.
-pub data Entry { author_id: Text, sighting: Sighting }
+pub data Entry { id: Text, author_id: Text, sighting: Sighting }

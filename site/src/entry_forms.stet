@@ -1,0 +1,114 @@
+// The forms that log a time and correct one.
+import calls
+import editing { Draft }
+import icons { Icon }
+import widgets/dialog
+import widgets/toasts
+import /share/course { Markers }
+import /share/race_time
+import /share/words
+import /src/entries
+import /src/model/entry { Sighting }
+import /src/races { Setup }
+import ./layout { Field, FormButtons }
+import ./ticking
+
+pub view LogForm(race_id: Text, setup: Setup) {
+  live now = race_time.read_clock(setup.details.utc_offset, ticking.now)
+
+  <form
+    class="card log-form"
+    on.submit={
+      _ = await Server.entries.log(race_id, form)
+      form.reset()
+      toasts.show("The time is saved.", kind: :success)
+    }
+  >
+    <hgroup>
+      <h2>"Log a time"</h2>
+      <p>
+        "Late or out of order is fine. The race clock says " <time>{@now.clock_face()}</time> "."
+      </p>
+    </hgroup>
+    <div>
+      <label>
+        "Which marker"
+        <select name="marker_id" required>
+          <option value="">"Choose…"</option>
+          <MarkerOptions markers={setup.markers}/>
+        </select>
+      </label>
+    </div>
+    <Field label="Passed at" name="at" type="datetime-local" value="{@now}" required/>
+    <Field label="Note" name="note" placeholder="How is it going?" autocomplete="off"/>
+    <button class="primary">"Log the time"</button>
+  </form>
+}
+
+view MarkerOptions(markers: Markers) {
+  for marker in markers {
+    <option value={marker.id}>"{marker.name} ({words.km(marker.km)})"</option>
+  }
+}
+
+// The buttons at the end of an entry's row. `label` tells it from the others.
+pub view EntryActions(race_id: Text, markers: Markers, id: Text, sighting: Sighting, label: Text) {
+  live decision = calls.deciding_on(sighting)
+  var is_editing = false
+
+  fn remove() {
+    if await dialog.confirm("Remove {label}?", accept: "Remove", is_destructive: true) {
+      await Server.entries.remove(race_id, id, @decision.seen)
+    }
+  }
+
+  <button
+    class="ghost small icon"
+    aria-label="Correct {label}"
+    data-tip="Correct"
+    on.click={@is_editing = true}
+  >
+    <Icon name={icons.pencil}/>
+  </button>
+  <button
+    class="ghost small icon"
+    aria-label="Remove {label}"
+    data-tip="Remove"
+    on.click={await remove()}
+  >
+    <Icon name={icons.trash_2}/>
+  </button>
+  if @is_editing {
+    <EntryEditor
+      race_id={race_id}
+      markers={markers}
+      id={id}
+      sighting={sighting}
+      on.close={@is_editing = false}
+    />
+  }
+}
+
+view EntryEditor(race_id: Text, markers: Markers, id: Text, sighting: Sighting, on.close) {
+  var draft = Draft.of(sighting)
+
+  <dialog.Dialog aria-label="Correct a time" on.close={on.close()}>
+    <form
+      edits={edit @draft}
+      key={id}
+      on.submit={
+        await Server.entries.correct(race_id, id, form)
+        on.close()
+      }
+    >
+      <h2>"Correct a time"</h2>
+      <label>
+        "Right marker"
+        <select value={edit @draft.marker_id}><MarkerOptions markers={markers}/></select>
+      </label>
+      <Field label="Right time" type="datetime-local" value={edit @draft.at} required/>
+      <label>"Its note" <textarea value={edit @draft.note}></textarea></label>
+      <FormButtons label="Save" on.cancel={on.close()}/>
+    </form>
+  </dialog.Dialog>
+}

@@ -1,0 +1,75 @@
+// A table of the entries that someone may correct.
+import fields
+import extra/data_table { Column }
+import /share/course { Km, Markers }
+import /share/words
+import /src/entries { Standing }
+import /src/model/entry { Sighting }
+import ./entry_forms { EntryActions }
+
+// Only the runner's rows have an author and a standing.
+pub data EntryRow {
+  id: Text,
+  marker: Text,
+  km: Km,
+  sighting: Sighting,
+  author: Text = "",
+  standing: Standing? = none,
+}
+
+pub EntryRow is fields.Fields
+
+pub fn EntryRow.new(markers: Markers, id: Str, sighting: Sighting) -> EntryRow {
+  marker = markers.first_where(it => it.id == sighting.marker_id)
+  EntryRow { id, marker: marker?.name else "", km: marker?.km else 0.0, sighting }
+}
+
+pub view EntryTable(
+  race_id: Text,
+  markers: Markers,
+  rows: List<EntryRow>,
+  more_columns: List<Column> = [],
+) {
+  live table =
+    data_table.table(rows, row => row.id, columns(more_columns), default_sort: "-sighting.at,-km")
+
+  <data_table.Table table={@table} label="Logged times" empty="No times yet." class="entries">
+    view cell(row, field) {
+      when = words.day_and_time(row.sighting.at)
+      match field {
+        "km" => <span>{row.marker} <small class="muted">" {words.km(row.km)}"</small></span>
+        "sighting.at" => "{when}"
+        "standing" => if row.standing is some(standing) { <StandingBadge standing={standing}/> }
+        "actions" => <EntryActions
+          race_id={race_id}
+          markers={markers}
+          id={row.id}
+          sighting={row.sighting}
+          label="{row.marker} on {when}"
+        />
+        else => "{@table.cell_text(row, field)}"
+      }
+    }
+  </data_table.Table>
+  if @table.page_count > 1 or rows.size > 25 { <data_table.Footer table={@table}/> }
+}
+
+fn columns(more: [Column]) -> List<Column> {
+  var listed: List<Column> = [
+    data_table.column("km", "Marker"),
+    data_table.column("sighting.at", "Time"),
+    data_table.column("sighting.note", "Notes", sortable: false, cell_class: "wrap"),
+  ]
+
+  listed.extend(more)
+  listed.push(data_table.actions_column("Actions", width: 96))
+  listed
+}
+
+view StandingBadge(standing: Standing) {
+  match standing {
+    :counted => <span class="status success">"Counted"</span>
+    :spare => <span class="status">"Another time counts"</span>
+    :out_of_line => <span class="status danger">"Doesn't fit"</span>
+  }
+}

@@ -1,0 +1,36 @@
+// Every time that has been logged, for the runner.
+import extra/data_table
+import /src/entries
+import /src/races
+import ./entry_forms { LogForm }
+import ./entry_table { EntryRow, EntryTable }
+import ./race_layout { RaceLayout }
+
+view LogScreen(race_id: Text) at "/races/{race_id}/log" in RaceLayout {
+  live setup = await Server.races.setup(race_id)
+  live lines = await Server.entries.list(race_id)
+  live misfits = @lines.count(line => line.standing is :out_of_line)
+  live rows = @lines.map(line => EntryRow {
+    ..EntryRow(@setup.markers, line.id, line.sighting),
+    author: line.author,
+    standing: line.standing,
+  })
+
+  <LogForm race_id={race_id} setup={@setup}/>
+  if @misfits > 0 {
+    <p class="alert warning">
+      "Your figures leave out {@misfits.with_noun("time", "times")} that would have you running backward. Check the times on either side too, since one of those may be the slip."
+    </p>
+  }
+  <div class="card stack">
+    <h2>"Every logged time"</h2>
+    <EntryTable
+      race_id={race_id}
+      markers={@setup.markers}
+      rows={@rows}
+      more_columns={[
+        data_table.column("author", "Logged by"), data_table.column("standing", "Status"),
+      ]}
+    />
+  </div>
+}

@@ -1,0 +1,10 @@
+// The time by this device. No query returns the server's, since a screen that follows changes would
+// then show when a hidden entry was saved.
+pub var now = Clock.now()
+
+task tick {
+  loop {
+    await sleep(10s)
+    @now = Clock.now()
+  }
+}

@@ -1,0 +1,94 @@
+import test_tabs { BrowserTab, css }
+import server/scenarios { kill, start, wait }
+import ./account { joined }
+import ./helpers { log_time, new_race, sighting }
+import ./main { play }
+
+fn column(tab: BrowserTab, number: Int) -> List<Text> {
+  tab.texts(css(".entries td:nth-child({number})"))
+}
+
+test "a time is logged, corrected and removed" with scenarios, test_tabs {
+  play(() => {
+    ann = joined("ann")
+    tab = ann.open_tab("/races/{new_race(ann)}/log")
+    expect tab.value("Passed at") == "2027-03-01T09:00"
+    tab.type("Which marker", "Checkpoint 2 (20 km)")
+    tab.type("Passed at", "2027-03-01T09:01")
+    tab.type("Note", "Smiling")
+    tab.click("Log the time")
+    expect tab.texts(css(".field-error"))
+      == ["That time hasn't come yet. The race clock says Mon 1 Mar, 09:00."]
+    tab.type("Passed at", "2027-03-01T02:30")
+    tab.click("Log the time")
+    expect tab.texts(css(".entries td"))[..5]
+      == ["Checkpoint 2 20 km", "Mon 1 Mar, 02:30", "Smiling", "ann", "Counted"]
+
+    tab.click("Correct Checkpoint 2 on Mon 1 Mar, 02:30")
+    tab.type("Right marker", "Checkpoint 1 (10 km)")
+    tab.type("Right time", "2027-03-01T01:30")
+    tab.click("Save")
+    tab.click("Remove Checkpoint 1 on Mon 1 Mar, 01:30")
+    tab.click("Remove")
+    expect tab.is_visible("No times yet.")
+  })
+}
+
+test "the log is in order of time, and marks what the figures leave out" with scenarios, test_tabs {
+  play(() => {
+    ann = joined("ann")
+    race_id = new_race(ann)
+    for (marker_id, at) in [(3, "01 03:00"), (1, "01 08:00"), (2, "01 02:05"), (2, "01 02:00")] {
+      _ = log_time(ann, race_id, marker_id, at)
+    }
+
+    tab = ann.open_tab("/races/{race_id}/log")
+    expect column(tab, 2)
+      == ["Mon 1 Mar, 08:00", "Mon 1 Mar, 03:00", "Mon 1 Mar, 02:05", "Mon 1 Mar, 02:00"]
+    expect column(tab, 5) == ["Doesn't fit", "Counted", "Another time counts", "Counted"]
+    expect tab.has_text(css(".alert"), "leave out 1 time that")
+  })
+}
+
+test "a time has to be after the start, and at a marker" with scenarios {
+  play(() => {
+    ann = joined("ann")
+    race_id = new_race(ann)
+    expect log_time(ann, race_id, 1, "01 00:00") fails e
+      and e.message == "That isn't after the start, on Mon 1 Mar, 00:00."
+    expect log_time(ann, race_id, 6, "01 01:00") fails e
+      and e.message == "That marker is no longer on the course."
+
+    id = log_time(ann, race_id, 1, "01 09:00")
+    too_late = Edit.of(sighting(1, "01 09:00"), sighting(1, "02 09:00"))
+    expect ann.send(Server.entries.correct(race_id, id, too_late)) fails e
+      and e.message.contains("hasn't come yet")
+  })
+}
+
+test "a time is logged once, whatever the desert's network does" with scenarios, test_tabs {
+  play(() => {
+    ann = joined("ann")
+    race_id = new_race(ann)
+    tab = ann.open_tab("/races/{race_id}/log")
+    tab.type("Which marker", "Finish (50 km)")
+    tab.set_network(each(:lost_request(1), :lost_reply(1), :repeat(5s)))
+    tab.click("Log the time")
+    wait(45s)
+    expect ann.send(Server.entries.list(race_id)).size == 1 and tab.value("Which marker") == ""
+  })
+}
+
+test "a time outlasts a restart, and isn't saved again if it's sent again" with scenarios {
+  play(() => {
+    ann = joined("ann")
+    (race_id, same_call) = (new_race(ann), ann.with_header("idempotency-key", "first"))
+    _ = log_time(same_call, race_id, 1, "01 01:00")
+    kill()
+    start([])
+    expect ann.send(Server.entries.list(race_id)).map(it => it.sighting)
+      == [sighting(1, "01 01:00")]
+    _ = log_time(same_call, race_id, 1, "01 01:00")
+    expect ann.send(Server.entries.list(race_id)).size == 1
+  })
+}
