@@ -19,6 +19,8 @@ pub fn day_and_year(date: time.Date) -> Text { "{day(date)} {date.year}" }
 
 pub fn day_and_time(at: RaceTime) -> Text { "{day(at.date())}, {at.clock_face()}" }
 
+pub fn weekday_and_time(at: RaceTime) -> Text { "{weekday(at.date())} {at.clock_face()}" }
+
 pub fn utc_offset(offset: UtcOffset) -> Text {
   if offset == 0 { return "UTC" }
   sign = if offset < 0 { "−" } else { "+" }
@@ -37,4 +39,8 @@ pub fn duration(minutes: Int) -> Text {
 
 pub fn delay(minutes: Int) -> Text {
   if minutes == 0 { "None" } else { duration(minutes) }
+}
+
+pub fn pace(seconds_a_km: Int) -> Text {
+  "{seconds_a_km / 60}:{(seconds_a_km % 60).zero_pad(2)} /km"
 }

@@ -43,6 +43,18 @@ h1, h2, h3, p { overflow-wrap: anywhere }
 .facts dt { font-size: .8rem; color: var(--muted-foreground) }
 .facts dd { margin: 0; font-weight: 600 }
 
+/* A dashboard. */
+.figures { display: grid; grid-template-columns: repeat(4, 1fr); gap: 1rem; margin: 0 }
+.figures > div { display: grid; gap: .15rem; align-content: start; padding: 1rem 1.15rem; overflow-wrap: anywhere }
+.figures dd { margin: 0 }
+.figures dt, .figures .detail { font-size: .85rem; color: var(--muted-foreground) }
+.figures .value { font: 600 clamp(1.3rem, 2.6vw, 1.9rem) / 1.25 var(--font-heading) }
+.figures > :last-child { --muted-foreground: var(--primary-foreground); color: var(--primary-foreground); background: var(--primary); border-color: transparent }
+.pace { display: inline-flex; align-items: center; gap: .6rem }
+.pace .bar { width: 4.5rem }
+.bar { display: block; height: .45rem; border-radius: 1rem; background: var(--muted); overflow: hidden }
+.bar > span { display: block; height: 100%; border-radius: inherit; background: var(--primary) }
+
 /* Signing in. */
 .doorway { display: grid; grid-template-columns: 1.2fr 1fr; min-height: 100dvh }
 .doorway > aside { --dunes: 11rem; display: grid; align-content: center; gap: 1rem; padding: 3rem 10% 14rem; font-size: 1.2rem }
@@ -59,6 +71,7 @@ fieldset[name=code] { display: contents }
   .sky { --dunes: 2.75rem }
   .banner { padding: 1.1rem 1.1rem 3.25rem }
   .sections { gap: 0 1rem }
+  .figures { grid-template-columns: 1fr 1fr; gap: .6rem }
   .doorway { grid-template: auto 1fr / 1fr }
   .doorway > aside { --dunes: 3.5rem; padding: 2rem 1.25rem 5.5rem; font-size: 1rem }
   .doorway > main { align-self: start }

@@ -3,6 +3,7 @@ import calls
 import server/backend { Tx, User }
 import /share/course { Distance, Markers }
 import ./access
+import ./model/progress { Progress }
 import ./model/race { Race, RaceDetails }
 import ./state { State }
 
@@ -25,6 +26,11 @@ pub data Setup { details: RaceDetails, markers: Markers }
 export query setup(user: User, db: State, race_id: Text) -> Setup {
   Race { details, markers, .. } = access.runner(db, user, race_id).race
   Setup { details, markers }
+}
+
+export query full_progress(user: User, db: State, race_id: Text) -> Progress {
+  runner = access.runner(db, user, race_id)
+  progress.measure(runner.race, runner.entries(db).map(it => it.sighting))
 }
 
 // Returns the new race's id.

@@ -7,6 +7,7 @@ import ./account_screen
 import ./home_screen
 import ./log_screen
 import ./new_race_screen
+import ./overview_screen
 import ./passes_screen
 import ./people_screen
 import ./reset_screens

@@ -16,6 +16,7 @@ import ./ticking
 pub view LogForm(race_id: Text, setup: Setup) {
   live now = race_time.read_clock(setup.details.utc_offset, ticking.now)
 
+  // allow(unchecked-edit): This only adds a time, and suggests the present one.
   <form
     class="card log-form"
     on.submit={

@@ -19,7 +19,7 @@ view HomeScreen() at "/" in Shell {
 }
 
 view OwnRaceCard(own: OwnRace) {
-  <a class="card race-card" href="/races/{own.id}/passes">
+  <a class="card race-card" href="/races/{own.id}/progress">
     <h3>{own.details.name}</h3>
     <p class="muted">"{words.km(own.length)} · {words.day_and_year(own.details.start.date())}"</p>
   </a>

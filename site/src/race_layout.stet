@@ -11,6 +11,7 @@ pub view RaceLayout(race_id: Text, children: view()) at "/races/{race_id}" in Sh
   <main class="flow">
     <Banner eyebrow="Your race" details={@setup.details} markers={@setup.markers}/>
     <nav class="sections" aria-label="This race">
+      <SectionLink race_id={race_id} section="progress" label="Progress"/>
       <SectionLink race_id={race_id} section="log" label="Log"/>
       <SectionLink race_id={race_id} section="passes" label="Passes"/>
     </nav>

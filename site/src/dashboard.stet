@@ -1,0 +1,24 @@
+// How the race is going. The runner and her followers get the same views, of different figures.
+import icons { Icon }
+import /src/model/progress { Progress }
+import /src/races { Setup }
+import ./figures { Figures }
+import ./splits_table { SplitsTable }
+
+pub view Dashboard(setup: Setup, progress: Progress) {
+  if progress.splits.is_empty() {
+    <div class="empty">
+      <Icon name={icons.hourglass}/>
+      <h2>"No times to show yet"</h2>
+      <p>"The chart, the pace and an estimated finish will appear here with the first one."</p>
+    </div>
+  } else {
+    <div class="stack dashboard">
+      <Figures setup={setup} progress={progress}/>
+      <div class="card stack">
+        <h2>"Marker by marker"</h2>
+        <SplitsTable start={setup.details.start} splits={progress.splits}/>
+      </div>
+    </div>
+  }
+}
