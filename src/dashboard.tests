@@ -50,3 +50,22 @@ test "a race with no times has no figures" with scenarios, test_tabs {
     expect tab.is_visible("No times to show yet") and tab.count(css(".figures")) == 0
   })
 }
+
+fn ends_of(tab: BrowserTab, line: Str) -> Text {
+  ["x1", "y1", "x2", "y2"].map(name => tab.attribute(css(line), name) else "").join(" ")
+}
+
+test "the chart puts each time in its place, and marks a gap" with scenarios, test_tabs {
+  play(() => {
+    // The chart is ten hours wide and 50 km high.
+    tab = dashboard_of([(4, "01 08:00"), (1, "01 01:00")])
+    expect ends_of(tab, "line.leg:not(.gap)") == "0% 100% 10% 80%"
+    expect ends_of(tab, "line.gap") == "10% 80% 80% 20%"
+    expect ends_of(tab, "line.estimate") == "80% 20% 100% 0%"
+    expect tab.count(css(".dot")) == 2
+    expect tab.attribute(css(`.dot[cx="80%"][cy="20%"]`), "data-tip")
+      == "Checkpoint 4, 40 km: Mon 1 Mar, 08:00"
+    expect tab.texts(css(`text[y="20%"]`)) == ["40 km"]
+    expect tab.texts(css(`text[x="80%"]`)) == ["08:00", "Mon 1"]
+  })
+}

@@ -2,6 +2,7 @@
 import icons { Icon }
 import /src/model/progress { Progress }
 import /src/races { Setup }
+import ./chart { Chart }
 import ./figures { Figures }
 import ./splits_table { SplitsTable }
 
@@ -15,6 +16,10 @@ pub view Dashboard(setup: Setup, progress: Progress) {
   } else {
     <div class="stack dashboard">
       <Figures setup={setup} progress={progress}/>
+      <div class="card stack">
+        <h2>"Across the course"</h2>
+        <Chart setup={setup} progress={progress}/>
+      </div>
       <div class="card stack">
         <h2>"Marker by marker"</h2>
         <SplitsTable start={setup.details.start} splits={progress.splits}/>

@@ -1,0 +1,113 @@
+// Distance against time. It's laid out in percentages, so that its text keeps its size on a phone.
+import /share/course { Km }
+import /share/race_time { RaceTime }
+import /share/words
+import /src/model/progress { Progress, Split }
+import /src/races { Setup }
+import ./chart_scale { Scale }
+
+data Point { at: RaceTime, km: Km }
+
+pub view Chart(setup: Setup, progress: Progress) {
+  live start = setup.details.start
+  live points = [Point { at: @start, km: 0.0 }]
+    + progress.splits.map(split => Point { at: split.at, km: split.marker.km })
+  live latest = @points[@points.size - 1]
+  live scale = Scale {
+    start: @start,
+    end: if progress.finish is :estimated(at) { at } else { @latest.at },
+    length: course.length(setup.markers),
+  }
+
+  <div class="chart">
+    <svg
+      role="img"
+      aria-label="Distance against time: {words.km(@latest.km)} by {words.day_and_time(@latest.at)}"
+    >
+      for (dusk, dawn) in @scale.nights() key dusk {
+        <Band scale={@scale} from={dusk} until={dawn} class="night"/>
+      }
+      <Axes scale={@scale}/>
+      <Area scale={@scale} points={@points}/>
+      for i in 1..@points.size {
+        (from, to) = (@points[i - 1], @points[i])
+        skips_markers = setup.markers.any(marker => from.km < marker.km < to.km)
+        <Leg
+          scale={@scale}
+          from={from}
+          to={to}
+          class={if skips_markers { "leg gap" } else { "leg" }}
+        />
+      }
+      if progress.finish is :estimated(at) {
+        <Leg scale={@scale} from={@latest} to={Point { at, km: @scale.length }} class="estimate"/>
+        <circle
+          class="finish"
+          cx="100%"
+          cy="0%"
+          r="6"
+          data-tip="Estimated finish: {words.day_and_time(at)}"
+        />
+      }
+      for split in progress.splits key split.marker.id { <Dot scale={@scale} split={split}/> }
+    </svg>
+  </div>
+  <ul class="legend">
+    <li><i class="leg"></i>"Logged"</li>
+    <li><i class="gap"></i>"No times between"</li>
+    if progress.finish is :estimated(_) {
+      <li><i class="estimate"></i>"At the average pace so far"</li>
+    }
+    if not @scale.nights().is_empty() { <li><i class="night"></i>"Night"</li> }
+  </ul>
+}
+
+view Axes(scale: Scale) {
+  for km in scale.distance_ticks() key km.units {
+    <line class="grid" x1="0" x2="100%" y1="{scale.y(km)}%" y2="{scale.y(km)}%"/>
+    <text class="distance" x="-8" y="{scale.y(km)}%" dy="4">{words.km(km)}</text>
+  }
+  for i, at in scale.time_ticks() key i {
+    <g class="time" class.odd={i % 2 == 1}>
+      <text x="{scale.x(at.minute)}%" y="100%" dy="20">{at.clock_face()}</text>
+      <text x="{scale.x(at.minute)}%" y="100%" dy="35">
+        "{words.weekday(at.date())} {at.date().day}"
+      </text>
+    </g>
+  }
+}
+
+view Band(scale: Scale, from: Int, until: Int, ...rect) {
+  <rect x="{scale.x(from)}%" width="{scale.x(until) - scale.x(from)}%" height="100%" .../>
+}
+
+// A polygon can't take percentages, so it's stretched instead.
+view Area(scale: Scale, points: List<Point>) {
+  live corners = points.map(point => "{scale.x(point.at.minute)},{scale.y(point.km)}").join(" ")
+
+  last = points.last() else return
+
+  <svg viewBox="0 0 100 100" preserveAspectRatio="none">
+    <polygon class="area" points="{@corners} {scale.x(last.at.minute)},100"/>
+  </svg>
+}
+
+view Leg(scale: Scale, from: Point, to: Point, ...line) {
+  <line
+    x1="{scale.x(from.at.minute)}%"
+    y1="{scale.y(from.km)}%"
+    x2="{scale.x(to.at.minute)}%"
+    y2="{scale.y(to.km)}%"
+    ...
+  />
+}
+
+view Dot(scale: Scale, split: Split) {
+  <circle
+    class="dot"
+    cx="{scale.x(split.at.minute)}%"
+    cy="{scale.y(split.marker.km)}%"
+    r="5.5"
+    data-tip="{split.marker.name}, {words.km(split.marker.km)}: {words.day_and_time(split.at)}"
+  />
+}
