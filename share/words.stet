@@ -2,6 +2,7 @@
 import time
 import ./course { Km }
 import ./race_time { RaceTime, UtcOffset }
+import ./span { Span }
 
 const weekdays: [Str] = ["Mon", "Tue", "Wed", "Thu", "Fri", "Sat", "Sun"]
 
@@ -43,4 +44,10 @@ pub fn delay(minutes: Int) -> Text {
 
 pub fn pace(seconds_a_km: Int) -> Text {
   "{seconds_a_km / 60}:{(seconds_a_km % 60).zero_pad(2)} /km"
+}
+
+pub fn from_until(stretch: Span) -> Text {
+  Span { from, until } = stretch
+  end = if from.date() == until.date() { until.clock_face() } else { day_and_time(until) }
+  "{day_and_time(from)} to {end}"
 }

@@ -55,6 +55,11 @@ h1, h2, h3, p { overflow-wrap: anywhere }
 .bar { display: block; height: .45rem; border-radius: 1rem; background: var(--muted); overflow: hidden }
 .bar > span { display: block; height: 100%; border-radius: inherit; background: var(--primary) }
 
+/* Private stretches. */
+.combined { display: grid; grid-template-columns: fit-content(40%) 1fr; gap: .9rem 1.25rem; align-items: baseline; margin: 0; overflow-wrap: anywhere }
+.combined dd { display: flex; flex-wrap: wrap; gap: .35rem; margin: 0 }
+.private { padding: .15rem .55rem; border-radius: .4rem; font-size: .85rem; color: var(--private); background: #8a68f022 }
+
 /* Signing in. */
 .doorway { display: grid; grid-template-columns: 1.2fr 1fr; min-height: 100dvh }
 .doorway > aside { --dunes: 11rem; display: grid; align-content: center; gap: 1rem; padding: 3rem 10% 14rem; font-size: 1.2rem }

@@ -2,11 +2,12 @@
 // test the user themselves.
 import calls { CallError }
 import server/backend { User }
-import server/private_rows { Reader }
+import server/private_rows { Private, Reader }
 import /share/race_time { RaceTime }
 import ./model/entry { Entry }
 import ./model/pass { Pass }
 import ./model/race { Race }
+import ./model/stretch { Stretch }
 import ./state { State }
 
 // The user's races, each with its id.
@@ -47,9 +48,26 @@ pub fn Runner.pass(self, db: State, id: Str) -> (Text, Pass) {
 
 pub fn Runner.entries(self, db: State) -> List<Entry> { read_entries(db, @reader) }
 
+// Each stretch comes after its id.
+pub fn Runner.stretches(self, db: State) -> List<(Text, Stretch)> { read_stretches(db, @reader) }
+
+pub fn Runner.stretch(self, db: State, id: Str) -> Stretch {
+  stored =
+    db.stretches.get((@race_id, id)) else fail calls.not_found("That stretch has been removed.")
+  opened(stored, @reader)
+}
+
 fn read_entries(db: State, reader: Reader) -> List<Entry> {
-  stored = db.entries.all().under(reader.owner).values()
-  stored.map(row => copy (row.read(reader) else panic("a race owns its entries")))
+  db.entries.all().under(reader.owner).map(row => opened(row.value(), reader))
+}
+
+fn read_stretches(db: State, reader: Reader) -> List<(Text, Stretch)> {
+  db.stretches.all().under(reader.owner).map(row => (row.key().1, opened(row.value(), reader)))
+}
+
+// Skipping a stretch that can't be read would show what it hides, so this panics instead.
+fn opened<T: Copy>(stored: Private<T>, reader: Reader) -> T {
+  copy (stored.read(reader) else panic("a race owns the rows that are under its id"))
 }
 
 // ## Logging times

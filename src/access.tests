@@ -3,9 +3,10 @@ import server/access_test { Customer }
 import server/scenarios { TestClient, anonymous }
 import server/two_worlds
 import ./account { joined, signed_in }
-import ./helpers { give_pass, log_time, new_race, sighting, terms_for }
+import ./helpers { give_pass, hide, log_time, new_race, sighting, stretch_of, terms_for }
 import ./main { play }
 import ./people { invited }
+import ./stretches { StretchDetails }
 import ./passes
 import ./entries
 
@@ -51,6 +52,7 @@ fn set_up_users(name: Str) -> Customer {
     (invited("clerk-{name}", :staff), invited("left-{name}", :staff))
   race_id = new_race(user, "{name}'s race")
   set_up_passes(user, race_id, name)
+  set_up_stretches(user, race_id, name)
   set_up_entries(user, race_id, name)
   Customer {
     people: [user],
@@ -76,4 +78,13 @@ fn set_up_entries(runner: TestClient, race_id: Str, name: Str) {
   _ = runner.send(Server.entries.correct(race_id, kept_id, Edit.of(seen, seen)))
   spare_id = log_time(runner, race_id, 1, "01 01:00", seen.note)
   runner.send(Server.entries.remove(race_id, spare_id, Seen.of(seen)))
+}
+
+fn set_up_stretches(runner: TestClient, race_id: Str, name: Str) {
+  seen = stretch_of("01 05:00", "01 06:00")
+  reworded = Edit.of(seen, StretchDetails { ..seen, reason: "{name} is asleep" })
+  kept_id = hide(runner, race_id, "01 05:00", "01 06:00")
+  _ = runner.send(Server.stretches.change(race_id, kept_id, reworded))
+  spare_id = hide(runner, race_id, "01 05:00", "01 06:00")
+  runner.send(Server.stretches.remove(race_id, spare_id, Seen.of(seen)))
 }

@@ -2,12 +2,14 @@
 import email { Email }
 import server/scenarios { TestClient }
 import /share/race_time { march }
+import /share/span { span_of }
 import ./entries
 import ./model/entry { Sighting }
 import ./model/race { RaceDetails }
 import ./model/pass { Delay, PassKind, Terms }
 import ./passes
 import ./races
+import ./stretches { StretchDetails }
 
 // Starts a 50 km race at midnight, nine hours before a scene begins, and returns its id. Its
 // markers are 10 km apart, and their ids are 1 to 5.
@@ -41,4 +43,19 @@ pub fn sighting(marker_id: Int, at: Str, note: Str = "") -> Sighting {
 // Returns the entry's id.
 pub fn log_time(author: TestClient, race_id: Str, marker_id: Int, at: Str, note: Str = "") -> Text {
   author.send(Server.entries.log(race_id, sighting(marker_id, at, note)))
+}
+
+pub fn stretch_of(from: Str, until: Str, open_to: List<Text> = []) -> StretchDetails {
+  StretchDetails { span: span_of(from, until), reason: "Medical tent", open_to }
+}
+
+// Returns the stretch's id.
+pub fn hide(
+  runner: TestClient,
+  race_id: Str,
+  from: Str,
+  until: Str,
+  open_to: List<Text> = [],
+) -> Text {
+  runner.send(Server.stretches.add(race_id, stretch_of(from, until, open_to)))
 }

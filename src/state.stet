@@ -9,6 +9,7 @@ import server/store
 import ./model/entry { Entry }
 import ./model/pass { Pass }
 import ./model/race { Race }
+import ./model/stretch { Stretch }
 import ./roles { Role }
 
 // A form shows the message that follows each `where`.
@@ -41,6 +42,9 @@ pub type State {
 
   // By race id, author's id and entry id. Each row's owner is its race.
   pub entries: store.Table<(Text, Text, Text), Private<Entry>> = store.Table(),
+
+  // By race id and stretch id. Each row's owner is its race.
+  pub stretches: store.Table<(Text, Text), Private<Stretch>> = store.Table(),
 }
 
 pub State is store.Tables
@@ -83,7 +87,7 @@ pub State is saved_state.Stored {
   // nothing is saved. To add a rule, copy one of these, and test it in state.tests.
   fn rules(before: State, after: State, edit tx: saved_state.Tx) {
     // A new table won't compile until it's listed here. Give it a rule, or write `name: _`.
-    State { names, addresses, races, passes, entries } = after
+    State { names, addresses, races, passes, entries, stretches } = after
 
     only_own_name = names.all_changes(before.names, (member_id, _, _) => member_id == tx.user_id)
     tx.guard_rule(
@@ -107,6 +111,13 @@ pub State is saved_state.Stored {
     kept_passes =
       tx.keeps_rule("only the runner can give, change or take back a pass", only_own_passes)
     proved require kept_passes
+
+    only_own_stretches = stretches.all_changes(
+      before.stretches,
+      (key, _, _) => is_runner(before, after, key.0, tx.user_id),
+    )
+    kept_stretches = tx.keeps_rule("only the runner can change what's private", only_own_stretches)
+    proved require kept_stretches
 
     only_loggers = entries.all_changes(
       before.entries,

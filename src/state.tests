@@ -2,6 +2,7 @@
 // rule were weakened or removed.
 import /share/course
 import /share/race_time { march }
+import /share/span { span_of }
 import ./helpers { sighting, terms_for }
 import ./model/race { RaceDetails }
 
@@ -26,7 +27,12 @@ fn sample_state() -> State {
   }
 
   put_entry(edit sample, "bo", 1, "01 07:00")
+  sample.stretches.insert(("dunes", "night"), night())
   sample
+}
+
+fn night() -> Private<Stretch> {
+  Private("dunes", Stretch { span: span_of("01 20:00", "02 05:00"), reason: "", open_to: [] })
 }
 
 fn put_entry(edit db: State, author_id: Str, marker_id: Int = 2, at: Str = "01 12:00") {
@@ -80,4 +86,11 @@ test "nobody can log a time in someone else's name" {
 test "a time is at a marker, and isn't in the future" {
   expect not is_allowed("ann", db => put_entry(edit db, "ann", marker_id: 4))
   expect not is_allowed("ann", db => put_entry(edit db, "ann", at: "01 12:01"))
+}
+
+test "only the runner can change what's private" {
+  user_id = each("ann", "bo", "mum")
+  expect is_allowed(user_id, db => db.stretches.put(("dunes", "new"), night()))
+    == (user_id == "ann")
+  expect is_allowed(user_id, db => db.stretches.remove(("dunes", "night"))) == (user_id == "ann")
 }

@@ -1,6 +1,7 @@
 // A user's own account.
 import ../../src/account
-import ./layout { Field, Narrow }
+import ./controls { Field }
+import ./layout { Narrow }
 
 view AccountScreen() at "/account" in Narrow {
   live is_staff = await Server.account.is_staff()

@@ -11,6 +11,7 @@ import ./overview_screen
 import ./passes_screen
 import ./people_screen
 import ./reset_screens
+import ./stretches_screen
 import ./sign_in { SignInForm }
 
 // The page's settings, which an ordinary app leaves as they are.

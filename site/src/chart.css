@@ -14,12 +14,13 @@ text { font-size: 12px; fill: var(--muted-foreground) }
 .leg { stroke: var(--primary-text); stroke-width: 3; stroke-linecap: round; border-top: 3px solid var(--primary-text) }
 .gap { stroke-dasharray: 0 7; border-top: 3px dotted var(--primary-text) }
 .estimate { stroke: var(--muted-foreground); stroke-width: 2; stroke-dasharray: 7 6; border-top: 2px dashed }
-.night { --shade: #5f6f9a1c; fill: var(--shade); background: var(--shade) }
+.night, .hidden { --shade: #6f758a1a; fill: var(--shade); background: var(--shade) }
+.hidden { --shade: #8a68f040 }
 
 .legend { display: flex; flex-wrap: wrap; gap: .3rem 1.25rem; margin: 0; padding: 0; list-style: none; font-size: .82rem; color: var(--muted-foreground) }
 .legend li { display: flex; align-items: center; gap: .45rem; margin: 0 }
 .legend i { width: 1.3rem }
-.legend .night { height: .8rem }
+.legend .night, .legend .hidden { height: .8rem }
 
 @media (max-width: 48rem) {
   .chart { padding-inline: 3.1rem .6rem }

@@ -1,6 +1,7 @@
 // Distance against time. It's laid out in percentages, so that its text keeps its size on a phone.
 import /share/course { Km }
 import /share/race_time { RaceTime }
+import /share/span { Span }
 import /share/words
 import /src/model/progress { Progress, Split }
 import /src/races { Setup }
@@ -8,7 +9,7 @@ import ./chart_scale { Scale }
 
 data Point { at: RaceTime, km: Km }
 
-pub view Chart(setup: Setup, progress: Progress) {
+pub view Chart(setup: Setup, progress: Progress, private_spans: List<Span>) {
   live start = setup.details.start
   live points = [Point { at: @start, km: 0.0 }]
     + progress.splits.map(split => Point { at: split.at, km: split.marker.km })
@@ -26,6 +27,9 @@ pub view Chart(setup: Setup, progress: Progress) {
     >
       for (dusk, dawn) in @scale.nights() key dusk {
         <Band scale={@scale} from={dusk} until={dawn} class="night"/>
+      }
+      for hidden in private_spans key hidden.from.minute {
+        <Band scale={@scale} from={hidden.from.minute} until={hidden.until.minute} class="hidden"/>
       }
       <Axes scale={@scale}/>
       <Area scale={@scale} points={@points}/>
@@ -59,6 +63,7 @@ pub view Chart(setup: Setup, progress: Progress) {
       <li><i class="estimate"></i>"At the average pace so far"</li>
     }
     if not @scale.nights().is_empty() { <li><i class="night"></i>"Night"</li> }
+    if not private_spans.is_empty() { <li><i class="hidden"></i>"Private"</li> }
   </ul>
 }
 

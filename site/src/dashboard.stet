@@ -1,12 +1,14 @@
 // How the race is going. The runner and her followers get the same views, of different figures.
 import icons { Icon }
+import /share/span { Span }
 import /src/model/progress { Progress }
 import /src/races { Setup }
 import ./chart { Chart }
 import ./figures { Figures }
 import ./splits_table { SplitsTable }
 
-pub view Dashboard(setup: Setup, progress: Progress) {
+// Only the runner has `private_spans`.
+pub view Dashboard(setup: Setup, progress: Progress, private_spans: List<Span> = []) {
   if progress.splits.is_empty() {
     <div class="empty">
       <Icon name={icons.hourglass}/>
@@ -18,7 +20,7 @@ pub view Dashboard(setup: Setup, progress: Progress) {
       <Figures setup={setup} progress={progress}/>
       <div class="card stack">
         <h2>"Across the course"</h2>
-        <Chart setup={setup} progress={progress}/>
+        <Chart setup={setup} progress={progress} private_spans={private_spans}/>
       </div>
       <div class="card stack">
         <h2>"Marker by marker"</h2>

@@ -1,7 +1,7 @@
 // The forms that log a time and correct one.
 import calls
 import editing { Draft }
-import icons { Icon }
+import icons
 import widgets/dialog
 import widgets/toasts
 import /share/course { Markers }
@@ -10,7 +10,7 @@ import /share/words
 import /src/entries
 import /src/model/entry { Sighting }
 import /src/races { Setup }
-import ./layout { Field, FormButtons }
+import ./controls { Field, FormButtons, IconButton }
 import ./ticking
 
 pub view LogForm(race_id: Text, setup: Setup) {
@@ -63,22 +63,8 @@ pub view EntryActions(race_id: Text, markers: Markers, id: Text, sighting: Sight
     }
   }
 
-  <button
-    class="ghost small icon"
-    aria-label="Correct {label}"
-    data-tip="Correct"
-    on.click={@is_editing = true}
-  >
-    <Icon name={icons.pencil}/>
-  </button>
-  <button
-    class="ghost small icon"
-    aria-label="Remove {label}"
-    data-tip="Remove"
-    on.click={await remove()}
-  >
-    <Icon name={icons.trash_2}/>
-  </button>
+  <IconButton icon={icons.pencil} verb="Correct" object={label} on.click={@is_editing = true}/>
+  <IconButton icon={icons.trash_2} verb="Remove" object={label} on.click={await remove()}/>
   if @is_editing {
     <EntryEditor
       race_id={race_id}

@@ -60,14 +60,3 @@ pub view Shell(children: view()) in Layout {
 
 // For a screen that's mostly one form.
 pub view Narrow(children: view()) in Shell { <main class="flow narrow">children()</main> }
-
-// An input and its label. If what's typed is refused, Stet puts the reason after the label, inside
-// the div.
-pub view Field(label: Str, ...input) {<div><label>{label} <input .../></label></div>}
-
-pub view FormButtons(label: Str, on.cancel) {
-  <footer>
-    <button type="button" on.click={on.cancel()}>"Cancel"</button>
-    <button class="primary">{label}</button>
-  </footer>
-}

@@ -3,7 +3,8 @@ import router
 import /share/race_time { UtcOffset }
 import /share/words
 import /src/races
-import ./layout { Field, FormButtons, Narrow }
+import ./controls { Field, FormButtons }
+import ./layout { Narrow }
 
 view NewRaceScreen() at "/new" in Narrow {
   <title>"New race"</title>

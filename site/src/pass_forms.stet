@@ -6,7 +6,7 @@ import /share/race_time { RaceTime }
 import /share/words
 import /src/model/pass { PassKind, Terms }
 import /src/passes { GivenPass }
-import ./layout { Field, FormButtons }
+import ./controls { Field, FormButtons }
 
 // In minutes.
 const usual_delays: [Int] = [

@@ -6,6 +6,7 @@ import widgets/dialog
 import /share/words
 import /src/passes { GivenPass }
 import /src/races
+import ./controls { IconButton }
 import ./pass_forms { KindBadge, NewPassDialog, PassEditor }
 import ./race_layout { RaceLayout }
 
@@ -76,17 +77,18 @@ view PassCard(race_id: Text, given: GivenPass) {
       </div>
     </dl>
     <div class="row">
-      <button class="ghost small" aria-label="Edit {@terms.name}" on.click={@is_editing = true}>
-        "Edit"
-      </button>
-      <button
-        class="ghost small icon end"
-        aria-label="Take back {@terms.name}"
-        data-tip="Take back"
+      <IconButton
+        icon={icons.pencil}
+        verb="Edit"
+        object={@terms.name}
+        on.click={@is_editing = true}
+      />
+      <IconButton
+        icon={icons.trash_2}
+        verb="Take back"
+        object={@terms.name}
         on.click={await take_back()}
-      >
-        <Icon name={icons.trash_2}/>
-      </button>
+      />
     </div>
     if @is_editing {
       <PassEditor race_id={race_id} given={given} on.close={@is_editing = false}/>

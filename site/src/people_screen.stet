@@ -2,7 +2,8 @@
 import ../../src/account
 import ../../src/people { Person }
 import ../../src/roles { Role }
-import ./layout { Field, Narrow }
+import ./controls { Field }
+import ./layout { Narrow }
 
 view PeopleScreen() at "/people" in Narrow {
   live everyone = await Server.people.list()

@@ -14,6 +14,7 @@ pub view RaceLayout(race_id: Text, children: view()) at "/races/{race_id}" in Sh
       <SectionLink race_id={race_id} section="progress" label="Progress"/>
       <SectionLink race_id={race_id} section="log" label="Log"/>
       <SectionLink race_id={race_id} section="passes" label="Passes"/>
+      <SectionLink race_id={race_id} section="private" label="Private"/>
     </nav>
     children()
   </main>

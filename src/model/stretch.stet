@@ -8,3 +8,8 @@ pub type Reason = Text where it.char_count() <= 80, "Keep it to 80 characters."
 pub data Stretch { span: Span, reason: Reason, open_to: List<Text> }
 
 pub fn Stretch.is_hidden_from(self, pass_id: Str) -> Bool { not @open_to.has(pass_id) }
+
+// For telling the runner what her stretches come to. visibility.stet does the hiding.
+pub fn hidden_spans(stretches: [Stretch], pass_id: Str) -> List<Span> {
+  span.combined(stretches.filter(it => it.is_hidden_from(pass_id)).map(it => it.span))
+}

@@ -1,0 +1,20 @@
+// Small controls that many screens use.
+import icons { Drawing, Icon }
+
+// An input and its label. If what's typed is refused, Stet puts the reason after the label, inside
+// the div.
+pub view Field(label: Str, ...input) {<div><label>{label} <input .../></label></div>}
+
+pub view FormButtons(label: Str, on.cancel) {
+  <footer>
+    <button type="button" on.click={on.cancel()}>"Cancel"</button>
+    <button class="primary">{label}</button>
+  </footer>
+}
+
+// A button on a row or a card. `object` tells a screen reader which one.
+pub view IconButton(icon: Drawing, verb: Str, object: Str, ...button) {
+  <button type="button" class="ghost small icon" aria-label="{verb} {object}" data-tip={verb} ...>
+    <Icon name={icon}/>
+  </button>
+}

@@ -1,0 +1,64 @@
+import test_tabs { css }
+import server/scenarios
+import ./account { joined }
+import ./helpers { give_pass, hide, log_time, new_race, stretch_of }
+import ./main { play }
+
+test "a runner marks overlapping stretches, and is shown what they come to"
+    with scenarios, test_tabs {
+  play(() => {
+    ann = joined("ann")
+    race_id = new_race(ann)
+    for name in ["bo", "mum"] { _ = give_pass(ann, race_id, name, :family) }
+    _ = hide(ann, race_id, "01 20:00", "01 23:00")
+
+    tab = ann.open_tab("/races/{race_id}/private")
+    tab.click("Mark a stretch")
+    tab.type("From", "2027-03-01T22:00")
+    tab.click("bo")
+    tab.click("Keep it private")
+    expect tab.has_text(css("dialog"), "A stretch can't end before it begins.")
+    tab.type("Until", "2027-03-02T05:00")
+    tab.click("Keep it private")
+    expect tab.texts(css(".stretches small"))
+      == ["Medical tent · Hidden from everyone", "Hidden from everyone but bo"]
+    expect tab.texts(css(".combined dt")) == ["bo", "mum"]
+    expect tab.texts(css(".combined dd"))
+      == ["Mon 1 Mar, 20:00 to 23:00", "Mon 1 Mar, 20:00 to Tue 2 Mar, 05:00"]
+
+    tab.click("Edit Mon 1 Mar, 20:00 to 23:00")
+    tab.type("Until", "2027-03-01T21:00")
+    tab.click("Save")
+    tab.click("Remove Mon 1 Mar, 20:00 to 21:00")
+    tab.click("Stop hiding it")
+    expect tab.texts(css(".combined dd"))
+      == ["Nothing is hidden", "Mon 1 Mar, 22:00 to Tue 2 Mar, 05:00"]
+  })
+}
+
+test "the runner's own chart shades what's private, and still uses it" with scenarios, test_tabs {
+  play(() => {
+    ann = joined("ann")
+    race_id = new_race(ann)
+    _ = log_time(ann, race_id, 2, "01 04:00")
+    _ = hide(ann, race_id, "01 02:00", "01 04:00")
+    _ = hide(ann, race_id, "01 03:00", "01 05:00")
+    tab = ann.open_tab("/races/{race_id}/progress")
+    expect tab.attribute(css("rect.hidden"), "x") == "20%"
+    expect tab.attribute(css("rect.hidden"), "width") == "30%"
+    expect tab.count(css(".dot")) == 1
+  })
+}
+
+test "a stretch that was widened on another device isn't removed unseen" with scenarios {
+  play(() => {
+    ann = joined("ann")
+    race_id = new_race(ann)
+    (id, first) = (hide(ann, race_id, "01 02:00", "01 04:00"), stretch_of("01 02:00", "01 04:00"))
+    _ = ann.send(
+      Server.stretches.change(race_id, id, Edit.of(first, stretch_of("01 02:00", "01 08:00")))
+    )
+    expect ann.send(Server.stretches.remove(race_id, id, Seen.of(first))) fails e
+      and e.code == "changed_elsewhere"
+  })
+}
