@@ -27,13 +27,17 @@ h1, h2, h3, p { overflow-wrap: anywhere }
 .banner { display: grid; gap: .3rem; padding: 1.5rem 1.75rem 3rem; border-radius: calc(var(--radius) * 1.6) }
 .banner h1 { font-size: clamp(1.7rem, 4vw, 2.5rem); line-height: 1.1 }
 .eyebrow { font-size: .78rem; font-weight: 600; letter-spacing: .08em; text-transform: uppercase; color: #ffd9a6 }
+.terms { display: flex; align-items: baseline; gap: .6rem; color: var(--muted-foreground) }
 .sections { display: flex; gap: 0 1.5rem; overflow-x: auto; box-shadow: inset 0 -1px var(--border) }
 .sections a { padding: .6rem 0; white-space: nowrap; font-weight: 500; color: var(--muted-foreground); text-decoration: none; border-bottom: 2px solid transparent }
 .sections a:hover { color: var(--foreground) }
 .sections a[aria-current] { color: var(--foreground); border-color: var(--primary) }
 
 /* Cards. */
-.race-card { display: grid; gap: .6rem; align-content: start; color: inherit; text-decoration: none }
+.race-card { display: block; padding: 0; overflow: hidden; color: inherit; text-decoration: none }
+.race-card .sky { --dunes: 2rem; padding: 1.1rem 1.25rem 2.75rem }
+.race-card h2 { font-size: 1.35rem }
+.glance { display: grid; gap: .6rem; padding: 1rem 1.25rem }
 .race-card:hover { border-color: var(--primary) }
 .pass { display: grid; gap: .9rem; align-content: space-between }
 .pass.ended { background: none; border-style: dashed; box-shadow: none }

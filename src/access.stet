@@ -4,16 +4,12 @@ import calls { CallError }
 import server/backend { User }
 import server/private_rows { Private, Reader }
 import /share/race_time { RaceTime }
-import ./model/entry { Entry }
+import ./model/entry { Entry, Sighting }
 import ./model/pass { Pass }
 import ./model/race { Race }
 import ./model/stretch { Stretch }
+import ./model/visibility { Lens }
 import ./state { State }
-
-// The user's races, each with its id.
-pub fn own_races(db: State, user: User) -> List<(Text, Race)> {
-  db.races.all_with_key(it => it.runner, user.id).map(row => (row.key(), row.value()))
-}
 
 // A stranger gets this too, so they can't tell which races exist.
 fn no_such_race() -> CallError {
@@ -34,6 +30,10 @@ pub fn runner(db: State, user: User, race_id: Str) -> Runner {
   race = db.races.get(race_id) else fail no_such_race()
   if race.runner_id != user.id { fail no_such_race() }
   Runner { race_id, race, reader: private_rows.read_as(race_id) }
+}
+
+pub fn own_race_ids(db: State, user: User) -> List<Text> {
+  db.races.all_with_key(it => it.runner, user.id).keys()
 }
 
 // Each pass comes after its holder's address.
@@ -57,17 +57,42 @@ pub fn Runner.stretch(self, db: State, id: Str) -> Stretch {
   opened(stored, @reader)
 }
 
-fn read_entries(db: State, reader: Reader) -> List<Entry> {
-  db.entries.all().under(reader.owner).map(row => opened(row.value(), reader))
+// ## Followers
+
+// The holder of a pass, at `now`. It only gives out the entries that the pass allows.
+pub check Follower {
+  pub readonly race_id: Text,
+  pub readonly race: Race,
+  pub readonly pass: Pass,
+  pub readonly now: RaceTime,
+  reader: Reader,
 }
 
-fn read_stretches(db: State, reader: Reader) -> List<(Text, Stretch)> {
-  db.stretches.all().under(reader.owner).map(row => (row.key().1, opened(row.value(), reader)))
+pub fn follower(db: State, user: User, race_id: Str, now: Moment) -> Follower {
+  claim if succeeds {
+    db.addresses.get(user.id) is some(own_address)
+      and db.passes.get((race_id, own_address)) == result.pass
+      and result.reader.owner == race_id
+  }
+
+  race = db.races.get(race_id) else fail no_such_race()
+  address = db.addresses.get(user.id) else fail no_such_race()
+  pass = db.passes.get((race_id, address)) else fail no_such_race()
+  Follower { race_id, race, pass, now: race.clock(now), reader: private_rows.read_as(race_id) }
 }
 
-// Skipping a stretch that can't be read would show what it hides, so this panics instead.
-fn opened<T: Copy>(stored: Private<T>, reader: Reader) -> T {
-  copy (stored.read(reader) else panic("a race owns the rows that are under its id"))
+pub fn followed_race_ids(db: State, user: User) -> List<Text> {
+  address = db.addresses.get(user.id) else return []
+  db.passes.all_with_key(it => it.address, address).map(row => row.key().0)
+}
+
+// All that this follower's figures may be made from.
+pub fn Follower.sightings(self, db: State) -> List<Sighting> {
+  @lens(db).shared(read_entries(db, @reader).map(entry => entry.sighting))
+}
+
+fn Follower.lens(self, db: State) -> Lens {
+  Lens { pass: @pass, stretches: read_stretches(db, @reader).map(it => it.1), now: @now }
 }
 
 // ## Logging times
@@ -87,4 +112,19 @@ pub fn logger(db: State, user: User, race_id: Str, now: Moment) -> Logger {
 pub fn Logger.entry(self, id: Str) -> Entry {
   @entries.first_where(entry => entry.id == id)
     else fail calls.not_found("That time is no longer in your log.")
+}
+
+// ## Reading private rows
+
+fn read_entries(db: State, reader: Reader) -> List<Entry> {
+  db.entries.all().under(reader.owner).map(row => opened(row.value(), reader))
+}
+
+fn read_stretches(db: State, reader: Reader) -> List<(Text, Stretch)> {
+  db.stretches.all().under(reader.owner).map(row => (row.key().1, opened(row.value(), reader)))
+}
+
+// Skipping a stretch that can't be read would show what it hides, so this panics instead.
+fn opened<T: Copy>(stored: Private<T>, reader: Reader) -> T {
+  copy (stored.read(reader) else panic("a race owns the rows that are under its id"))
 }

@@ -9,6 +9,7 @@ import ./people { invited }
 import ./stretches { StretchDetails }
 import ./passes
 import ./entries
+import ./following
 
 // This fails if a user can see or change what's another's, or use what's only for staff. It finds
 // each export by itself, so keep it when you replace the example. If the app is meant to share
@@ -54,8 +55,11 @@ fn set_up_users(name: Str) -> Customer {
   set_up_passes(user, race_id, name)
   set_up_stretches(user, race_id, name)
   set_up_entries(user, race_id, name)
+  crew = joined("crew-{name}")
+  _ = give_pass(user, race_id, "crew-{name}", :crew)
+  _ = crew.send(Server.following.one(race_id))
   Customer {
-    people: [user],
+    people: [user, crew],
     staff: [copy admin, copy clerk],  // They may see every user's data.
     staff_only: ["/_calls/people/*"],
     refused: [(signed_out, "/_calls/account/my_name"), (clerk, only_for_admins)],

@@ -2,34 +2,37 @@
 import calls
 import server/backend { Tx, User }
 import /share/course { Distance, Markers }
-import ./access
-import ./model/progress { Progress }
+import ./access { Runner }
+import ./model/progress { Progress, Split }
 import ./model/race { Race, RaceDetails }
 import ./state { State }
-
-pub data OwnRace { key id: Text, details: RaceDetails, length: Distance }
-
-// The latest start comes first.
-export query mine(user: User, db: State) -> List<OwnRace> {
-  listed = access.own_races(db, user).map(((id, saved)) => OwnRace {
-    id,
-    details: saved.details,
-    length: course.length(saved.markers),
-  })
-
-  listed.sorted_by(own => -own.details.start.minute)
-}
 
 // All of a race that its runner sets.
 pub data Setup { details: RaceDetails, markers: Markers }
 
+pub fn Setup.new(saved: Race) -> Setup { Setup { details: saved.details, markers: saved.markers } }
+
+pub data OwnRace { key id: Text, setup: Setup, latest: Split? }
+
+// The latest start comes first.
+export query mine(user: User, db: State) -> List<OwnRace> {
+  listed = access.own_race_ids(db, user).map(id => {
+    runner = access.runner(db, user, id)
+    OwnRace { id, setup: Setup(runner.race), latest: progress_of(db, runner).splits.last() }
+  })
+
+  listed.sorted_by(own => -own.setup.details.start.minute)
+}
+
 export query setup(user: User, db: State, race_id: Text) -> Setup {
-  Race { details, markers, .. } = access.runner(db, user, race_id).race
-  Setup { details, markers }
+  Setup(access.runner(db, user, race_id).race)
 }
 
 export query full_progress(user: User, db: State, race_id: Text) -> Progress {
-  runner = access.runner(db, user, race_id)
+  progress_of(db, access.runner(db, user, race_id))
+}
+
+fn progress_of(db: State, runner: Runner) -> Progress {
   progress.measure(runner.race, runner.entries(db).map(it => it.sighting))
 }
 

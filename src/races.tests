@@ -18,7 +18,7 @@ test "a runner joins, and sets up a race" with scenarios, test_tabs {
     tab.type("A marker every (km)", "100")
     tab.click("Create the race")
     tab.visit("/")
-    expect tab.texts(css(".race-card h3")) == ["Dune Dash"]
+    expect tab.texts(css(".race-card h2")) == ["Dune Dash"]
     expect tab.is_visible("250 km · Tue 2 Mar 2027")
   })
 }

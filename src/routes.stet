@@ -4,6 +4,7 @@ import server/http
 import ./account
 import ./account_mail
 import ./entries
+import ./following
 import ./passes
 import ./people
 import ./races
@@ -22,6 +23,7 @@ pub fn config() -> http.Config {
 pub fn add(edit router: backend.Router) {
   account.add_routes(edit router)
   entries.add_routes(edit router)
+  following.add_routes(edit router)
   passes.add_routes(edit router)
   people.add_routes(edit router)
   races.add_routes(edit router)

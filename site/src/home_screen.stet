@@ -1,26 +1,83 @@
-// The first screen, which lists someone's races.
+// The first screen, which lists the races that someone follows and the ones that they run.
 import icons { Icon }
+import /share/course
 import /share/words
-import /src/races { OwnRace }
+import /src/following { FollowedRace }
+import /src/model/progress { Split }
+import /src/races { OwnRace, Setup }
+import ./dunes { Dunes }
 import ./layout { Shell }
 
 view HomeScreen() at "/" in Shell {
   live own_races = await Server.races.mine()
+  live followed_races = await Server.following.all()
 
   <main class="flow">
     <header>
       <h1>"Races"</h1>
       <a class="button primary" href="/new"><Icon name={icons.plus}/>"New race"</a>
     </header>
+    if @own_races.is_empty() and @followed_races.is_empty() { <Welcome/> }
     <div class="cards">
       for own in @own_races { <OwnRaceCard own={own}/> }
+      for followed in @followed_races { <FollowedRaceCard followed={followed}/> }
     </div>
   </main>
 }
 
+view Welcome() {
+  <div class="columns">
+    <div class="empty">
+      <Icon name={icons.footprints}/>
+      <h2>"Running a race?"</h2>
+      <p>"Start a new race, and then give passes to your crew, family and sponsors."</p>
+    </div>
+    <div class="empty">
+      <Icon name={icons.binoculars}/>
+      <h2>"Following someone?"</h2>
+      <p>
+        "Ask them for a pass at the address that you sign in with. Their race will appear here."
+      </p>
+    </div>
+  </div>
+}
+
 view OwnRaceCard(own: OwnRace) {
   <a class="card race-card" href="/races/{own.id}/progress">
-    <h3>{own.details.name}</h3>
-    <p class="muted">"{words.km(own.length)} · {words.day_and_year(own.details.start.date())}"</p>
+    <CardTop eyebrow="Your race" name={own.setup.details.name}/>
+    <Glance setup={own.setup} latest={own.latest}/>
   </a>
+}
+
+view FollowedRaceCard(followed: FollowedRace) {
+  <a class="card race-card" href="/follow/{followed.race_id}">
+    <CardTop eyebrow="Following {followed.runner}" name={followed.name}/>
+    if followed.diary is some(diary) {
+      <Glance setup={diary.setup} latest={diary.progress.splits.last()}/>
+    } else {
+      <p class="glance muted">"Your pass ended on {words.day_and_year(followed.last_day)}."</p>
+    }
+  </a>
+}
+
+view CardTop(eyebrow: Str, name: Str) {
+  <div class="sky"><Dunes/><p class="eyebrow">{eyebrow}</p><h2>{name}</h2></div>
+}
+
+view Glance(setup: Setup, latest: Split?) {
+  live length = course.length(setup.markers)
+
+  <div class="glance">
+    <p class="muted">"{words.km(@length)} · {words.day_and_year(setup.details.start.date())}"</p>
+    <span class="bar">
+      <span style.width="{(latest?.marker.km.units else 0) * 100 / @length.units}%"></span>
+    </span>
+    <p>
+      if latest is some(split) {
+        "{words.km(split.marker.km)} by {words.day_and_time(split.at)}"
+      } else {
+        "No times to show yet"
+      }
+    </p>
+  </div>
 }

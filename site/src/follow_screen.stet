@@ -1,0 +1,49 @@
+// A race, as one follower sees it.
+import icons { Icon }
+import /share/words
+import /src/following { FollowedRace }
+import ./banner { Banner }
+import ./dashboard { Dashboard }
+import ./layout { Shell }
+import ./pass_forms { KindBadge }
+
+view FollowScreen(race_id: Text) at "/follow/{race_id}" in Shell {
+  live followed = await Server.following.one(race_id)
+
+  <title>{@followed.name}</title>
+  <main class="flow"><FollowerView followed={@followed}/></main>
+}
+
+pub view FollowerView(followed: FollowedRace) {
+  live last_day = words.day_and_year(followed.last_day)
+
+  <div class="stack follower-view">
+    if followed.diary is some(diary) {
+      <Banner
+        eyebrow="Following {followed.runner}"
+        details={diary.setup.details}
+        markers={diary.setup.markers}
+      />
+      <p class="terms">
+        <KindBadge kind={followed.kind}/>
+        <span>
+          if followed.delay == 0 {
+            "Your pass has no delay"
+          } else {
+            "Your pass has a delay of {words.duration(followed.delay)}"
+          }
+          ", and its last day is {@last_day}."
+        </span>
+      </p>
+      <Dashboard setup={diary.setup} progress={diary.progress}/>
+    } else {
+      <div class="empty">
+        <Icon name={icons.calendar_x}/>
+        <h1>"Your pass has ended"</h1>
+        <p>
+          "Its last day was {@last_day}. To go on following {followed.name}, ask {followed.runner} to extend it."
+        </p>
+      </div>
+    }
+  </div>
+}
