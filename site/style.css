@@ -59,6 +59,14 @@ h1, h2, h3, p { overflow-wrap: anywhere }
 .bar { display: block; height: .45rem; border-radius: 1rem; background: var(--muted); overflow: hidden }
 .bar > span { display: block; height: 100%; border-radius: inherit; background: var(--primary) }
 
+/* Logging times. */
+@media (min-width: 60rem) {
+  .log-form { grid-template-columns: 1fr 1fr 1.3fr auto; align-items: start; max-width: none }
+  .log-form > hgroup, .log-form > .form-error { grid-column: 1 / -1 }
+  .log-form > button { margin-top: 1.6rem }
+}
+.own-entries > p { margin-block: .5rem 1rem }
+
 /* Private stretches. */
 .combined { display: grid; grid-template-columns: fit-content(40%) 1fr; gap: .9rem 1.25rem; align-items: baseline; margin: 0; overflow-wrap: anywhere }
 .combined dd { display: flex; flex-wrap: wrap; gap: .35rem; margin: 0 }

@@ -65,6 +65,7 @@ pub check Follower {
   pub readonly race: Race,
   pub readonly pass: Pass,
   pub readonly now: RaceTime,
+  address: Text,
   reader: Reader,
 }
 
@@ -78,7 +79,14 @@ pub fn follower(db: State, user: User, race_id: Str, now: Moment) -> Follower {
   race = db.races.get(race_id) else fail no_such_race()
   address = db.addresses.get(user.id) else fail no_such_race()
   pass = db.passes.get((race_id, address)) else fail no_such_race()
-  Follower { race_id, race, pass, now: race.clock(now), reader: private_rows.read_as(race_id) }
+  Follower {
+    race_id,
+    race,
+    pass,
+    now: race.clock(now),
+    address,
+    reader: private_rows.read_as(race_id),
+  }
 }
 
 pub fn followed_race_ids(db: State, user: User) -> List<Text> {
@@ -86,9 +94,25 @@ pub fn followed_race_ids(db: State, user: User) -> List<Text> {
   db.passes.all_with_key(it => it.address, address).map(row => row.key().0)
 }
 
+pub fn Follower.check_current(self) {
+  if not @pass.is_current(@now) {
+    fail calls.forbidden("Your pass has ended. Ask the runner to extend it.")
+  }
+}
+
 // All that this follower's figures may be made from.
 pub fn Follower.sightings(self, db: State) -> List<Sighting> {
   @lens(db).shared(read_entries(db, @reader).map(entry => entry.sighting))
+}
+
+// What crew have typed themselves isn't delayed, so that they can put a slip right.
+pub fn Follower.own_entries(self, db: State) -> List<Entry> {
+  if not @pass.may_log(@now) { return [] }
+  lens = @lens(db)
+  read_entries(db, @reader).filter(entry => {
+    db.addresses.get(entry.author_id) == @address
+      and lens.visibility(entry.sighting.at) is :shared | :delayed
+  })
 }
 
 fn Follower.lens(self, db: State) -> Lens {
@@ -105,8 +129,18 @@ pub check Logger {
 }
 
 pub fn logger(db: State, user: User, race_id: Str, now: Moment) -> Logger {
-  owner = runner(db, user, race_id)
-  Logger { race: owner.race, now: owner.race.clock(now), entries: owner.entries(db) }
+  if db.races.get(race_id)?.runner_id == user.id {
+    owner = runner(db, user, race_id)
+    return Logger { race: owner.race, now: owner.race.clock(now), entries: owner.entries(db) }
+  }
+
+  crew = follower(db, user, race_id, now)
+  crew.check_current()
+  if not crew.pass.may_log(crew.now) {
+    fail calls.forbidden("Only the runner and the crew can log times.")
+  }
+
+  Logger { race: crew.race, now: crew.now, entries: crew.own_entries(db) }
 }
 
 pub fn Logger.entry(self, id: Str) -> Entry {

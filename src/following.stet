@@ -3,12 +3,16 @@ import time
 import server/backend { Now, User }
 import ./access { Follower }
 import ./account
+import ./model/entry { Sighting }
 import ./model/pass { Delay, PassKind, Terms }
 import ./model/progress { Progress }
 import ./races { Setup }
 import ./state { State }
 
-pub data Diary { setup: Setup, progress: Progress }
+pub data OwnEntry { key id: Text, sighting: Sighting }
+
+// Only crew have `own_entries`.
+pub data Diary { setup: Setup, progress: Progress, own_entries: List<OwnEntry> }
 
 // `diary` is none once the pass has ended. What the runner calls its holder isn't sent.
 pub data FollowedRace {
@@ -50,5 +54,6 @@ fn diary_for(db: State, follower: Follower) -> Diary? {
   Diary {
     setup: Setup(follower.race),
     progress: progress.measure(follower.race, follower.sightings(db)),
+    own_entries: follower.own_entries(db).map(it => OwnEntry { id: it.id, sighting: it.sighting }),
   }
 }

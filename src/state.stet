@@ -119,11 +119,15 @@ pub State is saved_state.Stored {
     kept_stretches = tx.keeps_rule("only the runner can change what's private", only_own_stretches)
     proved require kept_stretches
 
-    only_loggers = entries.all_changes(
-      before.entries,
-      (key, _, _) => is_runner(before, after, key.0, tx.user_id),
+    only_loggers = entries.all_changes(before.entries, (key, _, _) => {
+      is_runner(before, after, key.0, tx.user_id)
+        or (key.1 == tx.user_id and is_crew(before, key.0, tx.user_id, tx.now))
+    })
+
+    kept_loggers = tx.keeps_rule(
+      "a time is changed only by the runner, or by its author on the crew",
+      only_loggers,
     )
-    kept_loggers = tx.keeps_rule("only the runner can change the log", only_loggers)
     proved require kept_loggers
 
     in_own_name =
@@ -147,4 +151,12 @@ pub State is saved_state.Stored {
 // The same change may add the race, or remove it.
 fn is_runner(before: State, after: State, race_id: Str, user_id: Str) -> Bool {
   before.races.get(race_id)?.runner_id == user_id or after.races.get(race_id)?.runner_id == user_id
+}
+
+fn is_crew(db: State, race_id: Str, user_id: Str, now: Moment) -> Bool {
+  db.races.get(race_id) is some(its_race)
+    and db.addresses.get(user_id) is some(address)
+    and db.passes.get((race_id, address)) is some(held)
+    and held.terms.kind is :crew
+    and held.is_current(its_race.clock(now))
 }

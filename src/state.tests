@@ -74,9 +74,11 @@ test "only the runner can give, change or take back a pass" {
     == (user_id == "ann")
 }
 
-test "only the runner can change the log" {
-  user_id = each("ann", "mum")
-  expect is_allowed(user_id, db => put_entry(edit db, user_id)) == (user_id == "ann")
+test "a time is changed only by the runner, or by its author on the crew" {
+  user_id = each("ann", "bo", "cy", "di", "mum", "mal")
+  expect is_allowed(user_id, db => put_entry(edit db, user_id)) == (user_id is "ann" | "bo" | "cy")
+  expect is_allowed(user_id, db => db.entries.remove(("dunes", "bo", "first")))
+    == (user_id is "ann" | "bo")
 }
 
 test "nobody can log a time in someone else's name" {

@@ -3,6 +3,7 @@ import icons { Icon }
 import /share/words
 import /src/following { FollowedRace }
 import ./banner { Banner }
+import ./crew_desk { CrewDesk }
 import ./dashboard { Dashboard }
 import ./layout { Shell }
 import ./pass_forms { KindBadge }
@@ -35,6 +36,7 @@ pub view FollowerView(followed: FollowedRace) {
           ", and its last day is {@last_day}."
         </span>
       </p>
+      if followed.kind is :crew { <CrewDesk race_id={followed.race_id} diary={diary}/> }
       <Dashboard setup={diary.setup} progress={diary.progress}/>
     } else {
       <div class="empty">

@@ -1,0 +1,18 @@
+// What a crew pass adds to a follower's screen.
+import /src/following { Diary }
+import ./entry_forms { LogForm }
+import ./entry_table { EntryRow, EntryTable }
+
+pub view CrewDesk(race_id: Text, diary: Diary) {
+  live markers = diary.setup.markers
+  live rows = diary.own_entries.map(own => EntryRow(@markers, own.id, own.sighting))
+
+  <LogForm race_id={race_id} setup={diary.setup}/>
+  <details class="card own-entries">
+    <summary>"Times you've logged ({@rows.size})"</summary>
+    <p class="muted">
+      "A time isn't listed here if it's in a private stretch, or if the runner has changed it. It's still saved."
+    </p>
+    <EntryTable race_id={race_id} markers={@markers} rows={@rows}/>
+  </details>
+}

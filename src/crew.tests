@@ -1,0 +1,140 @@
+// What a crew pass adds, and what it doesn't.
+import calls { Edit, Seen }
+import tasks
+import test_tabs { css }
+import server/scenarios { TestClient, becomes_true, wait }
+import ./account { joined }
+import ./entries
+import ./following { figures, markers_seen_by }
+import ./helpers { give_pass, hide, log_time, new_race, sighting, terms_for }
+import ./main { play }
+import ./passes
+
+// Returns Ann, her race's id, and Bo, who is on her crew with an hour's delay.
+fn race_with_crew() -> (TestClient, Text, TestClient) {
+  ann = joined("ann")
+  race_id = new_race(ann)
+  _ = give_pass(ann, race_id, "bo", :crew, delay: 60)
+  (ann, race_id, joined("bo"))
+}
+
+fn own_count(crew: TestClient, race_id: Str) -> Int {
+  (crew.send(Server.following.one(race_id)).diary else never).own_entries.size
+}
+
+test "crew log a time and can fix it at once, but their figures wait for the delay"
+    with scenarios, test_tabs {
+  play(() => {
+    (ann, race_id, bo) = race_with_crew()
+    (anns_tab, tab) = (ann.open_tab("/races/{race_id}/progress"), bo.open_tab("/follow/{race_id}"))
+    tab.type("Which marker", "Checkpoint 4 (40 km)")
+    tab.click("Log the time")
+    tab.click("Times you've logged (1)")
+    tab.click("Correct Checkpoint 4 on Mon 1 Mar, 09:00")
+    tab.type("Right time", "2027-03-01T08:40")
+    tab.click("Save")
+    expect becomes_true(
+      5s,
+      () => figures(anns_tab) == ["40 km", "Mon 08:40", "13:00 /km", "Mon 10:50"],
+    )
+    expect figures(tab).is_empty()
+  })
+}
+
+test "crew can't change each other's times, or see the runner's correction early" with scenarios {
+  play(() => {
+    (ann, race_id, bo) = race_with_crew()
+    _ = give_pass(ann, race_id, "cy", :crew)
+    (cy, id, typed) = (joined("cy"), log_time(bo, race_id, 1, "01 08:30"), sighting(1, "01 08:30"))
+    correcting = Server.entries.correct(race_id, id, Edit.of(typed, sighting(1, "01 08:45")))
+    expect cy.send(correcting) fails e and e.kind is :not_found
+    expect cy.send(Server.entries.remove(race_id, id, Seen.of(typed))) fails e
+      and e.kind is :not_found
+    expect own_count(bo, race_id) == 1 and own_count(cy, race_id) == 0
+
+    _ = ann.send(correcting)
+    expect own_count(bo, race_id) == 0
+    expect bo.send(correcting) fails e and e.message == "That time is no longer in your log."
+  })
+}
+
+test "the runner doesn't remove or overwrite a time that the crew has just corrected"
+    with scenarios {
+  play(() => {
+    (ann, race_id, bo) = race_with_crew()
+    (id, typed) = (log_time(bo, race_id, 1, "01 08:30"), sighting(1, "01 08:30"))
+    _ = bo.send(Server.entries.correct(race_id, id, Edit.of(typed, sighting(1, "01 01:30"))))
+    expect ann.send(Server.entries.remove(race_id, id, Seen.of(typed))) fails e
+      and e.code == "changed_elsewhere"
+    expect ann.send(
+      Server.entries.correct(race_id, id, Edit.of(typed, sighting(2, "01 08:30")))
+    ) fails e and e.code == "changed_elsewhere"
+  })
+}
+
+test "a private stretch hides even the crew's own times" with scenarios {
+  play(() => {
+    (ann, race_id, bo) = race_with_crew()
+    _ = hide(ann, race_id, "01 01:00", "01 02:00")
+    _ = log_time(bo, race_id, 1, "01 01:30")
+    expect own_count(bo, race_id) == 0 and markers_seen_by(bo, race_id).is_empty()
+    expect ann.send(Server.entries.list(race_id)).size == 1
+  })
+}
+
+test "family and sponsors have no form, and can't log without one" with scenarios, test_tabs {
+  play(() => {
+    (ann, race_id, _) = race_with_crew()
+    _ = give_pass(ann, race_id, "mum", each(:family, :sponsor))
+    mum = joined("mum")
+    expect not mum.open_tab("/follow/{race_id}").is_visible("Log the time")
+    expect log_time(mum, race_id, 1, "01 01:00") fails e
+      and e.message == "Only the runner and the crew can log times."
+  })
+}
+
+test "crew can't log once their pass has ended" with scenarios {
+  play(() => {
+    (_, race_id, bo) = race_with_crew()
+    wait(39h)
+    expect log_time(bo, race_id, 1, "01 01:00") fails e
+      and e.message == "Your pass has ended. Ask the runner to extend it."
+  })
+}
+
+test "a time that's on its way as the pass is taken back isn't saved" with scenarios, test_tabs {
+  play(() => {
+    (ann, race_id, bo) = race_with_crew()
+    tab = bo.open_tab("/follow/{race_id}")
+    tab.type("Which marker", "Finish (50 km)")
+    tab.set_network(:late_request(2s))
+    tab.click("Log the time")
+    pass_id = copy ann.send(Server.passes.list(race_id))[0].id
+    ann.send(Server.passes.take_back(race_id, pass_id, Seen.of(terms_for("bo", :crew, 60))))
+    wait(10s)
+    expect tab.has_text(css("body"), "There's no race here for you.")
+    expect ann.send(Server.entries.list(race_id)).is_empty()
+  })
+}
+
+test "three of the crew log one marker at once, and the earliest time counts" with scenarios {
+  play(() => {
+    simulate(only: [], () => {
+      ann = joined("ann")
+      race_id = new_race(ann)
+      crew = ["bo", "cy", "di"].map(name => {
+        _ = give_pass(ann, race_id, name, :crew)
+        joined(name)
+      })
+
+      replies = tasks.map_index(
+        3,
+        i => crew[i].post_call(Server.entries.log(race_id, sighting(1, "01 01:0{i}"))),
+      )
+      expect replies.all(reply => reply.status() == 200)
+      lines = ann.send(Server.entries.list(race_id))
+      expect lines.size == 3
+      expect lines.filter(line => line.standing is :counted).map(line => line.author) == ["bo"]
+    })
+  })
+}
