@@ -65,7 +65,7 @@ pub check Follower {
   pub readonly race: Race,
   pub readonly pass: Pass,
   pub readonly now: RaceTime,
-  address: Text,
+  holder_id: Text?,
   reader: Reader,
 }
 
@@ -84,7 +84,7 @@ pub fn follower(db: State, user: User, race_id: Str, now: Moment) -> Follower {
     race,
     pass,
     now: race.clock(now),
-    address,
+    holder_id: user.id,
     reader: private_rows.read_as(race_id),
   }
 }
@@ -107,11 +107,12 @@ pub fn Follower.sightings(self, db: State) -> List<Sighting> {
 
 // What crew have typed themselves isn't delayed, so that they can put a slip right.
 pub fn Follower.own_entries(self, db: State) -> List<Entry> {
+  claim every entry in result { entry.author_id == @holder_id }
+
   if not @pass.may_log(@now) { return [] }
   lens = @lens(db)
   read_entries(db, @reader).filter(entry => {
-    db.addresses.get(entry.author_id) == @address
-      and lens.visibility(entry.sighting.at) is :shared | :delayed
+    entry.author_id == @holder_id and lens.visibility(entry.sighting.at) is :shared | :delayed
   })
 }
 

@@ -53,7 +53,7 @@ view FollowedRaceCard(followed: FollowedRace) {
   <a class="card race-card" href="/follow/{followed.race_id}">
     <CardTop eyebrow="Following {followed.runner}" name={followed.name}/>
     if followed.diary is some(diary) {
-      <Glance setup={diary.setup} latest={diary.progress.splits.last()}/>
+      <Glance setup={diary.setup} latest={copy diary.progress.splits.last()}/>
     } else {
       <p class="glance muted">"Your pass ended on {words.day_and_year(followed.last_day)}."</p>
     }
