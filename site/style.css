@@ -42,6 +42,7 @@ h1, h2, h3, p { overflow-wrap: anywhere }
 .pass { display: grid; gap: .9rem; align-content: space-between }
 .pass.ended { background: none; border-style: dashed; box-shadow: none }
 .pass > .row { --gap: .25rem }
+.pass > .row > a { margin-inline-end: auto }
 .holder { display: grid; grid-template-columns: auto 1fr auto; gap: .75rem; align-items: center; overflow-wrap: anywhere }
 .facts { display: flex; flex-wrap: wrap; justify-content: space-between; gap: .5rem 1rem; margin: 0; padding-block: .75rem; border-block: 1px dashed var(--border) }
 .facts dt { font-size: .8rem; color: var(--muted-foreground) }
@@ -70,6 +71,8 @@ h1, h2, h3, p { overflow-wrap: anywhere }
 /* Private stretches. */
 .combined { display: grid; grid-template-columns: fit-content(40%) 1fr; gap: .9rem 1.25rem; align-items: baseline; margin: 0; overflow-wrap: anywhere }
 .combined dd { display: flex; flex-wrap: wrap; gap: .35rem; margin: 0 }
+.preview-bar { padding: .9rem 1.1rem; border: 1px dashed var(--private); border-radius: var(--radius); background: #8a68f018 }
+.preview-bar strong { color: var(--private) }
 .private { padding: .15rem .55rem; border-radius: .4rem; font-size: .85rem; color: var(--private); background: #8a68f022 }
 
 /* Signing in. */

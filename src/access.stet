@@ -8,7 +8,7 @@ import ./model/entry { Entry, Sighting }
 import ./model/pass { Pass }
 import ./model/race { Race }
 import ./model/stretch { Stretch }
-import ./model/visibility { Lens }
+import ./model/visibility { Lens, Visibility }
 import ./state { State }
 
 // A stranger gets this too, so they can't tell which races exist.
@@ -65,7 +65,7 @@ pub check Follower {
   pub readonly race: Race,
   pub readonly pass: Pass,
   pub readonly now: RaceTime,
-  holder_id: Text?,
+  holder_id: Text?,  // none in a preview, if they have no account yet
   reader: Reader,
 }
 
@@ -118,6 +118,26 @@ pub fn Follower.own_entries(self, db: State) -> List<Entry> {
 
 fn Follower.lens(self, db: State) -> Lens {
   Lens { pass: @pass, stretches: read_stretches(db, @reader).map(it => it.1), now: @now }
+}
+
+// ## Previews
+
+pub fn Runner.as_follower(self, db: State, pass_id: Str, now: Moment) -> Follower {
+  (address, pass) = @pass(db, pass_id)
+  Follower {
+    race_id: @race_id,
+    race: @race,
+    pass,
+    now: @race.clock(now),
+    holder_id: db.addresses.find(it => it.address, address).map(found => found.0),
+    reader: @reader,
+  }
+}
+
+// What the pass makes of each entry. It's not for a Follower, who could count the hidden ones.
+pub fn Runner.visibilities(self, db: State, pass_id: Str, now: Moment) -> List<Visibility> {
+  lens = @as_follower(db, pass_id, now).lens(db)
+  @entries(db).map(entry => lens.visibility(entry.sighting.at))
 }
 
 // ## Logging times

@@ -10,6 +10,7 @@ import ./stretches { StretchDetails }
 import ./passes
 import ./entries
 import ./following
+import ./preview
 
 // This fails if a user can see or change what's another's, or use what's only for staff. It finds
 // each export by itself, so keep it when you replace the example. If the app is meant to share
@@ -56,7 +57,7 @@ fn set_up_users(name: Str) -> Customer {
   set_up_stretches(user, race_id, name)
   set_up_entries(user, race_id, name)
   crew = joined("crew-{name}")
-  _ = give_pass(user, race_id, "crew-{name}", :crew)
+  _ = user.send(Server.preview.of_pass(race_id, give_pass(user, race_id, "crew-{name}", :crew)))
   _ = crew.send(Server.following.one(race_id))
   Customer {
     people: [user, crew],

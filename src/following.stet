@@ -36,7 +36,7 @@ export query all(user: User, db: State, now: Now) -> List<FollowedRace> {
   followed.sorted_by(it => -it.last_day.day_number())
 }
 
-fn as_seen_by(db: State, follower: Follower) -> FollowedRace {
+pub fn as_seen_by(db: State, follower: Follower) -> FollowedRace {
   Terms { kind, delay, last_day, .. } = follower.pass.terms
   FollowedRace {
     race_id: follower.race_id,

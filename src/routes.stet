@@ -7,6 +7,7 @@ import ./entries
 import ./following
 import ./passes
 import ./people
+import ./preview
 import ./races
 import ./reset
 import ./state { database }
@@ -26,6 +27,7 @@ pub fn add(edit router: backend.Router) {
   following.add_routes(edit router)
   passes.add_routes(edit router)
   people.add_routes(edit router)
+  preview.add_routes(edit router)
   races.add_routes(edit router)
   reset.add_routes(edit router)
   stretches.add_routes(edit router)

@@ -16,6 +16,12 @@ import ./roles { Role }
 pub type UserName = Text
   where not it.is_blank() and it.char_count() <= 100, "Enter a name of up to 100 characters."
 
+pub data AddressIndexes { address: store.Index<Text> }
+
+pub AddressIndexes is store.Indexes<Text, Text> {
+  fn add_keys(edit self, _user_id: Text, address: Text) { @address.add_unique(address) }
+}
+
 pub data RaceIndexes { runner: store.Index<Text> }
 
 pub RaceIndexes is store.Indexes<Text, Race> {
@@ -33,7 +39,7 @@ pub type State {
   pub names: store.Table<Text, UserName> = store.Table(),
 
   // By user id, the address that they sign in with, which is how their passes are found.
-  pub addresses: store.Table<Text, Text> = store.Table(),
+  pub addresses: store.Table<Text, Text, store.InMemory, AddressIndexes> = store.Table(),
 
   pub races: store.Table<Text, Race, store.InMemory, RaceIndexes> = store.Table(),
 

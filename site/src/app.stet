@@ -11,6 +11,7 @@ import ./new_race_screen
 import ./overview_screen
 import ./passes_screen
 import ./people_screen
+import ./preview_screen
 import ./reset_screens
 import ./stretches_screen
 import ./sign_in { SignInForm }

@@ -15,7 +15,8 @@ view FollowScreen(race_id: Text) at "/follow/{race_id}" in Shell {
   <main class="flow"><FollowerView followed={@followed}/></main>
 }
 
-pub view FollowerView(followed: FollowedRace) {
+// A preview shows the follower's forms too, but they can't be used.
+pub view FollowerView(followed: FollowedRace, is_preview: Bool = false) {
   live last_day = words.day_and_year(followed.last_day)
 
   <div class="stack follower-view">
@@ -36,7 +37,11 @@ pub view FollowerView(followed: FollowedRace) {
           ", and its last day is {@last_day}."
         </span>
       </p>
-      if followed.kind is :crew { <CrewDesk race_id={followed.race_id} diary={diary}/> }
+      if followed.kind is :crew {
+        <fieldset class="stack" disabled={is_preview}>
+          <CrewDesk race_id={followed.race_id} diary={diary}/>
+        </fieldset>
+      }
       <Dashboard setup={diary.setup} progress={diary.progress}/>
     } else {
       <div class="empty">

@@ -77,6 +77,13 @@ view PassCard(race_id: Text, given: GivenPass) {
       </div>
     </dl>
     <div class="row">
+      <a
+        class="button small"
+        href="/preview/{race_id}/{given.id}"
+        aria-label="Preview {@terms.name}"
+      >
+        <Icon name={icons.eye}/>"Preview"
+      </a>
       <IconButton
         icon={icons.pencil}
         verb="Edit"
