@@ -11,6 +11,7 @@ import ./passes
 import ./entries
 import ./following
 import ./preview
+import ./races
 
 // This fails if a user can see or change what's another's, or use what's only for staff. It finds
 // each export by itself, so keep it when you replace the example. If the app is meant to share
@@ -53,6 +54,8 @@ fn set_up_users(name: Str) -> Customer {
   ((clerk, _), (leaver, leaver_id)) =
     (invited("clerk-{name}", :staff), invited("left-{name}", :staff))
   race_id = new_race(user, "{name}'s race")
+  setup = user.send(Server.races.setup(race_id))
+  _ = user.send(Server.races.change(race_id, Edit.of(setup, setup)))
   set_up_passes(user, race_id, name)
   set_up_stretches(user, race_id, name)
   set_up_entries(user, race_id, name)

@@ -1,8 +1,10 @@
 // A runner's own races.
-import calls
+import calls { Edit }
 import server/backend { Tx, User }
 import /share/course { Distance, Markers }
+import /share/words
 import ./access { Runner }
+import ./model/entry { Sighting }
 import ./model/progress { Progress, Split }
 import ./model/race { Race, RaceDetails }
 import ./state { State }
@@ -53,4 +55,33 @@ export mutation create(
   id = state.new_id(edit tx)
   db.races.insert(id, Race { runner_id: user.id, details, markers })
   id
+}
+
+export mutation change(user: User, edit db: State, race_id: Text, edited: Edit<Setup>) -> Setup {
+  runner = access.runner(db, user, race_id)
+  Setup { details, markers } = edited.over(Setup(runner.race))
+  changed = Race { ..runner.race, details, markers: markers.sorted_by(marker => marker.km.units) }
+  for logged in runner.entries(db) { check_still_fits(logged.sighting, runner.race, changed) }
+  db.races.put(race_id, changed)
+  Setup(changed)
+}
+
+fn check_still_fits(sighting: Sighting, saved: Race, changed: Race) {
+  name = saved.marker(sighting.marker_id)?.name else panic("every entry is at a marker")
+  if changed.marker(sighting.marker_id) is none {
+    fail calls.invalid("{name} has a time in the log. Correct or remove that time first.")
+  }
+
+  if sighting.at <= changed.details.start {
+    when = words.day_and_time(sighting.at)
+    fail calls.invalid("The start has to be before the time at {name}, which is {when}.")
+  }
+}
+
+export mutation delete(user: User, edit db: State, race_id: Text) {
+  _ = access.runner(db, user, race_id)
+  for key in db.entries.all().under(race_id).keys() { db.entries.remove(key) }
+  for key in db.stretches.all().under(race_id).keys() { db.stretches.remove(key) }
+  for key in db.passes.all().under(race_id).keys() { db.passes.remove(key) }
+  db.races.remove(race_id)
 }

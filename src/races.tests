@@ -1,6 +1,9 @@
 import test_tabs { css, open_tab }
 import server/scenarios
-import ./account { join_by_form }
+import /share/race_time { march }
+import ./account { join_by_form, joined }
+import ./following
+import ./helpers { give_pass, hide, log_time, new_race }
 import ./main { play }
 
 test "a runner joins, and sets up a race" with scenarios, test_tabs {
@@ -20,5 +23,66 @@ test "a runner joins, and sets up a race" with scenarios, test_tabs {
     tab.visit("/")
     expect tab.texts(css(".race-card h2")) == ["Dune Dash"]
     expect tab.is_visible("250 km · Tue 2 Mar 2027")
+  })
+}
+
+test "a runner renames, moves and adds markers, and her figures follow" with scenarios, test_tabs {
+  play(() => {
+    ann = joined("ann")
+    race_id = new_race(ann)
+    _ = log_time(ann, race_id, 1, "01 02:00")
+    tab = ann.open_tab("/races/{race_id}/course")
+    tab.type("Name of marker 1", "The well")
+    tab.type("Distance of marker 1", "12.5")
+    tab.click("Add a marker")
+    tab.type("Name of marker 6", "First dune")
+    tab.type("Distance of marker 6", "20")
+    tab.click("Save")
+    expect tab.has_text(
+      css("form"),
+      "A course needs 1 to 200 markers, each at a different distance.",
+    )
+    tab.type("Distance of marker 6", "3")
+    tab.click("Save")
+    expect ann.send(Server.races.setup(race_id)).markers[..2].map(it => it.name)
+      == ["First dune", "The well"]
+
+    tab.click("Progress")
+    expect tab.texts(css(".figures .value")) == ["12.5 km", "Mon 02:00", "9:36 /km", "Mon 08:00"]
+  })
+}
+
+test "the course can't be changed out from under a logged time" with scenarios {
+  play(() => {
+    ann = joined("ann")
+    race_id = new_race(ann)
+    seen = ann.send(Server.races.setup(race_id))
+    _ = log_time(ann, race_id, 1, "01 02:00")
+
+    shorter = Setup { ..seen, markers: seen.markers.filter(marker => marker.id != 1) }
+    expect ann.send(Server.races.change(race_id, Edit.of(seen, shorter))) fails e
+      and e.message == "Checkpoint 1 has a time in the log. Correct or remove that time first."
+    later = Setup { ..seen, details: RaceDetails { ..seen.details, start: march("01 02:00") } }
+    expect ann.send(Server.races.change(race_id, Edit.of(seen, later))) fails e
+      and e.message.starts_with("The start has to be before the time at Checkpoint 1")
+  })
+}
+
+test "deleting a race takes it from its followers, and leaves her other races"
+    with scenarios, test_tabs {
+  play(() => {
+    (ann, mum) = (joined("ann"), joined("mum"))
+    race_ids = ["Old", "New"].map(name => new_race(ann, name))
+    for race_id in race_ids {
+      _ = log_time(ann, race_id, 1, "01 02:00")
+      _ = hide(ann, race_id, "01 05:00", "01 06:00", [give_pass(ann, race_id, "mum", :family)])
+    }
+
+    tab = ann.open_tab("/races/{race_ids[0]}/course")
+    tab.click("Delete this race")
+    tab.click("Delete it")
+    expect tab.texts(css(".race-card h2")) == ["New"]
+      and tab.is_visible("10 km by Mon 1 Mar, 02:00")
+    expect mum.send(Server.following.all()).map(it => it.name) == ["New"]
   })
 }

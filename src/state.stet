@@ -141,17 +141,53 @@ pub State is saved_state.Stored {
     kept_authors = tx.keeps_rule("nobody can log a time in someone else's name", in_own_name)
     proved require kept_authors
 
-    are_possible = entries.all_changes(before.entries, (key, _, saved) => {
+    have_come = entries.all_changes(before.entries, (key, _, saved) => {
       stored = saved else return true
       races.get(key.0) is some(its_race)
         and stored.read(private_rows.read_as(key.0)) is some(logged)
-        and (logged.author_id, logged.id) == (key.1, key.2)
-        and its_race.marker(logged.sighting.marker_id) is not none
         and logged.sighting.at <= its_race.clock(tx.now)
     })
 
-    tx.guard_rule("a time is at a marker, and isn't in the future", are_possible)
+    tx.guard_rule("nobody can log a time that hasn't come yet", have_come)
   }
+
+  // These are also tested on the saved rows when a new release starts.
+  fn invariants(before: State, after: State, edit checks: saved_state.Checks) {
+    State { races, passes, entries, stretches, .. } = after
+
+    are_filed = entries.all_changes(before.entries, (key, _, saved) => {
+      stored = saved else return true
+      stored.read(private_rows.read_as(key.0)) is some(logged)
+        and (logged.author_id, logged.id) == (key.1, key.2)
+        and is_at_marker(races.get(key.0), logged)
+    })
+
+    markers_stay = races.all_changes(before.races, (id, _, changed) => {
+      entries.all().under(id).values().all(stored => {
+        stored.read(private_rows.read_as(id)) is some(logged) and is_at_marker(changed, logged)
+      })
+    })
+
+    checks.guard_rule("every entry is at a marker of its race", are_filed and markers_stay)
+
+    have_races = passes.all_changes(
+      before.passes,
+      (key, _, saved) => saved is none or races.has(key.0),
+    )
+      and stretches.all_changes(
+        before.stretches,
+        (key, _, saved) => saved is none or (races.has(key.0) and saved?.owner == key.0),
+      )
+    none_left = races.all_changes(before.races, (id, _, _) => {
+      races.has(id) or (passes.count_under(id) == 0 and stretches.count_under(id) == 0)
+    })
+
+    checks.guard_rule("nothing outlives its race", have_races and none_left)
+  }
+}
+
+fn is_at_marker(its_race: Race?, logged: Entry) -> Bool {
+  its_race is some(found) and found.marker(logged.sighting.marker_id) is not none
 }
 
 // The same change may add the race, or remove it.

@@ -85,9 +85,28 @@ test "nobody can log a time in someone else's name" {
   expect not is_allowed(each("ann", "cy"), db => put_entry(edit db, "bo"))
 }
 
-test "a time is at a marker, and isn't in the future" {
-  expect not is_allowed("ann", db => put_entry(edit db, "ann", marker_id: 4))
+test "nobody can log a time that hasn't come yet" {
   expect not is_allowed("ann", db => put_entry(edit db, "ann", at: "01 12:01"))
+}
+
+test "every entry is at a marker of its race" {
+  expect not is_allowed("ann", db => put_entry(edit db, "ann", marker_id: 4))
+
+  (full, removed_id) = (race_of("ann"), each(1, 2))
+  shorter = Race { ..full, markers: full.markers.filter(marker => marker.id != removed_id) }
+  expect is_allowed("ann", db => db.races.put("dunes", shorter)) == (removed_id == 2)
+}
+
+test "nothing outlives its race" {
+  left = each("nothing", "entries", "passes", "stretches")
+  is_deleted = is_allowed("ann", db => {
+    db.races.remove("dunes")
+    if left != "entries" { db.entries.clear() }
+    if left != "passes" { db.passes.clear() }
+    if left != "stretches" { db.stretches.clear() }
+  })
+
+  expect is_deleted == (left == "nothing")
 }
 
 test "only the runner can change what's private" {

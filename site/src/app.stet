@@ -4,6 +4,7 @@ import calls { CallError }
 import site
 import ./layout { Doorway }
 import ./account_screen
+import ./course_screen
 import ./follow_screen
 import ./home_screen
 import ./log_screen

@@ -5,6 +5,7 @@ import /share/words
 import /src/races
 import ./controls { Field, FormButtons }
 import ./layout { Narrow }
+import ./ticking
 
 view NewRaceScreen() at "/new" in Narrow {
   <title>"New race"</title>
@@ -36,9 +37,15 @@ view NewRaceScreen() at "/new" in Narrow {
   </form>
 }
 
+// Each says what it reads now, since that's easier to check than an offset.
 pub view ClockOptions() {
-  for half_hours in -24..=28 {
-    offset = UtcOffset.of(half_hours * 30) else continue
-    <option value={offset}>{words.utc_offset(offset)}</option>
+  for quarters in -48..=56 if quarters % 2 == 0 or odd_offsets.has(quarters * 15) {
+    offset = UtcOffset.of(quarters * 15) else continue
+    <option value={offset}>
+      "{words.utc_offset(offset)} (now {race_time.read_clock(offset, ticking.now).clock_face()})"
+    </option>
   }
 }
+
+// Nepal, Eucla and the Chatham Islands aren't on a half hour.
+const odd_offsets: [Int] = [345, 525, 765, 825]

@@ -43,7 +43,6 @@ fn measure_sorted(race: Race, sightings: [Sighting]) -> Progress {
   }
 }
 
-// A time can come to be before the start, if the runner moves that.
 fn on_course(race: Race, sighting: Sighting) -> Passing? {
   if sighting.at.minute <= race.details.start.minute { return none }
   Passing { marker: try race.marker(sighting.marker_id), at: sighting.at }

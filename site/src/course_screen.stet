@@ -1,0 +1,91 @@
+// Where the runner changes her race and its markers, or deletes it.
+import editing { Draft }
+import icons { Icon }
+import router
+import widgets/dialog
+import widgets/toasts
+import /src/races { Setup }
+import ./controls { Field, IconButton }
+import ./new_race_screen { ClockOptions }
+import ./race_layout { RaceLayout }
+
+view CourseScreen(race_id: Text) at "/races/{race_id}/course" in RaceLayout {
+  live setup = await Server.races.setup(race_id)
+  var draft = Draft.of(@setup)
+
+  <form
+    class="card course"
+    edits={edit @draft}
+    key={race_id}
+    on.submit={
+      await Server.races.change(race_id, form)
+      toasts.show("The course is saved.", kind: :success)
+    }
+  >
+    <h2>"The race"</h2>
+    <Field label="Name of the race" value={edit @draft.details.name} required/>
+    <div class="fields">
+      <Field label="Start" type="datetime-local" value={edit @draft.details.start} required/>
+      <label>
+        "Race clock" <select value={edit @draft.details.utc_offset}><ClockOptions/></select>
+      </label>
+    </div>
+    <hgroup>
+      <h2>"Markers"</h2><p>"They're put in order when you save. The farthest is the finish."</p>
+    </hgroup>
+    <MarkerFields setup={edit @draft}/>
+    <footer>
+      <button type="button" on.click={@draft.markers.add().id.set(Random.below(1 << 50))}>
+        <Icon name={icons.plus}/>"Add a marker"
+      </button>
+      <button class="primary">"Save"</button>
+    </footer>
+  </form>
+  <DeleteRace race_id={race_id} name={@setup.details.name}/>
+}
+
+view MarkerFields(edit setup: Draft<Setup>) {
+  <div class="markers">
+    for i, marker in @setup.markers {
+      <div class="marker">
+        <div>
+          <input aria-label="Name of marker {i + 1}" value={edit @setup.markers[i].name} required/>
+        </div>
+        <div>
+          <span class="input">
+            <input
+              aria-label="Distance of marker {i + 1}"
+              inputmode="decimal"
+              value={edit @setup.markers[i].km}
+              required
+            />
+            "km"
+          </span>
+        </div>
+        <IconButton
+          icon={icons.trash_2}
+          verb="Remove"
+          object="marker {i + 1}"
+          on.click={_ = @setup.markers.remove(i)}
+        />
+      </div>
+    }
+  </div>
+}
+
+view DeleteRace(race_id: Text, name: Text) {
+  fn delete() {
+    detail = "Its times, passes and private stretches go with it. This can't be undone."
+    if await dialog.confirm(
+      "Delete {name}?",
+      detail: detail,
+      accept: "Delete it",
+      is_destructive: true,
+    ) {
+      await Server.races.delete(race_id)
+      router.push("/")
+    }
+  }
+
+  <div><button class="danger" on.click={await delete()}>"Delete this race"</button></div>
+}
