@@ -10,6 +10,7 @@ import ./people
 import ./preview
 import ./races
 import ./reset
+import ./sample
 import ./state { database }
 import ./stretches
 
@@ -30,6 +31,7 @@ pub fn add(edit router: backend.Router) {
   preview.add_routes(edit router)
   races.add_routes(edit router)
   reset.add_routes(edit router)
+  sample.add_routes(edit router)
   stretches.add_routes(edit router)
   backend.add_sign_out(edit router, database)
   router.background(() => account_mail.send_codes(database))

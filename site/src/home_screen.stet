@@ -1,10 +1,12 @@
 // The first screen, which lists the races that someone follows and the ones that they run.
 import icons { Icon }
+import router
 import /share/course
 import /share/words
 import /src/following { FollowedRace }
 import /src/model/progress { Split }
 import /src/races { OwnRace, Setup }
+import /src/sample
 import ./dunes { Dunes }
 import ./layout { Shell }
 
@@ -31,6 +33,14 @@ view Welcome() {
       <Icon name={icons.footprints}/>
       <h2>"Running a race?"</h2>
       <p>"Start a new race, and then give passes to your crew, family and sponsors."</p>
+      <button
+        on.click={
+          id = await Server.sample.create()
+          router.push("/races/{id}/progress")
+        }
+      >
+        "Try a sample race"
+      </button>
     </div>
     <div class="empty">
       <Icon name={icons.binoculars}/>
