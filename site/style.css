@@ -11,7 +11,10 @@
 }
 
 body { background: var(--sand) }
-h1, h2, h3, p { overflow-wrap: anywhere }
+h1, h2, h3, p { margin-block: 0; overflow-wrap: anywhere }
+dialog { text-align: start; white-space: normal }
+dialog:has(.fields) { width: 34rem }
+.narrow > form { max-width: none }
 .account { color: inherit; text-decoration: none }
 
 /* Fields or cards side by side, as many as fit. */
@@ -24,10 +27,11 @@ h1, h2, h3, p { overflow-wrap: anywhere }
 .sky .sun { position: absolute; z-index: -1; right: 9%; bottom: calc(var(--dunes, 4.5rem) * .4); width: var(--dunes, 4.5rem); aspect-ratio: 1; border-radius: 50%; background: #ffd38a; box-shadow: 0 0 4rem 1rem #ffb35c77 }
 
 /* The top of a race's screens. */
-.banner { display: grid; gap: .3rem; padding: 1.5rem 1.75rem 3rem; border-radius: calc(var(--radius) * 1.6) }
+.banner { display: grid; gap: .3rem; padding: 1.5rem 1.75rem 3.25rem; border-radius: calc(var(--radius) * 1.6) }
 .banner h1 { font-size: clamp(1.7rem, 4vw, 2.5rem); line-height: 1.1 }
 .eyebrow { font-size: .78rem; font-weight: 600; letter-spacing: .08em; text-transform: uppercase; color: #ffd9a6 }
 .terms { display: flex; align-items: baseline; gap: .6rem; color: var(--muted-foreground) }
+.outline { display: flex; flex-wrap: wrap; gap: 0 1.25rem }
 .sections { display: flex; gap: 0 1.5rem; overflow-x: auto; box-shadow: inset 0 -1px var(--border) }
 .sections a { padding: .6rem 0; white-space: nowrap; font-weight: 500; color: var(--muted-foreground); text-decoration: none; border-bottom: 2px solid transparent }
 .sections a:hover { color: var(--foreground) }
@@ -37,6 +41,7 @@ h1, h2, h3, p { overflow-wrap: anywhere }
 .race-card { display: block; padding: 0; overflow: hidden; color: inherit; text-decoration: none }
 .race-card .sky { --dunes: 2rem; padding: 1.1rem 1.25rem 2.75rem }
 .race-card h2 { font-size: 1.35rem }
+.welcome > .empty { align-content: start; border: 1px dashed var(--input); border-radius: var(--radius) }
 .glance { display: grid; gap: .6rem; padding: 1rem 1.25rem }
 .race-card:hover { border-color: var(--primary) }
 .pass { display: grid; gap: .9rem; align-content: space-between }
@@ -55,6 +60,10 @@ h1, h2, h3, p { overflow-wrap: anywhere }
 .figures dt, .figures .detail { font-size: .85rem; color: var(--muted-foreground) }
 .figures .value { font: 600 clamp(1.3rem, 2.6vw, 1.9rem) / 1.25 var(--font-heading) }
 .figures > :last-child { --muted-foreground: var(--primary-foreground); color: var(--primary-foreground); background: var(--primary); border-color: transparent }
+
+/* A marker's column sorts by its distance, but reads as a name. */
+:is(.splits, .entries) :is(th, td):first-child { text-align: start }
+:is(.splits, .entries) th:first-child * { flex-direction: row; justify-content: start }
 .pace { display: inline-flex; align-items: center; gap: .6rem }
 .pace .bar { width: 4.5rem }
 .bar { display: block; height: .45rem; border-radius: 1rem; background: var(--muted); overflow: hidden }
@@ -66,14 +75,24 @@ h1, h2, h3, p { overflow-wrap: anywhere }
   .log-form > hgroup, .log-form > .form-error { grid-column: 1 / -1 }
   .log-form > button { margin-top: 1.6rem }
 }
+.row-buttons { display: flex; justify-content: end; gap: .25rem }
+.row-buttons > button { margin: 0 }
+.own-entries { padding-block: .35rem }
 .own-entries > p { margin-block: .5rem 1rem }
 
 /* Private stretches. */
+.stretches :is(small, strong) { white-space: normal }
 .combined { display: grid; grid-template-columns: fit-content(40%) 1fr; gap: .9rem 1.25rem; align-items: baseline; margin: 0; overflow-wrap: anywhere }
 .combined dd { display: flex; flex-wrap: wrap; gap: .35rem; margin: 0 }
 .preview-bar { padding: .9rem 1.1rem; border: 1px dashed var(--private); border-radius: var(--radius); background: #8a68f018 }
 .preview-bar strong { color: var(--private) }
 .private { padding: .15rem .55rem; border-radius: .4rem; font-size: .85rem; color: var(--private); background: #8a68f022 }
+
+/* The course. */
+.course { max-width: 44rem }
+.markers { display: grid; gap: .5rem }
+.marker { display: grid; grid-template-columns: 1fr 6.5rem auto; gap: .5rem; align-items: start }
+.marker input { width: 100%; min-width: 0 }
 
 /* Signing in. */
 .doorway { display: grid; grid-template-columns: 1.2fr 1fr; min-height: 100dvh }

@@ -1,17 +1,24 @@
 // A race's name and outline, at the top of its screens.
 import /share/course { Markers }
+import /share/race_time
 import /share/words
 import /src/model/race { RaceDetails }
 import ./dunes { Dunes }
+import ./ticking
 
 pub view Banner(eyebrow: Str, details: RaceDetails, markers: Markers) {
   live distance = words.km(course.length(markers))
   live clock = words.utc_offset(details.utc_offset)
+  live now = race_time.read_clock(details.utc_offset, ticking.now)
 
   <div class="banner sky">
     <Dunes/>
     <p class="eyebrow">{eyebrow}</p>
     <h1>{details.name}</h1>
-    <p>"{@distance} · Start: {words.day_and_time(details.start)} · All times are {@clock}"</p>
+    <p class="outline">
+      <span>{@distance}</span>
+      <span>"Start: {words.day_and_time(details.start)}"</span>
+      <span>"Race clock: " <time>{words.weekday_and_time(@now)}</time> " ({@clock})"</span>
+    </p>
   </div>
 }

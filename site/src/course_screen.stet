@@ -59,7 +59,7 @@ view MarkerFields(edit setup: Draft<Setup>) {
               value={edit @setup.markers[i].km}
               required
             />
-            "km"
+            <span>"km"</span>
           </span>
         </div>
         <IconButton

@@ -63,8 +63,10 @@ pub view EntryActions(race_id: Text, markers: Markers, id: Text, sighting: Sight
     }
   }
 
-  <IconButton icon={icons.pencil} verb="Correct" object={label} on.click={@is_editing = true}/>
-  <IconButton icon={icons.trash_2} verb="Remove" object={label} on.click={await remove()}/>
+  <div class="row-buttons">
+    <IconButton icon={icons.pencil} verb="Correct" object={label} on.click={@is_editing = true}/>
+    <IconButton icon={icons.trash_2} verb="Remove" object={label} on.click={await remove()}/>
+  </div>
   if @is_editing {
     <EntryEditor
       race_id={race_id}

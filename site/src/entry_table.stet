@@ -31,7 +31,7 @@ pub view EntryTable(
   more_columns: List<Column> = [],
 ) {
   live table =
-    data_table.table(rows, row => row.id, columns(more_columns), default_sort: "-sighting.at,-km")
+    data_table.table(rows, row => row.id, columns(more_columns), default_sort: "-sighting.at")
 
   <data_table.Table table={@table} label="Logged times" empty="No times yet." class="entries">
     view cell(row, field) {
@@ -51,7 +51,7 @@ pub view EntryTable(
       }
     }
   </data_table.Table>
-  if @table.page_count > 1 or rows.size > 25 { <data_table.Footer table={@table}/> }
+  if rows.size > 25 { <data_table.Footer table={@table}/> }
 }
 
 fn columns(more: [Column]) -> List<Column> {

@@ -28,7 +28,7 @@ view HomeScreen() at "/" in Shell {
 }
 
 view Welcome() {
-  <div class="columns">
+  <div class="columns welcome">
     <div class="empty">
       <Icon name={icons.footprints}/>
       <h2>"Running a race?"</h2>

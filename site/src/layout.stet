@@ -9,7 +9,7 @@ import ./dunes { Dunes }
 import ./sign_in { SignInAgain }
 
 // Goes around every screen.
-view Layout(children: view()) {
+pub view Layout(children: view()) {
   <title>"Follow My Desert Race"</title>
   if Server.session_ended { <SignInAgain/> }
 
@@ -21,7 +21,10 @@ view Layout(children: view()) {
 }
 
 // Goes around the screens that need no account.
-pub view Doorway(children: view()) in Layout {
+pub view Outside(children: view()) in Layout { <Doorway>children()</Doorway> }
+
+// The error page can only be in a layout that every screen has, so it draws this itself.
+pub view Doorway(children: view()) {
   <div class="doorway">
     <aside class="sky">
       <Dunes/>
