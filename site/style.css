@@ -88,6 +88,11 @@ dialog:has(.fields) { width: 34rem }
 .preview-bar strong { color: var(--private) }
 .private { padding: .15rem .55rem; border-radius: .4rem; font-size: .85rem; color: var(--private); background: #8a68f022 }
 
+/* Cheers. */
+.cheer { display: grid; gap: 1rem; align-content: space-between }
+.cheer > p { font: italic 1.2rem / 1.45 var(--font-heading); white-space: pre-line }
+.cheer-form, .cheer-form textarea { width: 100%; max-width: none }
+
 /* The course. */
 .course { max-width: 44rem }
 .markers { display: grid; gap: .5rem }
@@ -109,7 +114,7 @@ fieldset[name=code] { display: contents }
 @media (max-width: 48rem) {
   .sky { --dunes: 2.75rem }
   .banner { padding: 1.1rem 1.1rem 3.25rem }
-  .sections { gap: 0 1rem }
+  .sections { gap: 0 .75rem; justify-content: space-between }
   .figures { grid-template-columns: 1fr 1fr; gap: .6rem }
   .doorway { grid-template: auto 1fr / 1fr }
   .doorway > aside { --dunes: 3.5rem; padding: 2rem 1.25rem 5.5rem; font-size: 1rem }

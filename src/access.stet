@@ -4,6 +4,7 @@ import calls { CallError }
 import server/backend { User }
 import server/private_rows { Private, Reader }
 import /share/race_time { RaceTime }
+import ./model/cheer { Cheer }
 import ./model/entry { Entry, Sighting }
 import ./model/pass { Pass }
 import ./model/race { Race }
@@ -55,6 +56,13 @@ pub fn Runner.stretch(self, db: State, id: Str) -> Stretch {
   stored =
     db.stretches.get((@race_id, id)) else fail calls.not_found("That stretch has been removed.")
   opened(stored, @reader)
+}
+
+// Each cheer comes after its sender's id and its own.
+pub fn Runner.cheers(self, db: State) -> List<(Text, Text, Cheer)> {
+  db.cheers.all()
+    .under(@race_id)
+    .map(row => (row.key().1, row.key().2, opened(row.value(), @reader)))
 }
 
 // ## Followers

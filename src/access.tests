@@ -12,6 +12,7 @@ import ./entries
 import ./following
 import ./preview
 import ./races
+import ./cheers
 
 // This fails if a user can see or change what's another's, or use what's only for staff. It finds
 // each export by itself, so keep it when you replace the example. If the app is meant to share
@@ -62,6 +63,7 @@ fn set_up_users(name: Str) -> Customer {
   crew = joined("crew-{name}")
   _ = user.send(Server.preview.of_pass(race_id, give_pass(user, race_id, "crew-{name}", :crew)))
   _ = crew.send(Server.following.one(race_id))
+  crew.send(Server.cheers.send(race_id, "Go, {name}!"))
   Customer {
     people: [user, crew],
     staff: [copy admin, copy clerk],  // They may see every user's data.

@@ -17,7 +17,7 @@ import ./people
 import ./routes
 import ./state { database }
 
-// Only these can look inside a saved entry or private stretch.
+// Only these can look inside a saved entry, private stretch or cheer.
 claim never uses private_rows.read_as except [
   access.runner,
   access.follower,

@@ -83,5 +83,6 @@ export mutation delete(user: User, edit db: State, race_id: Text) {
   for key in db.entries.all().under(race_id).keys() { db.entries.remove(key) }
   for key in db.stretches.all().under(race_id).keys() { db.stretches.remove(key) }
   for key in db.passes.all().under(race_id).keys() { db.passes.remove(key) }
+  for key in db.cheers.all().under(race_id).keys() { db.cheers.remove(key) }
   db.races.remove(race_id)
 }

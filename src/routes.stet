@@ -3,6 +3,7 @@ import server/backend
 import server/http
 import ./account
 import ./account_mail
+import ./cheers
 import ./entries
 import ./following
 import ./passes
@@ -24,6 +25,7 @@ pub fn config() -> http.Config {
 // A file's add_routes serves its queries and mutations.
 pub fn add(edit router: backend.Router) {
   account.add_routes(edit router)
+  cheers.add_routes(edit router)
   entries.add_routes(edit router)
   following.add_routes(edit router)
   passes.add_routes(edit router)

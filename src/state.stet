@@ -6,6 +6,7 @@ import server/members
 import server/private_rows { Private }
 import server/saved_state
 import server/store
+import ./model/cheer { Cheer }
 import ./model/entry { Entry }
 import ./model/pass { Pass }
 import ./model/race { Race }
@@ -51,6 +52,9 @@ pub type State {
 
   // By race id and stretch id. Each row's owner is its race.
   pub stretches: store.Table<(Text, Text), Private<Stretch>> = store.Table(),
+
+  // By race id, sender's id and cheer id. Each row's owner is its race.
+  pub cheers: store.Table<(Text, Text, Text), Private<Cheer>> = store.Table(),
 }
 
 pub State is store.Tables
@@ -93,7 +97,7 @@ pub State is saved_state.Stored {
   // nothing is saved. To add a rule, copy one of these, and test it in state.tests.
   fn rules(before: State, after: State, edit tx: saved_state.Tx) {
     // A new table won't compile until it's listed here. Give it a rule, or write `name: _`.
-    State { names, addresses, races, passes, entries, stretches } = after
+    State { names, addresses, races, passes, entries, stretches, cheers } = after
 
     only_own_name = names.all_changes(before.names, (member_id, _, _) => member_id == tx.user_id)
     tx.guard_rule(
@@ -127,7 +131,8 @@ pub State is saved_state.Stored {
 
     only_loggers = entries.all_changes(before.entries, (key, _, _) => {
       is_runner(before, after, key.0, tx.user_id)
-        or (key.1 == tx.user_id and is_crew(before, key.0, tx.user_id, tx.now))
+        or (key.1 == tx.user_id
+          and current_pass(before, key.0, tx.user_id, tx.now)?.terms.kind == :crew)
     })
 
     kept_loggers = tx.keeps_rule(
@@ -149,11 +154,23 @@ pub State is saved_state.Stored {
     })
 
     tx.guard_rule("nobody can log a time that hasn't come yet", have_come)
+
+    only_own_cheers = cheers.all_changes(before.cheers, (key, _, saved) => {
+      if saved is none {
+        is_runner(before, after, key.0, tx.user_id)
+      } else {
+        key.1 == tx.user_id and current_pass(before, key.0, tx.user_id, tx.now) is not none
+      }
+    })
+
+    kept_cheers =
+      tx.keeps_rule("a cheer is from a follower, and only the runner removes it", only_own_cheers)
+    proved require kept_cheers
   }
 
   // These are also tested on the saved rows when a new release starts.
   fn invariants(before: State, after: State, edit checks: saved_state.Checks) {
-    State { races, passes, entries, stretches, .. } = after
+    State { races, passes, entries, stretches, cheers, .. } = after
 
     are_filed = entries.all_changes(before.entries, (key, _, saved) => {
       stored = saved else return true
@@ -178,8 +195,10 @@ pub State is saved_state.Stored {
         before.stretches,
         (key, _, saved) => saved is none or (races.has(key.0) and saved?.owner == key.0),
       )
+      and cheers.all_changes(before.cheers, (key, _, saved) => saved is none or races.has(key.0))
     none_left = races.all_changes(before.races, (id, _, _) => {
-      races.has(id) or (passes.count_under(id) == 0 and stretches.count_under(id) == 0)
+      races.has(id)
+        or passes.count_under(id) + stretches.count_under(id) + cheers.count_under(id) == 0
     })
 
     checks.guard_rule("nothing outlives its race", have_races and none_left)
@@ -195,10 +214,8 @@ fn is_runner(before: State, after: State, race_id: Str, user_id: Str) -> Bool {
   before.races.get(race_id)?.runner_id == user_id or after.races.get(race_id)?.runner_id == user_id
 }
 
-fn is_crew(db: State, race_id: Str, user_id: Str, now: Moment) -> Bool {
-  db.races.get(race_id) is some(its_race)
-    and db.addresses.get(user_id) is some(address)
-    and db.passes.get((race_id, address)) is some(held)
-    and held.terms.kind is :crew
-    and held.is_current(its_race.clock(now))
+fn current_pass(db: State, race_id: Str, user_id: Str, now: Moment) -> Pass? {
+  its_race = try db.races.get(race_id)
+  held = try db.passes.get((race_id, try db.addresses.get(user_id)))
+  if held.is_current(its_race.clock(now)) { held } else { none }
 }

@@ -28,7 +28,15 @@ fn sample_state() -> State {
 
   put_entry(edit sample, "bo", 1, "01 07:00")
   sample.stretches.insert(("dunes", "night"), night())
+  put_cheer(edit sample, "mum", "first")
   sample
+}
+
+fn put_cheer(edit db: State, sender_id: Str, id: Str = "new") {
+  db.cheers.put(("dunes", sender_id, id), Private("dunes", Cheer {
+    text: "Go!",
+    sent_at: Moment.epoch(),
+  }))
 }
 
 fn night() -> Private<Stretch> {
@@ -98,12 +106,13 @@ test "every entry is at a marker of its race" {
 }
 
 test "nothing outlives its race" {
-  left = each("nothing", "entries", "passes", "stretches")
+  left = each("nothing", "entries", "passes", "stretches", "cheers")
   is_deleted = is_allowed("ann", db => {
     db.races.remove("dunes")
     if left != "entries" { db.entries.clear() }
     if left != "passes" { db.passes.clear() }
     if left != "stretches" { db.stretches.clear() }
+    if left != "cheers" { db.cheers.clear() }
   })
 
   expect is_deleted == (left == "nothing")
@@ -114,4 +123,11 @@ test "only the runner can change what's private" {
   expect is_allowed(user_id, db => db.stretches.put(("dunes", "new"), night()))
     == (user_id == "ann")
   expect is_allowed(user_id, db => db.stretches.remove(("dunes", "night"))) == (user_id == "ann")
+}
+
+test "a cheer is from a follower, and only the runner removes it" {
+  user_id = each("ann", "mum", "di", "mal")
+  expect is_allowed(user_id, db => put_cheer(edit db, user_id)) == (user_id == "mum")
+  expect is_allowed(user_id, db => db.cheers.clear()) == (user_id == "ann")
+  expect not is_allowed(user_id, db => put_cheer(edit db, "bo"))
 }

@@ -4,6 +4,7 @@ import calls { CallError }
 import site
 import ./layout { Doorway, Layout }
 import ./account_screen
+import ./cheers_screen
 import ./course_screen
 import ./follow_screen
 import ./home_screen

@@ -75,7 +75,7 @@ view MarkerFields(edit setup: Draft<Setup>) {
 
 view DeleteRace(race_id: Text, name: Text) {
   fn delete() {
-    detail = "Its times, passes and private stretches go with it. This can't be undone."
+    detail = "Its times, passes, private stretches and cheers go with it. This can't be undone."
     if await dialog.confirm(
       "Delete {name}?",
       detail: detail,

@@ -3,6 +3,7 @@ import icons { Icon }
 import /share/words
 import /src/following { FollowedRace }
 import ./banner { Banner }
+import ./cheers_screen { CheerForm }
 import ./crew_desk { CrewDesk }
 import ./dashboard { Dashboard }
 import ./layout { Shell }
@@ -43,6 +44,9 @@ pub view FollowerView(followed: FollowedRace, is_preview: Bool = false) {
         </fieldset>
       }
       <Dashboard setup={diary.setup} progress={diary.progress}/>
+      <fieldset class="stack" disabled={is_preview}>
+        <CheerForm race_id={followed.race_id} runner={followed.runner}/>
+      </fieldset>
     } else {
       <div class="empty">
         <Icon name={icons.calendar_x}/>

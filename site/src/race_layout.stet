@@ -15,6 +15,7 @@ pub view RaceLayout(race_id: Text, children: view()) at "/races/{race_id}" in Sh
       <SectionLink race_id={race_id} section="log" label="Log"/>
       <SectionLink race_id={race_id} section="passes" label="Passes"/>
       <SectionLink race_id={race_id} section="private" label="Private"/>
+      <SectionLink race_id={race_id} section="cheers" label="Cheers"/>
       <SectionLink race_id={race_id} section="course" label="Course"/>
     </nav>
     children()
