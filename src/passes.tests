@@ -8,7 +8,8 @@ import ./main { play }
 test "a runner gives a pass, changes it, and takes it back" with scenarios, test_tabs {
   play(() => {
     ann = joined("ann")
-    tab = ann.open_tab("/races/{new_race(ann)}/passes")
+    race_id = new_race(ann)
+    tab = ann.open_tab("/races/{race_id}/passes")
     tab.click("Give a pass")
     tab.type("Their email", "Mum@Example.com")
     tab.type("Their name", "Mum")
@@ -19,6 +20,10 @@ test "a runner gives a pass, changes it, and takes it back" with scenarios, test
     tab.click("Give the pass")
     expect tab.is_visible("mum@example.com") and tab.is_visible("Family")
     expect tab.texts(css(".pass dd")) == ["1 h", "Mon 1 Mar 2027", "Hidden"]
+
+    tab.click("Copy an invitation for Mum")
+    expect tab.copied() is some(text)
+      and text.ends_with("/follow/{race_id} and sign in as mum@example.com")
 
     tab.click("Edit Mum")
     tab.type("Delay", "1 h 30 min")

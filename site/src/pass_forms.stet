@@ -41,7 +41,9 @@ pub view NewPassDialog(race_id: Text, start: RaceTime, on.close) {
       }
     >
       <h2>"Give a pass"</h2>
-      <p class="muted">"It will be there when they join or sign in with this address."</p>
+      <p class="muted">
+        "It will be there when they join or sign in with this address. We don't email them, so copy the invitation from their pass."
+      </p>
       <Field label="Their email" name="address" type="email" required autofocus/>
       <TermsFields terms={edit @draft}/>
       <FormButtons label="Give the pass" on.cancel={on.close()}/>

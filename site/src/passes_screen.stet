@@ -1,8 +1,10 @@
 // The runner's list of followers.
 import avatar { Avatar }
+import browser { window }
 import calls
 import icons { Icon }
 import widgets/dialog
+import widgets/toasts
 import /share/words
 import /src/passes { GivenPass }
 import /src/races
@@ -41,6 +43,19 @@ view PassCard(race_id: Text, given: GivenPass) {
   live terms = given.terms
   live decision = calls.deciding_on(@terms)
   var is_editing = false
+
+  // The link is no secret, since it only works for whoever signs in with the address.
+  fn copy_invitation() {
+    link = "{window.location.origin}/follow/{race_id}"
+    if await Clipboard.write("Follow my race at {link} and sign in as {given.address}") {
+      toasts.show(
+        "The invitation is copied. Paste it into a message to {@terms.name}.",
+        kind: :success,
+      )
+    } else {
+      toasts.show("This browser wouldn't copy it. The link is {link}", kind: :error, duration: 0s)
+    }
+  }
 
   fn take_back() {
     detail = "They'll stop seeing this race at once. Any times that they logged will stay."
@@ -84,6 +99,12 @@ view PassCard(race_id: Text, given: GivenPass) {
       >
         <Icon name={icons.eye}/>"Preview"
       </a>
+      <IconButton
+        icon={icons.link}
+        verb="Copy an invitation"
+        object="for {@terms.name}"
+        on.click={await copy_invitation()}
+      />
       <IconButton
         icon={icons.pencil}
         verb="Edit"
