@@ -15,8 +15,7 @@ import ./races
 import ./cheers
 
 // This fails if a user can see or change what's another's, or use what's only for staff. It finds
-// each export by itself, so keep it when you replace the example. If the app is meant to share
-// something, list that here.
+// each export by itself.
 test "each route keeps users apart" with scenarios {
   set_time_limit(5m)
   access_test.run(play, set_up_users, [
@@ -26,8 +25,8 @@ test "each route keeps users apart" with scenarios {
 }
 
 // The test above lets a `:shared` route send anything. This one plays a scene twice, changing only
-// a secret, and fails if any route then sends an outsider something different. Copy it for each
-// thing that your app hides, such as a private title or a bid.
+// a secret, and fails if any route then sends an outsider something different. secrecy.tests does
+// the same for what a runner hides.
 test "only staff can tell what a member's email address is" with scenarios {
   set_time_limit(5m)
   two_worlds.run(play, worlds => {
@@ -52,25 +51,43 @@ const only_for_admins = """
 fn set_up_users(name: Str) -> Customer {
   (user, signed_out, admin) = (joined(name), joined("old-{name}"), signed_in("admin"))
   expect signed_out.post("/_calls/sign_out", "").status() == 204
-  ((clerk, _), (leaver, leaver_id)) =
-    (invited("clerk-{name}", :staff), invited("left-{name}", :staff))
-  race_id = new_race(user, "{name}'s race")
-  setup = user.send(Server.races.setup(race_id))
-  _ = user.send(Server.races.change(race_id, Edit.of(setup, setup)))
-  set_up_passes(user, race_id, name)
-  set_up_stretches(user, race_id, name)
-  set_up_entries(user, race_id, name)
-  crew = joined("crew-{name}")
-  _ = user.send(Server.preview.of_pass(race_id, give_pass(user, race_id, "crew-{name}", :crew)))
-  _ = crew.send(Server.following.one(race_id))
-  crew.send(Server.cheers.send(race_id, "Go, {name}!"))
+  (clerk, _) = invited("clerk-{name}", :staff)
+  race_id = set_up_race(user, name)
+  (crew, _) = set_up_crew(user, race_id, "crew-{name}")
+  (leaver, leavers_pass) = set_up_crew(user, race_id, "left-{name}")
+  taking_back =
+    Server.passes.take_back(race_id, leavers_pass, Seen.of(terms_for("left-{name}", :crew)))
+  (old_clerk, old_clerk_id) = invited("gone-{name}", :staff)
   Customer {
     people: [user, crew],
-    staff: [copy admin, copy clerk],  // They may see every user's data.
+    staff: [copy admin, copy clerk],
     staff_only: ["/_calls/people/*"],
     refused: [(signed_out, "/_calls/account/my_name"), (clerk, only_for_admins)],
-    leavers: [(leaver, admin.new_call(Server.people.set_disabled(leaver_id, true)))],
+    leavers: [
+      (leaver, user.new_call(taking_back)),
+      (old_clerk, admin.new_call(Server.people.set_disabled(old_clerk_id, true))),
+    ],
   }
+}
+
+// Returns them, and their pass's id.
+fn set_up_crew(runner: TestClient, race_id: Str, name: Str) -> (TestClient, Text) {
+  (crew, pass_id) = (joined(name), give_pass(runner, race_id, name, :crew))
+  _ = runner.send(Server.preview.of_pass(race_id, pass_id))
+  _ = crew.send(Server.following.one(race_id))
+  _ = crew.send(Server.following.all())
+  crew.send(Server.cheers.send(race_id, "Go on, from {name}!"))
+  (crew, pass_id)
+}
+
+fn set_up_race(runner: TestClient, name: Str) -> Text {
+  race_id = new_race(runner, "{name}'s race")
+  setup = runner.send(Server.races.setup(race_id))
+  _ = runner.send(Server.races.change(race_id, Edit.of(setup, setup)))
+  set_up_passes(runner, race_id, name)
+  set_up_stretches(runner, race_id, name)
+  set_up_entries(runner, race_id, name)
+  race_id
 }
 
 // The test can't guess arguments that have to agree, so these give it a call of each kind to copy.
