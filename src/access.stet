@@ -50,7 +50,9 @@ pub fn Runner.pass(self, db: State, id: Str) -> (Text, Pass) {
 pub fn Runner.entries(self, db: State) -> List<Entry> { read_entries(db, @reader) }
 
 // Each stretch comes after its id.
-pub fn Runner.stretches(self, db: State) -> List<(Text, Stretch)> { read_stretches(db, @reader) }
+pub fn Runner.stretches(self, db: State) -> List<(Text, Stretch)> {
+  db.stretches.all().under(@race_id).map(row => (row.key().1, opened(row.value(), @reader)))
+}
 
 pub fn Runner.stretch(self, db: State, id: Str) -> Stretch {
   stored =
@@ -110,6 +112,18 @@ pub fn Follower.check_current(self) {
 
 // All that this follower's figures may be made from.
 pub fn Follower.sightings(self, db: State) -> List<Sighting> {
+  // These are about the saved pass and every saved stretch, so none can be missed on the way.
+  claim every shown in result { shown.at.minute + @pass.terms.delay <= @now.minute }
+  claim every id: Text {
+    if db.stretches.get((@reader.owner, id)) is some(stored)
+        and stored.read(@reader) is some(saved)
+        and not saved.open_to.has(@pass.id) {
+      every shown in result {
+        shown.at.minute < saved.span.from.minute or shown.at.minute > saved.span.until.minute
+      }
+    }
+  }
+
   @lens(db).shared(read_entries(db, @reader).map(entry => entry.sighting))
 }
 
@@ -125,7 +139,15 @@ pub fn Follower.own_entries(self, db: State) -> List<Entry> {
 }
 
 fn Follower.lens(self, db: State) -> Lens {
-  Lens { pass: @pass, stretches: read_stretches(db, @reader).map(it => it.1), now: @now }
+  claim result.pass == @pass and result.now == @now
+  claim every id: Text {
+    if db.stretches.get((@reader.owner, id)) is some(row) and row.read(@reader) is some(saved) {
+      any listed in result.stretches { identical(listed, saved) }
+    }
+  }
+
+  rows = db.stretches.all().under(@reader.owner).values()
+  Lens { pass: @pass, stretches: rows.map(stored => opened(stored, @reader)), now: @now }
 }
 
 // ## Previews
@@ -181,10 +203,6 @@ pub fn Logger.entry(self, id: Str) -> Entry {
 
 fn read_entries(db: State, reader: Reader) -> List<Entry> {
   db.entries.all().under(reader.owner).map(row => opened(row.value(), reader))
-}
-
-fn read_stretches(db: State, reader: Reader) -> List<(Text, Stretch)> {
-  db.stretches.all().under(reader.owner).map(row => (row.key().1, opened(row.value(), reader)))
 }
 
 // Skipping a stretch that can't be read would show what it hides, so this panics instead.

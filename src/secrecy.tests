@@ -1,5 +1,4 @@
-// Most of these play a scene twice, with a secret and without it. The follower then tries every
-// export, and the test fails if any answer differs by a byte.
+// What followers can find out, if they call the server themselves.
 import calls { Edit, Seen }
 import server/scenarios { Reply, TestClient }
 import server/two_worlds
@@ -18,29 +17,26 @@ import ./stretches
 
 with scenarios
 
-type Secret = delayed_time | private_time | private_contradiction | stretch | other_pass
-
-fn make_secret(ann: TestClient, race_id: Str, secret: Secret) -> Reply {
-  match secret {
-    :delayed_time => ann.post_call(Server.entries.log(race_id, sighting(5, "01 08:55")))
-    :private_time => ann.post_call(Server.entries.log(race_id, sighting(3, "01 04:00")))
-    :private_contradiction => ann.post_call(Server.entries.log(race_id, sighting(4, "01 03:10")))
-    :stretch => ann.post_call(Server.stretches.add(race_id, stretch_of("01 06:00", "01 07:00")))
-    :other_pass =>
-      ann.post_call(Server.passes.give(race_id, address_of("ex"), terms_for("ex", :family)))
-  }
+// These are a delayed time, a private one, a private one that contradicts a shared one, a stretch
+// with no times in it, and someone else's pass.
+fn make_secrets(ann: TestClient, race_id: Str) -> Reply {
+  _ = log_time(ann, race_id, 5, "01 08:55")
+  _ = log_time(ann, race_id, 3, "01 04:00")
+  _ = log_time(ann, race_id, 4, "01 03:10")
+  _ = hide(ann, race_id, "01 06:00", "01 07:00")
+  ann.post_call(Server.passes.give(race_id, address_of("pal"), terms_for("pal", :family)))
 }
 
-// Bo is on the crew, since they can do the most.
+// This plays the scene with the secrets and without them. Bo then tries every export, and it fails
+// if any answer differs by a byte. Bo is on the crew, since they can do the most.
 test "what a pass doesn't allow changes nothing that its holder is sent" {
   set_time_limit(5m)
-  secret = Secret.all[each(0..Secret.all.size)]
   two_worlds.run(play, worlds => {
     ((ann, race_id), bo) = (race_under_way(), joined("bo"))
     _ = give_pass(ann, race_id, "bo", :crew, delay: 120)
     _ = hide(ann, race_id, "01 03:00", "01 03:45")
     _ = hide(ann, race_id, "01 03:30", "01 04:00")
-    _ = worlds.secretly(owner: ann, outsiders: [bo], () => make_secret(ann, race_id, secret))
+    _ = worlds.secretly(owner: ann, outsiders: [bo], () => make_secrets(ann, race_id))
     probe(bo, race_id)
   })
 }

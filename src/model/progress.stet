@@ -24,6 +24,11 @@ pub fn measure(race: Race, sightings: [Sighting]) -> Progress {
       and result.splits[i].at.minute > result.splits[i - 1].at.minute
   }
 
+  // She's never expected to finish before a time when she was still on the course.
+  claim if result.finish is :estimated(expected) {
+    result.splits.last() is some(latest) and expected.minute >= latest.at.minute
+  }
+
   measure_sorted(race, sightings.sorted())
 }
 
