@@ -9,6 +9,8 @@ import ./model/progress { Progress, Split }
 import ./model/race { Race, RaceDetails }
 import ./state { State }
 
+const max_races = 50
+
 // All of a race that its runner sets.
 pub data Setup { details: RaceDetails, markers: Markers }
 
@@ -52,9 +54,16 @@ export mutation create(
     field: "spacing",
   )
 
+  check_room_for_another(db, user)
   id = state.new_id(edit tx)
   db.races.insert(id, Race { runner_id: user.id, details, markers })
   id
+}
+
+pub fn check_room_for_another(db: State, user: User) {
+  if access.own_race_ids(db, user).size >= max_races {
+    fail calls.invalid("You can keep up to {max_races} races. Delete an old one first.")
+  }
 }
 
 export mutation change(user: User, edit db: State, race_id: Text, edited: Edit<Setup>) -> Setup {

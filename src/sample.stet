@@ -8,6 +8,7 @@ import ./model/entry { Entry, Sighting }
 import ./model/pass { Delay, Pass, PassKind, Terms }
 import ./model/race { Race, RaceDetails }
 import ./model/stretch { Stretch }
+import ./races
 import ./state { State }
 
 // `minutes` is when she passes it, from the start.
@@ -35,6 +36,7 @@ table Holder | title: Str         | kind: PassKind | delay: Delay {
 
 // Returns the new race's id.
 export mutation create(user: User, edit db: State, edit tx: Tx) -> Text {
+  races.check_room_for_another(db, user)
   (race_id, now) = (state.new_id(edit tx), race_time.read_clock(0, tx.now))
   six_yesterday = (now.minute / minutes_a_day - 1) * minutes_a_day + 6 * 60
   start = RaceTime.at_minute(six_yesterday) else panic("the clock is set")
