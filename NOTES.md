@@ -9,7 +9,7 @@
 ## Rules that must always hold
 Who may do what:
 - Anyone may join and start a race, and is then its **runner**. Only she can change its course, its passes and its private stretches. She sees every entry, and can correct or remove any of them.
-- A **follower** is whoever signs in with the address on a pass. **Family** and **sponsors** read, and send cheers that only the runner sees. **Crew** can also log times, and correct or remove their own, until their pass ends.
+- A **follower** is whoever signs in with the address on a pass. **Family** and **sponsors** read, and send cheers that only the runner sees. **Crew** can also log times, and correct or remove their own, until their pass ends. Any follower can hand their pass back.
 - Someone with no pass can't tell that a race exists. That includes the site's staff and admins, who only look after accounts.
 
 What a follower sees:

@@ -73,6 +73,7 @@ pub fn Runner.cheers(self, db: State) -> List<(Text, Text, Cheer)> {
 pub check Follower {
   pub readonly race_id: Text,
   pub readonly race: Race,
+  pub readonly address: Text,
   pub readonly pass: Pass,
   pub readonly now: RaceTime,
   holder_id: Text?,  // none in a preview, if they have no account yet
@@ -92,6 +93,7 @@ pub fn follower(db: State, user: User, race_id: Str, now: Moment) -> Follower {
   Follower {
     race_id,
     race,
+    address,
     pass,
     now: race.clock(now),
     holder_id: user.id,
@@ -157,6 +159,7 @@ pub fn Runner.as_follower(self, db: State, pass_id: Str, now: Moment) -> Followe
   Follower {
     race_id: @race_id,
     race: @race,
+    address,
     pass,
     now: @race.clock(now),
     holder_id: db.addresses.find(it => it.address, address).map(found => found.0),

@@ -36,6 +36,12 @@ export query all(user: User, db: State, now: Now) -> List<FollowedRace> {
   followed.sorted_by(it => -it.last_day.day_number())
 }
 
+// Anyone can give a pass to any address, so its holder has to be able to get rid of it.
+export mutation hand_back(user: User, edit db: State, now: Now, race_id: Text) {
+  address = access.follower(db, user, race_id, now).address
+  db.passes.remove((race_id, address))
+}
+
 pub fn as_seen_by(db: State, follower: Follower) -> FollowedRace {
   Terms { kind, delay, last_day, .. } = follower.pass.terms
   FollowedRace {

@@ -105,3 +105,15 @@ test "nobody follows a race without a pass, not even an admin" with scenarios {
     }
   })
 }
+
+test "a follower hands their pass back, and nobody else's goes" with scenarios, test_tabs {
+  play(() => {
+    (ann, race_id) = race_under_way()
+    for name in ["dad", "mum"] { _ = give_pass(ann, race_id, name, :family) }
+    tab = joined("mum").open_tab("/follow/{race_id}")
+    tab.click("Stop following")
+    tab.click("Hand it back")
+    expect tab.address() == "/" and tab.count(css(".race-card")) == 0
+    expect ann.send(Server.passes.list(race_id)).map(it => it.address) == ["dad@example.com"]
+  })
+}

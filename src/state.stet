@@ -116,10 +116,13 @@ pub State is saved_state.Stored {
     kept_races = tx.keeps_rule("only its runner can change a race", only_own_races)
     proved require kept_races
 
-    only_own_passes =
-      passes.all_changes(before.passes, (key, _, _) => is_runner(before, after, key.0, tx.user_id))
+    only_own_passes = passes.all_changes(before.passes, (key, _, saved) => {
+      is_runner(before, after, key.0, tx.user_id)
+        or (saved is none and before.addresses.get(tx.user_id) == key.1)
+    })
+
     kept_passes =
-      tx.keeps_rule("only the runner can give, change or take back a pass", only_own_passes)
+      tx.keeps_rule("a pass is up to the runner, unless its holder hands it back", only_own_passes)
     proved require kept_passes
 
     only_own_stretches = stretches.all_changes(

@@ -73,13 +73,13 @@ test "nobody can take another address, and its passes" {
   expect not is_allowed("mum", db => db.addresses.put("mum", "bo@example.com"))
 }
 
-test "only the runner can give, change or take back a pass" {
+test "a pass is up to the runner, unless its holder hands it back" {
   user_id = each("ann", "bo", "mum")
   key = ("dunes", each("mum@example.com", "new@example.com"))
   promoted = Pass { id: "mum", terms: terms_for("mum", :crew) }
   expect is_allowed(user_id, db => db.passes.put(key, promoted)) == (user_id == "ann")
   expect is_allowed(user_id, db => db.passes.remove(("dunes", "bo@example.com")))
-    == (user_id == "ann")
+    == (user_id is "ann" | "bo")
 }
 
 test "a time is changed only by the runner, or by its author on the crew" {

@@ -1,5 +1,7 @@
 // A race, as one follower sees it.
 import icons { Icon }
+import router
+import widgets/dialog
 import /share/words
 import /src/following { FollowedRace }
 import ./banner { Banner }
@@ -12,8 +14,19 @@ import ./pass_forms { KindBadge }
 view FollowScreen(race_id: Text) at "/follow/{race_id}" in Shell {
   live followed = await Server.following.one(race_id)
 
+  fn hand_back() {
+    detail = "To follow this race again, you'd need a new one from {@followed.runner}."
+    if await dialog.confirm("Hand your pass back?", detail: detail, accept: "Hand it back") {
+      await Server.following.hand_back(race_id)
+      router.push("/")
+    }
+  }
+
   <title>{@followed.name}</title>
-  <main class="flow"><FollowerView followed={@followed}/></main>
+  <main class="flow">
+    <FollowerView followed={@followed}/>
+    <div><button class="ghost small" on.click={await hand_back()}>"Stop following"</button></div>
+  </main>
 }
 
 // A preview shows the follower's forms too, but they can't be used.
