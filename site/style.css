@@ -11,7 +11,8 @@
 }
 
 body { background: var(--sand) }
-h1, h2, h3, p { margin-block: 0; overflow-wrap: anywhere }
+h1, h2, h3, p { overflow-wrap: anywhere }
+:is(.sky, .holder, .glance, .cheer, .preview-bar) :is(h1, h2, h3, p), form > p { margin-block: 0 }
 dialog { text-align: start; white-space: normal }
 dialog:has(.fields) { width: 34rem }
 .narrow > form { max-width: none }
@@ -39,12 +40,13 @@ dialog:has(.fields) { width: 34rem }
 
 /* Cards. */
 .race-card { display: block; padding: 0; overflow: hidden; color: inherit; text-decoration: none }
-.race-card .sky { --dunes: 2rem; padding: 1.1rem 1.25rem 2.75rem }
+.race-card .sky { --dunes: 2rem; padding: 1.1rem 1.25rem 3.1rem }
 .race-card h2 { font-size: 1.35rem }
 .welcome > .empty { align-content: start; border: 1px dashed var(--input); border-radius: var(--radius) }
 .glance { display: grid; gap: .6rem; padding: 1rem 1.25rem }
 .race-card:hover { border-color: var(--primary) }
 .pass { display: grid; gap: .9rem; align-content: space-between }
+.pass > *, .cheer > * { margin-block: 0 }
 .pass.ended { background: none; border-style: dashed; box-shadow: none }
 .pass > .row { --gap: .25rem }
 .pass > .row > a { margin-inline-end: auto }
@@ -102,7 +104,7 @@ dialog:has(.fields) { width: 34rem }
 /* Signing in. */
 .doorway { display: grid; grid-template-columns: 1.2fr 1fr; min-height: 100dvh }
 .doorway > aside { --dunes: 11rem; display: grid; align-content: center; gap: 1rem; padding: 3rem 10% 14rem; font-size: 1.2rem }
-.doorway .slogan { font: 600 clamp(2rem, 4.5vw, 3.6rem) / 1.1 var(--font-heading) }
+.doorway .slogan { text-wrap: balance; font: 600 clamp(2rem, 4.5vw, 3.6rem) / 1.1 var(--font-heading) }
 .doorway > main { place-self: center; width: min(26rem, 100%); padding: 1.5rem 1rem }
 .signed-out { visibility: hidden }
 .sign-in-again { width: 26rem; border: 0; background: none; box-shadow: none }

@@ -19,7 +19,10 @@ pub view Dashboard(setup: Setup, progress: Progress, private_spans: List<Span> =
     <div class="stack dashboard">
       <Figures setup={setup} progress={progress}/>
       <div class="card stack">
-        <h2>"Across the course"</h2>
+        <hgroup>
+          <h2>"Across the course"</h2>
+          <p>"Times are often logged late or kept private, so a gap needn't mean bad news."</p>
+        </hgroup>
         <Chart setup={setup} progress={progress} private_spans={private_spans}/>
       </div>
       <div class="card stack">

@@ -23,7 +23,8 @@ pub view Layout(children: view()) {
 // Goes around the screens that need no account.
 pub view Outside(children: view()) in Layout { <Doorway>children()</Doorway> }
 
-// The error page can only be in a layout that every screen has, so it draws this itself.
+// This isn't a layout itself, since the sign-in form gets only those of the screen that it
+// replaces.
 pub view Doorway(children: view()) {
   <div class="doorway">
     <aside class="sky">
