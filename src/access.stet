@@ -85,6 +85,8 @@ pub fn follower(db: State, user: User, race_id: Str, now: Moment) -> Follower {
     db.addresses.get(user.id) is some(own_address)
       and db.passes.get((race_id, own_address)) == result.pass
       and result.reader.owner == race_id
+      and db.races.get(race_id) == result.race
+      and result.now == result.race.clock(now)
   }
 
   race = db.races.get(race_id) else fail no_such_race()
@@ -116,6 +118,7 @@ pub fn Follower.check_current(self) {
 pub fn Follower.sightings(self, db: State) -> List<Sighting> {
   // These are about the saved pass and every saved stretch, so none can be missed on the way.
   claim every shown in result { shown.at.minute + @pass.terms.delay <= @now.minute }
+  claim result.is_empty() or @now.minute < (@pass.terms.last_day.day_number() + 1) * 24 * 60
   claim every id: Text {
     if db.stretches.get((@reader.owner, id)) is some(stored)
         and stored.read(@reader) is some(saved)

@@ -6,6 +6,7 @@ import server/members
 import server/private_rows { Private }
 import server/saved_state
 import server/store
+import ./change_rules
 import ./model/cheer { Cheer }
 import ./model/entry { Entry }
 import ./model/pass { Pass }
@@ -82,8 +83,7 @@ pub const store_options: saved_state.Options = saved_state.Options {
   members: members.Options {
     token_transport: :cookie,
     names: :confirmed_emails,
-    // So that an admin who leaves can be removed by another. Any admin can then demote or disable
-    // the rest, so say that in your README.
+    // So that an admin who leaves can be removed by another.
     top_role: Role.admin.rank(),
   },
 }
@@ -96,58 +96,54 @@ pub State is saved_state.Stored {
   // This runs after every change, whichever mutation, job or sign-up made it. If a rule is broken,
   // nothing is saved. To add a rule, copy one of these, and test it in state.tests.
   fn rules(before: State, after: State, edit tx: saved_state.Tx) {
-    // A new table won't compile until it's listed here. Give it a rule, or write `name: _`.
-    State { names, addresses, races, passes, entries, stretches, cheers } = after
+    // A new table won't compile until it's listed here, as a reminder to give it a rule.
+    State { entries, races, names: _, addresses: _, passes: _, stretches: _, cheers: _ } = after
 
-    only_own_name = names.all_changes(before.names, (member_id, _, _) => member_id == tx.user_id)
-    tx.guard_rule(
-      "only staff can set someone else's name",
-      only_own_name or tx.role >= Role.staff.rank(),
+    kept_races = tx.keeps_rule(
+      "only its runner can change a race",
+      change_rules.only_own_races(before, after, tx),
     )
-
-    true_addresses = addresses.all_changes(before.addresses, (id, _, address) => {
-      address is none or address == tx.members.get(id).map(member => address_key(member.name))
-    })
-
-    tx.guard_rule("nobody can take another address, and its passes", true_addresses)
-
-    only_own_races = races.all_old_rows(before.races, saved => saved.runner_id == tx.user_id)
-      and races.all_new_values(before.races, saved => saved.runner_id, id => id == tx.user_id)
-    kept_races = tx.keeps_rule("only its runner can change a race", only_own_races)
     proved require kept_races
 
-    only_own_passes = passes.all_changes(before.passes, (key, _, saved) => {
-      is_runner(before, after, key.0, tx.user_id)
-        or (saved is none and before.addresses.get(tx.user_id) == key.1)
-    })
-
-    kept_passes =
-      tx.keeps_rule("a pass is up to the runner, unless its holder hands it back", only_own_passes)
+    kept_passes = tx.keeps_rule(
+      "a pass is up to the runner, unless its holder hands it back",
+      change_rules.only_own_passes(before, after, tx),
+    )
     proved require kept_passes
 
-    only_own_stretches = stretches.all_changes(
-      before.stretches,
-      (key, _, _) => is_runner(before, after, key.0, tx.user_id),
+    kept_stretches = tx.keeps_rule(
+      "only the runner can change what's private",
+      change_rules.only_own_stretches(before, after, tx),
     )
-    kept_stretches = tx.keeps_rule("only the runner can change what's private", only_own_stretches)
     proved require kept_stretches
 
-    only_loggers = entries.all_changes(before.entries, (key, _, _) => {
-      is_runner(before, after, key.0, tx.user_id)
-        or (key.1 == tx.user_id
-          and current_pass(before, key.0, tx.user_id, tx.now)?.terms.kind == :crew)
-    })
-
-    kept_loggers = tx.keeps_rule(
+    kept_entries = tx.keeps_rule(
       "a time is changed only by the runner, or by its author on the crew",
-      only_loggers,
+      change_rules.only_own_entries(before, after, tx),
     )
-    proved require kept_loggers
+    proved require kept_entries
 
-    in_own_name =
-      entries.all_changes(before.entries, (key, _, saved) => saved is none or key.1 == tx.user_id)
-    kept_authors = tx.keeps_rule("nobody can log a time in someone else's name", in_own_name)
+    kept_authors = tx.keeps_rule(
+      "nobody can log a time in someone else's name",
+      change_rules.only_true_authors(before, after, tx),
+    )
     proved require kept_authors
+
+    kept_cheers = tx.keeps_rule(
+      "a cheer is from a follower, and only the runner removes it",
+      change_rules.only_own_cheers(before, after, tx),
+    )
+    proved require kept_cheers
+
+    tx.guard_rule(
+      "only staff can set someone else's name",
+      change_rules.only_own_name(before, after, tx),
+    )
+
+    tx.guard_rule(
+      "nobody can take another address, and its passes",
+      change_rules.only_true_addresses(before, after, tx),
+    )
 
     have_come = entries.all_changes(before.entries, (key, _, saved) => {
       stored = saved else return true
@@ -157,18 +153,6 @@ pub State is saved_state.Stored {
     })
 
     tx.guard_rule("nobody can log a time that hasn't come yet", have_come)
-
-    only_own_cheers = cheers.all_changes(before.cheers, (key, _, saved) => {
-      if saved is none {
-        is_runner(before, after, key.0, tx.user_id)
-      } else {
-        key.1 == tx.user_id and current_pass(before, key.0, tx.user_id, tx.now) is not none
-      }
-    })
-
-    kept_cheers =
-      tx.keeps_rule("a cheer is from a follower, and only the runner removes it", only_own_cheers)
-    proved require kept_cheers
   }
 
   // These are also tested on the saved rows when a new release starts.
@@ -210,15 +194,4 @@ pub State is saved_state.Stored {
 
 fn is_at_marker(its_race: Race?, logged: Entry) -> Bool {
   its_race is some(found) and found.marker(logged.sighting.marker_id) is not none
-}
-
-// The same change may add the race, or remove it.
-fn is_runner(before: State, after: State, race_id: Str, user_id: Str) -> Bool {
-  before.races.get(race_id)?.runner_id == user_id or after.races.get(race_id)?.runner_id == user_id
-}
-
-fn current_pass(db: State, race_id: Str, user_id: Str, now: Moment) -> Pass? {
-  its_race = try db.races.get(race_id)
-  held = try db.passes.get((race_id, try db.addresses.get(user_id)))
-  if held.is_current(its_race.clock(now)) { held } else { none }
 }
