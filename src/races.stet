@@ -89,9 +89,9 @@ fn check_still_fits(sighting: Sighting, saved: Race, changed: Race) {
 
 export mutation delete(user: User, edit db: State, race_id: Text) {
   _ = access.runner(db, user, race_id)
-  for key in db.entries.all().under(race_id).keys() { db.entries.remove(key) }
-  for key in db.stretches.all().under(race_id).keys() { db.stretches.remove(key) }
-  for key in db.passes.all().under(race_id).keys() { db.passes.remove(key) }
-  for key in db.cheers.all().under(race_id).keys() { db.cheers.remove(key) }
+  _ = db.entries.remove_range(:under(race_id))
+  _ = db.stretches.remove_range(:under(race_id))
+  _ = db.passes.remove_range(:under(race_id))
+  _ = db.cheers.remove_range(:under(race_id))
   db.races.remove(race_id)
 }
