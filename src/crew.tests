@@ -138,3 +138,17 @@ test "three of the crew log one marker at once, and the earliest time counts" wi
     })
   })
 }
+
+test "someone who is taken off the crew waits for their own times too" with scenarios {
+  play(() => {
+    (ann, race_id, bo) = race_with_crew()
+    id = log_time(bo, race_id, 1, "01 08:30")
+    given = copy ann.send(Server.passes.list(race_id))[0]
+    _ = ann.send(
+      Server.passes.change(race_id, given.id, Edit.of(given.terms, terms_for("bo", :family, 60)))
+    )
+    expect own_count(bo, race_id) == 0
+    expect bo.send(Server.entries.remove(race_id, id, Seen.of(sighting(1, "01 08:30")))) fails e
+      and e.kind is :forbidden
+  })
+}

@@ -69,3 +69,19 @@ test "the chart puts each time in its place, and marks a gap" with scenarios, te
     expect tab.texts(css(`text[x="80%"]`)) == ["08:00", "Mon 1"]
   })
 }
+
+test "a pace's bar is against the slowest leg, and a race's against its length"
+    with scenarios, test_tabs {
+  play(() => {
+    tab = dashboard_of([(1, "01 01:00"), (2, "01 05:00")])
+    expect bar_width(tab, "tr:nth-child(1)") == "100%"
+      and bar_width(tab, "tr:nth-child(2)") == "25%"
+    tab.visit("/")
+    expect bar_width(tab, ".race-card") == "40%"
+  })
+}
+
+fn bar_width(tab: BrowserTab, within: Str) -> Text {
+  style = tab.attribute(css("{within} .bar > span"), "style") else ""
+  style.replace("width:", "").replace(";", "").trim()
+}

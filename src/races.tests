@@ -86,3 +86,19 @@ test "deleting a race takes it from its followers, and leaves her other races"
     expect mum.send(Server.following.all()).map(it => it.name) == ["New"]
   })
 }
+
+test "the banner and the forms go by the race's clock, and not the device's"
+    with scenarios, test_tabs {
+  play(() => {
+    ann = joined("ann")
+    tab = ann.open_tab("/races/{new_race(ann)}/course")
+    tab.type("Race clock", "UTC+1 (now 10:00)")
+    tab.click("Save")
+    expect tab.is_visible("Race clock: Mon 10:00 (UTC+1)")
+    tab.click("Log")
+    expect tab.value("Passed at") == "2027-03-01T10:00"
+    tab.click("Private")
+    tab.click("Mark a stretch")
+    expect tab.value("From") == "2027-03-01T10:00" and tab.value("Until") == "2027-03-01T12:00"
+  })
+}
