@@ -17,7 +17,7 @@ What a follower sees:
 - Nobody's figures use a time until their delay has passed since she was there.
 - Nobody sees a time that's in a stretch which is private to them. Overlapping stretches hide their whole combined span.
 - A pass that has ended, or been taken back, shows no times at all.
-- Nobody but the runner sees a private stretch, the reason for it, or someone else's pass.
+- Nobody but the runner is sent a private stretch, the reason for it, a cheer, or someone else's pass.
 - Her preview of a pass shows exactly what its holder sees.
 
 The figures:
@@ -31,3 +31,11 @@ The figures:
 - A private stretch includes its first and last minute. It's hidden from everyone but the passes that she ticks, so it's also hidden from a pass that she gives later.
 - The finish is the farthest marker. The estimate assumes that she keeps her average pace since the start, rests included.
 - If two times for one marker fit equally well, the earlier one counts.
+- A time has to be after the start. So the start can't be moved past a logged time, and a marker that has one can't be removed.
+- Each follower's series is chosen from just the times that they may see, so it can use a time that the runner's leaves out.
+- A marker shows the notes of all its entries that the pass allows. A new pass shows no notes unless she ticks that.
+- A time that the runner corrects becomes hers, and leaves its author's list. Times and cheers stay when a pass is taken back.
+- A follower with a current pass sees the whole course and its start. A gap in their chart looks the same whether a time is hidden or was never logged.
+- Marking a stretch hides its times from then on, but can't take back what someone has already seen.
+- An address has one pass for each race, and its last day can't be set in the past. Giving one sends no mail.
+- The limits are 50 races for a runner, and in a race 200 markers, 500 passes and 200 stretches, with 1,000 times and 200 cheers from each person.
