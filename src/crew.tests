@@ -119,14 +119,14 @@ test "a time that's on its way as the pass is taken back isn't saved" with scena
 
 test "three of the crew log one marker at once, and the earliest time counts" with scenarios {
   play(() => {
-    simulate(only: [], () => {
-      ann = joined("ann")
-      race_id = new_race(ann)
-      crew = ["bo", "cy", "di"].map(name => {
-        _ = give_pass(ann, race_id, name, :crew)
-        joined(name)
-      })
+    ann = joined("ann")
+    race_id = new_race(ann)
+    crew = ["bo", "cy", "di"].map(name => {
+      _ = give_pass(ann, race_id, name, :crew)
+      joined(name)
+    })
 
+    simulate(only: [], () => {
       replies = tasks.map_index(
         3,
         i => crew[i].post_call(Server.entries.log(race_id, sighting(1, "01 01:0{i}"))),
