@@ -4,7 +4,7 @@ A race diary for an ultramarathon. The crew logs the time at each marker, howeve
 
     stet run --watch    # serves it at http://127.0.0.1:8081, with no settings
 
-Create an account, with the code that it prints in place of a mail, and press **Try a sample race**. It needs Node 22.15 or later, and test/full_size.sh needs Python 3.
+Create an account, with the code that it prints in place of a mail, and press **Try a sample race**. A built server only prints its mail if you set SMTP=log. `stet run` and the tests need Node 22.15 or later, and test/full_size.sh needs Python 3.
 
     stet prove --thorough && stet test --thorough --scripts    # what a change has to pass
     stet accept                                                # after the saved types change

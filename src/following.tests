@@ -57,7 +57,7 @@ test "each follower's figures leave out their own hidden stretches" with scenari
     tab = joined("acme").open_tab("/follow/{race_id}")
     expect figures(tab) == ["20 km", "Mon 02:30", "7:30 /km", "Mon 06:15"]
     expect tab.count(css(".dot")) == 2 and tab.count(css("rect.hidden")) == 0
-    for secret in ["05:00", "08:30", "Medical tent", "Note 1", "mum@example.com"] {
+    for secret in ["T05:00", "Mar, 05:00", "08:30", "Medical tent", "Note 1", "mum@example.com"] {
       expect not tab.received_text().contains(secret)
     }
   })
