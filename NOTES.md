@@ -30,7 +30,7 @@ The figures:
 - Every time is typed and shown on the race's clock, which is a fixed offset from UTC. Changing the offset leaves the typed times as they read.
 - A private stretch includes its first and last minute. It's hidden from everyone but the passes that she ticks, so it's also hidden from a pass that she gives later.
 - The finish is the farthest marker. The estimate assumes that she keeps her average pace since the start, rests included.
-- If two times for one marker fit equally well, the earlier one counts.
+- If two series are equally long, the one whose last time is earlier counts, or in the same minute, the one at the farther marker. If they end alike, the time before that decides in the same way, and so on. So if two times for one marker fit equally well, the earlier one counts.
 - A time has to be after the start. So the start can't be moved past a logged time, and a marker that has one can't be removed.
 - Each follower's series is chosen from just the times that they may see, so it can use a time that the runner's leaves out.
 - A marker shows the notes of all its entries that the pass allows. A new pass shows no notes unless she ticks that.
