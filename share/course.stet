@@ -23,6 +23,9 @@ pub fn are_distinct(markers: [Marker]) -> Bool {
 
 // The finish is the farthest marker.
 pub fn length(markers: Markers) -> Distance {
+  claim any marker in markers { marker.km == result }
+  claim every marker in markers { marker.km <= result }
+
   markers.map(marker => marker.km).max() else panic("a course has a marker")
 }
 

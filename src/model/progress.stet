@@ -1,4 +1,5 @@
 // Works out every figure that anyone is shown, from a race and the sightings that they may see.
+import time
 import /share/course { Distance, Marker }
 import /share/race_time { RaceTime }
 import ./entry { Sighting }
@@ -29,6 +30,34 @@ pub fn measure(race: Race, sightings: [Sighting]) -> Progress {
     result.splits.last() is some(latest) and expected.minute >= latest.at.minute
   }
 
+  // There's a split as soon as any time is on the course, and no series of those times is better.
+  claim result.splits.is_empty() == every given in sightings {
+    given.at.minute <= race.details.start.minute
+      or every marker in race.markers { marker.id != given.marker_id }
+  }
+
+  claim every split in result.splits { was_logged(race, sightings, passing_of(split)) }
+  claim every other: List<Passing> {
+    if timeline.moves_forward(other) and (every it in other { was_logged(race, sightings, it) }) {
+      timeline.is_as_good(result.splits.map(it => passing_of(it)), other)
+    }
+  }
+
+  claim has_true_paces(race.details.start, result.splits)
+  claim every split in result.splits { are_notes_at(split.marker, sightings, split.notes) }
+  claim if result.splits.last() is some(latest) {
+    is_true_finish(race, passing_of(latest), result.finish)
+  } else {
+    result.finish is :unknown
+  }
+
+  // Nobody is told that she has finished while a marker is still ahead of her.
+  claim if result.finish is :reached(at) {
+    any split in result.splits {
+      split.at == at and every marker in race.markers { marker.km <= split.marker.km }
+    }
+  }
+
   measure_sorted(race, sightings.sorted())
 }
 
@@ -41,11 +70,20 @@ pub proof fn order_makes_no_difference(race: Race, typed: [Sighting], retyped: [
 }
 
 fn measure_sorted(race: Race, sightings: [Sighting]) -> Progress {
-  series = timeline.longest_forward_series(sightings.filter_map(it => on_course(race, it)))
+  series = timeline.longest_forward_series(passings_in(race, sightings))
   Progress {
     splits: splits_of(race.details.start, series, sightings),
     finish: if series.last() is some(latest) { finish_from(race, latest) } else { :unknown },
   }
+}
+
+fn passings_in(race: Race, sightings: [Sighting]) -> List<Passing> {
+  claim every it in result { was_logged(race, sightings, it) }
+  claim every it: Passing {
+    if was_logged(race, sightings, it) { result.has(it) }
+  }
+
+  sightings.filter_map(it => on_course(race, it))
 }
 
 fn on_course(race: Race, sighting: Sighting) -> Passing? {
@@ -54,6 +92,9 @@ fn on_course(race: Race, sighting: Sighting) -> Passing? {
 }
 
 fn splits_of(start: RaceTime, series: [Passing], sightings: [Sighting]) -> List<Split> {
+  claim result.map(it => passing_of(it)) == series
+  claim every split in result { are_notes_at(split.marker, sightings, split.notes) }
+
   List.filled_by(series.size, i => {
     Passing { marker, at } = series[i]
     average_pace = pace_over(marker.km, at.minute - start.minute)
@@ -68,8 +109,12 @@ fn splits_of(start: RaceTime, series: [Passing], sightings: [Sighting]) -> List<
 }
 
 fn notes_at(marker: Marker, sightings: [Sighting]) -> List<Text> {
+  claim are_notes_at(marker, sightings, result)
+
   var notes = List<Text>()
-  for sighting in sightings {
+  for done, sighting in sightings {
+    invariant are_notes_at(marker, sightings[..done], notes)
+
     note = sighting.note.trim()
     if sighting.marker_id == marker.id and note != "" and not notes.has(note) { notes.push(note) }
   }
@@ -82,6 +127,9 @@ fn pace_over(distance: Distance, minutes: Int) -> Int { nearest(minutes * 600, d
 
 // Her average takes in the rests that she has had so far, so the estimate allows for more of them.
 fn finish_from(race: Race, latest: Passing) -> Finish {
+  proved require race.markers.has(latest.marker) and latest.at.minute > race.details.start.minute
+  claim is_true_finish(race, latest, result)
+
   left = course.length(race.markers) - latest.marker.km
   if left <= 0.0 { return :reached(latest.at) }
 
@@ -91,3 +139,63 @@ fn finish_from(race: Race, latest: Passing) -> Finish {
 }
 
 fn nearest(dividend: Int, divisor: Int) -> Int { (2 * dividend + divisor) / (2 * divisor) }
+
+// ## What the figures mean, written without the helpers that work them out
+
+spec fn passing_of(split: Split) -> Passing { Passing { marker: split.marker, at: split.at } }
+
+spec fn was_logged(race: Race, sightings: [Sighting], passing: Passing) -> Bool {
+  race.markers.has(passing.marker)
+    and passing.at.minute > race.details.start.minute
+    and any given in sightings {
+      given.marker_id == passing.marker.id and given.at == passing.at
+    }
+}
+
+// `value` is the nearest whole number to `dividend / divisor`, with a half rounded up.
+spec fn is_rounded(value: Int, dividend: Int, divisor: Int) -> Bool {
+  -divisor < 2 * (value * divisor - dividend) <= divisor
+}
+
+spec fn is_pace(seconds_a_km: Int, minutes: Int, tenths_of_a_km: Int) -> Bool {
+  is_rounded(seconds_a_km, minutes * 60 * 10, tenths_of_a_km)
+}
+
+spec fn has_true_paces(start: RaceTime, splits: [Split]) -> Bool {
+  every i in 0..splits.size {
+    (minute, tenths) = (splits[i].at.minute, splits[i].marker.km.units)
+    from_minute = if i == 0 { start.minute } else { splits[i - 1].at.minute }
+    from_tenths = if i == 0 { 0 } else { splits[i - 1].marker.km.units }
+    is_pace(splits[i].pace, minute - from_minute, tenths - from_tenths)
+      and is_pace(splits[i].average_pace, minute - start.minute, tenths)
+  }
+}
+
+// They're just the notes that were given for this marker, once each and with no blank one.
+spec fn are_notes_at(marker: Marker, sightings: [Sighting], notes: [Text]) -> Bool {
+  (every note in notes {
+    note != ""
+      and any given in sightings { given.marker_id == marker.id and given.note.trim() == note }
+  })
+    and (every given in sightings {
+      if given.marker_id == marker.id and given.note.trim() != "" { notes.has(given.note.trim()) }
+    })
+    and every i in 0..notes.size {
+      every j in 0..i { notes[j] != notes[i] }
+    }
+}
+
+// An estimate keeps her average pace over the whole course. It's only left out if it would come
+// after the last minute that a clock can show.
+spec fn is_true_finish(race: Race, latest: Passing, finish: Finish) -> Bool {
+  (start, covered) = (race.details.start.minute, latest.marker.km.units)
+  elapsed = latest.at.minute - start
+  any farthest in race.markers {
+    whole = farthest.km.units
+    (every marker in race.markers { marker.km <= farthest.km }) and match finish {
+      :reached(at) => covered == whole and at == latest.at
+      :estimated(at) => covered < whole and is_rounded(at.minute - start, elapsed * whole, covered)
+      :unknown => elapsed * whole > (time.max_millis / 60_000 - start) * covered
+    }
+  }
+}

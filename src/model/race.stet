@@ -8,4 +8,11 @@ pub data Race { runner_id: Text, details: RaceDetails, markers: Markers }
 
 pub fn Race.clock(self, now: Moment) -> RaceTime { race_time.read_clock(@details.utc_offset, now) }
 
-pub fn Race.marker(self, id: Int) -> Marker? { @markers.first_where(marker => marker.id == id) }
+pub fn Race.marker(self, id: Int) -> Marker? {
+  claim if result is some(found) { found.id == id and @markers.has(found) }
+  claim every marker in @markers {
+    if marker.id == id { result == marker }
+  }
+
+  @markers.first_where(marker => marker.id == id)
+}

@@ -35,6 +35,7 @@ pub spec fn is_series_of(series: [Passing], passings: [Passing]) -> Bool {
 pub fn longest_forward_series(passings: [Passing]) -> List<Passing> {
   claim moves_forward(result)
   claim every passing in result { passings.has(passing) }
+  claim result.is_empty() == passings.is_empty()
   claim every other: List<Passing> {
     if is_series_of(other, passings) { is_as_good(result, other) }
   }
