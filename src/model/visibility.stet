@@ -2,6 +2,8 @@
 import /share/race_time { RaceTime }
 import ./entry { Sighting }
 import ./pass { Pass }
+import ./progress
+import ./race { Race }
 import ./stretch { Stretch }
 
 pub type Visibility = shared | delayed | private | pass_ended
@@ -60,6 +62,20 @@ pub proof fn hidden_sighting_changes_nothing(
   require not allows(lens, hidden.at)
   require with_it == earlier + [hidden] + later and without_it == earlier + later
   claim lens.shared(with_it) == lens.shared(without_it)
+}
+
+pub proof fn order_makes_no_difference_to_a_follower(
+  race: Race,
+  lens: Lens,
+  typed: [Sighting],
+  retyped: [Sighting],
+) {
+  require is_permutation(typed, retyped)
+  claim if progress.measure(race, lens.shared(typed)) returns figures {
+    progress.measure(race, lens.shared(retyped)) == figures
+  }
+
+  progress.order_makes_no_difference(race, lens.shared(typed), lens.shared(retyped))
 }
 
 // No minute shows between the start of one stretch and the end of another that overlaps it.
