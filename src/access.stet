@@ -4,6 +4,7 @@ import calls { CallError }
 import server/backend { User }
 import server/private_rows { Private, Reader }
 import /share/race_time { RaceTime }
+import ./allowed
 import ./model/cheer { Cheer }
 import ./model/entry { Entry, Sighting }
 import ./model/pass { Pass }
@@ -23,6 +24,7 @@ fn no_such_race() -> CallError {
 
 // Only this module can make one, so a function that takes one is acting for the race's runner.
 pub check Runner { pub readonly race_id: Text, pub readonly race: Race, reader: Reader }
+  where reader.owner == race_id
 
 pub fn runner(db: State, user: User, race_id: Str) -> Runner {
   claim succeeds == (db.races.get(race_id)?.runner_id == user.id)
@@ -78,7 +80,7 @@ pub check Follower {
   pub readonly now: RaceTime,
   holder_id: Text?,  // none in a preview, if they have no account yet
   reader: Reader,
-}
+} where reader.owner == race_id
 
 pub fn follower(db: State, user: User, race_id: Str, now: Moment) -> Follower {
   claim if succeeds {
@@ -116,6 +118,8 @@ pub fn Follower.check_current(self) {
 
 // All that this follower's figures may be made from.
 pub fn Follower.sightings(self, db: State) -> List<Sighting> {
+  claim result == allowed.sightings(db, @race_id, @pass, @now)
+
   // These are about the saved pass and every saved stretch, so none can be missed on the way.
   claim every shown in result { shown.at.minute + @pass.terms.delay <= @now.minute }
   claim result.is_empty() or @now.minute < (@pass.terms.last_day.day_number() + 1) * 24 * 60
@@ -129,12 +133,35 @@ pub fn Follower.sightings(self, db: State) -> List<Sighting> {
     }
   }
 
-  @lens(db).shared(read_entries(db, @reader).map(entry => entry.sighting))
+  claim @pass.terms.shows_notes or every shown in result { shown.note == "" }
+
+  lens = @lens(db)
+  logged = read_entries(db, @reader).map(entry => entry.sighting)
+  proof filter_same(
+    logged,
+    it => visibility.allows(lens, it.at),
+    it => allowed.is_shared(db, @race_id, @pass, @now, it.at),
+  )
+  lens.shared(logged)
 }
 
 // What crew have typed themselves isn't delayed, so that they can put a slip right.
 pub fn Follower.own_entries(self, db: State) -> List<Entry> {
+  claim result == allowed.own_entries(db, @race_id, @pass, @now, @holder_id)
+
+  // That's no way around a private stretch, or for anyone but current crew.
   claim every entry in result { entry.author_id == @holder_id }
+  claim result.is_empty() or (@pass.terms.kind is :crew and allowed.is_current(@pass, @now))
+  claim every id: Text {
+    if db.stretches.get((@race_id, id)) is some(stored)
+        and stored.read(@reader) is some(saved)
+        and not saved.open_to.has(@pass.id) {
+      every it in result {
+        it.sighting.at.minute < saved.span.from.minute
+          or it.sighting.at.minute > saved.span.until.minute
+      }
+    }
+  }
 
   if not @pass.may_log(@now) { return [] }
   lens = @lens(db)
@@ -149,6 +176,11 @@ fn Follower.lens(self, db: State) -> Lens {
     if db.stretches.get((@reader.owner, id)) is some(row) and row.read(@reader) is some(saved) {
       any listed in result.stretches { identical(listed, saved) }
     }
+  }
+
+  claim every at: RaceTime {
+    result.stretches.any(it => it.is_hidden_from(@pass.id) and it.span.covers(at))
+      == allowed.is_private(db, @race_id, @pass, at)
   }
 
   rows = db.stretches.all().under(@reader.owner).values()
@@ -208,7 +240,22 @@ pub fn Logger.entry(self, id: Str) -> Entry {
 // ## Reading private rows
 
 fn read_entries(db: State, reader: Reader) -> List<Entry> {
-  db.entries.all().under(reader.owner).map(row => opened(row.value(), reader))
+  claim result == allowed.saved_entries(db, reader.owner)
+
+  // That walk takes no entry of another race, and misses none of this one's.
+  claim every entry in result {
+    any key: (Text, Text, Text) {
+      key.0 == reader.owner and db.entries.get(key) is some(stored) and stored.read(reader) == entry
+    }
+  }
+
+  claim every key: (Text, Text, Text) {
+    if key.0 == reader.owner and db.entries.get(key) is some(stored) {
+      any entry in result { stored.read(reader) == entry }
+    }
+  }
+
+  db.entries.all().under(reader.owner).values().map(stored => opened(stored, reader))
 }
 
 // Skipping a stretch that can't be read would show what it hides, so this panics instead.

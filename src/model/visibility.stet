@@ -28,8 +28,15 @@ pub spec fn allows(lens: Lens, at: RaceTime) -> Bool {
     }
 }
 
+// A pass that doesn't show notes gets just the marker and the time.
+pub spec fn as_shown(pass: Pass, logged: Sighting) -> Sighting {
+  if pass.terms.shows_notes { logged } else { Sighting { marker_id: logged.marker_id, at: logged.at } }
+}
+
 // The sightings that this follower's figures may use.
 pub fn Lens.shared(self, sightings: [Sighting]) -> List<Sighting> {
+  claim result == sightings.filter(it => allows(self, it.at)).map(it => as_shown(@pass, it))
+
   // Nothing gets through that shouldn't,
   claim every shown in result { allows(self, shown.at) }
   claim every shown in result { @pass.terms.shows_notes or shown.note == "" }
