@@ -78,11 +78,13 @@ pub check Follower {
   pub readonly address: Text,
   pub readonly pass: Pass,
   pub readonly now: RaceTime,
-  holder_id: Text?,  // none in a preview, if they have no account yet
+  pub readonly holder_id: Text?,  // none in a preview, if they have no account yet
   reader: Reader,
 } where reader.owner == race_id
 
 pub fn follower(db: State, user: User, race_id: Str, now: Moment) -> Follower {
+  claim succeeds == (db.races.has(race_id) and allowed.pass_of(db, user.id, race_id) is not none)
+  claim if succeeds { result.race_id == race_id and result.holder_id == user.id }
   claim if succeeds {
     db.addresses.get(user.id) is some(own_address)
       and db.passes.get((race_id, own_address)) == result.pass
@@ -106,8 +108,12 @@ pub fn follower(db: State, user: User, race_id: Str, now: Moment) -> Follower {
 }
 
 pub fn followed_race_ids(db: State, user: User) -> List<Text> {
+  claim every race_id: Text {
+    if allowed.pass_of(db, user.id, race_id) is not none { result.has(race_id) }
+  }
+
   address = db.addresses.get(user.id) else return []
-  db.passes.all_with_key(it => it.address, address).map(row => row.key().0)
+  db.passes.all_with_key(it => it.address, address).keys().map(key => key.0)
 }
 
 pub fn Follower.check_current(self) {

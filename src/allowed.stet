@@ -7,6 +7,10 @@ import ./model/pass { Pass }
 import ./model/visibility
 import ./state { State }
 
+pub spec fn pass_of(db: State, user_id: Str, race_id: Str) -> Pass? {
+  db.passes.get((race_id, try db.addresses.get(user_id)))
+}
+
 // All that a follower's figures are made from.
 pub spec fn sightings(db: State, race_id: Str, pass: Pass, now: RaceTime) -> [Sighting] {
   saved_entries(db, race_id)

@@ -1,11 +1,14 @@
 // What a follower is sent.
 import time
 import server/backend { Now, User }
+import /share/race_time { RaceTime }
 import ./access { Follower }
 import ./account
+import ./allowed
 import ./model/entry { Sighting }
-import ./model/pass { Delay, PassKind, Terms }
+import ./model/pass { Delay, Pass, PassKind, Terms }
 import ./model/progress { Progress }
+import ./model/race { Race }
 import ./races { Setup }
 import ./state { State }
 
@@ -26,13 +29,27 @@ pub data FollowedRace {
 }
 
 export query one(user: User, db: State, now: Now, race_id: Text) -> FollowedRace {
+  claim succeeds == (db.races.has(race_id) and allowed.pass_of(db, user.id, race_id) is not none)
+  claim if succeeds {
+    result.race_id == race_id and is_for_user(db, user.id, now, result)
+  }
+
   as_seen_by(db, access.follower(db, user, race_id, now))
 }
 
 // The passes that end last come first.
 export query all(user: User, db: State, now: Now) -> List<FollowedRace> {
-  followed =
-    access.followed_race_ids(db, user).map(id => as_seen_by(db, access.follower(db, user, id, now)))
+  claim if succeeds {
+    every sent in result { is_for_user(db, user.id, now, sent) }
+  }
+
+  claim every race_id: Text {
+    if succeeds and allowed.pass_of(db, user.id, race_id) is not none {
+      any sent in result { sent.race_id == race_id }
+    }
+  }
+
+  followed = access.followed_race_ids(db, user).map(id => one(user, db, now, id))
   followed.sorted_by(it => -it.last_day.day_number())
 }
 
@@ -43,6 +60,9 @@ export mutation hand_back(user: User, edit db: State, now: Now, race_id: Text) {
 }
 
 pub fn as_seen_by(db: State, follower: Follower) -> FollowedRace {
+  claim result.race_id == follower.race_id
+  claim is_view(db, follower.race, follower.pass, follower.now, follower.holder_id, result)
+
   Terms { kind, delay, last_day, .. } = follower.pass.terms
   FollowedRace {
     race_id: follower.race_id,
@@ -56,10 +76,56 @@ pub fn as_seen_by(db: State, follower: Follower) -> FollowedRace {
 }
 
 fn diary_for(db: State, follower: Follower) -> Diary? {
+  claim is_diary(
+    db, follower.race_id, follower.race, follower.pass, follower.now, follower.holder_id, result,
+  )
+
   if not follower.pass.is_current(follower.now) { return none }
   Diary {
     setup: Setup(follower.race),
     progress: progress.measure(follower.race, follower.sightings(db)),
     own_entries: follower.own_entries(db).map(it => OwnEntry { id: it.id, sighting: it.sighting }),
   }
+}
+
+// ## All that a follower may be sent
+// These take each record apart, so a new field won't compile until they say what it holds.
+
+spec fn is_for_user(db: State, user_id: Text, now: Moment, sent: FollowedRace) -> Bool {
+  db.races.get(sent.race_id) is some(race)
+    and allowed.pass_of(db, user_id, sent.race_id) is some(pass)
+    and is_view(db, race, pass, race.clock(now), user_id, sent)
+}
+
+spec fn is_view(
+  db: State,
+  race: Race,
+  pass: Pass,
+  now: RaceTime,
+  holder_id: Text?,
+  sent: FollowedRace,
+) -> Bool {
+  FollowedRace { race_id, name, runner, kind, delay, last_day, diary } = sent
+  name == race.details.name
+    and runner == (db.names.get(race.runner_id) else "")
+    and (kind, delay, last_day) == (pass.terms.kind, pass.terms.delay, pass.terms.last_day)
+    and is_diary(db, race_id, race, pass, now, holder_id, diary)
+}
+
+spec fn is_diary(
+  db: State,
+  race_id: Str,
+  race: Race,
+  pass: Pass,
+  now: RaceTime,
+  holder_id: Text?,
+  sent: Diary?,
+) -> Bool {
+  Diary { setup, progress: figures, own_entries } =
+    sent else return not allowed.is_current(pass, now)
+  allowed.is_current(pass, now)
+    and setup == Setup { details: race.details, markers: race.markers }
+    and figures == progress.measure(race, allowed.sightings(db, race_id, pass, now))
+    and own_entries == allowed.own_entries(db, race_id, pass, now, holder_id)
+      .map(it => OwnEntry { id: it.id, sighting: it.sighting })
 }
