@@ -29,6 +29,7 @@ pub check Runner { pub readonly race_id: Text, pub readonly race: Race, reader: 
 pub fn runner(db: State, user: User, race_id: Str) -> Runner {
   claim succeeds == (db.races.get(race_id)?.runner_id == user.id)
   claim if succeeds { result.race_id == race_id and result.reader.owner == race_id }
+  claim if succeeds { db.races.get(race_id) == result.race }
 
   race = db.races.get(race_id) else fail no_such_race()
   if race.runner_id != user.id { fail no_such_race() }
@@ -41,10 +42,14 @@ pub fn own_race_ids(db: State, user: User) -> List<Text> {
 
 // Each pass comes after its holder's address.
 pub fn Runner.passes(self, db: State) -> List<(Text, Pass)> {
-  db.passes.all().under(@race_id).map(row => (row.key().1, row.value()))
+  db.passes.all().under(@race_id).to_list().map(((key, pass)) => (key.1, pass))
 }
 
 pub fn Runner.pass(self, db: State, id: Str) -> (Text, Pass) {
+  claim if succeeds {
+    result.1.id == id and db.passes.get((@race_id, result.0)) == result.1
+  }
+
   @passes(db).first_where(((_, pass)) => pass.id == id)
     else fail calls.not_found("That pass has been taken back.")
 }
@@ -196,6 +201,16 @@ fn Follower.lens(self, db: State) -> Lens {
 // ## Previews
 
 pub fn Runner.as_follower(self, db: State, pass_id: Str, now: Moment) -> Follower {
+  claim if succeeds {
+    (result.race_id, result.race, result.now) == (@race_id, @race, @race.clock(now))
+      and result.pass.id == pass_id
+      and db.passes.get((@race_id, result.address)) == result.pass
+  }
+
+  claim every user_id: Text {
+    if succeeds and db.addresses.get(user_id) == result.address { result.holder_id == user_id }
+  }
+
   (address, pass) = @pass(db, pass_id)
   Follower {
     race_id: @race_id,

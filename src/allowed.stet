@@ -26,7 +26,13 @@ pub spec fn is_shared(db: State, race_id: Str, pass: Pass, now: RaceTime, at: Ra
 }
 
 // What crew can list, with no delay.
-pub spec fn own_entries(db: State, race_id: Str, pass: Pass, now: RaceTime, holder_id: Text?) -> [Entry] {
+pub spec fn own_entries(
+  db: State,
+  race_id: Str,
+  pass: Pass,
+  now: RaceTime,
+  holder_id: Text?,
+) -> [Entry] {
   if pass.terms.kind is not :crew or not is_current(pass, now) { return [] }
   saved_entries(db, race_id).filter(it => {
     it.author_id == holder_id and not is_private(db, race_id, pass, it.sighting.at)
@@ -50,5 +56,8 @@ pub spec fn is_private(db: State, race_id: Str, pass: Pass, at: RaceTime) -> Boo
 pub spec fn saved_entries(db: State, race_id: Str) -> [Entry] {
   opaque
 
-  db.entries.all().under(race_id).values().filter_map(stored => stored.read(private_rows.read_as(race_id)))
+  db.entries.all()
+    .under(race_id)
+    .values()
+    .filter_map(stored => stored.read(private_rows.read_as(race_id)))
 }

@@ -11,6 +11,9 @@ pub data Tally { logged: Int, shared: Int, delayed: Int, private: Int }
 pub data Preview { holder: Text, tally: Tally, seen: FollowedRace }
 
 export query of_pass(user: User, db: State, now: Now, race_id: Text, pass_id: Text) -> Preview {
+  spec is_given = any address: Text { db.passes.get((race_id, address))?.id == pass_id }
+  claim succeeds == (db.races.get(race_id)?.runner_id == user.id and is_given)
+
   runner = access.runner(db, user, race_id)
   follower = runner.as_follower(db, pass_id, now)
   fates = runner.visibilities(db, pass_id, now)

@@ -30,7 +30,11 @@ pub spec fn allows(lens: Lens, at: RaceTime) -> Bool {
 
 // A pass that doesn't show notes gets just the marker and the time.
 pub spec fn as_shown(pass: Pass, logged: Sighting) -> Sighting {
-  if pass.terms.shows_notes { logged } else { Sighting { marker_id: logged.marker_id, at: logged.at } }
+  if pass.terms.shows_notes {
+    logged
+  } else {
+    Sighting { marker_id: logged.marker_id, at: logged.at }
+  }
 }
 
 // The sightings that this follower's figures may use.

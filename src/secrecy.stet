@@ -1,0 +1,67 @@
+// Proofs that compare two replies. Nothing calls this code.
+import server/backend { Now, User }
+import ./allowed
+import ./following
+import ./preview
+import ./state { State }
+
+type Outcome<T, E> = sent(T) | refused(E)
+
+fn outcome<T, E>(ask: fn() -> T fails E) -> Outcome<T, E> {
+  :sent(ask() catch refusal { return :refused(refusal) })
+}
+
+// The two stores may differ in anything else: hidden times, withheld notes, who typed each time and
+// in what order, private stretches, cheers, other passes and other races.
+spec fn differ_only_in_secrets(a: State, b: State, user_id: Text, now: Now, race_id: Str) -> Bool {
+  if allowed.pass_of(a, user_id, race_id) != allowed.pass_of(b, user_id, race_id) { return false }
+
+  // With no pass, even the race itself is a secret.
+  pass = allowed.pass_of(a, user_id, race_id) else return true
+  if a.races.get(race_id) != b.races.get(race_id) { return false }
+  race = a.races.get(race_id) else return true
+
+  clock = race.clock(now)
+  a.names.get(race.runner_id) == b.names.get(race.runner_id)
+    and is_permutation(
+      allowed.sightings(a, race_id, pass, clock),
+      allowed.sightings(b, race_id, pass, clock),
+    )
+    and allowed.own_entries(a, race_id, pass, clock, user_id)
+      == allowed.own_entries(b, race_id, pass, clock, user_id)
+}
+
+// `fails nothing` makes sure that a refusal is compared too.
+pub fn secrets_change_no_reply(
+  a: State,
+  b: State,
+  user: User,
+  now: Now,
+  race_id: Text,
+) -> ProofOnly<Bool> fails nothing {
+  proved require differ_only_in_secrets(a, b, user.id, now, race_id)
+  claim result
+
+  first = outcome(() => following.one(user, a, now, race_id))
+  second = outcome(() => following.one(user, b, now, race_id))
+  proof_only(identical(first, second))
+}
+
+pub fn preview_is_what_the_holder_is_sent(
+  db: State,
+  runner: User,
+  holder: User,
+  now: Now,
+  race_id: Text,
+  pass_id: Text,
+) -> Bool fails nothing {
+  // They're the only one whose pass has this id.
+  proved require every address: Text {
+    if db.passes.get((race_id, address))?.id == pass_id { db.addresses.get(holder.id) == address }
+  }
+
+  claim result
+
+  shown = preview.of_pass(runner, db, now, race_id, pass_id) catch _ { return true }
+  outcome(() => following.one(holder, db, now, race_id)) is :sent(seen) and seen == shown.seen
+}
