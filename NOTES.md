@@ -5,6 +5,7 @@
 - **Does a delay count from when she passed the marker, or from when it was typed?** From when she passed it. Otherwise the order of typing would change what a follower sees.
 - **What if two entries disagree?** The brief doesn't say. Both are saved, since a refusal would tell the crew about a time that may be hidden from them. The figures use the longest series of times that always moves forward, and her log marks the rest.
 - **Is a pass good on its expiry date?** Yes, until midnight on the race's clock.
+- **May she change the race's clock once times are logged?** Yes, since that's how she mends a wrong offset. But it moves every delay and each pass's end, and the page doesn't warn her. An hour forward shows each time an hour sooner, and can end a pass. An hour back can restore a pass that had ended.
 
 ## Rules that must always hold
 Who may do what:
@@ -27,7 +28,7 @@ The figures:
 - Every entry is at a marker of its race's course.
 
 ## Other rules
-- Every time is typed and shown on the race's clock, which is a fixed offset from UTC. Changing the offset leaves the typed times as they read.
+- Every time is typed and shown on the race's clock, which is a fixed offset from UTC. Changing the offset leaves the typed times as they read, so the same ones stay private. A time that's then in the future stays in her log and her figures, and followers' figures wait for it.
 - A private stretch includes its first and last minute. It's hidden from everyone but the passes that she ticks, so it's also hidden from a pass that she gives later.
 - The finish is the farthest marker. The estimate assumes that she keeps her average pace since the start, rests included.
 - If two series are equally long, the one whose last time is earlier counts, or in the same minute, the one at the farther marker. If they end alike, the time before that decides in the same way, and so on. So if two times for one marker fit equally well, the earlier one counts.
