@@ -1,8 +1,9 @@
 // What followers can find out, if they call the server themselves.
 import calls { Edit, Seen }
-import server/scenarios { Reply, TestClient }
+import test_tabs
+import server/scenarios { Reply, TestClient, wait }
 import server/two_worlds
-import ./account { joined }
+import ./account { joined, signed_in }
 import ./cheers
 import ./entries
 import ./following { race_under_way }
@@ -10,10 +11,13 @@ import ./helpers {
   address_of, give_pass, hide, log_time, new_race, sighting, stretch_of, terms_for,
 }
 import ./main { play }
+import ./model/entry { Sighting }
+import ./model/pass { PassKind, Terms }
 import ./passes
 import ./preview
+import ./race_clock { set_clock }
 import ./races
-import ./stretches
+import ./stretches { StretchDetails }
 
 with scenarios
 
@@ -52,6 +56,135 @@ fn probe(crew: TestClient, race_id: Str) {
   }
 
   _ = new_race(crew)
+}
+
+// Tries to correct an entry and then to remove it, and returns each reply's status.
+fn try_changing(follower: TestClient, race_id: Str, id: Str, typed: Sighting) -> (Int, Int) {
+  correcting = Server.entries.correct(race_id, id, Edit.of(typed, sighting(1, "01 00:30")))
+  removing = Server.entries.remove(race_id, id, Seen.of(typed))
+  (follower.post_call(correcting).status(), follower.post_call(removing).status())
+}
+
+test "family and sponsors can't tell what's hidden from them, even if the crew typed it" {
+  set_time_limit(5m)
+  two_worlds.run(play, worlds => {
+    ((ann, race_id), bo, mum, acme) =
+      (race_under_way(), joined("bo"), joined("mum"), joined("acme"))
+    bos_pass = give_pass(ann, race_id, "bo", :crew)
+    _ = give_pass(ann, race_id, "mum", :family, delay: 120)
+    _ = give_pass(ann, race_id, "acme", :sponsor, delay: 180)
+    _ = hide(ann, race_id, "01 03:00", "01 03:45", [bos_pass])
+    _ = hide(ann, race_id, "01 03:30", "01 04:00", [bos_pass])
+    _ = worlds.secretly(owner: ann, outsiders: [mum, acme], () => {
+      // Marker 2 is on both their charts, so this note would show if its time got through.
+      _ = log_time(bo, race_id, 2, "01 03:00", "Went back for the doctor")
+      bo.send(Server.cheers.send(race_id, "Don't tell your mum"))
+      make_secrets(ann, race_id)
+    })
+  })
+}
+
+test "a sponsor can't tell what's in a stretch that's open to family, or why it's private" {
+  set_time_limit(5m)
+  two_worlds.run(play, worlds => {
+    ((ann, race_id), acme) = (race_under_way(), joined("acme"))
+    night = stretch_of("01 03:00", "01 04:00", [give_pass(ann, race_id, "mum", :family)])
+    night_id = ann.send(Server.stretches.add(race_id, night))
+    _ = give_pass(ann, race_id, "acme", :sponsor)
+    hidden = sighting(3, "01 03:30")
+    logged = worlds.secretly(owner: ann, outsiders: [acme], () => {
+      reworded = Edit.of(night, StretchDetails { ..night, reason: "Changing their shoes" })
+      _ = ann.send(Server.stretches.change(race_id, night_id, reworded))
+      ann.post_call(Server.entries.log(race_id, hidden))
+    })
+
+    expect try_changing(acme, race_id, logged.text_at(""), hidden) == (403, 403)
+  })
+}
+
+test "a pass with no notes can't tell whether a time that it shows has one" {
+  set_time_limit(5m)
+  two_worlds.run(play, worlds => {
+    (ann, race_id) = race_under_way()
+    holders = PassKind.all.map(kind => {
+      terms = Terms { ..terms_for(kind.name, kind), shows_notes: false }
+      _ = ann.send(Server.passes.give(race_id, address_of(kind.name), terms))
+      joined(kind.name)
+    })
+
+    noted = sighting(5, "01 08:50", "Limping badly")
+    logged = worlds.secretly_either(
+      owner: ann,
+      outsiders: holders,
+      () => ann.post_call(Server.entries.log(race_id, noted)),
+      () => ann.post_call(Server.entries.log(race_id, sighting(5, "01 08:50"))),
+    )
+    for kind in PassKind.all {
+      holder = holders[Int(kind)]
+      expect following.markers_seen_by(holder, race_id) == [1, 2, 3, 4, 5]
+    }
+  })
+}
+
+test "once a pass has ended, no time or change of course reaches its holder" {
+  set_time_limit(5m)
+  two_worlds.run(play, worlds => {
+    ((ann, race_id), bo) = (race_under_way(), joined("bo"))
+    pass_id = give_pass(ann, race_id, "bo", :crew)
+    (own_id, typed) = (log_time(bo, race_id, 1, "01 00:55"), sighting(1, "01 00:55"))
+    end_crew_pass(ann, race_id, pass_id, "bo")
+    _ = worlds.secretly(owner: ann, outsiders: [bo], () => {
+      ann.send(Server.entries.remove(race_id, own_id, Seen.of(typed)))
+      set_clock(ann, race_id, 60)
+      make_secrets(ann, race_id)
+    })
+
+    expect try_changing(bo, race_id, own_id, typed) == (403, 403)
+  })
+}
+
+// Waiting until it ends would put the two worlds' random numbers out of step, whatever the secret.
+// So this makes yesterday its last day, on a clock where that isn't over yet.
+fn end_crew_pass(runner: TestClient, race_id: Str, pass_id: Str, name: Str) {
+  given = terms_for(name, :crew)
+  shortened = Terms { ..given, last_day: given.last_day.plus_days(-2) else never }
+  set_clock(runner, race_id, -12 * 60)
+  _ = runner.send(Server.passes.change(race_id, pass_id, Edit.of(given, shortened)))
+  set_clock(runner, race_id, 0)
+}
+
+test "neither an admin nor someone whose pass was taken back can tell that a race exists" {
+  set_time_limit(5m)
+  two_worlds.run(play, worlds => {
+    ((ann, race_id), bo) = (race_under_way(), joined("bo"))
+    pass_id = give_pass(ann, race_id, "bo", :crew)
+    _ = log_time(bo, race_id, 1, "01 00:55")
+    ann.send(Server.passes.take_back(race_id, pass_id, Seen.of(terms_for("bo", :crew))))
+    _ = worlds.secretly(
+      owner: ann,
+      outsiders: [bo, signed_in("admin")],
+      () => ann.post_call(Server.races.delete(race_id)),
+    )
+  })
+}
+
+// A screen that was sent anything would show when a hidden time was logged.
+test "a follower's open screen is sent nothing when a secret is saved" with test_tabs {
+  play(() => {
+    (ann, race_id) = race_under_way()
+    _ = give_pass(ann, race_id, "mum", :family, delay: 120)
+    _ = hide(ann, race_id, "01 03:00", "01 04:00")
+    tab = joined("mum").open_tab("/follow/{race_id}")
+    wait(2s)
+    received = tab.received_text()
+    _ = make_secrets(ann, race_id)
+    wait(5s)
+    expect tab.received_text() == received
+
+    _ = log_time(ann, race_id, 1, "01 00:55")
+    wait(5s)
+    expect tab.received_text().contains("T00:55")
+  })
 }
 
 test "no follower can use what's only for the runner, even with the right ids" {
