@@ -239,6 +239,23 @@ pub check Logger {
 }
 
 pub fn logger(db: State, user: User, race_id: Str, now: Moment) -> Logger {
+  spec is_runner = db.races.get(race_id)?.runner_id == user.id
+  spec is_crew = db.races.get(race_id) is some(race)
+    and allowed.pass_of(db, user.id, race_id) is some(held)
+    and held.terms.kind is :crew
+    and allowed.is_current(held, race.clock(now))
+  claim succeeds == (is_runner or is_crew)
+
+  // A correction's reply can show the saved entry, so crew reach only those that they can list.
+  claim if succeeds and not is_runner {
+    allowed.pass_of(db, user.id, race_id) is some(pass)
+      and result.entries == allowed.own_entries(db, race_id, pass, result.now, user.id)
+  }
+
+  claim if succeeds {
+    db.races.get(race_id) == result.race and result.now == result.race.clock(now)
+  }
+
   if db.races.get(race_id)?.runner_id == user.id {
     owner = runner(db, user, race_id)
     return Logger { race: owner.race, now: owner.race.clock(now), entries: owner.entries(db) }

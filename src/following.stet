@@ -91,7 +91,7 @@ fn diary_for(db: State, follower: Follower) -> Diary? {
 // ## All that a follower may be sent
 // These take each record apart, so a new field won't compile until they say what it holds.
 
-spec fn is_for_user(db: State, user_id: Text, now: Moment, sent: FollowedRace) -> Bool {
+pub spec fn is_for_user(db: State, user_id: Text, now: Moment, sent: FollowedRace) -> Bool {
   db.races.get(sent.race_id) is some(race)
     and allowed.pass_of(db, user_id, sent.race_id) is some(pass)
     and is_view(db, race, pass, race.clock(now), user_id, sent)
@@ -123,9 +123,11 @@ spec fn is_diary(
 ) -> Bool {
   Diary { setup, progress: figures, own_entries } =
     sent else return not allowed.is_current(pass, now)
+  sightings = allowed.sightings(db, race_id, pass, now)
   allowed.is_current(pass, now)
     and setup == Setup { details: race.details, markers: race.markers }
-    and figures == progress.measure(race, allowed.sightings(db, race_id, pass, now))
+    and progress.measure(race, sightings) returns _
+    and figures == progress.measure(race, sightings)
     and own_entries == allowed.own_entries(db, race_id, pass, now, holder_id)
       .map(it => OwnEntry { id: it.id, sighting: it.sighting })
 }

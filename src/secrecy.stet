@@ -1,7 +1,8 @@
 // Proofs that compare two replies. Nothing calls this code.
 import server/backend { Now, User }
 import ./allowed
-import ./following
+import ./following { FollowedRace }
+import ./model/progress
 import ./preview
 import ./state { State }
 
@@ -11,8 +12,8 @@ fn outcome<T, E>(ask: fn() -> T fails E) -> Outcome<T, E> {
   :sent(ask() catch refusal { return :refused(refusal) })
 }
 
-// The two stores may differ in anything else: hidden times, withheld notes, who typed each time and
-// in what order, private stretches, cheers, other passes and other races.
+// The two stores agree on what this user may see, in any order. They may differ in anything else:
+// hidden times, withheld notes, private stretches, cheers, other passes and other races.
 spec fn differ_only_in_secrets(a: State, b: State, user_id: Text, now: Now, race_id: Str) -> Bool {
   if allowed.pass_of(a, user_id, race_id) != allowed.pass_of(b, user_id, race_id) { return false }
 
@@ -44,7 +45,37 @@ pub fn secrets_change_no_reply(
 
   first = outcome(() => following.one(user, a, now, race_id))
   second = outcome(() => following.one(user, b, now, race_id))
+  if first is :sent(from_a) and second is :sent(from_b) {
+    proof views_agree(a, b, user.id, now, from_a, from_b)
+  }
+
   proof_only(identical(first, second))
+}
+
+proof fn views_agree(
+  a: State,
+  b: State,
+  user_id: Text,
+  now: Now,
+  from_a: FollowedRace,
+  from_b: FollowedRace,
+) {
+  spec race_id = from_a.race_id
+
+  require from_b.race_id == race_id and differ_only_in_secrets(a, b, user_id, now, race_id)
+  require following.is_for_user(a, user_id, now, from_a)
+  require following.is_for_user(b, user_id, now, from_b)
+
+  claim identical(from_a, from_b)
+
+  if a.races.get(race_id) is some(race) and allowed.pass_of(a, user_id, race_id) is some(pass) {
+    // All that's left to differ is the order of the times.
+    progress.order_makes_no_difference(
+      race,
+      allowed.sightings(a, race_id, pass, race.clock(now)),
+      allowed.sightings(b, race_id, pass, race.clock(now)),
+    )
+  }
 }
 
 pub fn preview_is_what_the_holder_is_sent(
