@@ -95,6 +95,9 @@ fn set_up_passes(runner: TestClient, race_id: Str, name: Str) {
   (mum, aunt) = (terms_for("mum-{name}", :family), terms_for("aunt-{name}", :family))
   mum_id = give_pass(runner, race_id, mum.name, :family)
   _ = runner.send(Server.passes.change(race_id, mum_id, Edit.of(mum, mum)))
+  acme = terms_for("acme-{name}", :sponsor)
+  acme_id = give_pass(runner, race_id, acme.name, :sponsor)
+  _ = runner.send(Server.passes.change(race_id, acme_id, Edit.of(acme, acme)))
   aunt_id = give_pass(runner, race_id, aunt.name, :family)
   runner.send(Server.passes.take_back(race_id, aunt_id, Seen.of(aunt)))
 }

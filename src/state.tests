@@ -131,3 +131,9 @@ test "a cheer is from a follower, and only the runner removes it" {
   expect is_allowed(user_id, db => db.cheers.clear()) == (user_id == "ann")
   expect not is_allowed(user_id, db => put_cheer(edit db, "bo"))
 }
+
+test "ids don't show the order that they were made in, so they can't count hidden rows" {
+  var tx = saved_state.fake_tx("ann", Moment.epoch(), 0), ids = List<Text>()
+  for _ in 0..20 { ids.push(new_id(edit tx)) }
+  expect Set.of(ids).size == 20 and ids != ids.sorted()
+}
