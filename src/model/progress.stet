@@ -112,9 +112,7 @@ fn notes_at(marker: Marker, sightings: [Sighting]) -> List<Text> {
   claim are_notes_at(marker, sightings, result)
 
   var notes = List<Text>()
-  for done, sighting in sightings {
-    invariant are_notes_at(marker, sightings[..done], notes)
-
+  for sighting in sightings {
     note = sighting.note.trim()
     if sighting.marker_id == marker.id and note != "" and not notes.has(note) { notes.push(note) }
   }

@@ -46,6 +46,7 @@ pub fn longest_forward_series(passings: [Passing]) -> List<Passing> {
   // A marker's latest time comes first, so that an earlier one which fits as well replaces it.
   sorted = passings.sorted_by(passing => (passing.marker.km.units, -passing.at.minute))
   for done, next in sorted {
+    // No series of the passings so far is better than the one of its size in `best`.
     invariant is_ladder(best, sorted[..done]) and beats_all(best, sorted[..done])
 
     size = best.find_last_where(series => can_follow(series, next))

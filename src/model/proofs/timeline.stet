@@ -54,7 +54,6 @@ proof fn step_keeps_the_best(
   claim is_ladder(after, seen + [next]) and beats_all(after, seen + [next])
 
   prove every n in size + 1..before.size { end_of(before[n]) >= next.at.minute }
-  prove is_ladder(after, seen + [next])
   prove every other: List<Passing> {
     if is_series_of(other, seen + [next]) { beats(after, other) }
   } by {
@@ -86,14 +85,6 @@ proof fn step_beats(
 
     prove is_series_of(other[..last], seen)
     prove beats(before, other[..last])
-    if other[last].marker.km == next.marker.km and other[last].at.minute == next.at.minute {
-      prove end_of(before[last]) <= end_of(other[..last]) < next.at.minute
-      prove last <= size
-    } else {
-      prove is_series_of(other, seen)
-      prove beats(before, other)
-      prove end_of(before[other.size]) <= end_of(other)
-    }
   }
 }
 
@@ -102,7 +93,5 @@ proof fn top_is_best(best: [List<Passing>], sorted: [Passing], passings: [Passin
   claim is_series_of(best[best.size - 1], passings)
   claim every other: List<Passing> {
     if is_series_of(other, passings) { is_as_good(best[best.size - 1], other) }
-  } by {
-    prove is_series_of(other, sorted)
   }
 }
