@@ -1,7 +1,7 @@
 # Notes
 
 ## Open questions
-- **Do crew see the times that they typed themselves?** The brief gives crew a delay too, but they have to be able to fix a slip. So a crew pass lists its holder's own entries at once, unless they're in a private stretch. Their chart, pace and estimate still wait for the delay. Someone on the crew could find the edges of a private stretch by logging times and seeing which are listed, though never anyone else's time inside it.
+- **Do crew see the times that they typed themselves?** The brief gives crew a delay too, but they have to be able to fix a slip. So a crew pass lists its holder's own entries at once, notes and all, unless they're in a private stretch. Their chart, pace and estimate still wait for the delay. Someone on the crew could find the edges of a private stretch by logging times and seeing which are listed, though never anyone else's time inside it. Their own hidden times also count toward their limit of 1,000, or there'd be no limit on those. So by reaching it they could tell how many of them the runner has corrected or removed.
 - **Does a delay count from when she passed the marker, or from when it was typed?** From when she passed it. Otherwise the order of typing would change what a follower sees.
 - **What if two entries disagree?** The brief doesn't say. Both are saved, since a refusal would tell the crew about a time that may be hidden from them. The figures use the longest series of times that always moves forward, and her log marks the rest.
 - **Is a pass good on its expiry date?** Yes, until midnight on the race's clock.

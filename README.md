@@ -10,25 +10,41 @@ Create an account, with the code that it prints in place of a mail, and press **
     stet accept                                                # after the saved types change
 
 ## What's proved
-These hold for calls that return, and take Stet's store on trust.
-- The times that a follower's figures are made from are all older than their delay, and outside every stretch that's hidden from them, however those overlap. After their last day there are none.
-- The filter that picks those times drops none that the pass allows, and a hidden one makes no difference to its answer. It leaves out the notes unless the pass shows them.
-- The same times give the same splits, paces and finish in any order.
-- Every split is one of the times given, each is farther and later than the last, and an estimate is never before the latest.
+These hold for calls that return. They take Stet's store on trust, and that sign-in found the right person.
+
+**What a follower is sent,** from the saved rows to the answers of `following.one` and `following.all`:
+- Someone gets a race if they hold a pass for it, and not otherwise. With no pass, they're refused in the same way whether or not it exists.
+- Their figures are made from exactly those entries of that race which are at least as old as their delay, and outside every stretch that's hidden from them, however those overlap. The figures have no notes unless the pass shows them.
+- Current crew also get exactly their own entries that are outside those stretches. Nobody else gets such a list.
+- All that they get besides is the race's id and name, its course, start and clock, the runner's name, and their own pass's kind, delay and last day. After that day they get no times and no course.
+- If two stores agree on those things, `following.one` gives the same answer from both. So hidden entries, withheld notes and the order of the entries make no difference to their figures.
+- The runner can preview any pass, and the preview is just what its holder is sent. That assumes that no two passes in the race have the same id.
+- The race's clock reads UTC plus its offset.
+
+**The figures,** for any times that they're given:
+- The same times give the same splits, paces, notes and finish in any order.
+- Every split is one of those times, after the start and at a marker, and each is farther and later than the last. No such series is longer, and a tie goes by the rule in NOTES.md.
+- Each pace is the time over the distance, to the nearest second. A split has just the notes that were given for its marker, once each.
+- She has finished exactly when her latest split is at the farthest marker. Until then the estimate keeps her average pace, to the nearest minute, and is never before that split. It's only missing if there's no split, or if it's past the year 9999.
+
+**Who may change what,** for every route:
 - Only the runner changes her race, her private stretches or a pass, though its holder can hand one back.
 - A time is changed only by the runner, or by its author while they have a current crew pass. Nobody logs a time or sends a cheer in another's name.
 
-Every save is also checked for a time in the future, an entry with no marker, and a row that has outlived its race.
+## What's checked at each save
+A change is refused if it logs a time in the future, leaves an entry with no marker or a row with no race, or gives someone an address that isn't their account's. So is one that sets another person's name, unless staff make it.
 
 ## What's only tested
-- That each query uses that filter and sends nothing else. One test plays a race with hidden entries and without them, and compares every reply that a crew member can get.
-- That a preview matches its holder's screen, and which of their own times the crew can list.
-- Reading the race's clock, the sums for pace and the estimate, and that the longest consistent series of times is chosen.
-- The combined spans that the runner is shown, and everything on the page.
+- That the other queries, the mutations' replies and refusals, and a screen that's left open give nothing away. src/secrecy.tests plays a race with secrets and without them, and compares the replies for crew, family, a sponsor, passes with no notes, one that has ended, one that was taken back, and an admin. It leaves out `reset.set_password`, and nothing checks how long a reply takes.
+- That each mutation saves what was asked, and the counts above a preview. src/plain_race.tests compares generated races with plain lists.
+- What happens when the race's clock is changed, in src/race_clock.tests.
+- That a time has to be after the start to be logged, the limits, and the order of a marker's notes.
+- Writing an answer as JSON, the combined spans that the runner is shown, and everything on the page.
 
 ## Reading the code
 - src/model/ has the saved types and the pure rules. Start with visibility.stet and progress.stet.
 - src/state.stet and src/change_rules.stet say what may be saved, and src/access.stet who may see it. Entries, stretches and cheers are private rows, which only access.stet and the rules can open.
+- src/allowed.stet says what a pass allows, for the claims in access.stet and following.stet. src/secrecy.stet has the proofs that compare two replies. Neither runs.
 - The other files in src/ export what the screens in site/src/ call. share/ is for both sides.
 
 The page uses Stet's look, icons, data tables, dialogs, menus, toasts and tooltips. It leaves out the tabs widget, since each section of a race has its own address and is reached by a link. Its choices are plain selects and checkboxes and not comboboxes, since the lists are short and a phone's own picker needs no typing. Stet has no chart, so that's drawn by hand.
