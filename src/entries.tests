@@ -79,6 +79,23 @@ test "a time is logged once, whatever the desert's network does" with scenarios,
   })
 }
 
+test "a time that couldn't be sent is the same time when it's sent later"
+    with scenarios, test_tabs {
+  play(() => {
+    ann = joined("ann")
+    race_id = new_race(ann)
+    tab = ann.open_tab("/races/{race_id}/log")
+    tab.type("Which marker", "Finish (50 km)")
+    tab.set_network(:offline)
+    tab.click("Log the time")
+    wait(10m)
+    tab.set_network(:ok)
+    tab.click("Log the time")
+    expect ann.send(Server.entries.list(race_id)).map(it => it.sighting.at.clock_face())
+      == ["09:00"]
+  })
+}
+
 test "a time outlasts a restart, and isn't saved again if it's sent again" with scenarios {
   play(() => {
     ann = joined("ann")
