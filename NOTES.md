@@ -29,6 +29,7 @@ The figures:
 
 ## Other rules
 - Every time is typed and shown on the race's clock, which is a fixed offset from UTC. Changing the offset leaves the typed times as they read, so the same ones stay private. A time that's then in the future stays in her log and her figures, and followers' figures wait for it.
+- "Passed at" follows the race's clock until someone types in it or presses the button. If that save fails, the time stays for the next try. A reload starts it from the clock again, and a notice quotes the time that wasn't sent.
 - A private stretch includes its first and last minute. It's hidden from everyone but the passes that she ticks, so it's also hidden from a pass that she gives later.
 - The finish is the farthest marker. The estimate assumes that she keeps her average pace since the start, rests included.
 - If two series are equally long, the one whose last time is earlier counts, or in the same minute, the one at the farther marker. If they end alike, the time before that decides in the same way, and so on. So if two times for one marker fit equally well, the earlier one counts.

@@ -1,6 +1,7 @@
 // The forms that log a time and correct one.
 import calls
 import editing { Draft }
+import form_state
 import icons
 import widgets/dialog
 import widgets/toasts
@@ -18,8 +19,10 @@ pub view LogForm(race_id: Text, setup: Setup) {
 
   // allow(unchecked-edit): This only adds a time, and suggests the present one.
   <form
+    id="log-form"
     class="card log-form"
     on.submit={
+      await hold_time(form)
       _ = await Server.entries.log(race_id, form)
       form.reset()
       toasts.show("The time is saved.", kind: :success)
@@ -44,6 +47,13 @@ pub view LogForm(race_id: Text, setup: Setup) {
     <Field label="Note" name="note" placeholder="How is it going?" autocomplete="off"/>
     <button class="primary">"Log the time"</button>
   </form>
+}
+
+// "Passed at" follows the clock until something is entered in it. This enters the time that's being
+// sent, so that it's still there if the save fails and is tried again hours later.
+fn hold_time(sighting: Sighting) {
+  await form_state.enter("log-form", "at", "")  // Entering what a field already shows does nothing.
+  await form_state.enter("log-form", "at", "{sighting.at}")
 }
 
 view MarkerOptions(markers: Markers) {
