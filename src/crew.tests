@@ -82,6 +82,23 @@ test "a private stretch hides even the crew's own times" with scenarios {
   })
 }
 
+test "crew who reach their limit can't tell that the runner removed a hidden time" with scenarios {
+  set_time_limit(5m)
+  play(() => {
+    (ann, race_id, bo) = race_with_crew()
+    _ = hide(ann, race_id, "01 01:00", "01 02:00")
+    (hidden_id, typed) = (log_time(bo, race_id, 1, "01 01:30"), sighting(1, "01 01:30"))
+    ids = List.filled_by(999, _ => log_time(bo, race_id, 2, "01 03:00"))
+    ann.send(Server.entries.remove(race_id, hidden_id, Seen.of(typed)))
+    expect log_time(bo, race_id, 3, "01 04:00") fails e
+      and e.message == "You've logged as many times as one person can in a race."
+
+    // Removing one of their own still makes room.
+    bo.send(Server.entries.remove(race_id, ids[0], Seen.of(sighting(2, "01 03:00"))))
+    _ = log_time(bo, race_id, 3, "01 04:00")
+  })
+}
+
 test "family and sponsors have no form, and can't log without one" with scenarios, test_tabs {
   play(() => {
     (ann, race_id, _) = race_with_crew()
