@@ -49,6 +49,15 @@ pub fn only_true_authors(before: State, after: State, tx: Tx) -> Bool {
   )
 }
 
+// Otherwise reaching the limit would tell the crew what has become of a time that they can't see.
+pub fn only_own_limit(before: State, after: State, tx: Tx) -> Bool {
+  after.entries.all_changes(before.entries, ((race_id, author_id, _), _, _) => {
+    author_id == tx.user_id
+      or not after.races.has(race_id)
+      or after.times_used(race_id, author_id) == before.times_used(race_id, author_id)
+  })
+}
+
 pub fn only_own_cheers(before: State, after: State, tx: Tx) -> Bool {
   after.cheers.all_changes(before.cheers, ((race_id, sender_id, _), _, saved) => {
     if saved is none { return is_runner(before, after, race_id, tx) }

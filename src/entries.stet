@@ -47,7 +47,7 @@ export mutation log(
   sighting: Sighting,
 ) -> Text {
   check_possible(access.logger(db, user, race_id, tx.now), sighting)
-  if db.entries.count_under((race_id, user.id)) >= max_entries {
+  if db.times_used(race_id, user.id) >= max_entries {
     fail calls.invalid("You've logged as many times as one person can in a race.")
   }
 

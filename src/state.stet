@@ -74,6 +74,11 @@ pub fn State.put_entry(edit self, race_id: Str, logged: Entry) {
   @entries.put((race_id, logged.author_id, logged.id), Private(race_id, logged))
 }
 
+// How much of their limit on times someone has used in a race.
+pub fn State.times_used(self, race_id: Str, user_id: Str) -> Int {
+  @entries.count_under((race_id, user_id))
+}
+
 // The store's own ids begin with a counter, whose gaps could tell a follower that something had
 // been saved. Their hashes don't.
 pub fn new_id(edit tx: saved_state.Tx) -> Text { codec.hex(sha256.sha256(tx.new_id())[..12]) }
@@ -143,6 +148,11 @@ pub State is saved_state.Stored {
     tx.guard_rule(
       "nobody can take another address, and its passes",
       change_rules.only_true_addresses(before, after, tx),
+    )
+
+    tx.guard_rule(
+      "nobody's limit on times depends on what someone else does",
+      change_rules.only_own_limit(before, after, tx),
     )
 
     have_come = entries.all_changes(before.entries, (key, _, saved) => {
