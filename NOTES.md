@@ -1,7 +1,7 @@
 # Notes
 
 ## Open questions
-- **Do crew see the times that they typed themselves?** The brief gives crew a delay too, but they have to be able to fix a slip. So a crew pass lists its holder's own entries at once, notes and all, unless they're in a private stretch. Their chart, pace and estimate still wait for the delay. Someone on the crew could find the edges of a private stretch by logging times and seeing which are listed, though never anyone else's time inside it. Their own hidden times also count toward their limit of 1,000, or there'd be no limit on those. So by reaching it they could tell how many of them the runner has corrected or removed.
+- **Do crew see the times that they typed themselves?** The brief gives crew a delay too, but they have to be able to fix a slip. So a crew pass lists its holder's own entries at once, notes and all, unless they're in a private stretch. Their chart, pace and estimate still wait for the delay. Someone on the crew could find the edges of a private stretch by logging times and seeing which are listed, though never anyone else's time inside it.
 - **Does a delay count from when she passed the marker, or from when it was typed?** From when she passed it. Otherwise the order of typing would change what a follower sees.
 - **What if two entries disagree?** The brief doesn't say. Both are saved, since a refusal would tell the crew about a time that may be hidden from them. The figures use the longest series of times that always moves forward, and her log marks the rest.
 - **Is a pass good on its expiry date?** Yes, until midnight on the race's clock.
@@ -40,4 +40,4 @@ The figures:
 - A follower with a current pass sees the whole course and its start. A gap in their chart looks the same whether a time is hidden or was never logged.
 - Marking a stretch hides its times from then on, but can't take back what someone has already seen.
 - An address has one pass for each race, and its last day can't be set in the past. Giving one sends no mail.
-- The limits are 50 races for a runner, and in a race 200 markers, 500 passes and 200 stretches, with 1,000 times and 200 cheers from each person.
+- The limits are 50 races for a runner, and in a race 200 markers, 500 passes and 200 stretches, with 1,000 times and 200 cheers from each person. A time of the crew's still counts toward their 1,000 once the runner has corrected or removed it, so only removing one themselves makes room.

@@ -32,7 +32,7 @@ These hold for calls that return. They take Stet's store on trust, and that sign
 - A time is changed only by the runner, or by its author while they have a current crew pass. Nobody logs a time or sends a cheer in another's name.
 
 ## What's checked at each save
-A change is refused if it logs a time in the future, leaves an entry with no marker or a row with no race, or gives someone an address that isn't their account's. So is one that sets another person's name, unless staff make it.
+A change is refused if it logs a time in the future, changes how much of their limit on times someone else has used, leaves an entry with no marker or a row with no race, or gives someone an address that isn't their account's. So is one that sets another person's name, unless staff make it.
 
 ## What's only tested
 - That the other queries, the mutations' replies and refusals, and a screen that's left open give nothing away. src/secrecy.tests plays a race with secrets and without them, and compares the replies for crew, family, a sponsor, passes with no notes, one that has ended, one that was taken back, and an admin. It leaves out `reset.set_password`, and nothing checks how long a reply takes.

@@ -52,10 +52,16 @@ pub fn only_true_authors(before: State, after: State, tx: Tx) -> Bool {
 // Otherwise reaching the limit would tell the crew what has become of a time that they can't see.
 pub fn only_own_limit(before: State, after: State, tx: Tx) -> Bool {
   after.entries.all_changes(before.entries, ((race_id, author_id, _), _, _) => {
-    author_id == tx.user_id
-      or not after.races.has(race_id)
-      or after.times_used(race_id, author_id) == before.times_used(race_id, author_id)
+    author_id == tx.user_id or keeps_limit(before, after, race_id, author_id)
   })
+    and after.overruled.all_changes(before.overruled, ((race_id, author_id), _, _) => {
+      keeps_limit(before, after, race_id, author_id)
+    })
+}
+
+fn keeps_limit(before: State, after: State, race_id: Str, user_id: Str) -> Bool {
+  not after.races.has(race_id)
+    or after.times_used(race_id, user_id) == before.times_used(race_id, user_id)
 }
 
 pub fn only_own_cheers(before: State, after: State, tx: Tx) -> Bool {

@@ -9,6 +9,7 @@ import ./following { figures, markers_seen_by }
 import ./helpers { give_pass, hide, log_time, new_race, sighting, terms_for }
 import ./main { play }
 import ./passes
+import ./races
 
 // Returns Ann, her race's id, and Bo, who is on her crew with an hour's delay.
 fn race_with_crew() -> (TestClient, Text, TestClient) {
@@ -55,6 +56,7 @@ test "crew can't change each other's times, or see the runner's correction early
     _ = ann.send(correcting)
     expect own_count(bo, race_id) == 0
     expect bo.send(correcting) fails e and e.message == "That time is no longer in your log."
+    ann.send(Server.races.delete(race_id))  // It has to take the count of her corrections with it.
   })
 }
 

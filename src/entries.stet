@@ -72,7 +72,7 @@ export mutation correct(
   if corrected == saved.sighting { return corrected }
 
   check_possible(logger, corrected)
-  db.entries.remove((race_id, saved.author_id, id))
+  db.remove_entry(race_id, saved, user.id)
   db.put_entry(race_id, Entry { id, author_id: user.id, sighting: corrected })
   corrected
 }
@@ -87,7 +87,7 @@ export mutation remove(
 ) {
   saved = access.logger(db, user, race_id, tx.now).entry(id)
   seen.check_unchanged(saved.sighting)
-  db.entries.remove((race_id, saved.author_id, id))
+  db.remove_entry(race_id, saved, user.id)
 }
 
 fn check_possible(logger: Logger, sighting: Sighting) {

@@ -90,6 +90,7 @@ fn check_still_fits(sighting: Sighting, saved: Race, changed: Race) {
 export mutation delete(user: User, edit db: State, race_id: Text) {
   _ = access.runner(db, user, race_id)
   _ = db.entries.remove_range(:under(race_id))
+  _ = db.overruled.remove_range(:under(race_id))
   _ = db.stretches.remove_range(:under(race_id))
   _ = db.passes.remove_range(:under(race_id))
   _ = db.cheers.remove_range(:under(race_id))

@@ -51,6 +51,9 @@ pub type State {
   // By race id, author's id and entry id. Each row's owner is its race.
   pub entries: store.Table<(Text, Text, Text), Private<Entry>> = store.Table(),
 
+  // By race id and author's id, how many of their times the runner has corrected or removed.
+  pub overruled: store.Table<(Text, Text), Int> = store.Table(),
+
   // By race id and stretch id. Each row's owner is its race.
   pub stretches: store.Table<(Text, Text), Private<Stretch>> = store.Table(),
 
@@ -74,9 +77,18 @@ pub fn State.put_entry(edit self, race_id: Str, logged: Entry) {
   @entries.put((race_id, logged.author_id, logged.id), Private(race_id, logged))
 }
 
+// `user_id` is whoever is correcting or removing it.
+pub fn State.remove_entry(edit self, race_id: Str, saved: Entry, user_id: Str) {
+  @entries.remove((race_id, saved.author_id, saved.id))
+  if saved.author_id != user_id {
+    key = (race_id, saved.author_id)
+    @overruled.put(key, (@overruled.get(key) else 0) + 1)
+  }
+}
+
 // How much of their limit on times someone has used in a race.
 pub fn State.times_used(self, race_id: Str, user_id: Str) -> Int {
-  @entries.count_under((race_id, user_id))
+  @entries.count_under((race_id, user_id)) + (@overruled.get((race_id, user_id)) else 0)
 }
 
 // The store's own ids begin with a counter, whose gaps could tell a follower that something had
@@ -102,7 +114,16 @@ pub State is saved_state.Stored {
   // nothing is saved. To add a rule, copy one of these, and test it in state.tests.
   fn rules(before: State, after: State, edit tx: saved_state.Tx) {
     // A new table won't compile until it's listed here, as a reminder to give it a rule.
-    State { entries, races, names: _, addresses: _, passes: _, stretches: _, cheers: _ } = after
+    State {
+      entries,
+      races,
+      names: _,
+      addresses: _,
+      passes: _,
+      overruled: _,
+      stretches: _,
+      cheers: _,
+    } = after
 
     kept_races = tx.keeps_rule(
       "only its runner can change a race",
@@ -167,7 +188,7 @@ pub State is saved_state.Stored {
 
   // These are also tested on the saved rows when a new release starts.
   fn invariants(before: State, after: State, edit checks: saved_state.Checks) {
-    State { races, passes, entries, stretches, cheers, .. } = after
+    State { races, passes, entries, overruled, stretches, cheers, .. } = after
 
     are_filed = entries.all_changes(before.entries, (key, _, saved) => {
       stored = saved else return true
@@ -192,10 +213,18 @@ pub State is saved_state.Stored {
         before.stretches,
         (key, _, saved) => saved is none or (races.has(key.0) and saved?.owner == key.0),
       )
+      and overruled.all_changes(
+        before.overruled,
+        (key, _, saved) => saved is none or races.has(key.0),
+      )
       and cheers.all_changes(before.cheers, (key, _, saved) => saved is none or races.has(key.0))
     none_left = races.all_changes(before.races, (id, _, _) => {
       races.has(id)
-        or passes.count_under(id) + stretches.count_under(id) + cheers.count_under(id) == 0
+        or passes.count_under(id)
+            + overruled.count_under(id)
+            + stretches.count_under(id)
+            + cheers.count_under(id)
+          == 0
     })
 
     checks.guard_rule("nothing outlives its race", have_races and none_left)

@@ -27,6 +27,7 @@ fn sample_state() -> State {
   }
 
   put_entry(edit sample, "bo", 1, "01 07:00")
+  sample.overruled.insert(("dunes", "bo"), 1)
   sample.stretches.insert(("dunes", "night"), night())
   put_cheer(edit sample, "mum", "first")
   sample
@@ -85,8 +86,14 @@ test "a pass is up to the runner, unless its holder hands it back" {
 test "a time is changed only by the runner, or by its author on the crew" {
   user_id = each("ann", "bo", "cy", "di", "mum", "mal")
   expect is_allowed(user_id, db => put_entry(edit db, user_id)) == (user_id is "ann" | "bo" | "cy")
-  expect is_allowed(user_id, db => db.entries.remove(("dunes", "bo", "first")))
+  bos = Entry { id: "first", author_id: "bo", sighting: sighting(1, "01 07:00") }
+  expect is_allowed(user_id, db => db.remove_entry("dunes", bos, user_id))
     == (user_id is "ann" | "bo")
+}
+
+test "nobody's limit on times depends on what someone else does" {
+  expect not is_allowed("ann", db => db.entries.remove(("dunes", "bo", "first")))
+  expect not is_allowed(each("ann", "bo"), db => db.overruled.put(("dunes", "bo"), each(0, 2)))
 }
 
 test "nobody can log a time in someone else's name" {
@@ -106,10 +113,11 @@ test "every entry is at a marker of its race" {
 }
 
 test "nothing outlives its race" {
-  left = each("nothing", "entries", "passes", "stretches", "cheers")
+  left = each("nothing", "entries", "overruled", "passes", "stretches", "cheers")
   is_deleted = is_allowed("ann", db => {
     db.races.remove("dunes")
     if left != "entries" { db.entries.clear() }
+    if left != "overruled" { db.overruled.clear() }
     if left != "passes" { db.passes.clear() }
     if left != "stretches" { db.stretches.clear() }
     if left != "cheers" { db.cheers.clear() }
