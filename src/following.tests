@@ -117,3 +117,16 @@ test "a follower hands their pass back, and nobody else's goes" with scenarios, 
     expect ann.send(Server.passes.list(race_id)).map(it => it.address) == ["dad@example.com"]
   })
 }
+
+test "a stranger who gives Mum a pass can't fill her first screen with notes"
+    with scenarios, test_tabs {
+  play(() => {
+    mal = joined("mal")
+    race_id = new_race(mal)
+    _ = log_time(mal, race_id, 1, "01 01:00", "Spam ".repeat(100))
+    _ = give_pass(mal, race_id, "mum", :family)
+    tab = joined("mum").open_tab("/")
+    expect tab.is_visible("10 km by Mon 1 Mar, 01:00")
+    expect not tab.received_text().contains("Spam")
+  })
+}
