@@ -1,6 +1,7 @@
 // What a follower is sent.
 import time
 import server/backend { Now, User }
+import /share/course
 import /share/race_time { RaceTime }
 import ./access { Follower }
 import ./account
@@ -9,7 +10,7 @@ import ./model/entry { Sighting }
 import ./model/pass { Delay, Pass, PassKind, Terms }
 import ./model/progress { Progress }
 import ./model/race { Race }
-import ./races { Setup }
+import ./races { Glance, Setup }
 import ./state { State }
 
 pub data OwnEntry { key id: Text, sighting: Sighting }
@@ -28,6 +29,15 @@ pub data FollowedRace {
   diary: Diary?,
 }
 
+// `glance` is none once the pass has ended.
+pub data RaceCard {
+  key race_id: Text,
+  name: Text,
+  runner: Text,
+  last_day: time.Date,
+  glance: Glance?,
+}
+
 export query one(user: User, db: State, now: Now, race_id: Text) -> FollowedRace {
   claim succeeds == (db.races.has(race_id) and allowed.pass_of(db, user.id, race_id) is not none)
   claim if succeeds {
@@ -38,19 +48,34 @@ export query one(user: User, db: State, now: Now, race_id: Text) -> FollowedRace
 }
 
 // The passes that end last come first.
-export query all(user: User, db: State, now: Now) -> List<FollowedRace> {
+export query all(user: User, db: State, now: Now) -> List<RaceCard> {
   claim if succeeds {
-    every sent in result { is_for_user(db, user.id, now, sent) }
+    every card in result { is_card_for_user(db, user.id, now, card) }
   }
 
   claim every race_id: Text {
     if succeeds and allowed.pass_of(db, user.id, race_id) is not none {
-      any sent in result { sent.race_id == race_id }
+      any card in result { card.race_id == race_id }
     }
   }
 
-  followed = access.followed_race_ids(db, user).map(id => one(user, db, now, id))
-  followed.sorted_by(it => -it.last_day.day_number())
+  cards = access.followed_race_ids(db, user).map(id => card_for(user, db, now, id))
+  cards.sorted_by(it => -it.last_day.day_number())
+}
+
+fn card_for(user: User, db: State, now: Now, race_id: Text) -> RaceCard {
+  claim if succeeds {
+    result.race_id == race_id and is_card_for_user(db, user.id, now, result)
+  }
+
+  FollowedRace { name, runner, last_day, diary, .. } = one(user, db, now, race_id)
+  RaceCard {
+    race_id,
+    name,
+    runner,
+    last_day,
+    glance: diary.map(it => Glance(it.setup, it.progress)),
+  }
 }
 
 // Anyone can give a pass to any address, so its holder has to be able to get rid of it.
@@ -130,4 +155,24 @@ spec fn is_diary(
     and figures == progress.measure(race, sightings)
     and own_entries == allowed.own_entries(db, race_id, pass, now, holder_id)
       .map(it => OwnEntry { id: it.id, sighting: it.sighting })
+}
+
+// A card has nothing but parts of what the race's own screen may be sent.
+spec fn is_card_for_user(db: State, user_id: Text, now: Moment, card: RaceCard) -> Bool {
+  RaceCard { race_id, name, runner, last_day, glance } = card
+  any whole: FollowedRace {
+    is_for_user(db, user_id, now, whole)
+      and (race_id, name, runner, last_day)
+        == (whole.race_id, whole.name, whole.runner, whole.last_day)
+      and is_glance_at(whole.diary, glance)
+  }
+}
+
+spec fn is_glance_at(diary: Diary?, sent: Glance?) -> Bool {
+  Glance { start, length, latest } = sent else return diary is none
+  diary is some(whole)
+    and start == whole.setup.details.start
+    and length == course.length(whole.setup.markers)
+    and latest?.marker == whole.progress.splits.last()?.marker
+    and latest?.at == whole.progress.splits.last()?.at
 }

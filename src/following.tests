@@ -79,7 +79,7 @@ test "a pass ends at midnight on the race's clock, even on an open screen"
     expect figures(tab).first() == "10 km"
     wait(70s)
     expect tab.is_visible("Your pass has ended") and figures(tab).is_empty()
-    expect mum.send(Server.following.all()).map(it => it.diary is none) == [true]
+    expect mum.send(Server.following.all()).map(it => it.glance is none) == [true]
   })
 }
 

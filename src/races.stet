@@ -2,11 +2,13 @@
 import calls { Edit }
 import server/backend { Tx, User }
 import /share/course { Distance, Markers }
+import /share/race_time { RaceTime }
 import /share/words
 import ./access { Runner }
 import ./model/entry { Sighting }
-import ./model/progress { Progress, Split }
+import ./model/progress { Progress }
 import ./model/race { Race, RaceDetails }
+import ./model/timeline { Passing }
 import ./state { State }
 
 const max_races = 50
@@ -16,16 +18,29 @@ pub data Setup { details: RaceDetails, markers: Markers }
 
 pub fn Setup.new(saved: Race) -> Setup { Setup { details: saved.details, markers: saved.markers } }
 
-pub data OwnRace { key id: Text, setup: Setup, latest: Split? }
+// What a race's card shows of it. Anyone can put a card on someone's first screen, by giving them a
+// pass, so nothing here may grow with the race.
+pub data Glance { start: RaceTime, length: Distance, latest: Passing? }
+
+pub fn Glance.new(of_race: Setup, figures: Progress) -> Glance {
+  Glance {
+    start: of_race.details.start,
+    length: course.length(of_race.markers),
+    latest: figures.splits.last().map(split => Passing { marker: split.marker, at: split.at }),
+  }
+}
+
+pub data OwnRace { key id: Text, name: Text, glance: Glance }
 
 // The latest start comes first.
 export query mine(user: User, db: State) -> List<OwnRace> {
   listed = access.own_race_ids(db, user).map(id => {
     runner = access.runner(db, user, id)
-    OwnRace { id, setup: Setup(runner.race), latest: progress_of(db, runner).splits.last() }
+    glance = Glance(Setup(runner.race), progress_of(db, runner))
+    OwnRace { id, name: runner.race.details.name, glance }
   })
 
-  listed.sorted_by(own => -own.setup.details.start.minute)
+  listed.sorted_by(own => -own.glance.start.minute)
 }
 
 export query setup(user: User, db: State, race_id: Text) -> Setup {

@@ -1,11 +1,9 @@
 // The first screen, which lists the races that someone follows and the ones that they run.
 import icons { Icon }
 import router
-import /share/course
 import /share/words
-import /src/following { FollowedRace }
-import /src/model/progress { Split }
-import /src/races { OwnRace, Setup }
+import /src/following { RaceCard }
+import /src/races { Glance, OwnRace }
 import /src/sample
 import ./dunes { Dunes }
 import ./layout { Shell }
@@ -54,16 +52,16 @@ view Welcome() {
 
 view OwnRaceCard(own: OwnRace) {
   <a class="card race-card" href="/races/{own.id}/progress">
-    <CardTop eyebrow="Your race" name={own.setup.details.name}/>
-    <Glance setup={own.setup} latest={own.latest}/>
+    <CardTop eyebrow="Your race" name={own.name}/>
+    <CardBody glance={own.glance}/>
   </a>
 }
 
-view FollowedRaceCard(followed: FollowedRace) {
+view FollowedRaceCard(followed: RaceCard) {
   <a class="card race-card" href="/follow/{followed.race_id}">
     <CardTop eyebrow="Following {followed.runner}" name={followed.name}/>
-    if followed.diary is some(diary) {
-      <Glance setup={diary.setup} latest={copy diary.progress.splits.last()}/>
+    if followed.glance is some(glance) {
+      <CardBody glance={glance}/>
     } else {
       <p class="glance muted">"Your pass ended on {words.day_and_year(followed.last_day)}."</p>
     }
@@ -74,17 +72,17 @@ view CardTop(eyebrow: Str, name: Str) {
   <div class="sky"><Dunes/><p class="eyebrow">{eyebrow}</p><h2>{name}</h2></div>
 }
 
-view Glance(setup: Setup, latest: Split?) {
-  live length = course.length(setup.markers)
+view CardBody(glance: Glance) {
+  Glance { start, length, latest } = glance
 
   <div class="glance">
-    <p class="muted">"{words.km(@length)} · {words.day_and_year(setup.details.start.date())}"</p>
+    <p class="muted">"{words.km(length)} · {words.day_and_year(start.date())}"</p>
     <span class="bar">
-      <span style.width="{(latest?.marker.km.units else 0) * 100 / @length.units}%"></span>
+      <span style.width="{(latest?.marker.km.units else 0) * 100 / length.units}%"></span>
     </span>
     <p>
-      if latest is some(split) {
-        "{words.km(split.marker.km)} by {words.day_and_time(split.at)}"
+      if latest is some(passed) {
+        "{words.km(passed.marker.km)} by {words.day_and_time(passed.at)}"
       } else {
         "No times to show yet"
       }
