@@ -1,34 +1,10 @@
-"""Run by test/full_size.sh. The admin is the runner, and follows the race with a pass too."""
-import datetime
+"""Run by test/full_size.sh. The runner follows the race with a pass too."""
 import json
-import socket
-import subprocess
 import sys
-import tempfile
 import time
 import urllib.error
-import urllib.request
-import uuid
 
-EMAIL, PASSWORD = "ann@example.com", "a-long-password"
-START = datetime.datetime(2020, 3, 1)
-TERMS = {"name": "Fan", "kind": "family", "delay": 60, "last_day": "2999-01-01", "shows_notes": True}
-
-with socket.socket() as spare:
-    spare.bind(("127.0.0.1", 0))
-    PORT = spare.getsockname()[1]
-
-browser = urllib.request.build_opener(
-    urllib.request.HTTPCookieProcessor(), urllib.request.ProxyHandler({})
-)
-
-
-def call(path, **arguments):
-    headers = {"content-type": "application/json", "idempotency-key": str(uuid.uuid4())}
-    url = f"http://127.0.0.1:{PORT}/_calls/{path}"
-    request = urllib.request.Request(url, json.dumps(arguments).encode(), headers)
-    with browser.open(request, timeout=30) as reply:
-        return json.loads(reply.read() or "null")
+from built_server import TERMS, after, serving
 
 
 def fill(room, refusal, add):
@@ -43,18 +19,10 @@ def fill(room, refusal, add):
         raise AssertionError(f"there was no refusal saying: {refusal}")
 
 
-def after(minutes):
-    return (START + datetime.timedelta(minutes=minutes)).isoformat(timespec="minutes")
-
-
-def new_race():
-    details = {"name": "Long", "start": after(0), "utc_offset": 0}
-    return call("races/create", details=details, distance=10_000, spacing=50)
-
-
-def check_full_race():
+def check_full_race(ann):
+    call, new_race = ann.call, ann.new_race
     race = new_race()
-    call("passes/give", race_id=race, address=EMAIL, terms=TERMS)
+    call("passes/give", race_id=race, address=ann.email, terms=TERMS)
 
     def give(number):
         call("passes/give", race_id=race, address=f"fan{number}@example.com", terms=TERMS)
@@ -84,21 +52,5 @@ def check_full_race():
     call("races/delete", race_id=race)
 
 
-def wait_for_server():
-    for _ in range(300):
-        try:
-            return browser.open(f"http://127.0.0.1:{PORT}/healthz", timeout=5).close()
-        except OSError:
-            time.sleep(0.1)
-    raise AssertionError("the server didn't start")
-
-
-with tempfile.TemporaryDirectory() as data:
-    settings = {"PORT": str(PORT), "DATA": data, "ADMIN_EMAIL": EMAIL, "ADMIN_PASSWORD": PASSWORD}
-    with subprocess.Popen([sys.argv[1]], env=settings, stderr=subprocess.DEVNULL) as server:
-        try:
-            wait_for_server()
-            call("account/sign_in", email=EMAIL, password=PASSWORD)
-            check_full_race()
-        finally:
-            server.terminate()
+with serving(sys.argv[1]) as join:
+    check_full_race(join("ann@example.com"))
