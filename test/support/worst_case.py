@@ -1,0 +1,69 @@
+"""Run by test/worst_case.sh.
+
+Anyone can make a race and give a pass to anyone, and an open screen's queries run again after every
+save. So no call may take much longer than it takes to read the race's rows once.
+"""
+import json
+import sys
+import time
+
+from built_server import TERMS, after, serving
+
+# How many times as long as the yardstick a call may take. That's the list of stretches, which reads
+# the most ids and compares none, so the limit follows the machine's speed.
+MOST = 15
+
+
+def fill_race(ann, crew, mum):
+    race = ann.new_race()
+
+    def give(address, kind="family"):
+        return ann.call("passes/give", race_id=race, address=address, terms={**TERMS, "kind": kind})
+
+    ids = [give(person.email, "crew") for person in crew]
+    ids += [give(f"fan{number}@example.com") for number in range(499 - len(crew))]
+    ids.append(give(mum.email))
+
+    # Every stretch covers every time, and is open to every pass.
+    for _ in range(200):
+        details = {"span": {"from": after(1), "until": after(9000)}, "reason": "", "open_to": ids}
+        ann.call("stretches/add", race_id=race, details=details)
+
+    # Each marker has a split. The other times are all at the first, with notes that differ only at
+    # the end.
+    for number in range(1000 * len(crew)):
+        marker = number + 1 if number < 200 else 1
+        note = "\N{RUNNER}" * 496 + f"{number:04}"
+        sighting = {"marker_id": marker, "at": after(marker), "note": note}
+        crew[number // 1000].call("entries/log", race_id=race, sighting=sighting)
+
+    return race, ids[-1]
+
+
+def seconds_for(person, path, **arguments):
+    """The best of several, since a busy machine can only add to it."""
+    body = json.dumps(arguments, separators=(",", ":")).encode()
+    times = []
+    for _ in range(5):
+        began = time.monotonic()
+        person.post(path, body)
+        times.append(time.monotonic() - began)
+    return min(times)
+
+
+with serving(sys.argv[1]) as join:
+    ann, mum = join("ann@example.com"), join("mum@example.com")
+    crew = [join(f"crew{number}@example.com") for number in range(3)]
+    race, mums_pass = fill_race(ann, crew, mum)
+    calls = [
+        (mum, "following/all", {}),
+    ]
+
+    slow = []
+    for person, path, arguments in calls:
+        yardstick = seconds_for(ann, "stretches/list", race_id=race)
+        seconds = seconds_for(person, path, **arguments)
+        print(f"{path} took {seconds * 1000:.0f} ms, or {seconds / yardstick:.1f} yardsticks.")
+        if seconds > MOST * yardstick:
+            slow.append(path)
+    assert not slow, f"too slow: {', '.join(slow)}"
