@@ -55,8 +55,28 @@ with serving(sys.argv[1]) as join:
     ann, mum = join("ann@example.com"), join("mum@example.com")
     crew = [join(f"crew{number}@example.com") for number in range(3)]
     race, mums_pass = fill_race(ann, crew, mum)
+    in_race = {"race_id": race}
+    spare_race = ann.new_race()
+    for number in range(500):
+        ann.call("passes/give", race_id=spare_race, address=f"fan{number}@example.com", terms=TERMS)
+
+    # The list of passes has no limit but the request's, which is 2 MB.
+    span = {"from": after(1), "until": after(2)}
+    long_list = {"span": span, "reason": "", "open_to": [""] * 600_000}
+
+    # Other saves wait for a mutation, so those matter most.
     calls = [
         (mum, "following/all", {}),
+        (mum, "following/one", in_race),
+        (crew[0], "following/one", in_race),
+        (ann, "preview/of_pass", {**in_race, "pass_id": mums_pass}),
+        (ann, "races/mine", {}),
+        (ann, "races/full_progress", in_race),
+        (ann, "entries/list", in_race),
+        (ann, "passes/list", in_race),
+        (ann, "stretches/by_pass", in_race),
+        (ann, "entries/log", {**in_race, "sighting": {"marker_id": 1, "at": after(1), "note": ""}}),
+        (ann, "stretches/add", {"race_id": spare_race, "details": long_list}),
     ]
 
     slow = []
