@@ -184,18 +184,19 @@ pub fn Follower.own_entries(self, db: State) -> List<Entry> {
 fn Follower.lens(self, db: State) -> Lens {
   claim result.pass == @pass and result.now == @now
   claim every id: Text {
-    if db.stretches.get((@reader.owner, id)) is some(row) and row.read(@reader) is some(saved) {
-      any listed in result.stretches { identical(listed, saved) }
+    if db.stretches.get((@reader.owner, id)) is some(row)
+        and row.read(@reader) is some(saved)
+        and not saved.open_to.has(@pass.id) {
+      result.hidden.has(saved.span)
     }
   }
 
   claim every at: RaceTime {
-    result.stretches.any(it => it.is_hidden_from(@pass.id) and it.span.covers(at))
-      == allowed.is_private(db, @race_id, @pass, at)
+    result.hidden.any(it => it.covers(at)) == allowed.is_private(db, @race_id, @pass, at)
   }
 
   rows = db.stretches.all().under(@reader.owner).values()
-  Lens { pass: @pass, stretches: rows.map(stored => opened(stored, @reader)), now: @now }
+  Lens(@pass, rows.map(stored => opened(stored, @reader)), @now)
 }
 
 // ## Previews

@@ -24,11 +24,12 @@ export query list(user: User, db: State, race_id: Text) -> List<OwnStretch> {
 
 export query by_pass(user: User, db: State, race_id: Text) -> List<HiddenFrom> {
   runner = access.runner(db, user, race_id)
-  saved = runner.stretches(db).map(it => it.1)
-  listed = runner.passes(db).map(((_, pass)) => HiddenFrom {
-    pass_id: pass.id,
-    name: pass.terms.name,
-    spans: stretch.hidden_spans(saved, pass.id),
+  given = runner.passes(db).map(it => it.1)
+  spans = stretch.hidden_spans(runner.stretches(db).map(it => it.1), given.map(it => it.id))
+  listed = List.filled_by(given.size, i => HiddenFrom {
+    pass_id: given[i].id,
+    name: given[i].terms.name,
+    spans: spans[i],
   })
 
   listed.sorted_by(it => it.name.lower_ascii())
@@ -77,7 +78,8 @@ export mutation remove(
 
 // This leaves out any pass that has been taken back, and returns what was saved.
 fn save(edit db: State, runner: Runner, id: Str, details: StretchDetails) -> StretchDetails {
-  open_to = runner.passes(db).map(it => it.1.id).filter(pass_id => details.open_to.has(pass_id))
+  ticked = Set.of(details.open_to)
+  open_to = runner.passes(db).map(it => it.1.id).filter(pass_id => ticked.has(pass_id))
   saved = Stretch { span: details.span, reason: details.reason, open_to }
   db.stretches.put((runner.race_id, id), Private(runner.race_id, saved))
   details_of(saved)

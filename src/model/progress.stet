@@ -111,10 +111,16 @@ fn splits_of(start: RaceTime, series: [Passing], sightings: [Sighting]) -> List<
 fn notes_at(marker: Marker, sightings: [Sighting]) -> List<Text> {
   claim are_notes_at(marker, sightings, result)
 
-  var notes = List<Text>()
+  var notes = List<Text>(), seen = Set<Text>()
   for sighting in sightings {
+    invariant every it: Text { seen.has(it) == notes.has(it) }
+
+    if sighting.marker_id != marker.id { continue }
     note = sighting.note.trim()
-    if sighting.marker_id == marker.id and note != "" and not notes.has(note) { notes.push(note) }
+    if note != "" and not seen.has(note) {
+      seen.add(note)
+      notes.push(note)
+    }
   }
 
   notes

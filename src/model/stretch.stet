@@ -9,7 +9,8 @@ pub data Stretch { span: Span, reason: Reason, open_to: List<Text> }
 
 pub fn Stretch.is_hidden_from(self, pass_id: Str) -> Bool { not @open_to.has(pass_id) }
 
-// For telling the runner what her stretches come to. visibility.stet does the hiding.
-pub fn hidden_spans(stretches: [Stretch], pass_id: Str) -> List<Span> {
-  span.combined(stretches.filter(it => it.is_hidden_from(pass_id)).map(it => it.span))
+// For telling the runner what her stretches come to for each pass. visibility.stet does the hiding.
+pub fn hidden_spans(stretches: [Stretch], pass_ids: [Text]) -> List<List<Span>> {
+  openings = stretches.map(it => (it.span, Set.of(it.open_to)))
+  pass_ids.map(id => span.combined(openings.filter(it => not it.1.has(id)).map(it => it.0)))
 }

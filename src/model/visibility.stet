@@ -1,5 +1,6 @@
 // Which entries a pass allows.
 import /share/race_time { RaceTime }
+import /share/span { Span }
 import ./entry { Sighting }
 import ./pass { Pass }
 import ./progress
@@ -9,11 +10,17 @@ import ./stretch { Stretch }
 pub type Visibility = shared | delayed | private | pass_ended
 
 // All that decides what one follower may see at one moment.
-pub data Lens { pass: Pass, stretches: List<Stretch>, now: RaceTime }
+pub data Lens { pass: Pass, hidden: List<Span>, now: RaceTime }
+
+// A stretch can list hundreds of passes, so this reads each list once, and not once for each time.
+pub fn Lens.new(pass: Pass, stretches: [Stretch], now: RaceTime) -> Lens {
+  hidden = stretches.filter(it => it.is_hidden_from(pass.id)).map(it => it.span)
+  Lens { pass, hidden, now }
+}
 
 pub fn Lens.visibility(self, at: RaceTime) -> Visibility {
   if not @pass.is_current(@now) { return :pass_ended }
-  if @stretches.any(it => it.is_hidden_from(@pass.id) and it.span.covers(at)) { return :private }
+  if @hidden.any(it => it.covers(at)) { return :private }
   if at.minute + @pass.terms.delay > @now.minute { :delayed } else { :shared }
 }
 
@@ -21,11 +28,7 @@ pub fn Lens.visibility(self, at: RaceTime) -> Visibility {
 pub spec fn allows(lens: Lens, at: RaceTime) -> Bool {
   lens.now.minute < (lens.pass.terms.last_day.day_number() + 1) * 24 * 60
     and lens.now.minute - at.minute >= lens.pass.terms.delay
-    and every it in lens.stretches {
-      it.open_to.has(lens.pass.id)
-        or at.minute < it.span.from.minute
-        or at.minute > it.span.until.minute
-    }
+    and every it in lens.hidden { at.minute < it.from.minute or at.minute > it.until.minute }
 }
 
 // A pass that doesn't show notes gets just the marker and the time.
@@ -91,14 +94,16 @@ pub proof fn order_makes_no_difference_to_a_follower(
 
 // No minute shows between the start of one stretch and the end of another that overlaps it.
 pub proof fn overlapping_stretches_hide_their_combined_span(
-  lens: Lens,
+  pass: Pass,
+  stretches: [Stretch],
+  now: RaceTime,
   a: Stretch,
   b: Stretch,
   at: RaceTime,
 ) {
-  require lens.stretches.has(a) and not a.open_to.has(lens.pass.id)
-  require lens.stretches.has(b) and not b.open_to.has(lens.pass.id)
+  require stretches.has(a) and not a.open_to.has(pass.id)
+  require stretches.has(b) and not b.open_to.has(pass.id)
   require a.span.from.minute <= b.span.from.minute <= a.span.until.minute + 1
   require a.span.from.minute <= at.minute <= max(a.span.until.minute, b.span.until.minute)
-  claim not allows(lens, at)
+  claim not allows(Lens(pass, stretches, now), at)
 }

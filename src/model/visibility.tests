@@ -6,7 +6,7 @@ import ./pass { Terms }
 fn mums_lens(now: Str, stretches: List<Stretch> = []) -> Lens {
   last_day = march("02 00:00").date()
   terms = Terms { name: "Mum", kind: :family, delay: 60, last_day, shows_notes: true }
-  Lens { pass: Pass { id: "mum", terms }, stretches, now: march(now) }
+  Lens(Pass { id: "mum", terms }, stretches, march(now))
 }
 
 fn hiding(from: Str, until: Str, open_to: List<Text> = []) -> Stretch {

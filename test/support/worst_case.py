@@ -24,11 +24,6 @@ def fill_race(ann, crew, mum):
     ids += [give(f"fan{number}@example.com") for number in range(499 - len(crew))]
     ids.append(give(mum.email))
 
-    # Every stretch covers every time, and is open to every pass.
-    for _ in range(200):
-        details = {"span": {"from": after(1), "until": after(9000)}, "reason": "", "open_to": ids}
-        ann.call("stretches/add", race_id=race, details=details)
-
     # Each marker has a split. The other times are all at the first, with notes that differ only at
     # the end.
     for number in range(1000 * len(crew)):
@@ -36,6 +31,11 @@ def fill_race(ann, crew, mum):
         note = "\N{RUNNER}" * 496 + f"{number:04}"
         sighting = {"marker_id": marker, "at": after(marker), "note": note}
         crew[number // 1000].call("entries/log", race_id=race, sighting=sighting)
+
+    # Every stretch covers every time, and is open to every pass.
+    for _ in range(200):
+        details = {"span": {"from": after(1), "until": after(9000)}, "reason": "", "open_to": ids}
+        ann.call("stretches/add", race_id=race, details=details)
 
     return race, ids[-1]
 
