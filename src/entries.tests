@@ -50,6 +50,22 @@ test "the log is in order of time, and marks what the figures leave out" with sc
   })
 }
 
+test "a correction stays open when a new time pushes its row off the page"
+    with scenarios, test_tabs {
+  play(() => {
+    ann = joined("ann")
+    race_id = new_race(ann)
+    for minute in 10..35 { _ = log_time(ann, race_id, 1, "01 01:{minute}") }
+    tab = ann.open_tab("/races/{race_id}/log")
+    tab.click("Correct Checkpoint 1 on Mon 1 Mar, 01:10")
+    tab.type("Right time", "2027-03-01T00:50")
+    _ = log_time(ann, race_id, 2, "01 03:00")
+    wait(5s)
+    tab.click("Save")
+    expect ann.send(Server.entries.list(race_id)).any(it => it.sighting == sighting(1, "01 00:50"))
+  })
+}
+
 test "a time has to be after the start, and at a marker" with scenarios {
   play(() => {
     ann = joined("ann")
