@@ -66,6 +66,35 @@ test "a correction stays open when a new time pushes its row off the page"
   })
 }
 
+test "whatever happens to another time, an open correction is saved to its own"
+    with scenarios, test_tabs {
+  // The table has 25 rows to a page, with the latest first. These are a page's first and last.
+  (is_on_second_page, minute) = each((false, 36), (false, 12), (true, 11), (true, 10))
+  play(() => {
+    ann = joined("ann")
+    race_id = new_race(ann)
+    ids = List.filled_by(27, i => log_time(ann, race_id, 1, "01 01:{10 + i}"))
+    tab = ann.open_tab("/races/{race_id}/log")
+    if is_on_second_page { tab.click("Next page") }
+    tab.click("Correct Checkpoint 1 on Mon 1 Mar, 01:{minute}")
+    tab.type("Right time", "2027-03-01T00:50")
+
+    other = sighting(1, "01 01:20")
+    match each(0..3) {
+      0 => _ = log_time(ann, race_id, 2, "01 03:00")
+      1 => ann.send(Server.entries.remove(race_id, ids[10], Seen.of(other)))
+      else => _ =
+        ann.send(Server.entries.correct(race_id, ids[10], Edit.of(other, sighting(1, "01 00:05"))))
+    }
+
+    wait(5s)
+    tab.click("Save")
+    corrected =
+      ann.send(Server.entries.list(race_id)).filter(it => it.sighting == sighting(1, "01 00:50"))
+    expect corrected.map(it => it.id) == [ids[minute - 10]]
+  })
+}
+
 test "a time has to be after the start, and at a marker" with scenarios {
   play(() => {
     ann = joined("ann")
