@@ -6,10 +6,11 @@ import server/scenarios { TestClient, becomes_true, wait }
 import ./account { joined }
 import ./entries
 import ./following { figures, markers_seen_by }
-import ./helpers { give_pass, hide, log_time, new_race, sighting, terms_for }
+import ./helpers { give_pass, hide, log_time, new_race, sighting, stretch_of, terms_for }
 import ./main { play }
 import ./passes
 import ./races
+import ./stretches
 
 // Returns Ann, her race's id, and Bo, who is on her crew with an hour's delay.
 fn race_with_crew() -> (TestClient, Text, TestClient) {
@@ -81,6 +82,26 @@ test "a private stretch hides even the crew's own times" with scenarios {
     _ = log_time(bo, race_id, 1, "01 01:30")
     expect own_count(bo, race_id) == 0 and markers_seen_by(bo, race_id).is_empty()
     expect ann.send(Server.entries.list(race_id)).size == 1
+  })
+}
+
+test "a time that's corrected into a private stretch leaves the list, and comes back closed"
+    with scenarios, test_tabs {
+  play(() => {
+    (ann, race_id, bo) = race_with_crew()
+    stretch_id = hide(ann, race_id, "01 01:00", "01 02:00")
+    _ = log_time(bo, race_id, 1, "01 03:00")
+    tab = bo.open_tab("/follow/{race_id}")
+    tab.click("Times you've logged (1)")
+    tab.click("Correct Checkpoint 1 on Mon 1 Mar, 03:00")
+    tab.type("Right time", "2027-03-01T01:30")
+    tab.click("Save")
+    expect tab.is_visible("Times you've logged (0)")
+
+    seen = Seen.of(stretch_of("01 01:00", "01 02:00"))
+    ann.send(Server.stretches.remove(race_id, stretch_id, seen))
+    expect becomes_true(5s, () => tab.is_visible("Times you've logged (1)"))
+    expect not tab.is_visible("Correct a time")
   })
 }
 

@@ -63,9 +63,8 @@ view MarkerOptions(markers: Markers) {
 }
 
 // The buttons at the end of an entry's row. `label` tells it from the others.
-pub view EntryActions(race_id: Text, markers: Markers, id: Text, sighting: Sighting, label: Text) {
+pub view EntryActions(race_id: Text, id: Text, sighting: Sighting, label: Text, on.correct) {
   live decision = calls.deciding_on(sighting)
-  var is_editing = false
 
   fn remove() {
     if await dialog.confirm("Remove {label}?", accept: "Remove", is_destructive: true) {
@@ -74,21 +73,12 @@ pub view EntryActions(race_id: Text, markers: Markers, id: Text, sighting: Sight
   }
 
   <div class="row-buttons">
-    <IconButton icon={icons.pencil} verb="Correct" object={label} on.click={@is_editing = true}/>
+    <IconButton icon={icons.pencil} verb="Correct" object={label} on.click={on.correct()}/>
     <IconButton icon={icons.trash_2} verb="Remove" object={label} on.click={await remove()}/>
   </div>
-  if @is_editing {
-    <EntryEditor
-      race_id={race_id}
-      markers={markers}
-      id={id}
-      sighting={sighting}
-      on.close={@is_editing = false}
-    />
-  }
 }
 
-view EntryEditor(race_id: Text, markers: Markers, id: Text, sighting: Sighting, on.close) {
+pub view EntryEditor(race_id: Text, markers: Markers, id: Text, sighting: Sighting, on.close) {
   var draft = Draft.of(sighting)
 
   <dialog.Dialog aria-label="Correct a time" on.close={on.close()}>

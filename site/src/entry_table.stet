@@ -5,7 +5,7 @@ import /share/course { Km, Markers }
 import /share/words
 import /src/entries { Standing }
 import /src/model/entry { Sighting }
-import ./entry_forms { EntryActions }
+import ./entry_forms { EntryActions, EntryEditor }
 
 // Only the runner's rows have an author and a standing.
 pub data EntryRow {
@@ -32,6 +32,15 @@ pub view EntryTable(
 ) {
   live table =
     data_table.table(rows, row => row.id, columns(more_columns), default_sort: "-sighting.at")
+  var correcting_id: Text? = none
+  live correcting = rows.first_where(it => it.id == @correcting_id)
+
+  // A time leaves the crew's list while it's private, and mustn't come back with its dialog open.
+  task forget_correction {
+    run while @correcting is none
+
+    @correcting_id = none
+  }
 
   <data_table.Table table={@table} label="Logged times" empty="No times yet." class="entries">
     view cell(row, field) {
@@ -42,16 +51,27 @@ pub view EntryTable(
         "standing" => if row.standing is some(standing) { <StandingBadge standing={standing}/> }
         "actions" => <EntryActions
           race_id={race_id}
-          markers={markers}
           id={row.id}
           sighting={row.sighting}
           label="{row.marker} on {when}"
+          on.correct={@correcting_id = row.id}
         />
         else => "{@table.cell_text(row, field)}"
       }
     }
   </data_table.Table>
   if rows.size > 25 { <data_table.Footer table={@table}/> }
+
+  // This isn't drawn in its row, which someone else's time can push onto another page.
+  if @correcting is some(row) {
+    <EntryEditor
+      race_id={race_id}
+      markers={markers}
+      id={row.id}
+      sighting={row.sighting}
+      on.close={@correcting_id = none}
+    />
+  }
 }
 
 fn columns(more: [Column]) -> List<Column> {
