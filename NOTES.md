@@ -5,7 +5,7 @@
 - **Does a delay count from when she passed the marker, or from when it was typed?** From when she passed it. Otherwise the order of typing would change what a follower sees.
 - **What if two entries disagree?** The brief doesn't say. Both are saved, since a refusal would tell the crew about a time that may be hidden from them. The figures use the longest series of times that always moves forward, and her log marks the rest.
 - **Is a pass good on its expiry date?** Yes, until midnight on the race's clock.
-- **May she change the race's clock once times are logged?** Yes, since that's how she mends a wrong offset. But it moves every delay and each pass's end, and the page doesn't warn her. An hour forward shows each time an hour sooner, and can end a pass. An hour back can restore a pass that had ended.
+- **May she change the race's clock once times are logged?** Yes, since that's how she mends a wrong offset. But it moves every delay and each pass's end, as the page warns her. An hour forward shows each logged time an hour sooner, and can end a pass. An hour back can restore a pass that had ended. So if the old offset was right, as when the country's clocks change during the race, a follower can see a time before their delay is up. The alternatives are to fix the clock once a time is logged, or to shift the saved times and stretches with it.
 
 ## Rules that must always hold
 Who may do what:

@@ -1,7 +1,7 @@
 // Changing a race's clock once times are logged. What was typed stays as it reads and "now" moves,
 // so every delay and each pass's end move too. A scene starts at 09:00 UTC.
 import calls { Edit }
-import test_tabs
+import test_tabs { css }
 import server/scenarios { TestClient, becomes_true, kill, start, wait }
 import /share/race_time { UtcOffset }
 import ./account { joined }
@@ -63,6 +63,20 @@ test "an open screen follows the clock back and forward" with test_tabs {
     expect becomes_true(5s, () => figures(tab) == ["30 km", "Mon 05:00", "10:00 /km", "Mon 08:20"])
     set_clock(ann, race_id, 0)
     expect becomes_true(5s, () => figures(tab).first() == "40 km")
+  })
+}
+
+test "the page says what a new clock will do, before she saves it" with test_tabs {
+  play(() => {
+    (ann, race_id) = race_under_way()
+    tab = ann.open_tab("/races/{race_id}/course")
+    expect tab.count(css(".warning")) == 0
+    tab.type("Race clock", "UTC+1 (now 10:00)")
+    expect tab.has_text(css(".warning"), "logged 1 h sooner, and every pass will end 1 h sooner.")
+    tab.type("Race clock", "UTC−0:30 (now 08:30)")
+    expect tab.has_text(css(".warning"), "30 min later, even one that has just ended.")
+    tab.click("Save")
+    expect tab.count(css(".warning")) == 0
   })
 }
 

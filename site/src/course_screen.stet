@@ -4,6 +4,7 @@ import icons { Icon }
 import router
 import widgets/dialog
 import widgets/toasts
+import /share/words
 import /src/races { Setup }
 import ./controls { Field, IconButton }
 import ./new_race_screen { ClockOptions }
@@ -30,6 +31,9 @@ view CourseScreen(race_id: Text) at "/races/{race_id}/course" in RaceLayout {
         "Race clock" <select value={edit @draft.details.utc_offset}><ClockOptions/></select>
       </label>
     </div>
+    if @draft.details.utc_offset.value() is some(chosen) and chosen != @setup.details.utc_offset {
+      <ClockWarning minutes_ahead={chosen - @setup.details.utc_offset}/>
+    }
     <hgroup>
       <h2>"Markers"</h2><p>"They're put in order when you save. The farthest is the finish."</p>
     </hgroup>
@@ -42,6 +46,19 @@ view CourseScreen(race_id: Text) at "/races/{race_id}/course" in RaceLayout {
     </footer>
   </form>
   <DeleteRace race_id={race_id} name={@setup.details.name}/>
+}
+
+view ClockWarning(minutes_ahead: Int) {
+  live shift = words.duration(minutes_ahead.abs())
+
+  <p class="alert warning" role="alert">
+    "Logged times and private stretches will stay as they read. "
+    if minutes_ahead > 0 {
+      "So followers will see the times that are already logged {@shift} sooner, and every pass will end {@shift} sooner."
+    } else {
+      "So followers will see the times that are already logged {@shift} later, and every pass will end {@shift} later, even one that has just ended."
+    }
+  </p>
 }
 
 view MarkerFields(edit setup: Draft<Setup>) {
