@@ -114,7 +114,7 @@ pub fn follower(db: State, user: User, race_id: Str, now: Moment) -> Follower {
 
 pub fn followed_race_ids(db: State, user: User) -> List<Text> {
   claim every race_id: Text {
-    if allowed.pass_of(db, user.id, race_id) is not none { result.has(race_id) }
+    result.has(race_id) == (allowed.pass_of(db, user.id, race_id) is not none)
   }
 
   address = db.addresses.get(user.id) else return []

@@ -49,6 +49,11 @@ export query one(user: User, db: State, now: Now, race_id: Text) -> FollowedRace
 
 // The passes that end last come first.
 export query all(user: User, db: State, now: Now) -> List<RaceCard> {
+  // It could only be refused for a pass whose race has gone, which State.invariants rules out.
+  claim succeeds == every race_id: Text {
+    if allowed.pass_of(db, user.id, race_id) is not none { db.races.has(race_id) }
+  }
+
   claim if succeeds {
     every card in result { is_card_for_user(db, user.id, now, card) }
   }
@@ -64,6 +69,7 @@ export query all(user: User, db: State, now: Now) -> List<RaceCard> {
 }
 
 fn card_for(user: User, db: State, now: Now, race_id: Text) -> RaceCard {
+  claim succeeds == (db.races.has(race_id) and allowed.pass_of(db, user.id, race_id) is not none)
   claim if succeeds {
     result.race_id == race_id and is_card_for_user(db, user.id, now, result)
   }
