@@ -122,6 +122,8 @@ test "a pass with no notes can't tell whether a time that it shows has one" {
     for kind in PassKind.all {
       holder = holders[Int(kind)]
       expect following.markers_seen_by(holder, race_id) == [1, 2, 3, 4, 5]
+      refusal = if kind is :crew { 404 } else { 403 }
+      expect try_changing(holder, race_id, logged.text_at(""), noted) == (refusal, refusal)
     }
   })
 }
