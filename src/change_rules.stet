@@ -10,9 +10,10 @@ pub fn only_own_name(before: State, after: State, tx: Tx) -> Bool {
     or after.names.all_changes(before.names, (id, _, _) => id == tx.user_id)
 }
 
+// An address goes only with its account, since its holder's passes would go too.
 pub fn only_true_addresses(before: State, after: State, tx: Tx) -> Bool {
   after.addresses.all_changes(before.addresses, (id, _, address) => {
-    address is none or address == tx.members.get(id).map(member => state.address_key(member.name))
+    address == tx.members.get(id).map(member => state.address_key(member.name))
   })
 }
 
