@@ -1,11 +1,14 @@
 # Notes
 
 ## Open questions
-- **Do crew see the times that they typed themselves?** The brief gives crew a delay too, but they have to be able to fix a slip. So a crew pass lists its holder's own entries at once, notes and all, unless they're in a private stretch. Their chart, pace and estimate still wait for the delay. Someone on the crew could find the edges of a private stretch by logging times and seeing which are listed, though never anyone else's time inside it.
+- **Do crew see the times that they typed themselves?** The brief gives crew a delay too, but they have to be able to fix a slip. So a crew pass lists its holder's own entries at once, notes and all, unless they're in a private stretch. Their chart, pace and estimate still wait for the delay. Someone on the crew could find the edges of a private stretch by logging times and seeing which are listed, though never anyone else's time inside it. That includes a stretch that's going on now, whatever their delay. The alternative is to list all their own times, private or not. Then only their chart would show the edges, after the delay, but they'd keep seeing private times that they typed.
 - **Does a delay count from when she passed the marker, or from when it was typed?** From when she passed it. Otherwise the order of typing would change what a follower sees.
 - **What if two entries disagree?** The brief doesn't say. Both are saved, since a refusal would tell the crew about a time that may be hidden from them. The figures use the longest series of times that always moves forward, and her log marks the rest.
 - **Is a pass good on its expiry date?** Yes, until midnight on the race's clock.
 - **May she change the race's clock once times are logged?** Yes, since that's how she mends a wrong offset. But it moves every delay and each pass's end, as the page warns her. An hour forward shows each logged time an hour sooner, and can end a pass. An hour back can restore a pass that had ended. So if the old offset was right, as when the country's clocks change during the race, a follower can see a time before their delay is up. The alternatives are to fix the clock once a time is logged, or to shift the saved times and stretches with it.
+- **Should a pass have to be accepted?** Today anyone who joins can put 50 races on anyone's first screen, under any name, and its holder hands them back one at a time. If all 50 are filled to their limits, that screen takes about 0.7 s, and each further account can add as much. The alternative is a list of offers, with no figures until one is accepted.
+- **Should anyone be able to join, with no quota?** One account can save about 100 MB of notes within the limits, and the store refuses everyone's new rows once memory is full. The alternatives are a quota of bytes, or joining by invitation (share/joining.stet).
+- **Should a pass go to an address that isn't plain ASCII?** Someone can join as émile@example.com, but the form for a pass refuses that address, so they need another account to follow a race. The alternatives are to accept such addresses on a pass, or to refuse them at joining.
 
 ## Rules that must always hold
 Who may do what:

@@ -4,7 +4,7 @@ A race diary for an ultramarathon. The crew logs the time at each marker, howeve
 
     stet run --watch    # serves it at http://127.0.0.1:8081, with no settings
 
-Create an account, with the code that it prints in place of a mail, and press **Try a sample race**. A built server only prints its mail if you set SMTP=log. `stet run` and the tests need Node 22.15 or later, and test/full_size.sh needs Python 3.
+Create an account, with the code that it prints in place of a mail, and press **Try a sample race**. A built server only prints its mail if you set SMTP=log. `stet run` and the tests need Node 22.15 or later, and the scripts in test/ need Python 3.
 
     stet prove --thorough && stet test --thorough --scripts    # what a change has to pass
     stet accept                                                # after the saved types change
@@ -13,10 +13,11 @@ Create an account, with the code that it prints in place of a mail, and press **
 These hold for calls that return. They take Stet's store on trust, and that sign-in found the right person.
 
 **What a follower is sent,** from the saved rows to the answers of `following.one` and `following.all`:
-- Someone gets a race if they hold a pass for it, and not otherwise. With no pass, they're refused in the same way whether or not it exists.
+- Someone gets a race if they hold a pass for it, and not otherwise. Their list of races could only be refused if one of their passes had no race, which is checked at each save. With no pass, they're refused in the same way whether or not it exists.
 - Their figures are made from exactly those entries of that race which are at least as old as their delay, and outside every stretch that's hidden from them, however those overlap. The figures have no notes unless the pass shows them.
 - Current crew also get exactly their own entries that are outside those stretches. Nobody else gets such a list.
 - All that they get besides is the race's id and name, its course, start and clock, the runner's name, and their own pass's kind, delay and last day. After that day they get no times and no course.
+- A race's card on the first screen has only parts of that: the names, the last day, the start, the length and the latest split's marker and time.
 - If two stores agree on those things, `following.one` gives the same answer from both. So hidden entries, withheld notes and the order of the entries make no difference to their figures.
 - The runner can preview any pass, and the preview is just what its holder is sent. That assumes that no two passes in the race have the same id.
 - The race's clock reads UTC plus its offset.
@@ -32,13 +33,14 @@ These hold for calls that return. They take Stet's store on trust, and that sign
 - A time is changed only by the runner, or by its author while they have a current crew pass. Nobody logs a time or sends a cheer in another's name.
 
 ## What's checked at each save
-A change is refused if it logs a time in the future, changes how much of their limit on times someone else has used, leaves an entry with no marker or a row with no race, or gives someone an address that isn't their account's. So is one that sets another person's name, unless staff make it.
+A change is refused if it logs a time in the future, changes how much of their limit on times someone else has used, leaves an entry with no marker or a row with no race, gives someone an address that isn't their account's, or removes it while they have one. So is one that sets another person's name, unless staff make it.
 
 ## What's only tested
 - That the other queries, the mutations' replies and refusals, and a screen that's left open give nothing away. src/secrecy.tests plays a race with secrets and without them, and compares the replies for crew, family, a sponsor, passes with no notes, one that has ended, one that was taken back, and an admin. It leaves out `reset.set_password`, and nothing checks how long a reply takes.
 - That each mutation saves what was asked, and the counts above a preview. src/plain_race.tests compares generated races with plain lists.
 - What happens when the race's clock is changed, in src/race_clock.tests.
 - That a time has to be after the start to be logged, the limits, and the order of a marker's notes.
+- That a race's card is small, in src/first_screen.tests, and that the costliest race known doesn't make a call slow, in test/worst_case.sh.
 - Writing an answer as JSON, the combined spans that the runner is shown, and everything on the page.
 
 ## Reading the code
