@@ -5,6 +5,7 @@ import server/two_worlds
 import ./account { joined, signed_in }
 import ./helpers { give_pass, hide, log_time, new_race, sighting, stretch_of, terms_for }
 import ./main { play }
+import ./model/pass { Terms }
 import ./people { invited }
 import ./stretches { StretchDetails }
 import ./passes
@@ -94,10 +95,14 @@ fn set_up_race(runner: TestClient, name: Str) -> Text {
 fn set_up_passes(runner: TestClient, race_id: Str, name: Str) {
   (mum, aunt) = (terms_for("mum-{name}", :family), terms_for("aunt-{name}", :family))
   mum_id = give_pass(runner, race_id, mum.name, :family)
-  _ = runner.send(Server.passes.change(race_id, mum_id, Edit.of(mum, mum)))
+  _ = runner.send(Server.passes.change(race_id, mum_id, Edit.of(mum, Terms { ..mum, delay: 30 })))
   acme = terms_for("acme-{name}", :sponsor)
   acme_id = give_pass(runner, race_id, acme.name, :sponsor)
-  _ = runner.send(Server.passes.change(race_id, acme_id, Edit.of(acme, acme)))
+  _ = runner.send(Server.passes.change(race_id, acme_id, Edit.of(acme, Terms {
+    ..acme,
+    delay: 30,
+  })))
+
   aunt_id = give_pass(runner, race_id, aunt.name, :family)
   runner.send(Server.passes.take_back(race_id, aunt_id, Seen.of(aunt)))
 }
