@@ -1,31 +1,28 @@
 # Notes
 
 ## Open questions
-- **Do crew see the times that they typed themselves?** The brief gives crew a delay too, but they have to be able to fix a slip. So a crew pass lists its holder's own entries at once, notes and all, unless they're in a private stretch. Their chart, pace and estimate still wait for the delay. Someone on the crew could find the edges of a private stretch by logging times and seeing which are listed, though never anyone else's time inside it. That includes a stretch that's going on now, whatever their delay. The alternative is to list all their own times, private or not. Then only their chart would show the edges, after the delay, but they'd keep seeing private times that they typed.
-- **Does a delay count from when she passed the marker, or from when it was typed?** From when she passed it. Otherwise the order of typing would change what a follower sees.
-- **What if two entries disagree?** The brief doesn't say. Both are saved, since a refusal would tell the crew about a time that may be hidden from them. The figures use the longest series of times that always moves forward, and her log marks the rest.
-- **Is a pass good on its expiry date?** Yes, until midnight on the race's clock.
-- **May she change the race's clock once times are logged?** Yes, since that's how she mends a wrong offset. But it moves every delay and each pass's end, as the page warns her. An hour forward shows each logged time an hour sooner, and can end a pass. An hour back can restore a pass that had ended. So if the old offset was right, as when the country's clocks change during the race, a follower can see a time before their delay is up. The alternatives are to fix the clock once a time is logged, or to shift the saved times and stretches with it.
 - **Should a pass have to be accepted?** Today anyone who joins can put 50 races on anyone's first screen, under any name, and its holder hands them back one at a time. If all 50 are filled to their limits, that screen takes about 0.7 s, and each further account can add as much. The alternative is a list of offers, with no figures until one is accepted.
-- **Should anyone be able to join, with no quota?** One account can save about 100 MB of notes within the limits, and the store refuses everyone's new rows once memory is full. The alternatives are a quota of bytes, or joining by invitation (share/joining.stet).
 - **Should a pass go to an address that isn't plain ASCII?** Someone can join as émile@example.com, but the form for a pass refuses that address, so they need another account to follow a race. The alternatives are to accept such addresses on a pass, or to refuse them at joining.
 
 ## Rules that must always hold
 Who may do what:
-- Anyone may join and start a race, and is then its **runner**. Only she can change its course, its passes and its private stretches. She sees every entry, and can correct or remove any of them.
+- Anyone may join, with no quota. Whoever starts a race is its **runner**. Only she can change its course, its passes and its private stretches. She sees every entry, and can correct or remove any of them.
 - A **follower** is whoever signs in with the address on a pass. **Family** and **sponsors** read, and send cheers that only the runner sees. **Crew** can also log times, and correct or remove their own, until their pass ends. Any follower can hand their pass back.
 - Someone with no pass can't tell that a race exists. That includes the site's staff and admins, who only look after accounts.
 
 What a follower sees:
 - Every figure comes only from entries that their pass allows. An entry that it doesn't allow changes nothing that they're sent.
-- Nobody's figures use a time until their delay has passed since she was there.
+- Nobody's figures use a time until their delay has passed. It counts from when she was there, and not from when the time was typed.
+- A pass is good through its last day, until midnight on the race's clock. One that has ended, or been taken back, shows no times at all.
+- The one exception to those two rules is that she may change the race's clock, after the page's warning. That moves every delay and each pass's end. So a clock that's put forward can show a time before its delay is really up, or end a pass, and one that's put back can restore a pass that had ended.
 - Nobody sees a time that's in a stretch which is private to them. Overlapping stretches hide their whole combined span.
-- A pass that has ended, or been taken back, shows no times at all.
+- Crew list their own times at once, notes and all, outside the stretches that are private to them. Their chart, pace and estimate still wait for the delay. The owner accepts that they can find a stretch's edges that way.
 - Nobody but the runner is sent a private stretch, the reason for it, a cheer, or someone else's pass.
 - Her preview of a pass shows exactly what its holder sees.
 
 The figures:
 - The same entries give the same chart, pace and estimate, whatever order they were typed in.
+- Entries that disagree are all saved, since a refusal would tell the crew about a time that may be hidden from them. The figures use the longest series of times that always moves forward, and her log marks the rest.
 - The chart never shows her going backward, or in two places at once.
 - Nobody can log a time that hasn't come yet, or in someone else's name.
 - Every entry is at a marker of its race's course.

@@ -1,6 +1,6 @@
 # Follow My Desert Race
 
-A race diary for an ultramarathon. The crew logs the time at each marker, however late or out of order. The runner gives each follower a pass with its own delay and last day, marks stretches of time as private, and can preview what any one of them sees. Followers get a chart, her pace and an estimated finish, and can send her a cheer. NOTES.md has the rules, and the questions that the brief left open.
+A race diary for an ultramarathon. The crew logs the time at each marker, however late or out of order. The runner gives each follower a pass with its own delay and last day, marks stretches of time as private, and can preview what any one of them sees. Followers get a chart, her pace and an estimated finish, and can send her a cheer. NOTES.md has the rules.
 
     stet run --watch    # serves it at http://127.0.0.1:8081, with no settings
 
@@ -8,6 +8,11 @@ Create an account, with the code that it prints in place of a mail, and press **
 
     stet prove --thorough && stet test --thorough --scripts    # what a change has to pass
     stet accept                                                # after the saved types change
+
+## Limits
+- **Crew can find the edges of a private stretch,** even one that's going on now, by logging times and seeing which are listed. They never see anyone else's time inside it.
+- **Changing the race's clock moves every delay and each pass's end.** If the old clock was right, a follower can see a time before their delay is up, or get back a pass that had ended. The page warns the runner first.
+- **Anyone may join, and there's no quota.** One account can save about 100 MB, and the store refuses everyone's new rows once memory is full. "Putting it online" says how to allow joining only by invitation.
 
 ## What's proved
 These hold for calls that return. They take Stet's store on trust, and that sign-in found the right person.
@@ -55,6 +60,8 @@ Staff can invite and disable accounts. Admins also give roles, and can demote or
 
 ## Putting it online
 Stet's pages are experimental, and `stet doc KNOWN.pages` lists their known bugs.
+
+To allow joining only by invitation, set `anyone_may_join` to false in share/joining.stet before you build, and set ADMIN_EMAIL and ADMIN_PASSWORD. Staff then invite each person at /people, followers too, since a pass isn't an invitation to join. Existing accounts stay.
 
 For a hosting service, run `stet release --verify --target x86_64-linux-gnu` and then `stet deploy docker`, which adds a Dockerfile and out/backup. Ship everything in out/, and give it these settings. `stet doc DEPLOY BACKUPS` has the rest.
 - HOST=0.0.0.0 serves other machines, and PORT is 8080 by default. HOSTS lists the names that people call it by, separated by commas, such as notes.example.com or a router's nas.lan or nas.fritz.box. The server refuses any other, apart from an address or a local name such as localhost.
