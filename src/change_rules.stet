@@ -29,6 +29,16 @@ pub fn only_own_passes(before: State, after: State, tx: Tx) -> Bool {
   })
 }
 
+// A new pass is an offer, and all that can change that is its holder following the race.
+pub fn only_own_choice(before: State, after: State, tx: Tx) -> Bool {
+  after.passes.all_changes(before.passes, ((_, address), was, saved) => {
+    pass = saved else return true
+    if was?.id != pass.id { return pass.is_offer }
+    was?.is_offer == pass.is_offer
+      or (not pass.is_offer and before.addresses.get(tx.user_id) == address)
+  })
+}
+
 pub fn only_own_stretches(before: State, after: State, tx: Tx) -> Bool {
   after.stretches.all_changes(
     before.stretches,

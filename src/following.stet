@@ -58,6 +58,11 @@ export query all(user: User, db: State, now: Now) -> List<RaceCard> {
     every card in result { is_card_for_user(db, user.id, now, card) }
   }
 
+  // No runner can put a card here, since State.rules lets only its holder follow a pass.
+  claim if succeeds {
+    every card in result { allowed.pass_of(db, user.id, card.race_id)?.is_offer == false }
+  }
+
   claim every race_id: Text {
     if succeeds and allowed.pass_of(db, user.id, race_id) is not none {
       any card in result { card.race_id == race_id }

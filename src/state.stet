@@ -137,6 +137,12 @@ pub State is saved_state.Stored {
     )
     proved require kept_passes
 
+    kept_choices = tx.keeps_rule(
+      "a pass is an offer until its holder follows the race",
+      change_rules.only_own_choice(before, after, tx),
+    )
+    proved require kept_choices
+
     kept_stretches = tx.keeps_rule(
       "only the runner can change what's private",
       change_rules.only_own_stretches(before, after, tx),

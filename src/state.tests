@@ -15,7 +15,7 @@ fn race_of(runner_id: Str) -> Race {
 }
 
 // Ann is running the race "dunes". Bo and Cy are her crew, and Mum is family. Di's crew pass has
-// ended.
+// ended, and Cy's is still an offer.
 fn sample_state() -> State {
   var sample = State {}
   sample.races.insert("dunes", race_of("ann"))
@@ -23,7 +23,11 @@ fn sample_state() -> State {
     var terms = terms_for(name, if name == "mum" { :family } else { :crew })
     if name == "di" { terms.last_day = terms.last_day.plus_days(-2) else never }
     sample.addresses.insert(name, "{name}@example.com")
-    sample.passes.insert(("dunes", "{name}@example.com"), Pass { id: name, terms })
+    sample.passes.insert(("dunes", "{name}@example.com"), Pass {
+      id: name,
+      terms,
+      is_offer: name == "cy",
+    })
   }
 
   put_entry(edit sample, "bo", 1, "01 07:00")
@@ -76,11 +80,21 @@ test "nobody can take another address, and its passes" {
 
 test "a pass is up to the runner, unless its holder hands it back" {
   user_id = each("ann", "bo", "mum")
-  key = ("dunes", each("mum@example.com", "new@example.com"))
-  promoted = Pass { id: "mum", terms: terms_for("mum", :crew) }
+  holder = each("mum", "new")
+  key = ("dunes", "{holder}@example.com")
+  promoted = Pass { id: "mum", terms: terms_for("mum", :crew), is_offer: holder == "new" }
   expect is_allowed(user_id, db => db.passes.put(key, promoted)) == (user_id == "ann")
   expect is_allowed(user_id, db => db.passes.remove(("dunes", "bo@example.com")))
     == (user_id is "ann" | "bo")
+}
+
+test "the runner can't choose whether someone follows her race" {
+  (holder, is_offer) = (each("bo", "cy", "new"), each(true, false))
+  id = each(holder, "another")
+  pass = Pass { id, terms: terms_for(holder, :sponsor), is_offer }
+  is_followed_already = id == "bo"
+  expect is_allowed("ann", db => db.passes.put(("dunes", "{holder}@example.com"), pass))
+    == (is_offer != is_followed_already)
 }
 
 test "a time is changed only by the runner, or by its author on the crew" {

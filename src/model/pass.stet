@@ -11,7 +11,9 @@ pub type Delay = Int where 0 <= it <= 30 * 24 * 60, "Choose a delay of up to 30 
 // `name` is what the runner calls the follower.
 pub data Terms { name: Name, kind: PassKind, delay: Delay, last_day: time.Date, shows_notes: Bool }
 
-pub data Pass { id: Text, terms: Terms }
+// A new pass is an offer until its holder follows the race. The default is for the passes that were
+// saved before there were offers, which count as followed.
+pub data Pass { id: Text, terms: Terms, is_offer: Bool = false }
 
 // A pass is good until the end of its last day.
 pub fn Pass.is_current(self, now: RaceTime) -> Bool {
