@@ -1,7 +1,6 @@
 # Notes
 
 ## Open questions
-- **Should a pass have to be accepted?** Today anyone who joins can put 50 races on anyone's first screen, under any name, and its holder hands them back one at a time. If all 50 are filled to their limits, that screen takes about 0.7 s, and each further account can add as much. The alternative is a list of offers, with no figures until one is accepted.
 - **Should a pass go to an address that isn't plain ASCII?** Someone can join as émile@example.com, but the form for a pass refuses that address, so they need another account to follow a race. The alternatives are to accept such addresses on a pass, or to refuse them at joining.
 
 ## Rules that must always hold
@@ -9,6 +8,11 @@ Who may do what:
 - Anyone may join, with no quota. Whoever starts a race is its **runner**. Only she can change its course, its passes and its private stretches. She sees every entry, and can correct or remove any of them.
 - A **follower** is whoever signs in with the address on a pass. **Family** and **sponsors** read, and send cheers that only the runner sees. **Crew** can also log times, and correct or remove their own, until their pass ends. Any follower can hand their pass back.
 - Someone with no pass can't tell that a race exists. That includes the site's staff and admins, who only look after accounts.
+
+The first screen:
+- A race gets a card on someone's first screen only if it's theirs, they chose to follow it, or their pass was saved before there were offers. Nothing that a runner does can choose for them.
+- Until then their pass is an **offer**, which shows the race's name, the runner's name and the address that she really signs in with. Its times, notes and stretches add nothing to that screen's size, or to the time that it takes.
+- Following changes nothing about which times a pass allows, the race's own screen or the preview.
 
 What a follower sees:
 - Every figure comes only from entries that their pass allows. An entry that it doesn't allow changes nothing that they're sent.
@@ -39,5 +43,8 @@ The figures:
 - A time that the runner corrects becomes hers, and leaves its author's list. Times and cheers stay when a pass is taken back.
 - A follower with a current pass sees the whole course and its start. A gap in their chart looks the same whether a time is hidden or was never logged.
 - Marking a stretch hides its times from then on, but can't take back what someone has already seen.
+- Offers are listed below the cards, by the runner's address and then the race's name, ignoring ASCII capitals. One whose pass has ended isn't listed until it's extended. "Follow" still works on it from a screen that's out of date, and gives the card of an ended pass.
+- Only "Follow" follows a race, and pressing it again does nothing. The invitation's link opens an offered race at once, and crew can log without following. Handing an offer back asks first.
+- Changing a pass's terms leaves it followed or offered. One that's handed back or taken back, and then given again, is a new offer. The runner isn't told who has followed.
 - An address has one pass for each race, and its last day can't be set in the past. Giving one sends no mail.
 - The limits are 50 races for a runner, and in a race 200 markers, 500 passes and 200 stretches, with 1,000 times and 200 cheers from each person. A time of the crew's still counts toward their 1,000 once the runner has corrected or removed it, so only removing one themselves makes room.

@@ -12,7 +12,7 @@
 
 body { background: var(--sand) }
 h1, h2, h3, p { overflow-wrap: anywhere }
-:is(.sky, .holder, .glance, .cheer, .preview-bar) :is(h1, h2, h3, p), form > p { margin-block: 0 }
+:is(.sky, .holder, .glance, .offer, .cheer, .preview-bar) :is(h1, h2, h3, p), form > p { margin-block: 0 }
 dialog { text-align: start; white-space: normal }
 dialog:has(.fields) { width: 34rem }
 .narrow > form { max-width: none }
@@ -54,6 +54,10 @@ dialog:has(.fields) { width: 34rem }
 .facts { display: flex; flex-wrap: wrap; justify-content: space-between; gap: .5rem 1rem; margin: 0; padding-block: .75rem; border-block: 1px dashed var(--border) }
 .facts dt { font-size: .8rem; color: var(--muted-foreground) }
 .facts dd { margin: 0; font-weight: 600 }
+
+/* An offer's address wraps, since one that was cut short could pass for another. */
+.offer > div { flex: 1 1 16rem; min-width: 0 }
+.offer, .offer :is(h3, p) { flex-wrap: wrap; white-space: normal }
 
 /* A dashboard. */
 .figures { display: grid; grid-template-columns: repeat(4, 1fr); gap: 1rem; margin: 0 }

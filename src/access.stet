@@ -112,13 +112,15 @@ pub fn follower(db: State, user: User, race_id: Str, now: Moment) -> Follower {
   }
 }
 
-pub fn followed_race_ids(db: State, user: User) -> List<Text> {
+// The races that they've been offered, or else those that they follow.
+pub fn held_race_ids(db: State, user: User, is_offer: Bool) -> List<Text> {
   claim every race_id: Text {
-    result.has(race_id) == (allowed.pass_of(db, user.id, race_id) is not none)
+    result.has(race_id) == (allowed.pass_of(db, user.id, race_id)?.is_offer == is_offer)
   }
 
   address = db.addresses.get(user.id) else return []
-  db.passes.all_with_key(it => it.address, address).keys().map(key => key.0)
+  keys = db.passes.all_with_key(it => it.address, address).keys()
+  keys.filter(key => db.passes.get(key)?.is_offer == is_offer).map(key => key.0)
 }
 
 pub fn Follower.check_current(self) {

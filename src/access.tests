@@ -3,7 +3,7 @@ import server/access_test { Customer }
 import server/scenarios { TestClient, anonymous }
 import server/two_worlds
 import ./account { joined, signed_in }
-import ./helpers { give_pass, hide, log_time, new_race, sighting, stretch_of, terms_for }
+import ./helpers { follow, give_pass, hide, log_time, new_race, sighting, stretch_of, terms_for }
 import ./main { play }
 import ./model/pass { Terms }
 import ./people { invited }
@@ -55,6 +55,7 @@ fn set_up_users(name: Str) -> Customer {
   (clerk, _) = invited("clerk-{name}", :staff)
   race_id = set_up_race(user, name)
   (crew, _) = set_up_crew(user, race_id, "crew-{name}")
+  _ = give_pass(user, new_race(user, "{name}'s next race"), "crew-{name}", :crew)  // stays an offer
   (leaver, leavers_pass) = set_up_crew(user, race_id, "left-{name}")
   taking_back =
     Server.passes.take_back(race_id, leavers_pass, Seen.of(terms_for("left-{name}", :crew)))
@@ -76,6 +77,7 @@ fn set_up_crew(runner: TestClient, race_id: Str, name: Str) -> (TestClient, Text
   (crew, pass_id) = (joined(name), give_pass(runner, race_id, name, :crew))
   _ = runner.send(Server.preview.of_pass(race_id, pass_id))
   _ = crew.send(Server.following.one(race_id))
+  follow(crew, race_id)
   _ = crew.send(Server.following.all())
   crew.send(Server.cheers.send(race_id, "Go on, from {name}!"))
   (crew, pass_id)

@@ -23,9 +23,10 @@ pub fn only_own_races(before: State, after: State, tx: Tx) -> Bool {
 }
 
 pub fn only_own_passes(before: State, after: State, tx: Tx) -> Bool {
-  after.passes.all_changes(before.passes, ((race_id, address), _, saved) => {
+  after.passes.all_changes(before.passes, ((race_id, address), was, saved) => {
     is_runner(before, after, race_id, tx)
-      or (saved is none and before.addresses.get(tx.user_id) == address)
+      or (before.addresses.get(tx.user_id) == address
+        and (saved is none or saved == was.map(it => Pass { ..it, is_offer: false })))
   })
 }
 

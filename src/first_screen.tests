@@ -1,11 +1,10 @@
-// Anyone can put a race on someone's first screen, by giving them a pass. So a race's card has to
-// be small, whatever is in the race.
+// The first screen waits for every card, so a race's card has to be small, whatever is in the race.
 import server/scenarios
 import /share/course
 import /share/race_time { march }
 import ./account { joined }
 import ./following
-import ./helpers { give_pass, log_time }
+import ./helpers { follow, give_pass, log_time }
 import ./main { play }
 import ./model/pass { PassKind }
 import ./model/race { RaceDetails }
@@ -38,6 +37,7 @@ test "a race's card is small, for its runner and for a follower" (
       _ = log_time(author, race_id, marker_id, "01 0{it.hour}:00", note)
     }
 
+    follow(bo, race_id)
     for reply in [ann.post_call(Server.races.mine()), bo.post_call(Server.following.all())] {
       expect reply.contains("Dune Dash") and reply.body.size <= card_bytes
     }

@@ -47,11 +47,11 @@ export query one(user: User, db: State, now: Now, race_id: Text) -> FollowedRace
   as_seen_by(db, access.follower(db, user, race_id, now))
 }
 
-// The passes that end last come first.
+// The races that they follow. The passes that end last come first.
 export query all(user: User, db: State, now: Now) -> List<RaceCard> {
   // It could only be refused for a pass whose race has gone, which State.invariants rules out.
   claim succeeds == every race_id: Text {
-    if allowed.pass_of(db, user.id, race_id) is not none { db.races.has(race_id) }
+    if allowed.pass_of(db, user.id, race_id)?.is_offer == false { db.races.has(race_id) }
   }
 
   claim if succeeds {
@@ -60,16 +60,18 @@ export query all(user: User, db: State, now: Now) -> List<RaceCard> {
 
   // No runner can put a card here, since State.rules lets only its holder follow a pass.
   claim if succeeds {
-    every card in result { allowed.pass_of(db, user.id, card.race_id)?.is_offer == false }
+    every card in result {
+      allowed.pass_of(db, user.id, card.race_id)?.is_offer == false
+    }
   }
 
   claim every race_id: Text {
-    if succeeds and allowed.pass_of(db, user.id, race_id) is not none {
+    if succeeds and allowed.pass_of(db, user.id, race_id)?.is_offer == false {
       any card in result { card.race_id == race_id }
     }
   }
 
-  cards = access.followed_race_ids(db, user).map(id => card_for(user, db, now, id))
+  cards = access.held_race_ids(db, user, is_offer: false).map(id => card_for(user, db, now, id))
   cards.sorted_by(it => -it.last_day.day_number())
 }
 

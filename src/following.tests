@@ -3,9 +3,10 @@ import test_tabs { BrowserTab, css, open_tab }
 import server/scenarios { TestClient, anonymous, becomes_true, wait }
 import /share/race_time { march }
 import ./account { join_by_form, joined, signed_in }
-import ./helpers { give_pass, hide, log_time, new_race, terms_for }
+import ./helpers { follow, give_pass, hide, log_time, new_race, terms_for }
 import ./main { play }
 import ./model/race { RaceDetails }
+import ./offers
 import ./passes
 
 // Ann has passed four markers. Returns her, and the race's id.
@@ -33,6 +34,7 @@ test "Mum joins, finds her pass, and sees a time once its delay has passed"
     _ = give_pass(ann, race_id, "MUM", :family, delay: 32)
     tab = open_tab("/")
     join_by_form(tab, "mum")
+    tab.click("Follow Dune Dash from ann@example.com")
     expect tab.is_visible("30 km by Mon 1 Mar, 05:00")
     tab.click(css(".race-card"))
     expect tab.is_visible("Your pass has a delay of 32 min, and its last day is Tue 2 Mar 2027.")
@@ -75,6 +77,7 @@ test "a pass ends at midnight on the race's clock, even on an open screen"
     wait(24h + 59m)
 
     mum = joined("mum")
+    follow(mum, race_id)
     tab = mum.open_tab("/follow/{race_id}")
     expect figures(tab).first() == "10 km"
     wait(70s)
@@ -102,6 +105,7 @@ test "nobody follows a race without a pass, not even an admin" with scenarios {
     for stranger in [joined("mal"), signed_in("admin")] {
       expect markers_seen_by(stranger, race_id) fails e and e.kind is :not_found
       expect stranger.send(Server.following.all()).is_empty()
+      expect stranger.send(Server.offers.list()).is_empty()
     }
   })
 }
@@ -110,7 +114,9 @@ test "a follower hands their pass back, and nobody else's goes" with scenarios, 
   play(() => {
     (ann, race_id) = race_under_way()
     for name in ["dad", "mum"] { _ = give_pass(ann, race_id, name, :family) }
-    tab = joined("mum").open_tab("/follow/{race_id}")
+    mum = joined("mum")
+    follow(mum, race_id)
+    tab = mum.open_tab("/follow/{race_id}")
     tab.click("Stop following")
     tab.click("Hand it back")
     expect tab.address() == "/" and tab.count(css(".race-card")) == 0
@@ -126,6 +132,7 @@ test "a stranger who gives Mum a pass can't fill her first screen with notes"
     _ = log_time(mal, race_id, 1, "01 01:00", "Spam ".repeat(100))
     _ = give_pass(mal, race_id, "mum", :family)
     tab = joined("mum").open_tab("/")
+    tab.click("Follow Dune Dash from mal@example.com")
     expect tab.is_visible("10 km by Mon 1 Mar, 01:00")
     expect not tab.received_text().contains("Spam")
   })

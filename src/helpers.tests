@@ -7,6 +7,7 @@ import ./entries
 import ./model/entry { Sighting }
 import ./model/race { RaceDetails }
 import ./model/pass { Delay, PassKind, Terms }
+import ./offers
 import ./passes
 import ./races
 import ./stretches { StretchDetails }
@@ -35,6 +36,8 @@ pub fn give_pass(
 ) -> Text {
   runner.send(Server.passes.give(race_id, address_of(name), terms_for(name, kind, delay)))
 }
+
+pub fn follow(holder: TestClient, race_id: Str) { holder.send(Server.offers.follow(race_id)) }
 
 pub fn sighting(marker_id: Int, at: Str, note: Str = "") -> Sighting {
   Sighting { marker_id, at: march(at), note }

@@ -1,6 +1,6 @@
 // A new pass is an offer until its holder follows the race.
 import test_tabs { css }
-import server/scenarios { TestClient, wait }
+import server/scenarios { TestClient }
 import /share/race_time { march }
 import ./account { joined }
 import ./helpers { give_pass, log_time }
@@ -27,5 +27,11 @@ test "Mum can tell Ann's race from a stranger's of the same name" {
     tab = joined("mum").open_tab("/")
     expect tab.count(css(".race-card")) == 0
     expect tab.texts(css(".offer .address")) == ["ann@example.com", "zed@example.com"]
+    expect tab.texts(css(".offer :is(h3, .runner)")) == ["Dunes", "Ann", "Dunes", "Ann"]
+    expect not tab.screen().contains("km") and not tab.received_text().contains("07:40")
+
+    tab.double_click("Follow Dunes from ann@example.com")
+    expect tab.count(css(".race-card")) == 1 and tab.is_visible("10 km by Mon 1 Mar, 07:40")
+    expect tab.texts(css(".offer .address")) == ["zed@example.com"]
   })
 }

@@ -42,7 +42,7 @@ export mutation give(
     fail calls.invalid("A race can have up to {max_passes} passes. Take one back first.")
   }
 
-  given = Pass { id: state.new_id(edit tx), terms }
+  given = Pass { id: state.new_id(edit tx), terms, is_offer: true }
   check_not_over(given, runner.race.clock(tx.now))
   db.passes.insert(key, given)
   given.id
@@ -58,7 +58,7 @@ export mutation change(
 ) -> Terms {
   runner = access.runner(db, user, race_id)
   (address, saved) = runner.pass(db, id)
-  changed = Pass { id, terms: terms.over(saved.terms) }
+  changed = Pass { ..saved, terms: terms.over(saved.terms) }
   if changed.terms.last_day != saved.terms.last_day {
     check_not_over(changed, runner.race.clock(now))
   }

@@ -18,8 +18,8 @@ pub data Setup { details: RaceDetails, markers: Markers }
 
 pub fn Setup.new(saved: Race) -> Setup { Setup { details: saved.details, markers: saved.markers } }
 
-// What a race's card shows of it. Anyone can put a card on someone's first screen, by giving them a
-// pass, so nothing here may grow with the race.
+// What a race's card shows of it. The first screen waits for every card, so nothing here may grow
+// with the race.
 pub data Glance { start: RaceTime, length: Distance, latest: Passing? }
 
 pub fn Glance.new(of_race: Setup, figures: Progress) -> Glance {

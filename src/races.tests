@@ -3,7 +3,7 @@ import server/scenarios
 import /share/race_time { march }
 import ./account { join_by_form, joined }
 import ./following
-import ./helpers { give_pass, hide, log_time, new_race }
+import ./helpers { follow, give_pass, hide, log_time, new_race }
 import ./main { play }
 
 test "a runner joins, and sets up a race" with scenarios, test_tabs {
@@ -76,6 +76,7 @@ test "deleting a race takes it from its followers, and leaves her other races"
     for race_id in race_ids {
       _ = log_time(ann, race_id, 1, "01 02:00")
       _ = hide(ann, race_id, "01 05:00", "01 06:00", [give_pass(ann, race_id, "mum", :family)])
+      follow(mum, race_id)
     }
 
     tab = ann.open_tab("/races/{race_ids[0]}/course")

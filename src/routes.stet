@@ -6,6 +6,7 @@ import ./account_mail
 import ./cheers
 import ./entries
 import ./following
+import ./offers
 import ./passes
 import ./people
 import ./preview
@@ -28,6 +29,7 @@ pub fn add(edit router: backend.Router) {
   cheers.add_routes(edit router)
   entries.add_routes(edit router)
   following.add_routes(edit router)
+  offers.add_routes(edit router)
   passes.add_routes(edit router)
   people.add_routes(edit router)
   preview.add_routes(edit router)

@@ -79,7 +79,7 @@ fn pass_for(holder: Holder, start: RaceTime) -> Pass {
     shows_notes: holder.kind is not :sponsor,
   }
 
-  Pass { id: holder.name, terms }
+  Pass { id: holder.name, terms, is_offer: true }
 }
 
 fn hiding(start: RaceTime, from: Int, until: Int, reason: Str, open_to: List<Text>) -> Stretch {

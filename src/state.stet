@@ -37,10 +37,11 @@ pub PassIndexes is store.Indexes<(Text, Text), Pass> {
 }
 
 pub type State {
-  // By user id. Show these to others, and not email addresses.
+  // By user id. Anyone can choose any name.
   pub names: store.Table<Text, UserName> = store.Table(),
 
-  // By user id, the address that they sign in with, which is how their passes are found.
+  // By user id, the address that they sign in with, which is how their passes are found. A runner's
+  // is shown to those whom she offers her race.
   pub addresses: store.Table<Text, Text, store.InMemory, AddressIndexes> = store.Table(),
 
   pub races: store.Table<Text, Race, store.InMemory, RaceIndexes> = store.Table(),
@@ -132,7 +133,7 @@ pub State is saved_state.Stored {
     proved require kept_races
 
     kept_passes = tx.keeps_rule(
-      "a pass is up to the runner, unless its holder hands it back",
+      "a pass is up to the runner, unless its holder follows or hands it back",
       change_rules.only_own_passes(before, after, tx),
     )
     proved require kept_passes

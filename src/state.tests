@@ -78,7 +78,7 @@ test "nobody can take another address, and its passes" {
   expect not is_allowed("mum", db => db.addresses.put("mum", "bo@example.com"))
 }
 
-test "a pass is up to the runner, unless its holder hands it back" {
+test "a pass is up to the runner, unless its holder follows or hands it back" {
   user_id = each("ann", "bo", "mum")
   holder = each("mum", "new")
   key = ("dunes", "{holder}@example.com")
@@ -86,6 +86,17 @@ test "a pass is up to the runner, unless its holder hands it back" {
   expect is_allowed(user_id, db => db.passes.put(key, promoted)) == (user_id == "ann")
   expect is_allowed(user_id, db => db.passes.remove(("dunes", "bo@example.com")))
     == (user_id is "ann" | "bo")
+}
+
+test "only its holder follows a pass, and they can change nothing else about it" {
+  user_id = each("ann", "bo", "cy")
+  key = ("dunes", "cy@example.com")
+  followed = Pass { id: "cy", terms: terms_for("cy", :crew), is_offer: false }
+  expect is_allowed(user_id, db => db.passes.put(key, followed)) == (user_id == "cy")
+
+  changed =
+    each(Pass { ..followed, id: "bo" }, Pass { ..followed, terms: terms_for("cy", :crew, 5) })
+  expect not is_allowed(user_id, db => db.passes.put(key, changed))
 }
 
 test "the runner can't choose whether someone follows her race" {

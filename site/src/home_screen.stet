@@ -1,8 +1,10 @@
-// The first screen, which lists the races that someone follows and the ones that they run.
+// The first screen, which lists the races that someone runs, follows or has been offered.
 import icons { Icon }
 import router
+import widgets/dialog
 import /share/words
 import /src/following { RaceCard }
+import /src/offers { Offer }
 import /src/races { Glance, OwnRace }
 import /src/sample
 import ./dunes { Dunes }
@@ -11,17 +13,31 @@ import ./layout { Shell }
 view HomeScreen() at "/" in Shell {
   live own_races = await Server.races.mine()
   live followed_races = await Server.following.all()
+  live offered_races = await Server.offers.list()
 
   <main class="flow">
     <header>
       <h1>"Races"</h1>
       <a class="button primary" href="/new"><Icon name={icons.plus}/>"New race"</a>
     </header>
-    if @own_races.is_empty() and @followed_races.is_empty() { <Welcome/> }
+    if @own_races.is_empty() and @followed_races.is_empty() and @offered_races.is_empty() {
+      <Welcome/>
+    }
     <div class="cards">
       for own in @own_races { <OwnRaceCard own={own}/> }
       for followed in @followed_races { <FollowedRaceCard followed={followed}/> }
     </div>
+    if not @offered_races.is_empty() {
+      <section class="stack">
+        <hgroup>
+          <h2>"Offers"</h2>
+          <p>"Anyone can use any name, so check the address before you follow."</p>
+        </hgroup>
+        <ul class="list">
+          for offer in @offered_races { <OfferRow offer={offer}/> }
+        </ul>
+      </section>
+    }
   </main>
 }
 
@@ -44,7 +60,7 @@ view Welcome() {
       <Icon name={icons.binoculars}/>
       <h2>"Following someone?"</h2>
       <p>
-        "Ask them for a pass at the address that you sign in with. Their race will appear here."
+        "Ask them for a pass at the address that you sign in with. Their race will arrive here as an offer, for you to follow."
       </p>
     </div>
   </div>
@@ -88,4 +104,29 @@ view CardBody(glance: Glance) {
       }
     </p>
   </div>
+}
+
+view OfferRow(offer: Offer) {
+  live which = "{offer.name} from {offer.runner_address}"
+
+  fn hand_back() {
+    detail = "To follow {offer.name}, you'd need a new one from {offer.runner_address}."
+    if await dialog.confirm("Hand your pass back?", detail: detail, accept: "Hand it back") {
+      await Server.following.hand_back(offer.race_id)
+    }
+  }
+
+  <li class="offer">
+    <div>
+      <h3>{offer.name}</h3>
+      <p class="runner muted">{offer.runner}</p>
+      <p class="address">{offer.runner_address}</p>
+    </div>
+    <button aria-label="Follow {@which}" on.click={await Server.offers.follow(offer.race_id)}>
+      "Follow"
+    </button>
+    <button class="ghost" aria-label="Hand back {@which}" on.click={await hand_back()}>
+      "Hand back"
+    </button>
+  </li>
 }

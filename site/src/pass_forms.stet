@@ -42,7 +42,7 @@ pub view NewPassDialog(race_id: Text, start: RaceTime, on.close) {
     >
       <h2>"Give a pass"</h2>
       <p class="muted">
-        "It will be there when they join or sign in with this address. We don't email them, so copy the invitation from their pass."
+        "Your race arrives as an offer when they join or sign in with this address, and they'll see the address that you sign in with. We don't email them, so copy the invitation from their pass."
       </p>
       <Field label="Their email" name="address" type="email" required autofocus/>
       <TermsFields terms={edit @draft}/>

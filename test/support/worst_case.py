@@ -56,6 +56,7 @@ with serving(sys.argv[1]) as join:
     crew = [join(f"crew{number}@example.com") for number in range(3)]
     race, mums_pass = fill_race(ann, crew, mum)
     in_race = {"race_id": race}
+    mum.call("offers/follow", **in_race)
     spare_race = ann.new_race()
     for number in range(500):
         ann.call("passes/give", race_id=spare_race, address=f"fan{number}@example.com", terms=TERMS)
