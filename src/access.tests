@@ -55,7 +55,7 @@ fn set_up_users(name: Str) -> Customer {
   (clerk, _) = invited("clerk-{name}", :staff)
   race_id = set_up_race(user, name)
   (crew, _) = set_up_crew(user, race_id, "crew-{name}")
-  _ = give_pass(user, new_race(user, "{name}'s next race"), "crew-{name}", :crew)  // stays an offer
+  _ = give_pass(crew, new_race(crew, "crew-{name}'s race"), name, :family)  // stays an offer
   (leaver, leavers_pass) = set_up_crew(user, race_id, "left-{name}")
   taking_back =
     Server.passes.take_back(race_id, leavers_pass, Seen.of(terms_for("left-{name}", :crew)))

@@ -7,12 +7,13 @@ import /share/span { Span }
 import ./account { joined }
 import ./entries
 import ./following
-import ./helpers { address_of, new_race, terms_for }
+import ./helpers { address_of, follow, new_race, terms_for }
 import ./main { play }
 import ./model/entry { Sighting }
 import ./model/pass { PassKind, Terms }
 import ./model/progress
 import ./model/race { Race }
+import ./offers
 import ./passes
 import ./preview
 import ./race_clock { set_clock }
@@ -29,7 +30,7 @@ type MarkerId = Int where 1 <= it <= 5
 data Grant { kind: PassKind, delay: Hours, shows_notes: Bool }
 data Hiding { from: Hour, length: Hours, is_open_to_bo: Bool }
 
-// Bo logs if he's on the crew, and otherwise Ann does. The rest are all Ann's.
+// Bo follows, and logs if he's on the crew. The rest are all Ann's.
 type Step =
   | log(MarkerId, Hour)
   | correct_oldest(MarkerId, Hour)
@@ -39,6 +40,7 @@ type Step =
   | remove_oldest_stretch
   | change_pass(Grant)
   | replace_pass(Grant)
+  | follow
   | put_clock_ahead(Hours)
   | restart
 
@@ -51,6 +53,7 @@ data PlainRace {
   id: Text,
   pass_id: Text,
   terms: Terms,
+  is_followed: Bool = false,
   hour_now: Int = 9,
   log: List<Logged> = [],
   marked: List<Marked> = [],
@@ -119,6 +122,11 @@ fn PlainRace.take_step(edit self, ann: TestClient, bo: TestClient, step: Step) {
       new_id = ann.send(Server.passes.give(@id, address_of("bo"), terms_of(grant)))
       expect new_id != @pass_id  // or it would see into the stretches that the old one could
       (@pass_id, @terms) = (new_id, terms_of(grant))
+      @is_followed = false
+    }
+    :follow => {
+      follow(bo, @id)
+      @is_followed = true
     }
     :put_clock_ahead(hours) => {
       set_clock(ann, @id, hours * 60)
@@ -146,6 +154,9 @@ fn PlainRace.compare(self, ann: TestClient, bo: TestClient) {
   expect diary.progress == progress.measure(course, shown)
   expect diary.own_entries.map(it => it.sighting).sorted()
     == unhidden.filter(it => it.is_bos and @terms.kind is :crew).map(it => it.sighting).sorted()
+
+  (cards, offered) = (bo.send(Server.following.all()), bo.send(Server.offers.list()))
+  expect (cards.size, offered.size) == if @is_followed { (1, 0) } else { (0, 1) }
 
   previewed = ann.send(Server.preview.of_pass(@id, @pass_id))
   expect previewed.seen == sent
