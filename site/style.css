@@ -56,8 +56,9 @@ dialog:has(.fields) { width: 34rem }
 .facts dd { margin: 0; font-weight: 600 }
 
 /* An offer's address wraps, since one that was cut short could pass for another. */
-.offer > div { flex: 1 1 16rem; min-width: 0 }
-.offer, .offer :is(h3, p) { flex-wrap: wrap; white-space: normal }
+.offer { flex-wrap: wrap }
+.offer > div { flex: 1 1 16rem }
+.offer > div * { white-space: normal }
 
 /* A dashboard. */
 .figures { display: grid; grid-template-columns: repeat(4, 1fr); gap: 1rem; margin: 0 }

@@ -47,7 +47,7 @@ test "Mum can tell Ann's race from a stranger's of the same name, and he can't f
     tab = joined("mum").open_tab("/")
     expect tab.count(css(".race-card")) == 0
     expect tab.texts(css(".offer .address")) == ["ann@example.com", "zed@example.com"]
-    expect tab.texts(css(".offer :is(h3, .runner)")) == ["Dunes", "Ann", "Dunes", "Ann"]
+    expect tab.texts(css(".offer :is(h3, .runner)")) == ["Dunes", "From Ann", "Dunes", "From Ann"]
     expect not tab.screen().contains("km") and not tab.received_text().contains("07:40")
 
     tab.double_click("Follow Dunes from ann@example.com")

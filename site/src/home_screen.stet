@@ -119,14 +119,16 @@ view OfferRow(offer: Offer) {
   <li class="offer">
     <div>
       <h3>{offer.name}</h3>
-      <p class="runner muted">{offer.runner}</p>
-      <p class="address">{offer.runner_address}</p>
+      <p class="runner muted">"From {offer.runner}"</p>
+      <p>"Signs in as " <strong class="address">{offer.runner_address}</strong></p>
     </div>
-    <button aria-label="Follow {@which}" on.click={await Server.offers.follow(offer.race_id)}>
-      "Follow"
-    </button>
-    <button class="ghost" aria-label="Hand back {@which}" on.click={await hand_back()}>
-      "Hand back"
-    </button>
+    <span class="row">
+      <button aria-label="Follow {@which}" on.click={await Server.offers.follow(offer.race_id)}>
+        "Follow"
+      </button>
+      <button class="ghost" aria-label="Hand back {@which}" on.click={await hand_back()}>
+        "Hand back"
+      </button>
+    </span>
   </li>
 }
