@@ -119,8 +119,13 @@ pub fn held_race_ids(db: State, user: User, is_offer: Bool) -> List<Text> {
   }
 
   address = db.addresses.get(user.id) else return []
-  keys = db.passes.all_with_key(it => it.address, address).keys()
-  keys.filter(key => db.passes.get(key)?.is_offer == is_offer).map(key => key.0)
+  race_ids_at(db, address).filter(id => db.passes.get((id, address))?.is_offer == is_offer)
+}
+
+fn race_ids_at(db: State, address: Str) -> List<Text> {
+  claim every race_id: Text { result.has(race_id) == db.passes.has((race_id, address)) }
+
+  db.passes.all_with_key(it => it.address, address).keys().map(key => key.0)
 }
 
 pub fn Follower.check_current(self) {

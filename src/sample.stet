@@ -50,7 +50,7 @@ export mutation create(user: User, edit db: State, edit tx: Tx) -> Text {
   }
 
   for holder in Holder.all {
-    db.passes.put((race_id, "{holder.name}@example.org"), pass_for(holder, start))
+    db.passes.insert((race_id, "{holder.name}@example.org"), pass_for(holder, start))
   }
 
   db.stretches.put((race_id, "doctor"), Private(race_id, hiding(start, 860, 930, "Medical tent", [

@@ -3,6 +3,7 @@ import server/backend { Now, User }
 import ./allowed
 import ./following { FollowedRace }
 import ./model/progress
+import ./offers
 import ./preview
 import ./state { State }
 
@@ -95,4 +96,21 @@ pub fn preview_is_what_the_holder_is_sent(
 
   shown = preview.of_pass(runner, db, now, race_id, pass_id) catch _ { return true }
   outcome(() => following.one(holder, db, now, race_id)) is :sent(seen) and seen == shown.seen
+}
+
+// `viewer` may be the holder or anyone else, and `viewed_id` that race or any other.
+pub fn following_changes_no_reply(
+  edit db: State,
+  holder: User,
+  viewer: User,
+  now: Now,
+  race_id: Text,
+  viewed_id: Text,
+) -> ProofOnly<Bool> fails nothing {
+  claim result
+
+  first = outcome(() => following.one(viewer, db, now, viewed_id))
+  _ = offers.follow(holder, edit db, now, race_id) catch _ {}
+  second = outcome(() => following.one(viewer, db, now, viewed_id))
+  proof_only(identical(first, second))
 }
