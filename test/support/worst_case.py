@@ -51,12 +51,23 @@ def seconds_for(person, path, **arguments):
     return min(times)
 
 
+def check_offer_is_free(ann, mum, dad, race):
+    """Mum has been offered the full race, and Dad is offered an empty one."""
+    ann.call("passes/give", race_id=ann.new_race(), address=dad.email, terms=TERMS)
+    assert [offer["race_id"] for offer in mum.call("offers/list")] == [race]
+    for path in ["following/all", "offers/list"]:
+        assert len(mum.post(path, b"{}")) == len(dad.post(path, b"{}")), path
+        extra = seconds_for(mum, path) - seconds_for(dad, path)
+        print(f"An offered race's rows added {extra * 1000:.1f} ms to {path}.")
+        assert extra < seconds_for(ann, "stretches/list", race_id=race) / 2, f"too slow: {path}"
+
+
 with serving(sys.argv[1]) as join:
     ann, mum = join("ann@example.com"), join("mum@example.com")
     crew = [join(f"crew{number}@example.com") for number in range(3)]
     race, mums_pass = fill_race(ann, crew, mum)
+    check_offer_is_free(ann, mum, join("dad@example.com"), race)
     in_race = {"race_id": race}
-    mum.call("offers/follow", **in_race)
     spare_race = ann.new_race()
     for number in range(500):
         ann.call("passes/give", race_id=spare_race, address=f"fan{number}@example.com", terms=TERMS)
@@ -67,6 +78,7 @@ with serving(sys.argv[1]) as join:
 
     # Other saves wait for a mutation, so those matter most.
     calls = [
+        (mum, "offers/follow", in_race),
         (mum, "following/all", {}),
         (mum, "following/one", in_race),
         (crew[0], "following/one", in_race),
