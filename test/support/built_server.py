@@ -1,9 +1,11 @@
 """Starts the built server for a script, and calls it as the page would."""
 import contextlib
 import datetime
+import functools
 import json
 import pathlib
 import re
+import shutil
 import socket
 import subprocess
 import tempfile
@@ -32,11 +34,14 @@ def wait_for(what, look):
 class Person:
     """Someone who has joined, by the code that the server prints in place of a mail."""
 
-    def __init__(self, url, log, email):
+    def __init__(self, url, log, email, has_account=False):
         self.url, self.email = url, email
         self.browser = urllib.request.build_opener(
             urllib.request.HTTPCookieProcessor(), urllib.request.ProxyHandler({})
         )
+        if has_account:
+            self.call("account/sign_in", email=email, password=PASSWORD)
+            return
         form = {"name": "Ann", "email": email, "password": PASSWORD}
         self.call("account/join", **form, code=None)
         mail = re.compile(rf'to "{re.escape(email)}".*?mail: +([\w-]+)$', re.S | re.M)
@@ -59,8 +64,11 @@ class Person:
 
 
 @contextlib.contextmanager
-def serving(program):
-    """Gives a function that takes an address, and returns a new Person who has it."""
+def serving(program, archive=None):
+    """Gives a function that takes an address, and returns a Person who has it.
+
+    The server starts empty, or on the data that's in `archive`.
+    """
     with socket.socket() as spare:
         spare.bind(("127.0.0.1", 0))
         port = spare.getsockname()[1]
@@ -68,9 +76,11 @@ def serving(program):
     with tempfile.TemporaryDirectory() as folder:
         log = pathlib.Path(folder, "log")
         settings = {"PORT": str(port), "DATA": f"{folder}/data", "SMTP": "log"}
+        if archive:
+            shutil.unpack_archive(archive, settings["DATA"])
         with log.open("w") as out, subprocess.Popen([program], env=settings, stderr=out) as server:
             try:
                 wait_for("the server", lambda: socket.create_connection(("127.0.0.1", port))).close()
-                yield lambda email: Person(f"http://127.0.0.1:{port}", log, email)
+                yield functools.partial(Person, f"http://127.0.0.1:{port}", log)
             finally:
                 server.terminate()

@@ -1,0 +1,15 @@
+"""Run by test/old_data.sh.
+
+before_offers.tar.gz is the data folder of the last release that had no offers. In it, Ann has
+logged 10 km of Dunes, and given Mum a pass.
+"""
+import pathlib
+import sys
+
+from built_server import after, serving
+
+with serving(sys.argv[1], pathlib.Path(__file__).with_name("before_offers.tar.gz")) as person:
+    mum = person("mum@example.com", has_account=True)
+    [card] = mum.call("following/all")
+    assert (card["name"], card["glance"]["latest"]["at"]) == ("Dunes", after(100)), card
+    assert mum.call("offers/list") == []
