@@ -1,8 +1,12 @@
 // An account is only of use at an address that can be given a pass.
+import email { Email }
 import test_tabs { css, open_tab }
-import server/scenarios { checkpoint, wait }
-import ./account { signed_in }
+import server/scenarios { anonymous, checkpoint, wait }
+import ./account { joined, signed_in }
+import ./helpers { give_pass, new_race }
 import ./main { play }
+import ./offers
+import ./people
 
 with scenarios, test_tabs
 
@@ -28,5 +32,35 @@ test "an address with an accent is refused beside its field, and gets no mail" {
     }
 
     expect since.outgoing_calls("MAIL").is_empty()
+  })
+}
+
+test "an address can join or be invited exactly when it can be given a pass" {
+  play(() => {
+    admin = signed_in("admin")
+    for name in ["bo", "Cy", "o'brien", "a+b", "a..b", ".a", "a/b", "a%b", "é", "\u{212a}"] {
+      for domain in ["example.com", "exämple.com", "xn--exmple-cua.com", "-x.com", "1.2.3.4"] {
+        address = "{name}@{domain}"
+        joining = anonymous().post_call(Server.account.join("Bo", address, "a-password", none))
+        inviting = admin.post_call(Server.people.invite("Bo", address, :member))
+        for reply in [joining, inviting] {
+          if Email.read(address) is none {
+            expect reply.contains(reason)
+          } else {
+            expect reply.status() == 200
+          }
+        }
+
+        wait(5m)  // so that the limit on mailed codes isn't reached
+      }
+    }
+  })
+}
+
+test "an address with an apostrophe or a plus can join, and gets its pass" {
+  play(() => {
+    (ann, name) = (joined("ann"), each("o'brien", "a+b"))
+    _ = give_pass(ann, new_race(ann), name, :family)
+    expect joined(name).send(Server.offers.list()).size == 1
   })
 }

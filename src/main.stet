@@ -2,6 +2,7 @@
 // STET_BEHIND_PROXY, ADMIN_EMAIL, ADMIN_PASSWORD and those in mail_settings.stet.
 
 import cores
+import email { Email }
 import settings
 import system
 import server/backend
@@ -10,6 +11,7 @@ import server/compression
 import server/config
 import server/earlier_pages
 import server/http
+import server/password_reset
 import server/private_rows
 import server/saved_state
 import ./access
@@ -25,6 +27,10 @@ claim never uses private_rows.read_as except [
   state.State.rules,
   state.State.invariants,
 ]
+
+// Nobody joins, is mailed a code to join, or is invited at an address that can't be given a pass.
+claim before backend.sign_up_with_code(email: address) { Email.read(address) is not none }
+claim before password_reset.invite(name: address) { Email.read(address) is not none }
 
 fn main() {
   system.private_file_modes()  // so that this machine's other users can't read what it saves
