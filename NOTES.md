@@ -1,11 +1,12 @@
 # Notes
 
 ## Open questions
-- **Should a pass go to an address that isn't plain ASCII?** Someone can join as émile@example.com, but the form for a pass refuses that address, so they need another account to follow a race. The alternatives are to accept such addresses on a pass, or to refuse them at joining.
+None.
 
 ## Rules that must always hold
 Who may do what:
 - Anyone may join, with no quota. Whoever starts a race is its **runner**. Only she can change its course, its passes and its private stretches. She sees every entry, and can correct or remove any of them.
+- An address that can't be given a pass is refused at joining, before a code is mailed, and in a staff invitation. An account that already has one can still sign in.
 - A **follower** is whoever signs in with the address on a pass. **Family** and **sponsors** read, and send cheers that only the runner sees. **Crew** can also log times, and correct or remove their own, until their pass ends. Any follower can hand their pass back.
 - Someone with no pass can't tell that a race exists. That includes the site's staff and admins, who only look after accounts.
 
@@ -46,5 +47,6 @@ The figures:
 - Offers are listed below the cards, by the runner's address and then the race's name, ignoring ASCII capitals. One whose pass has ended isn't listed until it's extended. "Follow" still works on it from a screen that's out of date, and gives the card of an ended pass.
 - Only "Follow" follows a race, and pressing it again does nothing. The invitation's link opens an offered race at once, and crew can log without following. Handing an offer back asks first.
 - Changing a pass's terms leaves it followed or offered. One that's handed back or taken back, and then given again, is a new offer. The runner isn't told who has followed.
+- Spaces around an address are ignored at joining, signing in and inviting. Someone whose account is at bo@xn--exmple-cua.com can also sign in as bo@exämple.com, unless another account has that.
 - An address has one pass for each race, and its last day can't be set in the past. Giving one sends no mail.
 - The limits are 50 races for a runner, and in a race 200 markers, 500 passes and 200 stretches, with 1,000 times and 200 cheers from each person. A time of the crew's still counts toward their 1,000 once the runner has corrected or removed it, so only removing one themselves makes room.

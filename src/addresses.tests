@@ -2,9 +2,9 @@
 import email { Email }
 import test_tabs { css, open_tab }
 import server/scenarios { anonymous, checkpoint, wait }
-import ./account { joined, signed_in }
+import ./account { joined, mailed_code, sign_in_by_form, signed_in }
 import ./helpers { give_pass, new_race }
-import ./main { play }
+import ./main { play, play_with_admin }
 import ./offers
 import ./people
 
@@ -62,5 +62,24 @@ test "an address with an apostrophe or a plus can join, and gets its pass" {
     (ann, name) = (joined("ann"), each("o'brien", "a+b"))
     _ = give_pass(ann, new_race(ann), name, :family)
     expect joined(name).send(Server.offers.list()).size == 1
+  })
+}
+
+test "the space that a phone's keyboard puts after an address is ignored" {
+  play(() => {
+    since = checkpoint()
+    anonymous().send(Server.account.join("Bo", "bo@example.com ", "a-password", none))
+    code = mailed_code("bo", since)
+    anonymous().send(Server.account.join("Bo", "bo@example.com ", "a-password", code))
+    anonymous().send(Server.account.sign_in("bo@example.com ", "a-password"))
+  })
+}
+
+// ADMIN_EMAIL is the only way left to make one. test/old_data.sh has some that joined.
+test "an account that already has such an address can sign in by the form" {
+  play_with_admin("émile", () => {
+    tab = open_tab("/")
+    sign_in_by_form(tab, "émile", "a-password")
+    expect tab.is_visible("Sign out")
   })
 }

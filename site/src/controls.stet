@@ -5,6 +5,17 @@ import icons { Drawing, Icon }
 // the div.
 pub view Field(label: Str, ...input) {<div><label>{label} <input .../></label></div>}
 
+// It's not `type="email"`, with which some browsers refuse émile@example.com in words of their own,
+// and change bo@exämple.com to another address, before the server can judge them.
+pub view EmailField(label: Str, ...input) {
+  <div>
+    <label>
+      {label}
+      <input name="email" inputmode="email" autocapitalize="none" spellcheck="false" required .../>
+    </label>
+  </div>
+}
+
 pub view FormButtons(label: Str, on.cancel) {
   <footer>
     <button type="button" on.click={on.cancel()}>"Cancel"</button>

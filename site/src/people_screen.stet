@@ -2,7 +2,7 @@
 import ../../src/account
 import ../../src/people { Person }
 import ../../src/roles { Role }
-import ./controls { Field }
+import ./controls { EmailField, Field }
 import ./layout { Narrow }
 
 view PeopleScreen() at "/people" in Narrow {
@@ -24,7 +24,7 @@ view PeopleScreen() at "/people" in Narrow {
     }
   >
     <Field label="Their name" name="name" required autocomplete="off"/>
-    <Field label="Their email" name="email" type="email" required autocomplete="off"/>
+    <EmailField label="Their email" autocomplete="off"/>
     <label>
       "Their role"
       <select name="role">

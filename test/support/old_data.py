@@ -1,7 +1,8 @@
 """Run by test/old_data.sh.
 
 before_offers.tar.gz is the data folder of the last release that had no offers. In it, Ann has
-logged 10 km of Dunes, and given Mum a pass.
+logged 10 km of Dunes, and given Mum a pass. There are also accounts at émile@example.com,
+bo@exämple.com and cy@xn--exmple-cua.com.
 """
 import pathlib
 import sys
@@ -13,3 +14,6 @@ with serving(sys.argv[1], pathlib.Path(__file__).with_name("before_offers.tar.gz
     [card] = mum.call("following/all")
     assert (card["name"], card["glance"]["latest"]["at"]) == ("Dunes", after(100)), card
     assert mum.call("offers/list") == []
+
+    for address in ["émile@example.com", "bo@exämple.com", "cy@exämple.com", "cy@xn--exmple-cua.com"]:
+        assert person(address, has_account=True).call("account/my_name")
