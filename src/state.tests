@@ -78,6 +78,27 @@ test "nobody can take another address, and its passes" {
   expect not is_allowed("mum", db => db.addresses.put("mum", "bo@example.com"))
 }
 
+// `is_allowed` gives nobody an account, so this makes its own.
+test "someone's address goes only with their account, since their passes would go too" {
+  var joining = saved_state.fake_tx("", Moment.epoch()), before = sample_state()
+  before.addresses.clear()
+  mum = members.add_account(edit joining, "mum@example.com", members.no_password(), database)
+  bo = members.add_account(edit joining, "Bo@example.com", members.no_password(), database)
+  for id in [mum.id, bo.id] { before.add_person(joining, id, "Someone") }
+
+  var tx = saved_state.fake_tx(each(mum.id, bo.id), Moment.epoch()), after = copy before
+  tx.members = joining.members
+  keeps_account = each(true, false)
+  if not keeps_account {
+    members.remove_account(edit tx, bo.id, members.allowed_by_app(), database)
+  }
+
+  after.addresses.remove(bo.id)
+  saved_state.run_rules(before, after, edit tx)
+  expect tx.broken_rule?.text()
+    == if keeps_account { some("nobody can take another address, and its passes") } else { none }
+}
+
 test "a pass is up to the runner, unless its holder follows or hands it back" {
   user_id = each("ann", "bo", "mum")
   holder = each("mum", "new")
