@@ -1,7 +1,7 @@
 # Notes
 
 ## Open questions
-None.
+- **What about a stranger's pass, or a look-alike address, from before offers?** Every older pass counts as followed, so a stranger's card stays until it's handed back. And an older account can have an address that only looks like someone else's, such as one with a Cyrillic "а", which its offers show as it is. Staff can disable that account, but its offers stay. The alternative is to mark such an address on the offer.
 
 ## Rules that must always hold
 Who may do what:

@@ -1,6 +1,6 @@
 # Follow My Desert Race
 
-A race diary for an ultramarathon. The crew logs the time at each marker, however late or out of order. The runner gives each follower a pass with its own delay and last day, marks stretches of time as private, and can preview what any one of them sees. Followers get a chart, her pace and an estimated finish, and can send her a cheer. NOTES.md has the rules.
+A race diary for an ultramarathon. The crew logs the time at each marker, however late or out of order. The runner gives each follower a pass with its own delay and last day, marks stretches of time as private, and can preview what any one of them sees. A pass arrives as an offer, which shows her address. Followers get a chart, her pace and an estimated finish, and can send her a cheer. NOTES.md has the rules.
 
     stet run --watch    # serves it at http://127.0.0.1:8081, with no settings
 
@@ -19,7 +19,7 @@ Create an account, with the code that it prints in place of a mail, and press **
 These hold for calls that return. They take Stet's store on trust, and that sign-in found the right person.
 
 **What a follower is sent,** from the saved rows to the answers of `following.one` and `following.all`:
-- Someone gets a race if they hold a pass for it, and not otherwise. Their list of races could only be refused if one of their passes had no race, which is checked at each save. With no pass, they're refused in the same way whether or not it exists.
+- Someone gets a race if they hold a pass for it, and not otherwise. With no pass, they're refused in the same way whether or not it exists.
 - Their figures are made from exactly those entries of that race which are at least as old as their delay, and outside every stretch that's hidden from them, however those overlap. The figures have no notes unless the pass shows them.
 - Current crew also get exactly their own entries that are outside those stretches. Nobody else gets such a list.
 - All that they get besides is the race's id and name, its course, start and clock, the runner's name, and their own pass's kind, delay and last day. After that day they get no times and no course.
@@ -28,6 +28,11 @@ These hold for calls that return. They take Stet's store on trust, and that sign
 - The runner can preview any pass, and the preview is just what its holder is sent. That assumes that no two passes in the race have the same id.
 - The race's clock reads UTC plus its offset.
 
+**Cards and offers,** from `following.all`, `offers.list` and `offers.follow`:
+- Someone gets a follower's card for exactly the passes of theirs that aren't offers, and an offer for exactly the others that haven't ended. Either list could only be refused if one of their passes had no race, which is checked at each save.
+- An offer has only the race's id and name, the runner's name and her saved address. That this is her account's address is checked at each save. Making the list opens no time, note or stretch.
+- Whoever holds a pass can follow its race, and nobody else can. Following changes nothing that `following.one` sends to anyone.
+
 **The figures,** for any times that they're given:
 - The same times give the same splits, paces, notes and finish in any order.
 - Every split is one of those times, after the start and at a marker, and each is farther and later than the last. No such series is longer, and a tie goes by the rule in NOTES.md.
@@ -35,8 +40,10 @@ These hold for calls that return. They take Stet's store on trust, and that sign
 - She has finished exactly when her latest split is at the farthest marker. Until then the estimate keeps her average pace, to the nearest minute, and is never before that split. It's only missing if there's no split, or if it's past the year 9999.
 
 **Who may change what,** for every route:
-- Only the runner changes her race, her private stretches or a pass, though its holder can hand one back.
+- Only the runner changes her race, her private stretches or a pass, though its holder can follow it or hand it back.
+- Every new pass is an offer, and only a change that its holder makes turns it into a card. That only "Follow" does so is only tested.
 - A time is changed only by the runner, or by its author while they have a current crew pass. Nobody logs a time or sends a cheer in another's name.
+- Nobody joins, is mailed a code to join or is invited at an address that the form for a pass would refuse.
 
 ## What's checked at each save
 A change is refused if it logs a time in the future, changes how much of their limit on times someone else has used, leaves an entry with no marker or a row with no race, gives someone an address that isn't their account's, or removes it while they have one. So is one that sets another person's name, unless staff make it.
@@ -44,6 +51,9 @@ A change is refused if it logs a time in the future, changes how much of their l
 ## What's only tested
 - That the other queries, the mutations' replies and refusals, and a screen that's left open give nothing away. src/secrecy.tests plays a race with secrets and without them, and compares the replies for crew, family, a sponsor, passes with no notes, one that has ended, one that was taken back, and an admin. It leaves out `reset.set_password`, and nothing checks how long a reply takes.
 - That each mutation saves what was asked, and the counts above a preview. src/plain_race.tests compares generated races with plain lists.
+- The order of offers, that a stranger who tries to follow can't tell whether the race exists, and that an offered race's rows don't slow the first screen, in src/offers.tests and test/worst_case.sh.
+- That other addresses can join and get their passes, in src/addresses.tests.
+- That older passes count as followed, and that older accounts with an accent can sign in, in test/old_data.sh.
 - What happens when the race's clock is changed, in src/race_clock.tests.
 - That a time has to be after the start to be logged, the limits, and the order of a marker's notes.
 - That a race's card is small, in src/first_screen.tests, and that the costliest race known doesn't make a call slow, in test/worst_case.sh.
@@ -63,6 +73,8 @@ Staff can invite and disable accounts. Admins also give roles, and can demote or
 Stet's pages are experimental, and `stet doc KNOWN.pages` lists their known bugs.
 
 To allow joining only by invitation, set `anyone_may_join` to false in share/joining.stet before you build, and set ADMIN_EMAIL and ADMIN_PASSWORD. Staff then invite each person at /people, followers too, since a pass isn't an invitation to join. Existing accounts stay.
+
+An earlier release won't start on data that has an offer, so take a backup before you upgrade.
 
 For a hosting service, run `stet release --verify --target x86_64-linux-gnu` and then `stet deploy docker`, which adds a Dockerfile and out/backup. Ship everything in out/, and give it these settings. `stet doc DEPLOY BACKUPS` has the rest.
 - HOST=0.0.0.0 serves other machines, and PORT is 8080 by default. HOSTS lists the names that people call it by, separated by commas, such as notes.example.com or a router's nas.lan or nas.fritz.box. The server refuses any other, apart from an address or a local name such as localhost.
