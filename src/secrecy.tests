@@ -8,7 +8,7 @@ import ./cheers
 import ./entries
 import ./following { race_under_way }
 import ./helpers {
-  address_of, give_pass, hide, log_time, new_race, sighting, stretch_of, terms_for,
+  address_of, follow, give_pass, hide, log_time, new_race, sighting, stretch_of, terms_for,
 }
 import ./main { play }
 import ./model/entry { Sighting }
@@ -38,6 +38,7 @@ test "what a pass doesn't allow changes nothing that its holder is sent" {
   two_worlds.run(play, worlds => {
     ((ann, race_id), bo) = (race_under_way(), joined("bo"))
     _ = give_pass(ann, race_id, "bo", :crew, delay: 120)
+    follow(bo, race_id)
     _ = hide(ann, race_id, "01 03:00", "01 03:45")
     _ = hide(ann, race_id, "01 03:30", "01 04:00")
     _ = worlds.secretly(owner: ann, outsiders: [bo], () => make_secrets(ann, race_id))
@@ -73,6 +74,7 @@ test "family and sponsors can't tell what's hidden from them, even if the crew t
     bos_pass = give_pass(ann, race_id, "bo", :crew)
     _ = give_pass(ann, race_id, "mum", :family, delay: 120)
     _ = give_pass(ann, race_id, "acme", :sponsor, delay: 180)
+    for holder in [mum, acme] { follow(holder, race_id) }
     _ = hide(ann, race_id, "01 03:00", "01 03:45", [bos_pass])
     _ = hide(ann, race_id, "01 03:30", "01 04:00", [bos_pass])
     _ = worlds.secretly(owner: ann, outsiders: [mum, acme], () => {
@@ -109,7 +111,9 @@ test "a pass with no notes can't tell whether a time that it shows has one" {
     holders = PassKind.all.map(kind => {
       terms = Terms { ..terms_for(kind.name, kind), shows_notes: false }
       _ = ann.send(Server.passes.give(race_id, address_of(kind.name), terms))
-      joined(kind.name)
+      holder = joined(kind.name)
+      follow(holder, race_id)
+      holder
     })
 
     noted = sighting(5, "01 08:50", "Limping badly")
@@ -134,6 +138,7 @@ test "once a pass has ended, no time or change of course reaches its holder" {
     ((ann, race_id), bo) = (race_under_way(), joined("bo"))
     pass_id = give_pass(ann, race_id, "bo", :crew)
     (own_id, typed) = (log_time(bo, race_id, 1, "01 00:55"), sighting(1, "01 00:55"))
+    follow(bo, race_id)
     end_crew_pass(ann, race_id, pass_id, "bo")
     _ = worlds.secretly(owner: ann, outsiders: [bo], () => {
       ann.send(Server.entries.remove(race_id, own_id, Seen.of(typed)))
