@@ -1,7 +1,8 @@
 // An account is only of use at an address that can be given a pass.
 import email { Email }
 import test_tabs { css, open_tab }
-import server/scenarios { anonymous, checkpoint, wait }
+import server/scenarios { Reply, anonymous, checkpoint, wait }
+import /share/joining { anyone_may_join }
 import ./account { joined, mailed_code, sign_in_by_form, signed_in }
 import ./helpers { give_pass, new_race }
 import ./main { play, play_with_admin }
@@ -17,20 +18,21 @@ test "an address with an accent is refused beside its field, and gets no mail" {
   play(() => {
     address = each("émile@example.com", "bo@exämple.com")
     (door, office) = (open_tab("/"), signed_in("admin").open_tab("/people"))
-    since = checkpoint()
-    door.click("Create an account")
-    door.type("Email", address)
-    door.type("Name", "Émile")
-    door.type("Password", "a-password")
-    door.click("Join")
+    (since, beside_field) = (checkpoint(), css("label:has([name=email]) + .field-error"))
     office.type("Their name", "Émile")
     office.type("Their email", address)
     office.click("Invite")
-    wait(30s)
-    for tab in [door, office] {
-      expect tab.texts(css("label:has([name=email]) + .field-error")) == [reason]
+    expect office.texts(beside_field) == [reason]
+    if anyone_may_join {
+      door.click("Create an account")
+      door.type("Email", address)
+      door.type("Name", "Émile")
+      door.type("Password", "a-password")
+      door.click("Join")
+      expect door.texts(beside_field) == [reason]
     }
 
+    wait(30s)
     expect since.outgoing_calls("MAIL").is_empty()
   })
 }
@@ -43,7 +45,8 @@ test "an address can join or be invited exactly when it can be given a pass" {
         address = "{name}@{domain}"
         joining = anonymous().post_call(Server.account.join("Bo", address, "a-password", none))
         inviting = admin.post_call(Server.people.invite("Bo", address, :member))
-        for reply in [joining, inviting] {
+        replies: List<Reply> = if anyone_may_join { [joining, inviting] } else { [inviting] }
+        for reply in replies {
           if Email.read(address) is none {
             expect reply.contains(reason)
           } else {
@@ -66,12 +69,13 @@ test "an address with an apostrophe or a plus can join, and gets its pass" {
 }
 
 test "the space that a phone's keyboard puts after an address is ignored" {
+  if not anyone_may_join { return }
   play(() => {
     since = checkpoint()
     anonymous().send(Server.account.join("Bo", "bo@example.com ", "a-password", none))
     code = mailed_code("bo", since)
     anonymous().send(Server.account.join("Bo", "bo@example.com ", "a-password", code))
-    anonymous().send(Server.account.sign_in("bo@example.com ", "a-password"))
+    expect anonymous().send(Server.account.sign_in("bo@example.com ", "a-password")) succeeds
   })
 }
 
