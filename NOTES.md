@@ -1,7 +1,8 @@
 # Notes
 
 ## Open questions
-- **What about a stranger's pass, or a look-alike address, from before offers?** Every older pass counts as followed, so a stranger's card stays until it's handed back. And an older account can have an address that only looks like someone else's, such as one with a Cyrillic "а", which its offers show as it is. Staff can disable that account, but its offers stay. The alternative is to mark such an address on the offer.
+- **What if someone logs a camp as she leaves it?** Any time at a camp, up to its restart, fits and is taken as her arrival. If her real arrival is in the same viewer's series, that one counts. If it's hidden from them or was never logged, the later time counts, and so does her rest before it. The alternative is to let the crew mark a time as a departure.
+- **What should the chart do if she's short of a camp at the very minute of its restart?** That time fits, but a line from it to the camp at its restart would have her in two places at once. So in just that case, the "No times between" line goes straight on to the next point.
 
 ## Rules that must always hold
 Who may do what:
@@ -32,17 +33,30 @@ The figures:
 - Nobody can log a time that hasn't come yet, or in someone else's name.
 - Every entry is at a marker of its race's course.
 
+Stages:
+- Any marker but the finish can be a **camp**, which has a **restart**. Each restart is after the start, and later than the previous camp's. A **stage** runs from the start or a restart to the next camp or the finish, and a camp belongs to the stage that it ends.
+- A time **fits** if it's after its stage's start, and no later than the next stage's. The series is chosen only from times that fit. Others are still saved, and no logged time blocks changing a restart.
+- No pace or running time includes her time in camp, even when her arrival is hidden or was never logged.
+- No estimate has her leave a camp before its restart.
+- Every figure about a stage comes only from the course and the entries that the pass allows, whatever order they were typed in.
+- Cards and offers have no camp or restart, and nor does a pass that has ended.
+
 ## Other rules
 - Every time is typed and shown on the race's clock, which is a fixed offset from UTC. Changing the offset leaves the typed times as they read, so the same ones stay private. A time that's then in the future stays in her log and her figures, and followers' figures wait for it.
 - "Passed at" follows the race's clock until someone types in it or presses the button. If that save fails, the time stays for the next try. A reload starts it from the clock again, and a notice quotes the time that wasn't sent.
 - A private stretch includes its first and last minute. It's hidden from everyone but the passes that she ticks, so it's also hidden from a pass that she gives later.
-- The finish is the farthest marker. The estimate assumes that she keeps her average pace since the start, rests included.
+- The finish is the farthest marker. A course whose camps break the rules above isn't saved, and the message names the first such camp. Removing a camp's marker removes the camp.
+- Her log and the crew's own list mark a time that doesn't fit "Outside its stage", even if another counts for its marker.
+- A stage's first leg runs from that stage's start. Each stage is timed from its start to its latest split, rests on the way included. **Running time** is the sum of those minutes, and average pace is that over their distance. So if a camp has no split, the rest of its stage adds neither, and each running time beyond it says "at least".
+- From her latest split, each camp ahead and then the finish is estimated at her unrounded average pace, to the nearest minute, a half up. She leaves a camp at its restart, or on arriving if that's later, which is marked "after the restart". The finish's time adds the estimated running to her running time. With no split, nothing is estimated.
+- Where there are camps, "Next camp" is the first one beyond her latest split, if she has one. "Stage by stage" shows even before any split, and says "No time" for a camp behind her that has no split.
+- The chart marks each camp where she leaves it, and is level from an arrival to the restart, in the estimate too. Where a camp has no split, the "No times between" line leads to it at its restart.
 - If two series are equally long, the one whose last time is earlier counts, or in the same minute, the one at the farther marker. If they end alike, the time before that decides in the same way, and so on. So if two times for one marker fit equally well, the earlier one counts.
 - A time has to be after the start. So the start can't be moved past a logged time, and a marker that has one can't be removed.
 - Each follower's series is chosen from just the times that they may see, so it can use a time that the runner's leaves out.
-- A marker shows the notes of all its entries that the pass allows. A new pass shows no notes unless she ticks that.
+- A marker shows the notes of all its entries that the pass allows, even those outside its stage. A new pass shows no notes unless she ticks that.
 - A time that the runner corrects becomes hers, and leaves its author's list. Times and cheers stay when a pass is taken back.
-- A follower with a current pass sees the whole course and its start. A gap in their chart looks the same whether a time is hidden or was never logged.
+- A follower with a current pass sees the whole course, with its start, camps and restarts. A gap in their chart looks the same whether a time is hidden or was never logged.
 - Marking a stretch hides its times from then on, but can't take back what someone has already seen.
 - Offers are listed below the cards, by the runner's address and then the race's name, ignoring ASCII capitals. One whose pass has ended isn't listed until it's extended. "Follow" still works on it from a screen that's out of date, and gives the card of an ended pass.
 - Only "Follow" follows a race, and pressing it again does nothing. The invitation's link opens an offered race at once, and crew can log without following. Handing an offer back asks first.

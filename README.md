@@ -13,6 +13,7 @@ Create an account, with the code that it prints in place of a mail, and press **
 - **Crew can find the edges of a private stretch,** even one that's going on now, by logging times and seeing which are listed. They never see anyone else's time inside it.
 - **Changing the race's clock moves every delay and each pass's end.** If the old clock was right, a follower can see a time before their delay is up, or get back a pass that had ended. The page warns the runner first.
 - **An address can have only A to Z, digits and signs such as `. + - _ '`,** since no other can be given a pass. So émile@example.com and bo@exämple.com can't join or be invited. An older account at such an address can sign in and run races, but needs another account to follow one, and some browsers won't take that address on the form for a forgotten password. ADMIN_EMAIL isn't held to this limit.
+- **Passes and addresses from before offers stay as they were.** Every older pass counts as followed, so a stranger's card stays until it's handed back. An older account can have an address that only looks like someone else's, such as one with a Cyrillic "а", which its offers show as it is. Staff can disable that account, but its offers stay.
 - **Anyone may join, and there's no quota.** One account can save about 100 MB, and the store refuses everyone's new rows once memory is full. "Putting it online" says how to allow joining only by invitation.
 
 ## What's proved
