@@ -1,4 +1,5 @@
 // A race's distance markers.
+import ./race_time { RaceTime }
 
 pub type Km = Decimal(1)
 
@@ -8,7 +9,10 @@ pub type Distance = Km where 0.1 <= it <= 10_000.0, "Enter a distance from 0.1 t
 pub type Name = Text
   where not it.is_blank() and it.char_count() <= 80, "Enter a name of up to 80 characters."
 
-pub data Marker { key id: Int, name: Name, km: Distance }
+// She sleeps here, and the next stage starts at `restart`.
+pub data Camp { restart: RaceTime }
+
+pub data Marker { key id: Int, name: Name, km: Distance, camp: Camp? = none }
 
 pub const max_markers = 200
 

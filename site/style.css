@@ -104,7 +104,9 @@ dialog:has(.fields) { width: 34rem }
 .course { max-width: 44rem }
 .markers { display: grid; gap: .5rem }
 .marker { display: grid; grid-template-columns: 1fr 6.5rem auto; gap: .5rem; align-items: start }
-.marker input { width: 100%; min-width: 0 }
+.marker input:not([type=checkbox]) { width: 100%; min-width: 0 }
+.camp-fields { grid-column: 1 / -1; display: flex; flex-wrap: wrap; gap: .4rem 1.25rem; align-items: center; margin-bottom: .5rem }
+.camp-fields > div > label { display: flex; align-items: baseline; gap: .5rem }
 
 /* Signing in. */
 .doorway { display: grid; grid-template-columns: 1.2fr 1fr; min-height: 100dvh }

@@ -1,7 +1,7 @@
 // What a follower is sent.
 import time
 import server/backend { Now, User }
-import /share/course
+import /share/course { Marker }
 import /share/race_time { RaceTime }
 import ./access { Follower }
 import ./account
@@ -186,6 +186,6 @@ spec fn is_glance_at(diary: Diary?, sent: Glance?) -> Bool {
   diary is some(whole)
     and start == whole.setup.details.start
     and length == course.length(whole.setup.markers)
-    and latest?.marker == whole.progress.splits.last()?.marker
+    and latest?.marker == whole.progress.splits.last().map(it => Marker { ..it.marker, camp: none })
     and latest?.at == whole.progress.splits.last()?.at
 }

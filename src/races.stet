@@ -1,8 +1,9 @@
 // A runner's own races.
 import calls { Edit }
 import server/backend { Tx, User }
-import /share/course { Distance, Markers }
+import /share/course { Distance, Marker, Markers }
 import /share/race_time { RaceTime }
+import /share/stages
 import /share/words
 import ./access { Runner }
 import ./model/entry { Sighting }
@@ -19,14 +20,15 @@ pub data Setup { details: RaceDetails, markers: Markers }
 pub fn Setup.new(saved: Race) -> Setup { Setup { details: saved.details, markers: saved.markers } }
 
 // What a race's card shows of it. The first screen waits for every card, so nothing here may grow
-// with the race.
+// with the race. It shows no camps.
 pub data Glance { start: RaceTime, length: Distance, latest: Passing? }
 
 pub fn Glance.new(of_race: Setup, figures: Progress) -> Glance {
   Glance {
     start: of_race.details.start,
     length: course.length(of_race.markers),
-    latest: figures.splits.last().map(split => Passing { marker: split.marker, at: split.at }),
+    latest: figures.splits.last()
+      .map(split => Passing { marker: Marker { ..split.marker, camp: none }, at: split.at }),
   }
 }
 
@@ -85,11 +87,24 @@ export mutation change(user: User, edit db: State, race_id: Text, edited: Edit<S
   runner = access.runner(db, user, race_id)
   Setup { details, markers } = edited.over(Setup(runner.race))
   changed = Race { ..runner.race, details, markers: markers.sorted_by(marker => marker.km.units) }
+  check_camps(changed)
   for logged in runner.entries(db) { check_still_fits(logged.sighting, runner.race, changed) }
   db.races.put(race_id, changed)
   Setup(changed)
 }
 
+fn check_camps(changed: Race) {
+  (camp, flaw) = stages.first_flaw(changed.details.start, changed.markers) else return
+  start = words.day_and_time(changed.details.start)
+  fail calls.invalid(match flaw {
+    :is_finish => "{camp.name} is the farthest marker, so it's the finish and can't be a camp."
+    :not_after_start => "The restart from {camp.name} has to be after the start, on {start}."
+    :not_after(earlier) =>
+      "The restart from {camp.name} has to be later than the one from {earlier.name}."
+  })
+}
+
+// A time that would be outside its stage blocks nothing, since schedules slip.
 fn check_still_fits(sighting: Sighting, saved: Race, changed: Race) {
   name = saved.marker(sighting.marker_id)?.name else panic("every entry is at a marker")
   if changed.marker(sighting.marker_id) is none {

@@ -6,6 +6,7 @@ import server/members
 import server/private_rows { Private }
 import server/saved_state
 import server/store
+import /share/stages
 import ./change_rules
 import ./model/cheer { Cheer }
 import ./model/entry { Entry }
@@ -211,6 +212,13 @@ pub State is saved_state.Stored {
     })
 
     checks.guard_rule("every entry is at a marker of its race", are_filed and markers_stay)
+
+    camps_are_sound = races.all_changes(before.races, (_, _, saved) => {
+      changed = saved else return true
+      stages.first_flaw(changed.details.start, changed.markers) is none
+    })
+
+    checks.guard_rule("restarts are in order, and the finish is no camp", camps_are_sound)
 
     have_races = passes.all_changes(
       before.passes,

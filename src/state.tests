@@ -1,6 +1,6 @@
 // These tests break each rule on purpose. The mutations never do, so nothing else would notice if a
 // rule were weakened or removed.
-import /share/course
+import /share/course { Camp }
 import /share/race_time { march }
 import /share/span { span_of }
 import ./helpers { sighting, terms_for }
@@ -156,6 +156,15 @@ test "every entry is at a marker of its race" {
   (full, removed_id) = (race_of("ann"), each(1, 2))
   shorter = Race { ..full, markers: full.markers.filter(marker => marker.id != removed_id) }
   expect is_allowed("ann", db => db.races.put("dunes", shorter)) == (removed_id == 2)
+}
+
+test "restarts are in order, and the finish is no camp" {
+  (index, restart) = (each(0, 2), each("01 06:00", "01 06:01", "02 05:59", "02 06:00", "02 06:01"))
+  var staged = race_of("ann")
+  staged.markers[1].camp = Camp { restart: march("02 06:00") }
+  staged.markers[index].camp = Camp { restart: march(restart) }
+  expect is_allowed("ann", db => db.races.put("dunes", staged))
+    == (index == 0 and restart is "01 06:01" | "02 05:59")
 }
 
 test "nothing outlives its race" {

@@ -1,4 +1,5 @@
 // Where the runner changes her race and its markers, or deletes it.
+import calls
 import editing { Draft }
 import icons { Icon }
 import router
@@ -19,6 +20,7 @@ view CourseScreen(race_id: Text) at "/races/{race_id}/course" in RaceLayout {
     edits={edit @draft}
     key={race_id}
     on.submit={
+      check_restarts(@draft)
       await Server.races.change(race_id, form)
       toasts.show("The course is saved.", kind: :success)
     }
@@ -35,7 +37,11 @@ view CourseScreen(race_id: Text) at "/races/{race_id}/course" in RaceLayout {
       <ClockWarning minutes_ahead={chosen - @setup.details.utc_offset}/>
     }
     <hgroup>
-      <h2>"Markers"</h2><p>"They're put in order when you save. The farthest is the finish."</p>
+      <h2>"Markers"</h2>
+      <p>"They're put in order when you save. The farthest is the finish."</p>
+      <p>
+        "In a stage race, tick each camp, and give its restart on the race clock. Everyone with a current pass sees your camps and restarts."
+      </p>
     </hgroup>
     <MarkerFields setup={edit @draft}/>
     <footer>
@@ -46,6 +52,15 @@ view CourseScreen(race_id: Text) at "/races/{race_id}/course" in RaceLayout {
     </footer>
   </form>
   <DeleteRace race_id={race_id} name={@setup.details.name}/>
+}
+
+// The form would refuse a blank restart by itself, but wouldn't name the camp.
+fn check_restarts(draft: Draft<Setup>) {
+  for marker in draft.markers {
+    if marker.camp.is_on() and marker.camp.restart.text().is_blank() {
+      fail calls.invalid("{marker.name.text()} is a camp, so it needs a restart.")
+    }
+  }
 }
 
 view ClockWarning(minutes_ahead: Int) {
@@ -85,6 +100,24 @@ view MarkerFields(edit setup: Draft<Setup>) {
           object="marker {i + 1}"
           on.click={_ = @setup.markers.remove(i)}
         />
+        <div class="camp-fields">
+          <label>
+            <input
+              type="checkbox"
+              aria-label="Camp at marker {i + 1}"
+              checked={edit @setup.markers[i].camp}
+            />
+            "Camp"
+          </label>
+          if marker.camp.is_on() {
+            <Field
+              label="Restart"
+              aria-label="Restart from marker {i + 1}"
+              type="datetime-local"
+              value={edit @setup.markers[i].camp.restart}
+            />
+          }
+        </div>
       </div>
     }
   </div>

@@ -1,0 +1,40 @@
+// How camps divide a course into stages.
+import ./course { Marker, Markers }
+import ./race_time { RaceTime }
+
+// What's wrong with a camp.
+pub type Flaw = is_finish | not_after_start | not_after(earlier: Marker)
+
+// The first camp along the course that can't be saved, and why.
+pub fn first_flaw(start: RaceTime, markers: Markers) -> (Marker, Flaw)? {
+  claim (result is none) == are_camps_sound(start, markers)
+
+  camps = markers.filter(it => it.camp is not none).sorted_by(it => it.km.units)
+  length = course.length(markers)
+  for i, marker in camps {
+    if marker.km == length { return (marker, :is_finish) }
+    if restart_of(marker) <= start { return (marker, :not_after_start) }
+    if i > 0 and restart_of(marker) <= restart_of(camps[i - 1]) {
+      return (marker, :not_after(camps[i - 1]))
+    }
+  }
+
+  none
+}
+
+fn restart_of(marker: Marker) -> RaceTime { marker.camp?.restart else panic("it's a camp") }
+
+// No camp is the finish, and each restart is after the start and those of the camps before it.
+pub spec fn are_camps_sound(start: RaceTime, markers: [Marker]) -> Bool {
+  every marker in markers {
+    if marker.camp is some(camp) {
+      camp.restart.minute > start.minute
+        and (any farther in markers { farther.km > marker.km })
+        and every other in markers {
+          if other.km < marker.km and other.camp is some(earlier) {
+            earlier.restart.minute < camp.restart.minute
+          }
+        }
+    }
+  }
+}

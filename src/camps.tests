@@ -1,0 +1,183 @@
+// Making camps, on the Course screen.
+import calls { Edit }
+import test_tabs { css }
+import server/scenarios { TestClient, kill, start, wait }
+import /share/course { Camp }
+import /share/race_time { march }
+import ./account { joined }
+import ./following
+import ./helpers { address_of, follow, log_time, terms_for }
+import ./main { play }
+import ./model/pass { Delay, PassKind, Terms }
+import ./model/race { RaceDetails }
+import ./offers
+import ./passes
+import ./races { Setup }
+
+with scenarios
+
+// Ann's race is 90 km from Monday at 08:00, and its markers' ids are 1 to 9. The camp at 30 km
+// restarts on Tuesday at 08:00, and the one at 60 km on Wednesday at 07:00. This waits until the
+// clock reads `now`, and returns her and the race's id.
+pub fn stage_race(now: Str = "03 20:00") -> (TestClient, Text) {
+  wait(1m * (march(now).minute - march("01 09:00").minute))
+  ann = joined("ann")
+  details = RaceDetails { name: "Six Dunes", start: march("01 08:00"), utc_offset: 0 }
+  race_id = ann.send(Server.races.create(details, 90.0, 10.0))
+  set_camp(ann, race_id, 3, "02 08:00")
+  set_camp(ann, race_id, 6, "03 07:00")
+  (ann, race_id)
+}
+
+// With no restart, the marker is no longer a camp.
+pub fn set_camp(runner: TestClient, race_id: Str, marker_id: Int, restart: Str?) {
+  seen = runner.send(Server.races.setup(race_id))
+  _ = runner.send(Server.races.change(race_id, Edit.of(seen, with_camp(seen, marker_id, restart))))
+}
+
+fn with_camp(setup: Setup, marker_id: Int, restart: Str?) -> Setup {
+  var changed = copy setup
+  changed.markers[marker_id - 1].camp = restart.map(it => Camp { restart: march(it) })
+  changed
+}
+
+// Gives a pass whose last day is 4 March, and returns its id.
+pub fn give_long_pass(
+  runner: TestClient,
+  race_id: Str,
+  name: Str,
+  kind: PassKind,
+  delay: Delay = 0,
+) -> Text {
+  terms = Terms { ..terms_for(name, kind, delay), last_day: march("04 00:00").date() }
+  runner.send(Server.passes.give(race_id, address_of(name), terms))
+}
+
+fn restarts(runner: TestClient, race_id: Str) -> List<Text> {
+  markers = runner.send(Server.races.setup(race_id)).markers
+  markers.filter_map(it => it.camp.map(camp => "{it.km} {camp.restart}"))
+}
+
+test "she makes a camp, changes a restart and undoes a camp" with test_tabs {
+  play(() => {
+    (ann, race_id) = stage_race()
+    tab = ann.open_tab("/races/{race_id}/course")
+    expect tab.has_text(css("form"), "Everyone with a current pass sees your camps and restarts.")
+    expect tab.value("Restart from marker 3") == "2027-03-02T08:00"
+    tab.click("Camp at marker 1")
+    tab.type("Restart from marker 1", "2027-03-01T15:00")
+    tab.type("Restart from marker 3", "2027-03-02T06:00")
+    tab.click("Camp at marker 6")
+    tab.click("Save")
+    kill()
+    start([])
+    expect restarts(ann, race_id) == ["10.0 2027-03-01T15:00", "30.0 2027-03-02T06:00"]
+  })
+}
+
+test "a course with a camp that can't be is refused, and the message names the camp"
+    with test_tabs {
+  play(() => {
+    (ann, race_id) = stage_race()
+    saved = ann.send(Server.races.setup(race_id))
+    tab = ann.open_tab("/races/{race_id}/course")
+    refusal = match each(1..=7) {
+      1 => {
+        tab.type("Restart from marker 3", "2027-03-01T08:00")
+        "The restart from Checkpoint 3 has to be after the start, on Mon 1 Mar, 08:00."
+      }
+      2 => {
+        tab.type("Restart from marker 6", "2027-03-02T08:00")
+        "The restart from Checkpoint 6 has to be later than the one from Checkpoint 3."
+      }
+      3 => {
+        if each(true, false) {
+          tab.type("Restart from marker 6", "")
+        } else {
+          tab.click("Remove marker 6")
+          tab.type("Name of marker 6", "Checkpoint 6")
+          tab.click("Camp at marker 6")
+        }
+
+        "Checkpoint 6 is a camp, so it needs a restart."
+      }
+      4 => {
+        tab.click("Camp at marker 9")
+        tab.type("Restart from marker 9", "2027-03-04T07:00")
+        "Finish is the farthest marker, so it's the finish and can't be a camp."
+      }
+      5 => {
+        for number in reverse 7..=9 { tab.click("Remove marker {number}") }
+        "Checkpoint 6 is the farthest marker, so it's the finish and can't be a camp."
+      }
+      6 => {
+        tab.type("Start", "2027-03-02T08:00")
+        "The restart from Checkpoint 3 has to be after the start, on Tue 2 Mar, 08:00."
+      }
+      else => {
+        tab.type("Distance of marker 3", "65")
+        "The restart from Checkpoint 3 has to be later than the one from Checkpoint 6."
+      }
+    }
+
+    tab.click("Save")
+    expect tab.has_text(css("form"), refusal)
+    expect ann.send(Server.races.setup(race_id)) == saved
+  })
+}
+
+test "the server refuses a camp with no restart too" {
+  play(() => {
+    (ann, race_id) = stage_race()
+    seen = ann.send(Server.races.setup(race_id))
+    sound = Server.races.change(race_id, Edit.of(seen, with_camp(seen, 1, "01 15:00")))
+    body = sound.body.replace(`"restart":"2027-03-01T15:00"`, each("", `"restart":null`))
+    expect ann.post("/_calls/races/change", body).status() == 400
+    expect ann.send(Server.races.setup(race_id)) == seen
+    expect ann.post("/_calls/races/change", sound.body).status() == 200
+  })
+}
+
+test "the crew can't make, change or undo a camp" {
+  play(() => {
+    ((ann, race_id), bo) = (stage_race(), joined("bo"))
+    _ = give_long_pass(ann, race_id, "bo", :crew)
+    seen = ann.send(Server.races.setup(race_id))
+    changed =
+      each(with_camp(seen, 1, "01 15:00"), with_camp(seen, 3, "02 06:00"), with_camp(seen, 3, none))
+    expect bo.post_call(Server.races.change(race_id, Edit.of(seen, changed))).status() == 404
+    expect ann.send(Server.races.setup(race_id)) == seen
+  })
+}
+
+test "no card has a restart, even while she's in camp, and nor does an offer" {
+  play(() => {
+    ((ann, race_id), mum) = (stage_race(), joined("mum"))
+    _ = give_long_pass(ann, race_id, "mum", :family)
+    _ = log_time(ann, race_id, 3, "01 13:00")
+    offered = mum.post_call(Server.offers.list())
+    follow(mum, race_id)
+    cards = [mum.post_call(Server.following.all()), ann.post_call(Server.races.mine())]
+    for reply in cards[..] + [offered] {
+      expect reply.contains("Six Dunes") and not reply.contains("restart")
+    }
+
+    expect cards.all(it => it.contains("T13:00"))
+  })
+}
+
+test "a follower whose pass ended on Monday is sent no camp and no restart" with test_tabs {
+  play(() => {
+    ((ann, race_id), pal) = (stage_race(now: "01 09:00"), joined("pal"))
+    terms = Terms { ..terms_for("pal", :family), last_day: march("01 00:00").date() }
+    _ = ann.send(Server.passes.give(race_id, address_of("pal"), terms))
+    expect pal.post_call(Server.following.one(race_id)).contains("2027-03-02T08:00")
+
+    wait(26h + 20m)
+    tab = pal.open_tab("/follow/{race_id}")
+    expect tab.is_visible("Your pass has ended")
+    for secret in [`"camp"`, `"restart"`, "Checkpoint", "2027-03-02T08:00"] {
+      expect not tab.received_text().contains(secret)
+    }
+  })
+}
