@@ -1,6 +1,23 @@
 // How camps divide a course into stages.
-import ./course { Marker, Markers }
+import ./course { Km, Marker, Markers }
 import ./race_time { RaceTime }
+
+// A place on the course, and a time.
+pub data Point { at: RaceTime, km: Km }
+
+// In order along the course.
+pub fn camps_of(markers: [Marker]) -> List<Marker> {
+  markers.filter(it => it.camp is not none).sorted_by(it => it.km.units)
+}
+
+// Whether a time is after its stage's start, and no later than the next stage's. Restarts are in
+// order, so it's then on the right side of all of them. Only the camps among `markers` matter.
+pub fn fits(start: RaceTime, markers: [Marker], passed: Point) -> Bool {
+  passed.at > start and markers.all(marker => {
+    camp = marker.camp else return true
+    if marker.km < passed.km { passed.at > camp.restart } else { passed.at <= camp.restart }
+  })
+}
 
 // What's wrong with a camp.
 pub type Flaw = is_finish | not_after_start | not_after(earlier: Marker)
@@ -9,8 +26,7 @@ pub type Flaw = is_finish | not_after_start | not_after(earlier: Marker)
 pub fn first_flaw(start: RaceTime, markers: Markers) -> (Marker, Flaw)? {
   claim (result is none) == are_camps_sound(start, markers)
 
-  camps = markers.filter(it => it.camp is not none).sorted_by(it => it.km.units)
-  length = course.length(markers)
+  (camps, length) = (camps_of(markers), course.length(markers))
   for i, marker in camps {
     if marker.km == length { return (marker, :is_finish) }
     if restart_of(marker) <= start { return (marker, :not_after_start) }

@@ -7,7 +7,8 @@ import /src/entries { Standing }
 import /src/model/entry { Sighting }
 import ./entry_forms { EntryActions, EntryEditor }
 
-// Only the runner's rows have an author and a standing.
+// Only the runner's rows have an author. The crew's have a standing only if they're outside their
+// stage, since the others depend on times that they may not see.
 pub data EntryRow {
   id: Text,
   marker: Text,
@@ -91,5 +92,6 @@ view StandingBadge(standing: Standing) {
     :counted => <span class="status success">"Counted"</span>
     :spare => <span class="status">"Another time counts"</span>
     :out_of_line => <span class="status danger">"Doesn't fit"</span>
+    :outside_stage => <span class="status warning">"Outside its stage"</span>
   }
 }

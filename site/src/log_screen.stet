@@ -10,6 +10,7 @@ view LogScreen(race_id: Text) at "/races/{race_id}/log" in RaceLayout {
   live setup = await Server.races.setup(race_id)
   live lines = await Server.entries.list(race_id)
   live misfits = @lines.count(line => line.standing is :out_of_line)
+  live strays = @lines.count(line => line.standing is :outside_stage)
   live rows = @lines.map(line => EntryRow {
     ..EntryRow(@setup.markers, line.id, line.sighting),
     author: line.author,
@@ -20,6 +21,11 @@ view LogScreen(race_id: Text) at "/races/{race_id}/log" in RaceLayout {
   if @misfits > 0 {
     <p class="alert warning">
       "Your figures leave out {@misfits.with_noun("time", "times")} that would have you running backward. Check the times on either side too, since one of those may be the slip."
+    </p>
+  }
+  if @strays > 0 {
+    <p class="alert warning">
+      "Your figures leave out {@strays.with_noun("time", "times")} marked “Outside its stage”. If the schedule has slipped, move the restart on the Course screen."
     </p>
   }
   <div class="card stack">

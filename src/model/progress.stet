@@ -2,6 +2,7 @@
 import time
 import /share/course { Distance, Marker }
 import /share/race_time { RaceTime }
+import /share/stages { Point }
 import ./entry { Sighting }
 import ./race { Race }
 import ./timeline { Passing }
@@ -30,10 +31,11 @@ pub fn measure(race: Race, sightings: [Sighting]) -> Progress {
     result.splits.last() is some(latest) and expected.minute >= latest.at.minute
   }
 
-  // There's a split as soon as any time is on the course, and no series of those times is better.
+  // There's a split as soon as any time fits, and no series of those times is better.
   claim result.splits.is_empty() == every given in sightings {
-    given.at.minute <= race.details.start.minute
-      or every marker in race.markers { marker.id != given.marker_id }
+    every marker in race.markers {
+      marker.id != given.marker_id or not is_in_its_stage(race, marker, given.at)
+    }
   }
 
   claim every split in result.splits { was_logged(race, sightings, passing_of(split)) }
@@ -83,12 +85,14 @@ fn passings_in(race: Race, sightings: [Sighting]) -> List<Passing> {
     if was_logged(race, sightings, it) { result.has(it) }
   }
 
-  sightings.filter_map(it => on_course(race, it))
+  camps = stages.camps_of(race.markers)
+  sightings.filter_map(it => on_course(race, camps, it))
 }
 
-fn on_course(race: Race, sighting: Sighting) -> Passing? {
-  if sighting.at.minute <= race.details.start.minute { return none }
-  Passing { marker: try race.marker(sighting.marker_id), at: sighting.at }
+fn on_course(race: Race, camps: [Marker], sighting: Sighting) -> Passing? {
+  (marker, at) = (try race.marker(sighting.marker_id), sighting.at)
+  if not stages.fits(race.details.start, camps, Point { at, km: marker.km }) { return none }
+  Passing { marker, at }
 }
 
 fn splits_of(start: RaceTime, series: [Passing], sightings: [Sighting]) -> List<Split> {
@@ -150,10 +154,17 @@ spec fn passing_of(split: Split) -> Passing { Passing { marker: split.marker, at
 
 spec fn was_logged(race: Race, sightings: [Sighting], passing: Passing) -> Bool {
   race.markers.has(passing.marker)
-    and passing.at.minute > race.details.start.minute
+    and is_in_its_stage(race, passing.marker, passing.at)
     and any given in sightings {
       given.marker_id == passing.marker.id and given.at == passing.at
     }
+}
+
+// Its own stage and those before it had started, and no later one had been under way for a minute.
+spec fn is_in_its_stage(race: Race, passed: Marker, at: RaceTime) -> Bool {
+  at.minute > race.details.start.minute and every marker in race.markers {
+    if marker.camp is some(camp) { (camp.restart.minute < at.minute) == (marker.km < passed.km) }
+  }
 }
 
 // `value` is the nearest whole number to `dividend / divisor`, with a half rounded up.
