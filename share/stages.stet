@@ -10,6 +10,20 @@ pub fn camps_of(markers: [Marker]) -> List<Marker> {
   markers.filter(it => it.camp is not none).sorted_by(it => it.km.units)
 }
 
+// Where and when the stage starts that `km` is in. A camp belongs to the stage that it ends.
+pub fn stage_start(start: RaceTime, markers: [Marker], km: Km) -> Point {
+  claim is_stage_start(start, markers, km, result)
+
+  var found = Point { at: start, km: 0.0 }
+  for marker in markers {
+    if marker.camp is some(camp) and found.km < marker.km < km {
+      found = Point { at: camp.restart, km: marker.km }
+    }
+  }
+
+  found
+}
+
 // Whether a time is after its stage's start, and no later than the next stage's. Restarts are in
 // order, so it's then on the right side of all of them. Only the camps among `markers` matter.
 pub fn fits(start: RaceTime, markers: [Marker], passed: Point) -> Bool {
@@ -53,4 +67,13 @@ pub spec fn are_camps_sound(start: RaceTime, markers: [Marker]) -> Bool {
         }
     }
   }
+}
+
+// `from` is the start or a restart that's short of `km`, and there's no camp between them.
+pub spec fn is_stage_start(start: RaceTime, markers: [Marker], km: Km, from: Point) -> Bool {
+  ((from.at == start and from.km == 0.0)
+    or any marker in markers {
+      marker.camp?.restart == from.at and marker.km == from.km and marker.km < km
+    })
+    and every marker in markers { marker.camp is none or not (from.km < marker.km < km) }
 }

@@ -28,6 +28,7 @@ test "the figures and splits are right, whichever time was typed first" with sce
       "Mon 1 Mar, in a time of 7 h 30 min",
     ]
 
+    expect tab.is_visible("Since the start") and not tab.is_visible("Running time")
     expect tab.texts(css(".splits td")).chunks(5).map(row => row.join(" | ")) == [
       "Checkpoint 4 40 km | Mon 1 Mar, 06:00 | 6 h | 10:30 /km | Note 4",
       "Checkpoint 2 20 km | Mon 1 Mar, 02:30 | 2 h 30 min | 9:00 /km | Note 2",

@@ -6,7 +6,7 @@ import ./account { joined }
 import ./camps { give_long_pass, set_camp, stage_race }
 import ./entries
 import ./following { markers_seen_by }
-import ./helpers { log_time }
+import ./helpers { hide, log_time }
 import ./main { play }
 
 with scenarios, test_tabs
@@ -42,7 +42,10 @@ test "times outside their stage are saved and marked, and count once the restart
     wait(2s)
     expect statuses(log, 5) == [outside[0], "40 km: Counted", outside[2], "10 km: Counted"]
     expect statuses(desk, 4) == [outside[0], "40 km: ", outside[2], "10 km: "]
-    expect markers_seen_by(bo, race_id) == [1, 4]
+    expect figures(desk)[1..3] == [
+      "Latest time | Tue 08:00 | At Checkpoint 4, after at least 3 h 40 min",
+      "Average pace | 11:00 /km | 12:00 /km since Checkpoint 3",
+    ]
   })
 }
 
@@ -74,6 +77,67 @@ test "times outside their stage can't outvote one that fits, or pass for spare o
       "30 km: Counted",
       "50 km: Outside its stage",
       "40 km: Outside its stage",
+    ]
+  })
+}
+
+// She has reached the first camp, and has run 10 km of the second stage.
+const into_stage_two: List<(Int, Str)> = [(1, "01 09:40"), (3, "01 13:00"), (4, "02 10:20")]
+
+// Each figure's label, value and detail.
+fn figures(tab: BrowserTab) -> List<Text> {
+  tab.texts(css(".figures dt, .figures dd")).chunks(3).map(parts => parts.join(" | "))
+}
+
+fn rows(tab: BrowserTab, table: Str) -> List<Text> {
+  tab.texts(css("{table} td")).chunks(tab.count(css("{table} th"))).map(row => row.join(" | "))
+}
+
+test "her night in camp is in no pace or running time, whichever time was typed first" {
+  play(() => {
+    (ann, race_id) = stage_race()
+    order = each([0, 1, 2], [0, 2, 1], [1, 0, 2], [1, 2, 0], [2, 0, 1], [2, 1, 0])
+    log_all(ann, race_id, order.map(i => into_stage_two[i]))
+    tab = ann.open_tab("/races/{race_id}/progress")
+    expect figures(tab)[1..3] == [
+      "Latest time | Tue 10:20 | At Checkpoint 4, after 7 h 20 min",
+      "Average pace | 11:00 /km | 14:00 /km since Checkpoint 3",
+    ]
+
+    expect tab.is_visible("Running time") and not tab.is_visible("Since the start")
+    expect rows(tab, ".splits") == [
+      "Checkpoint 4 40 km | Tue 2 Mar, 10:20 | 7 h 20 min | 14:00 /km",
+      "Checkpoint 3 30 km | Mon 1 Mar, 13:00 | 5 h | 10:00 /km",
+      "Checkpoint 1 10 km | Mon 1 Mar, 09:40 | 1 h 40 min | 10:00 /km",
+    ]
+  })
+}
+
+test "if her arrival is hidden, the rest of that stage adds neither minutes nor distance" {
+  play(() => {
+    ((ann, race_id), mum) = (stage_race(), joined("mum"))
+    pass_id = give_long_pass(ann, race_id, "mum", :family)
+    log_all(ann, race_id, [into_stage_two[0], into_stage_two[2]])
+    never_logged = mum.post_call(Server.following.one(race_id)).body
+    log_all(ann, race_id, [into_stage_two[1]])
+    _ = hide(ann, race_id, "01 12:00", "01 23:00")
+    expect mum.post_call(Server.following.one(race_id)).body == never_logged
+
+    for tab in [mum.open_tab("/follow/{race_id}"), ann.open_tab("/preview/{race_id}/{pass_id}")] {
+      expect figures(tab)[1..3] == [
+        "Latest time | Tue 10:20 | At Checkpoint 4, after at least 4 h",
+        "Average pace | 12:00 /km | 14:00 /km since Checkpoint 3",
+      ]
+
+      expect rows(tab, ".splits") == [
+        "Checkpoint 4 40 km | Tue 2 Mar, 10:20 | at least 4 h | 14:00 /km",
+        "Checkpoint 1 10 km | Mon 1 Mar, 09:40 | 1 h 40 min | 10:00 /km",
+      ]
+    }
+
+    expect figures(ann.open_tab("/races/{race_id}/progress"))[1..3] == [
+      "Latest time | Tue 10:20 | At Checkpoint 4, after 7 h 20 min",
+      "Average pace | 11:00 /km | 14:00 /km since Checkpoint 3",
     ]
   })
 }

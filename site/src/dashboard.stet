@@ -9,6 +9,8 @@ import ./splits_table { SplitsTable }
 
 // Only the runner has `private_spans`.
 pub view Dashboard(setup: Setup, progress: Progress, private_spans: List<Span> = []) {
+  live has_camps = setup.markers.any(it => it.camp is not none)
+
   if progress.splits.is_empty() {
     <div class="empty">
       <Icon name={icons.hourglass}/>
@@ -27,7 +29,7 @@ pub view Dashboard(setup: Setup, progress: Progress, private_spans: List<Span> =
       </div>
       <div class="card stack">
         <h2>"Marker by marker"</h2>
-        <SplitsTable start={setup.details.start} splits={progress.splits}/>
+        <SplitsTable splits={progress.splits} has_camps={@has_camps}/>
       </div>
     </div>
   }

@@ -3,13 +3,17 @@ import /share/course
 import /share/words
 import /src/model/progress { Progress }
 import /src/races { Setup }
+import ./running_time
 
 pub view Figures(setup: Setup, progress: Progress) {
   live length = course.length(setup.markers)
   live start = setup.details.start
 
   latest = progress.splits.last() else return
-  previous = progress.splits.get(progress.splits.size - 2)?.marker.name else "the start"
+  previous_id = progress.splits.get(progress.splits.size - 2)?.marker.id
+  leg_start = setup.markers
+    .filter(it => it.id == previous_id or (it.camp is not none and it.km < latest.marker.km))
+    .max_by(it => it.km.units)
 
   <dl class="figures">
     <Figure
@@ -20,12 +24,12 @@ pub view Figures(setup: Setup, progress: Progress) {
     <Figure
       label="Latest time"
       value={words.weekday_and_time(latest.at)}
-      detail="At {latest.marker.name}, after {words.duration(latest.at.minute - @start.minute)}"
+      detail="At {latest.marker.name}, after {running_time.text(latest.running, latest)}"
     />
     <Figure
       label="Average pace"
       value={words.pace(latest.average_pace)}
-      detail="{words.pace(latest.pace)} since {previous}"
+      detail="{words.pace(latest.pace)} since {leg_start?.name else "the start"}"
     />
     match progress.finish {
       :estimated(at) | :reached(at) => <Figure

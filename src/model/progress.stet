@@ -1,15 +1,22 @@
 // Works out every figure that anyone is shown, from a race and the sightings that they may see.
 import time
-import /share/course { Distance, Marker }
+import /share/course { Distance, Km, Marker }
 import /share/race_time { RaceTime }
 import /share/stages { Point }
 import ./entry { Sighting }
 import ./race { Race }
 import ./timeline { Passing }
 
-// A marker that she has passed. Each pace is in seconds a kilometer: `pace` since the split before,
-// and `average_pace` since the start.
-pub data Split { marker: Marker, at: RaceTime, pace: Int, average_pace: Int, notes: List<Text> }
+// A marker that she has passed. Each pace is in seconds a kilometer.
+pub data Split {
+  marker: Marker,
+  at: RaceTime,
+  running: Int,  // her running time so far, in minutes
+  timed: Km,     // the distance that's for, which is short of the marker's if a camp has no split
+  pace: Int,     // since the split before, or else since her stage's start
+  average_pace: Int,
+  notes: List<Text>,
+}
 
 pub type Finish = unknown | estimated(RaceTime) | reached(RaceTime)
 
@@ -45,7 +52,7 @@ pub fn measure(race: Race, sightings: [Sighting]) -> Progress {
     }
   }
 
-  claim has_true_paces(race.details.start, result.splits)
+  claim has_true_paces(race, result.splits)
   claim every split in result.splits { are_notes_at(split.marker, sightings, split.notes) }
   claim if result.splits.last() is some(latest) {
     is_true_finish(race, passing_of(latest), result.finish)
@@ -74,7 +81,7 @@ pub proof fn order_makes_no_difference(race: Race, typed: [Sighting], retyped: [
 fn measure_sorted(race: Race, sightings: [Sighting]) -> Progress {
   series = timeline.longest_forward_series(passings_in(race, sightings))
   Progress {
-    splits: splits_of(race.details.start, series, sightings),
+    splits: splits_of(race, series, sightings),
     finish: if series.last() is some(latest) { finish_from(race, latest) } else { :unknown },
   }
 }
@@ -95,21 +102,39 @@ fn on_course(race: Race, camps: [Marker], sighting: Sighting) -> Passing? {
   Passing { marker, at }
 }
 
-fn splits_of(start: RaceTime, series: [Passing], sightings: [Sighting]) -> List<Split> {
+fn splits_of(race: Race, series: [Passing], sightings: [Sighting]) -> List<Split> {
   claim result.map(it => passing_of(it)) == series
   claim every split in result { are_notes_at(split.marker, sightings, split.notes) }
 
-  List.filled_by(series.size, i => {
-    Passing { marker, at } = series[i]
-    average_pace = pace_over(marker.km, at.minute - start.minute)
-    pace = if i == 0 {
-      average_pace
-    } else {
-      pace_over(marker.km - series[i - 1].marker.km, at.minute - series[i - 1].at.minute)
-    }
+  var splits = List<Split>()
+  for passing in series {
+    splits.push(split_after(race, splits.last(), passing, notes_at(passing.marker, sightings)))
+  }
 
-    Split { marker, at, pace, average_pace, notes: notes_at(marker, sightings) }
-  })
+  splits
+}
+
+// No leg reaches back past a restart, so a stage's legs add up to the time from its start.
+fn split_after(race: Race, previous: Split?, passing: Passing, take notes: List<Text>) -> Split {
+  Passing { marker, at } = passing
+  stage = stages.stage_start(race.details.start, race.markers, marker.km)
+  from = if previous is some(it) and it.marker.km > stage.km {
+    Point { at: it.at, km: it.marker.km }
+  } else {
+    stage
+  }
+
+  (minutes, distance) = (at.minute - from.at.minute, marker.km - from.km)
+  (running, timed) = ((previous?.running else 0) + minutes, (previous?.timed else 0.0) + distance)
+  Split {
+    marker,
+    at,
+    running,
+    timed,
+    pace: pace_over(distance, minutes),
+    average_pace: pace_over(timed, running),
+    notes,
+  }
 }
 
 fn notes_at(marker: Marker, sightings: [Sighting]) -> List<Text> {
@@ -176,14 +201,28 @@ spec fn is_pace(seconds_a_km: Int, minutes: Int, tenths_of_a_km: Int) -> Bool {
   is_rounded(seconds_a_km, minutes * 60 * 10, tenths_of_a_km)
 }
 
-spec fn has_true_paces(start: RaceTime, splits: [Split]) -> Bool {
+// Each leg is timed from the split before if that's in the same stage, and else from the stage's
+// start. Her running time is the sum of the legs so far, and her average pace is that over theirs.
+spec fn has_true_paces(race: Race, splits: [Split]) -> Bool {
   every i in 0..splits.size {
-    (minute, tenths) = (splits[i].at.minute, splits[i].marker.km.units)
-    from_minute = if i == 0 { start.minute } else { splits[i - 1].at.minute }
-    from_tenths = if i == 0 { 0 } else { splits[i - 1].marker.km.units }
-    is_pace(splits[i].pace, minute - from_minute, tenths - from_tenths)
-      and is_pace(splits[i].average_pace, minute - start.minute, tenths)
+    is_true_leg(race, if i == 0 { none } else { splits[i - 1] }, splits[i])
   }
+}
+
+spec fn is_true_leg(race: Race, previous: Split?, split: Split) -> Bool {
+  minutes = split.running - (previous?.running else 0)
+  tenths = split.timed.units - (previous?.timed.units else 0)
+  is_pace(split.pace, minutes, tenths)
+    and is_pace(split.average_pace, split.running, split.timed.units)
+    and any stage: Point {
+      stages.is_stage_start(race.details.start, race.markers, split.marker.km, stage)
+        and (split.at.minute - minutes, split.marker.km.units - tenths)
+          == if previous is some(it) and it.marker.km > stage.km {
+            (it.at.minute, it.marker.km.units)
+          } else {
+            (stage.at.minute, stage.km.units)
+          }
+    }
 }
 
 // They're just the notes that were given for this marker, once each and with no blank one.
