@@ -1,12 +1,13 @@
 // The figures of a race with camps, read back from the page and compared with answers that were
 // worked out by hand.
+import calls { Edit }
 import test_tabs { BrowserTab, css }
-import server/scenarios { TestClient, wait }
+import server/scenarios { TestClient, becomes_true, wait }
 import ./account { joined }
 import ./camps { give_long_pass, set_camp, stage_race }
 import ./entries
-import ./following { markers_seen_by }
-import ./helpers { hide, log_time }
+import ./following
+import ./helpers { hide, log_time, sighting }
 import ./main { play }
 
 with scenarios, test_tabs
@@ -36,15 +37,17 @@ test "times outside their stage are saved and marked, and count once the restart
       "Your figures leave out 3 times marked “Outside its stage”. If the schedule has slipped, move the restart on the Course screen.",
     ]
 
-    expect markers_seen_by(bo, race_id) == [1]
+    expect figures(desk) == after_ten_km
 
     set_camp(ann, race_id, 3, "02 06:00")
     wait(2s)
     expect statuses(log, 5) == [outside[0], "40 km: Counted", outside[2], "10 km: Counted"]
     expect statuses(desk, 4) == [outside[0], "40 km: ", outside[2], "10 km: "]
-    expect figures(desk)[1..3] == [
+    expect figures(desk)[1..] == [
       "Latest time | Tue 08:00 | At Checkpoint 4, after at least 3 h 40 min",
       "Average pace | 11:00 /km | 12:00 /km since Checkpoint 3",
+      "Estimated finish | Wed 12:30 | Wed 3 Mar, in a time of at least 12 h 50 min",
+      "Next camp | Tue 11:40 | Checkpoint 6, 60 km, estimated for Tue 2 Mar",
     ]
   })
 }
@@ -84,6 +87,22 @@ test "times outside their stage can't outvote one that fits, or pass for spare o
 // She has reached the first camp, and has run 10 km of the second stage.
 const into_stage_two: List<(Int, Str)> = [(1, "01 09:40"), (3, "01 13:00"), (4, "02 10:20")]
 
+const in_stage_two: List<Text> = [
+  "Distance | 40 km | 44% done, 50 km to go",
+  "Latest time | Tue 10:20 | At Checkpoint 4, after 7 h 20 min",
+  "Average pace | 11:00 /km | 14:00 /km since Checkpoint 3",
+  "Estimated finish | Wed 12:30 | Wed 3 Mar, in a time of 16 h 30 min",
+  "Next camp | Tue 14:00 | Checkpoint 6, 60 km, estimated for Tue 2 Mar",
+]
+
+const after_ten_km: List<Text> = [
+  "Distance | 10 km | 11% done, 80 km to go",
+  "Latest time | Mon 09:40 | At Checkpoint 1, after 1 h 40 min",
+  "Average pace | 10:00 /km | 10:00 /km since the start",
+  "Estimated finish | Wed 12:00 | Wed 3 Mar, in a time of 15 h",
+  "Next camp | Mon 13:00 | Checkpoint 3, 30 km, estimated for Mon 1 Mar",
+]
+
 // Each figure's label, value and detail.
 fn figures(tab: BrowserTab) -> List<Text> {
   tab.texts(css(".figures dt, .figures dd")).chunks(3).map(parts => parts.join(" | "))
@@ -99,11 +118,7 @@ test "her night in camp is in no pace or running time, whichever time was typed 
     order = each([0, 1, 2], [0, 2, 1], [1, 0, 2], [1, 2, 0], [2, 0, 1], [2, 1, 0])
     log_all(ann, race_id, order.map(i => into_stage_two[i]))
     tab = ann.open_tab("/races/{race_id}/progress")
-    expect figures(tab)[1..3] == [
-      "Latest time | Tue 10:20 | At Checkpoint 4, after 7 h 20 min",
-      "Average pace | 11:00 /km | 14:00 /km since Checkpoint 3",
-    ]
-
+    expect figures(tab) == in_stage_two
     expect tab.is_visible("Running time") and not tab.is_visible("Since the start")
     expect rows(tab, ".splits") == [
       "Checkpoint 4 40 km | Tue 2 Mar, 10:20 | 7 h 20 min | 14:00 /km",
@@ -124,9 +139,11 @@ test "if her arrival is hidden, the rest of that stage adds neither minutes nor 
     expect mum.post_call(Server.following.one(race_id)).body == never_logged
 
     for tab in [mum.open_tab("/follow/{race_id}"), ann.open_tab("/preview/{race_id}/{pass_id}")] {
-      expect figures(tab)[1..3] == [
+      expect figures(tab)[1..] == [
         "Latest time | Tue 10:20 | At Checkpoint 4, after at least 4 h",
         "Average pace | 12:00 /km | 14:00 /km since Checkpoint 3",
+        "Estimated finish | Wed 13:00 | Wed 3 Mar, in a time of at least 14 h",
+        "Next camp | Tue 14:20 | Checkpoint 6, 60 km, estimated for Tue 2 Mar",
       ]
 
       expect rows(tab, ".splits") == [
@@ -135,9 +152,103 @@ test "if her arrival is hidden, the rest of that stage adds neither minutes nor 
       ]
     }
 
-    expect figures(ann.open_tab("/races/{race_id}/progress"))[1..3] == [
-      "Latest time | Tue 10:20 | At Checkpoint 4, after 7 h 20 min",
-      "Average pace | 11:00 /km | 14:00 /km since Checkpoint 3",
+    expect figures(ann.open_tab("/races/{race_id}/progress")) == in_stage_two
+  })
+}
+
+test "an estimate waits for each restart, until she undoes the camps" {
+  play(() => {
+    (ann, race_id) = stage_race()
+    tab = ann.open_tab("/races/{race_id}/progress")
+    expect figures(tab).is_empty()
+
+    log_all(ann, race_id, [(1, "01 09:40")])
+    wait(2s)
+    expect figures(tab) == after_ten_km
+
+    for marker_id in [3, 6] { set_camp(ann, race_id, marker_id, none) }
+    wait(2s)
+    expect figures(tab)[3..] == ["Estimated finish | Mon 23:00 | Mon 1 Mar, in a time of 15 h"]
+  })
+}
+
+test "a follower has her in camp until the delay on her next time is up" {
+  play(() => {
+    ((ann, race_id), mum) = (stage_race(now: "02 11:19"), joined("mum"))
+    _ = give_long_pass(ann, race_id, "mum", :family, delay: 60)
+    log_all(ann, race_id, into_stage_two)
+    tab = mum.open_tab("/follow/{race_id}")
+    expect figures(tab) == [
+      "Distance | 30 km | 33% done, 60 km to go",
+      "Latest time | Mon 13:00 | At Checkpoint 3, after 5 h",
+      "Average pace | 10:00 /km | 10:00 /km since Checkpoint 1",
+      "Estimated finish | Wed 12:00 | Wed 3 Mar, in a time of 15 h",
+      "Next camp | Tue 13:00 | Checkpoint 6, 60 km, estimated for Tue 2 Mar",
+    ]
+
+    wait(1m)
+    expect figures(mum.open_tab("/follow/{race_id}")) == in_stage_two
+    expect becomes_true(30s, () => figures(tab) == in_stage_two)
+  })
+}
+
+test "each arrival goes by her unrounded pace, and is rounded by itself, a half up" {
+  play(() => {
+    (ann, race_id) = stage_race()
+    log_all(ann, race_id, [(2, "01 11:21")])
+    tab = ann.open_tab("/races/{race_id}/progress")
+    expect figures(tab)[2..] == [
+      "Average pace | 10:03 /km | 10:03 /km since the start",
+      "Estimated finish | Wed 12:02 | Wed 3 Mar, in a time of 15 h 6 min",
+      "Next camp | Mon 13:02 | Checkpoint 3, 30 km, estimated for Mon 1 Mar",
+    ]
+  })
+}
+
+test "if she's expected after a restart, she leaves on arriving" {
+  play(() => {
+    (ann, race_id) = stage_race()
+    log_all(ann, race_id, [(1, "01 18:00")])
+    tab = ann.open_tab("/races/{race_id}/progress")
+    expect figures(tab)[3..] == [
+      "Estimated finish | Fri 02:00 | Fri 5 Mar, in a time of 90 h",
+      "Next camp | Tue 14:00 | Checkpoint 3, 30 km, estimated for Tue 2 Mar, after the restart",
+    ]
+  })
+}
+
+test "an arrival in the very minute of the restart isn't after it" {
+  play(() => {
+    (ann, race_id) = stage_race()
+    log_all(ann, race_id, [(1, "01 16:00")])
+    expect figures(ann.open_tab("/races/{race_id}/progress"))[4]
+      == "Next camp | Tue 08:00 | Checkpoint 3, 30 km, estimated for Tue 2 Mar"
+  })
+}
+
+test "her finishing time is that of her stages, however long the nights were" {
+  play(() => {
+    (ann, race_id) = stage_race()
+    log_all(ann, race_id, [(3, "01 13:00"), (6, "02 14:00")])
+    finish_id = log_time(ann, race_id, 9, "03 12:45")
+    finished_at = each("12:45", "14:45")
+    if finished_at == "14:45" {
+      set_camp(ann, race_id, 6, "03 09:00")
+      later = Edit.of(sighting(9, "03 12:45"), sighting(9, "03 14:45"))
+      _ = ann.send(Server.entries.correct(race_id, finish_id, later))
+    }
+
+    tab = ann.open_tab("/races/{race_id}/progress")
+    expect figures(tab)[1..] == [
+      "Latest time | Wed {finished_at} | At Finish, after 16 h 45 min",
+      "Average pace | 11:10 /km | 11:30 /km since Checkpoint 6",
+      "Finished | Wed {finished_at} | Wed 3 Mar, in a time of 16 h 45 min",
+    ]
+
+    expect rows(tab, ".splits") == [
+      "Finish 90 km | Wed 3 Mar, {finished_at} | 16 h 45 min | 11:30 /km",
+      "Checkpoint 6 60 km | Tue 2 Mar, 14:00 | 11 h | 12:00 /km",
+      "Checkpoint 3 30 km | Mon 1 Mar, 13:00 | 5 h | 10:00 /km",
     ]
   })
 }

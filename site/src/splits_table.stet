@@ -5,7 +5,7 @@ import /share/course { Km }
 import /share/race_time { RaceTime }
 import /share/words
 import /src/model/progress { Split }
-import ./running_time
+import ./stage_words
 
 pub data SplitRow { marker: Text, km: Km, at: RaceTime, running: Int, running_text: Text, pace: Int, notes: Text }
 
@@ -17,7 +17,7 @@ pub view SplitsTable(splits: List<Split>, has_camps: Bool) {
     km: split.marker.km,
     at: split.at,
     running: split.running,
-    running_text: running_time.text(split.running, split),
+    running_text: stage_words.running_time(split.running, split),
     pace: split.pace,
     notes: split.notes.join(" · "),
   })

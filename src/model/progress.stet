@@ -3,6 +3,7 @@ import time
 import /share/course { Distance, Km, Marker }
 import /share/race_time { RaceTime }
 import /share/stages { Point }
+import ./arrivals { Stage }
 import ./entry { Sighting }
 import ./race { Race }
 import ./timeline { Passing }
@@ -20,7 +21,7 @@ pub data Split {
 
 pub type Finish = unknown | estimated(RaceTime) | reached(RaceTime)
 
-pub data Progress { splits: List<Split>, finish: Finish }
+pub data Progress { splits: List<Split>, stages: List<Stage>, finish: Finish }
 
 pub fn measure(race: Race, sightings: [Sighting]) -> Progress {
   // Every split is a time that was given, and the chart never goes backward.
@@ -55,7 +56,8 @@ pub fn measure(race: Race, sightings: [Sighting]) -> Progress {
   claim has_true_paces(race, result.splits)
   claim every split in result.splits { are_notes_at(split.marker, sightings, split.notes) }
   claim if result.splits.last() is some(latest) {
-    is_true_finish(race, passing_of(latest), result.finish)
+    (any marker in race.markers { marker.camp is not none })
+      or is_true_finish(race, passing_of(latest), result.finish)
   } else {
     result.finish is :unknown
   }
@@ -80,10 +82,15 @@ pub proof fn order_makes_no_difference(race: Race, typed: [Sighting], retyped: [
 
 fn measure_sorted(race: Race, sightings: [Sighting]) -> Progress {
   series = timeline.longest_forward_series(passings_in(race, sightings))
-  Progress {
-    splits: splits_of(race, series, sightings),
-    finish: if series.last() is some(latest) { finish_from(race, latest) } else { :unknown },
+  splits = splits_of(race, series, sightings)
+  by_stage = arrivals.stage_by_stage(race, splits)
+  finish: Finish = match by_stage[by_stage.size - 1].arrival {
+    :reached(at, _, _) => :reached(at)
+    :estimated(at, _) => :estimated(at)
+    :no_time | :unknown => :unknown
   }
+
+  Progress { splits, stages: by_stage, finish }
 }
 
 fn passings_in(race: Race, sightings: [Sighting]) -> List<Passing> {
@@ -156,22 +163,9 @@ fn notes_at(marker: Marker, sightings: [Sighting]) -> List<Text> {
 }
 
 // A Distance's units are tenths of a kilometer.
-fn pace_over(distance: Distance, minutes: Int) -> Int { nearest(minutes * 600, distance.units) }
+pub fn pace_over(distance: Distance, minutes: Int) -> Int { nearest(minutes * 600, distance.units) }
 
-// Her average takes in the rests that she has had so far, so the estimate allows for more of them.
-fn finish_from(race: Race, latest: Passing) -> Finish {
-  proved require race.markers.has(latest.marker) and latest.at.minute > race.details.start.minute
-  claim is_true_finish(race, latest, result)
-
-  left = course.length(race.markers) - latest.marker.km
-  if left <= 0.0 { return :reached(latest.at) }
-
-  elapsed = latest.at.minute - race.details.start.minute
-  minutes_left = nearest(elapsed * left.units, latest.marker.km.units)
-  :estimated(RaceTime.at_minute(latest.at.minute + minutes_left) else return :unknown)
-}
-
-fn nearest(dividend: Int, divisor: Int) -> Int { (2 * dividend + divisor) / (2 * divisor) }
+pub fn nearest(dividend: Int, divisor: Int) -> Int { (2 * dividend + divisor) / (2 * divisor) }
 
 // ## What the figures mean, written without the helpers that work them out
 
@@ -239,8 +233,8 @@ spec fn are_notes_at(marker: Marker, sightings: [Sighting], notes: [Text]) -> Bo
     }
 }
 
-// An estimate keeps her average pace over the whole course. It's only left out if it would come
-// after the last minute that a clock can show.
+// With no camps, an estimate keeps her average pace over the whole course. It's only left out
+// if it would come after the last minute that a clock can show.
 spec fn is_true_finish(race: Race, latest: Passing, finish: Finish) -> Bool {
   (start, covered) = (race.details.start.minute, latest.marker.km.units)
   elapsed = latest.at.minute - start

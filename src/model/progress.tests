@@ -16,7 +16,14 @@ fn seen(marker_id: Int, at: Str, note: Str = "") -> Sighting {
 }
 
 test "with no times there's no pace and no estimate" {
-  expect measure(dune_dash(), []) == Progress { splits: [], finish: :unknown }
+  race = dune_dash()
+  whole = Stage {
+    start: Point { at: march("01 06:00"), km: 0.0 },
+    end: race.markers[4],
+    arrival: :unknown,
+  }
+
+  expect measure(race, []) == Progress { splits: [], stages: [whole], finish: :unknown }
 }
 
 test "each leg has its own pace, and the estimate goes by the average" {
