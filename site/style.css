@@ -69,8 +69,8 @@ dialog:has(.fields) { width: 34rem }
 .figures > :nth-child(4) { --muted-foreground: var(--primary-foreground); color: var(--primary-foreground); background: var(--primary); border-color: transparent }
 
 /* A marker's column sorts by its distance, but reads as a name. */
-:is(.splits, .entries) :is(th, td):first-child { text-align: start }
-:is(.splits, .entries) th:first-child * { flex-direction: row; justify-content: start }
+:is(.splits, .entries, .stages) :is(th, td):first-child { text-align: start }
+:is(.splits, .entries, .stages) th:first-child * { flex-direction: row; justify-content: start }
 .pace { display: inline-flex; align-items: center; gap: .6rem }
 .pace .bar { width: 4.5rem }
 .bar { display: block; height: .45rem; border-radius: 1rem; background: var(--muted); overflow: hidden }

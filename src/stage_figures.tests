@@ -112,6 +112,8 @@ fn rows(tab: BrowserTab, table: Str) -> List<Text> {
   tab.texts(css("{table} td")).chunks(tab.count(css("{table} th"))).map(row => row.join(" | "))
 }
 
+fn arrivals(tab: BrowserTab) -> List<Text> { tab.texts(css(".stages td:nth-child(4)")) }
+
 test "her night in camp is in no pace or running time, whichever time was typed first" {
   play(() => {
     (ann, race_id) = stage_race()
@@ -119,6 +121,12 @@ test "her night in camp is in no pace or running time, whichever time was typed 
     log_all(ann, race_id, order.map(i => into_stage_two[i]))
     tab = ann.open_tab("/races/{race_id}/progress")
     expect figures(tab) == in_stage_two
+    expect rows(tab, ".stages") == [
+      "1. To Checkpoint 3 | 30 km | Mon 1 Mar, 08:00 | Mon 1 Mar, 13:00 | 5 h | 10:00 /km",
+      "2. To Checkpoint 6 | 30 km | Tue 2 Mar, 08:00 | Tue 2 Mar, 14:00 estimated |  | ",
+      "3. To Finish | 30 km | Wed 3 Mar, 07:00 | Wed 3 Mar, 12:30 estimated |  | ",
+    ]
+
     expect tab.is_visible("Running time") and not tab.is_visible("Since the start")
     expect rows(tab, ".splits") == [
       "Checkpoint 4 40 km | Tue 2 Mar, 10:20 | 7 h 20 min | 14:00 /km",
@@ -146,6 +154,8 @@ test "if her arrival is hidden, the rest of that stage adds neither minutes nor 
         "Next camp | Tue 14:20 | Checkpoint 6, 60 km, estimated for Tue 2 Mar",
       ]
 
+      expect arrivals(tab)
+        == ["No time", "Tue 2 Mar, 14:20 estimated", "Wed 3 Mar, 13:00 estimated"]
       expect rows(tab, ".splits") == [
         "Checkpoint 4 40 km | Tue 2 Mar, 10:20 | at least 4 h | 14:00 /km",
         "Checkpoint 1 10 km | Mon 1 Mar, 09:40 | 1 h 40 min | 10:00 /km",
@@ -160,15 +170,23 @@ test "an estimate waits for each restart, until she undoes the camps" {
   play(() => {
     (ann, race_id) = stage_race()
     tab = ann.open_tab("/races/{race_id}/progress")
-    expect figures(tab).is_empty()
+    expect figures(tab).is_empty() and tab.is_visible("Stage by stage")
+    expect rows(tab, ".stages") == [
+      "1. To Checkpoint 3 | 30 km | Mon 1 Mar, 08:00 |  |  | ",
+      "2. To Checkpoint 6 | 30 km | Tue 2 Mar, 08:00 |  |  | ",
+      "3. To Finish | 30 km | Wed 3 Mar, 07:00 |  |  | ",
+    ]
 
     log_all(ann, race_id, [(1, "01 09:40")])
     wait(2s)
     expect figures(tab) == after_ten_km
+    expect arrivals(tab)
+      == ["Mon 1 Mar, 13:00 estimated", "Tue 2 Mar, 13:00 estimated", "Wed 3 Mar, 12:00 estimated"]
 
     for marker_id in [3, 6] { set_camp(ann, race_id, marker_id, none) }
     wait(2s)
     expect figures(tab)[3..] == ["Estimated finish | Mon 23:00 | Mon 1 Mar, in a time of 15 h"]
+    expect not tab.is_visible("Stage by stage") and tab.count(css(".stages")) == 0
   })
 }
 
@@ -202,6 +220,9 @@ test "each arrival goes by her unrounded pace, and is rounded by itself, a half 
       "Estimated finish | Wed 12:02 | Wed 3 Mar, in a time of 15 h 6 min",
       "Next camp | Mon 13:02 | Checkpoint 3, 30 km, estimated for Mon 1 Mar",
     ]
+
+    expect arrivals(tab)
+      == ["Mon 1 Mar, 13:02 estimated", "Tue 2 Mar, 13:02 estimated", "Wed 3 Mar, 12:02 estimated"]
   })
 }
 
@@ -213,6 +234,12 @@ test "if she's expected after a restart, she leaves on arriving" {
     expect figures(tab)[3..] == [
       "Estimated finish | Fri 02:00 | Fri 5 Mar, in a time of 90 h",
       "Next camp | Tue 14:00 | Checkpoint 3, 30 km, estimated for Tue 2 Mar, after the restart",
+    ]
+
+    expect arrivals(tab) == [
+      "Tue 2 Mar, 14:00 estimated, after the restart",
+      "Wed 3 Mar, 20:00 estimated, after the restart",
+      "Fri 5 Mar, 02:00 estimated",
     ]
   })
 }
@@ -245,10 +272,27 @@ test "her finishing time is that of her stages, however long the nights were" {
       "Finished | Wed {finished_at} | Wed 3 Mar, in a time of 16 h 45 min",
     ]
 
+    expect tab.texts(css(".stages td:nth-child(5)")) == ["5 h", "6 h", "5 h 45 min"]
+    expect tab.texts(css(".stages td:nth-child(6)")) == ["10:00 /km", "12:00 /km", "11:30 /km"]
     expect rows(tab, ".splits") == [
       "Finish 90 km | Wed 3 Mar, {finished_at} | 16 h 45 min | 11:30 /km",
       "Checkpoint 6 60 km | Tue 2 Mar, 14:00 | 11 h | 12:00 /km",
       "Checkpoint 3 30 km | Mon 1 Mar, 13:00 | 5 h | 10:00 /km",
+    ]
+  })
+}
+
+test "a follower's open table of stages follows a restart that's moved, even with no times" {
+  play(() => {
+    ((ann, race_id), mum) = (stage_race(), joined("mum"))
+    _ = give_long_pass(ann, race_id, "mum", :family, delay: 600)
+    tab = mum.open_tab("/follow/{race_id}")
+    set_camp(ann, race_id, 3, none)
+    set_camp(ann, race_id, 6, "02 05:30")
+    wait(2s)
+    expect rows(tab, ".stages") == [
+      "1. To Checkpoint 6 | 60 km | Mon 1 Mar, 08:00 |  |  | ",
+      "2. To Finish | 30 km | Tue 2 Mar, 05:30 |  |  | ",
     ]
   })
 }

@@ -6,6 +6,7 @@ import /src/races { Setup }
 import ./chart { Chart }
 import ./figures { Figures }
 import ./splits_table { SplitsTable }
+import ./stages_table { StagesTable }
 
 // Only the runner has `private_spans`.
 pub view Dashboard(setup: Setup, progress: Progress, private_spans: List<Span> = []) {
@@ -17,6 +18,7 @@ pub view Dashboard(setup: Setup, progress: Progress, private_spans: List<Span> =
       <h2>"No times to show yet"</h2>
       <p>"The chart, the pace and an estimated finish will appear here with the first one."</p>
     </div>
+    if @has_camps { <StagesCard progress={progress}/> }
   } else {
     <div class="stack dashboard">
       <Figures setup={setup} progress={progress}/>
@@ -27,10 +29,15 @@ pub view Dashboard(setup: Setup, progress: Progress, private_spans: List<Span> =
         </hgroup>
         <Chart setup={setup} progress={progress} private_spans={private_spans}/>
       </div>
+      if @has_camps { <StagesCard progress={progress}/> }
       <div class="card stack">
         <h2>"Marker by marker"</h2>
         <SplitsTable splits={progress.splits} has_camps={@has_camps}/>
       </div>
     </div>
   }
+}
+
+view StagesCard(progress: Progress) {
+  <div class="card stack"><h2>"Stage by stage"</h2><StagesTable stages={progress.stages}/></div>
 }
