@@ -12,7 +12,7 @@ import ./main { play }
 
 with scenarios, test_tabs
 
-fn log_all(author: TestClient, race_id: Str, times: [(Int, Str)]) {
+pub fn log_all(author: TestClient, race_id: Str, times: [(Int, Str)]) {
   for (marker_id, at) in times { _ = log_time(author, race_id, marker_id, at) }
 }
 

@@ -1,22 +1,21 @@
 // Distance against time. It's laid out in percentages, so that its text keeps its size on a phone.
-import /share/course { Km }
-import /share/race_time { RaceTime }
+import /share/course
 import /share/span { Span }
+import /share/stages { Point }
 import /share/words
+import /src/model/arrivals { Stage }
 import /src/model/progress { Progress, Split }
 import /src/races { Setup }
+import ./chart_line
 import ./chart_scale { Scale }
 
-data Point { at: RaceTime, km: Km }
-
 pub view Chart(setup: Setup, progress: Progress, private_spans: List<Span>) {
-  live start = setup.details.start
-  live points = [Point { at: @start, km: 0.0 }]
-    + progress.splits.map(split => Point { at: split.at, km: split.marker.km })
+  live points = chart_line.so_far(progress)
   live latest = @points[@points.size - 1]
+  live ahead = chart_line.to_come(@latest, progress)
   live scale = Scale {
-    start: @start,
-    end: if progress.finish is :estimated(at) { at } else { @latest.at },
+    start: setup.details.start,
+    end: @ahead[@ahead.size - 1].at,
     length: course.length(setup.markers),
   }
 
@@ -36,15 +35,19 @@ pub view Chart(setup: Setup, progress: Progress, private_spans: List<Span>) {
       for i in 1..@points.size {
         (from, to) = (@points[i - 1], @points[i])
         skips_markers = setup.markers.any(marker => from.km < marker.km < to.km)
+        is_timed = progress.splits.any(split => split.marker.km == to.km)
         <Leg
           scale={@scale}
           from={from}
           to={to}
-          class={if skips_markers { "leg gap" } else { "leg" }}
+          class={if skips_markers or not is_timed { "leg gap" } else { "leg" }}
         />
       }
+      for i in 1..@ahead.size {
+        <Leg scale={@scale} from={@ahead[i - 1]} to={@ahead[i]} class="estimate"/>
+      }
+      for stage in progress.stages key stage.end.id { <Tent scale={@scale} stage={stage}/> }
       if progress.finish is :estimated(at) {
-        <Leg scale={@scale} from={@latest} to={Point { at, km: @scale.length }} class="estimate"/>
         <circle
           class="finish"
           cx="100%"
@@ -59,9 +62,8 @@ pub view Chart(setup: Setup, progress: Progress, private_spans: List<Span>) {
   <ul class="legend">
     <li><i class="leg"></i>"Logged"</li>
     <li><i class="gap"></i>"No times between"</li>
-    if progress.finish is :estimated(_) {
-      <li><i class="estimate"></i>"At the average pace so far"</li>
-    }
+    if @ahead.size > 1 { <li><i class="estimate"></i>"At the average pace so far"</li> }
+    if progress.stages.size > 1 { <li><i class="tent"></i>"Camp"</li> }
     if not @scale.nights().is_empty() { <li><i class="night"></i>"Night"</li> }
     if not private_spans.is_empty() { <li><i class="hidden"></i>"Private"</li> }
   </ul>
@@ -115,4 +117,18 @@ view Dot(scale: Scale, split: Split) {
     r="5.5"
     data-tip="{split.marker.name}, {words.km(split.marker.km)}: {words.day_and_time(split.at)}"
   />
+}
+
+// It stands on the line, where she leaves the camp.
+view Tent(scale: Scale, stage: Stage) {
+  restart = stage.end.camp?.restart else return
+  leaves = if stage.arrival is :estimated(at, _) { max(at, restart) } else { restart }
+
+  <svg class="camp" x="{scale.x(leaves.minute)}%" y="{scale.y(stage.end.km)}%">
+    <path
+      class="tent"
+      d="M-8 -2 L0 -16 L8 -2 Z"
+      data-tip="Camp at {stage.end.name}, {words.km(stage.end.km)}: restart {words.day_and_time(restart)}"
+    />
+  </svg>
 }
