@@ -2,6 +2,7 @@
 // The proofs start from the saved rows, so this checks that each mutation saves what was asked.
 import calls { Edit, Seen }
 import server/scenarios { TestClient, kill, start }
+import /share/course { Camp }
 import /share/race_time { RaceTime, march }
 import /share/span { Span }
 import ./account { joined }
@@ -26,6 +27,7 @@ with scenarios
 type Hour = Int where 1 <= it <= 8
 type Hours = Int where 0 <= it <= 3
 type MarkerId = Int where 1 <= it <= 5
+type Restart = Int where 0 <= it <= 10
 
 data Grant { kind: PassKind, delay: Hours, shows_notes: Bool }
 data Hiding { from: Hour, length: Hours, is_open_to_bo: Bool }
@@ -40,6 +42,7 @@ type Step =
   | remove_oldest_stretch
   | change_pass(Grant)
   | replace_pass(Grant)
+  | set_camp(MarkerId, Restart?)
   | follow
   | put_clock_ahead(Hours)
   | restart
@@ -57,6 +60,7 @@ data PlainRace {
   hour_now: Int = 9,
   log: List<Logged> = [],
   marked: List<Marked> = [],
+  restart_hours: List<Int?> = [none, none, none, none, none],  // by marker
 }
 
 test "whatever is logged, hidden or changed, Bo is sent what plain lists say" (
@@ -124,6 +128,20 @@ fn PlainRace.take_step(edit self, ann: TestClient, bo: TestClient, step: Step) {
       (@pass_id, @terms) = (new_id, terms_of(grant))
       @is_followed = false
     }
+    :set_camp(marker_id, hour) => {
+      var hours = copy @restart_hours
+      hours[marker_id - 1] = hour
+      starts = [0] + hours.filter_map(it => it)
+      is_sound =
+        hours[4] is none and starts == starts.sorted() and Set.of(starts).size == starts.size
+
+      seen = ann.send(Server.races.setup(@id))
+      var changed = copy seen
+      changed.markers[marker_id - 1].camp = hour.map(it => Camp { restart: at_hour(it) })
+      reply = ann.post_call(Server.races.change(@id, Edit.of(seen, changed)))
+      expect reply.status() == if is_sound { 200 } else { 400 }
+      if is_sound { @restart_hours = hours }
+    }
     :follow => {
       follow(bo, @id)
       @is_followed = true
@@ -150,6 +168,8 @@ fn PlainRace.compare(self, ann: TestClient, bo: TestClient) {
 
   (sent, setup) = (bo.send(Server.following.one(@id)), ann.send(Server.races.setup(@id)))
   diary = sent.diary else panic("his pass hasn't ended")
+  expect diary.setup.markers.map(it => it.camp?.restart)
+    == @restart_hours.map(hour => hour.map(it => at_hour(it)))
   course = Race { runner_id: "ann", details: setup.details, markers: setup.markers }
   expect diary.progress == progress.measure(course, shown)
   expect diary.own_entries.map(it => it.sighting).sorted()

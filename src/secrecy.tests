@@ -4,6 +4,7 @@ import test_tabs
 import server/scenarios { Reply, TestClient, wait }
 import server/two_worlds
 import ./account { joined, signed_in }
+import ./camps { set_camp }
 import ./cheers
 import ./entries
 import ./following { race_under_way }
@@ -104,6 +105,28 @@ test "a sponsor can't tell what's in a stretch that's open to family, or why it'
   })
 }
 
+test "in a stage race, nobody can tell whether a hidden arrival in camp was logged" {
+  set_time_limit(5m)
+  two_worlds.run(play, worlds => {
+    (ann, bo, mum) = (joined("ann"), joined("bo"), joined("mum"))
+    race_id = new_race(ann)
+    set_camp(ann, race_id, 2, "01 05:00")
+    set_camp(ann, race_id, 4, "01 08:45")
+    _ = give_pass(ann, race_id, "bo", :crew, delay: 60)
+    _ = give_pass(ann, race_id, "mum", :family, delay: 120)
+    for holder in [bo, mum] { follow(holder, race_id) }
+    for (marker_id, at) in [(1, "01 01:00"), (3, "01 06:00"), (5, "01 07:00")] {
+      _ = log_time(bo, race_id, marker_id, at)
+    }
+
+    _ = hide(ann, race_id, "01 01:30", "01 04:00")
+    _ = worlds.secretly(owner: ann, outsiders: [bo, mum], () => {
+      _ = log_time(ann, race_id, 2, "01 02:00")
+      ann.post_call(Server.entries.log(race_id, sighting(4, "01 08:30")))
+    })
+  })
+}
+
 test "a pass with no notes can't tell whether a time that it shows has one" {
   set_time_limit(5m)
   two_worlds.run(play, worlds => {
@@ -143,6 +166,7 @@ test "once a pass has ended, no time or change of course reaches its holder" {
     _ = worlds.secretly(owner: ann, outsiders: [bo], () => {
       ann.send(Server.entries.remove(race_id, own_id, Seen.of(typed)))
       set_clock(ann, race_id, 60)
+      set_camp(ann, race_id, 2, "01 04:30")
       make_secrets(ann, race_id)
     })
 

@@ -1,4 +1,5 @@
 import random
+import /share/course { Camp }
 import /share/race_time { march }
 import ./race { RaceDetails }
 
@@ -53,6 +54,18 @@ test "a marker has everyone's notes, once each" {
 test "an estimate past the year 9999 is unknown" {
   far_off = Sighting { marker_id: 1, at: RaceTime.read("9000-01-01T00:00") else never }
   expect measure(dune_dash(), [far_off]).finish is :unknown
+}
+
+test "once a camp's estimate is past the year 9999, so is each after it" {
+  var race = dune_dash()
+  for (index, year) in [(1, 6000), (2, 7000), (3, 8000)] {
+    race.markers[index].camp = Camp { restart: RaceTime.read("{year}-01-01T00:00") else never }
+  }
+
+  far_off = Sighting { marker_id: 1, at: RaceTime.read("5000-01-01T00:00") else never }
+  measured = measure(race, [far_off])
+  expect measured.stages.map(it => it.arrival is :unknown) == [false, true, true, true]
+  expect measured.finish is :unknown
 }
 
 type Small = Int where 0 <= it <= 5
