@@ -62,6 +62,14 @@ class Person:
         details = {"name": "Long", "start": after(0), "utc_offset": 0}
         return self.call("races/create", details=details, distance=10_000, spacing=50)
 
+    def make_camps(self, race, restart_of):
+        """Makes every marker but the finish a camp. `restart_of` gives its minute, from its id."""
+        was = self.call("races/setup", race_id=race)
+        *others, finish = was["markers"]
+        camps = [{**it, "camp": {"restart": after(restart_of(it["id"]))}} for it in others]
+        now = {**was, "markers": camps + [finish]}
+        return self.call("races/change", race_id=race, edited={"was": was, "now": now})
+
 
 @contextlib.contextmanager
 def serving(program, archive=None):

@@ -49,6 +49,13 @@ def check_full_race(ann):
     print(f"A follower's figures took {(time.monotonic() - began) * 1000:.0f} ms.")
     assert [split["at"] for split in progress["splits"]] == [after(n * 500) for n in range(1, 101)]
     assert progress["finish"] == {"estimated": after(100_000)}, progress["finish"]
+
+    # Now she rests for 100 minutes at every marker, so each stage but the first takes 400.
+    ann.make_camps(race, lambda marker: marker * 500 + 100)
+    progress = call("following/one", race_id=race)["diary"]["progress"]
+    assert [split["running"] for split in progress["splits"]] == [100 + n * 400 for n in range(1, 101)]
+    assert len(progress["stages"]) == 200
+    assert progress["finish"] == {"estimated": after(199 * 500 + 100 + 401)}, progress["finish"]
     call("races/delete", race_id=race)
 
 

@@ -62,6 +62,17 @@ def check_offer_is_free(ann, mum, dad, race):
         assert extra < seconds_for(ann, "stretches/list", race_id=race) / 2, f"too slow: {path}"
 
 
+def check_speeds(ann, race, calls):
+    slow = []
+    for person, path, arguments in calls:
+        yardstick = seconds_for(ann, "stretches/list", race_id=race)
+        seconds = seconds_for(person, path, **arguments)
+        print(f"{path} took {seconds * 1000:.0f} ms, or {seconds / yardstick:.1f} yardsticks.")
+        if seconds > MOST * yardstick:
+            slow.append(path)
+    assert not slow, f"too slow: {', '.join(slow)}"
+
+
 with serving(sys.argv[1]) as join:
     ann, mum = join("ann@example.com"), join("mum@example.com")
     crew = [join(f"crew{number}@example.com") for number in range(3)]
@@ -92,11 +103,12 @@ with serving(sys.argv[1]) as join:
         (ann, "stretches/add", {"race_id": spare_race, "details": long_list}),
     ]
 
-    slow = []
-    for person, path, arguments in calls:
-        yardstick = seconds_for(ann, "stretches/list", race_id=race)
-        seconds = seconds_for(person, path, **arguments)
-        print(f"{path} took {seconds * 1000:.0f} ms, or {seconds / yardstick:.1f} yardsticks.")
-        if seconds > MOST * yardstick:
-            slow.append(path)
-    assert not slow, f"too slow: {', '.join(slow)}"
+    print("With no camps:")
+    check_speeds(ann, race, calls)
+
+    # Every time still fits, so each is compared with every restart.
+    print("With 199 camps:")
+    setup = ann.make_camps(race, lambda marker: marker)
+    assert len(ann.call("races/full_progress", race_id=race)["splits"]) == 200
+    change = (ann, "races/change", {**in_race, "edited": {"was": setup, "now": setup}})
+    check_speeds(ann, race, [call for call in calls if call[1] != "stretches/add"] + [change])
