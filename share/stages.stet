@@ -71,9 +71,7 @@ pub spec fn are_camps_sound(start: RaceTime, markers: [Marker]) -> Bool {
 
 // `from` is the start or a restart that's short of `km`, and there's no camp between them.
 pub spec fn is_stage_start(start: RaceTime, markers: [Marker], km: Km, from: Point) -> Bool {
-  ((from.at == start and from.km == 0.0)
-    or any marker in markers {
-      marker.camp?.restart == from.at and marker.km == from.km and marker.km < km
-    })
-    and every marker in markers { marker.camp is none or not (from.km < marker.km < km) }
+  ((from.at == start and from.km == 0.0) or any marker in markers {
+    marker.camp?.restart == from.at and marker.km == from.km and marker.km < km
+  }) and every marker in markers { marker.camp is none or not (from.km < marker.km < km) }
 }

@@ -17,8 +17,8 @@ import ./state { State }
 // For each person in each race, so that nobody can count anyone else's by reaching it.
 const max_entries = 1_000
 
-// Whether the runner's own figures use a time, or another for its marker, or none for its marker. One
-// that's outside its stage isn't considered at all.
+// Whether the runner's own figures use a time, or another for its marker, or none for its marker.
+// One that's outside its stage isn't considered at all.
 pub type Standing = counted | spare | out_of_line | outside_stage
 
 pub data LogLine { key id: Text, sighting: Sighting, author: Text, standing: Standing }
@@ -39,7 +39,9 @@ export query list(user: User, db: State, race_id: Text) -> List<LogLine> {
 
 fn standing_of(sighting: Sighting, race: Race, camps: [Marker], measured: Progress) -> Standing {
   km = race.marker(sighting.marker_id)?.km else panic("every entry is at a marker")
-  if not stages.fits(race.details.start, camps, Point { at: sighting.at, km }) { return :outside_stage }
+  if not stages.fits(race.details.start, camps, Point { at: sighting.at, km }) {
+    return :outside_stage
+  }
 
   split =
     measured.splits.first_where(it => it.marker.id == sighting.marker_id) else return :out_of_line

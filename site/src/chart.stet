@@ -62,7 +62,9 @@ pub view Chart(setup: Setup, progress: Progress, private_spans: List<Span>) {
   <ul class="legend">
     <li><i class="leg"></i>"Logged"</li>
     <li><i class="gap"></i>"No times between"</li>
-    if @ahead.size > 1 { <li><i class="estimate"></i>"At the average pace so far"</li> }
+    if @ahead.size > 1 {
+      <li><i class="estimate"></i>"At the average pace so far"</li>
+    }
     if progress.stages.size > 1 { <li><i class="tent"></i>"Camp"</li> }
     if not @scale.nights().is_empty() { <li><i class="night"></i>"Night"</li> }
     if not private_spans.is_empty() { <li><i class="hidden"></i>"Private"</li> }

@@ -17,7 +17,12 @@ pub view CrewDesk(race_id: Text, diary: Diary) {
     <p class="muted">
       "A time isn't listed here if it's in a private stretch, or if the runner has changed it. It's still saved."
     </p>
-    <EntryTable race_id={race_id} markers={@markers} rows={@rows} more_columns={if @has_marks { [data_table.column("standing", "Status")] } else { [] }}/>
+    <EntryTable
+      race_id={race_id}
+      markers={@markers}
+      rows={@rows}
+      more_columns={if @has_marks { [data_table.column("standing", "Status")] } else { [] }}
+    />
   </details>
 }
 

@@ -14,9 +14,13 @@ pub view Figures(setup: Setup, progress: Progress) {
   leg_start = setup.markers
     .filter(it => it.id == previous_id or (it.camp is not none and it.km < latest.marker.km))
     .max_by(it => it.km.units)
-  next_camp = progress.stages.first_where(it => it.end.camp is not none and it.end.km > latest.marker.km)
-  finish_time =
-    if progress.stages.last()?.arrival is some(:estimated(_, running)) { running } else { latest.running }
+  next_camp =
+    progress.stages.first_where(it => it.end.camp is not none and it.end.km > latest.marker.km)
+  finish_time = if progress.stages.last()?.arrival is some(:estimated(_, running)) {
+    running
+  } else {
+    latest.running
+  }
 
   <dl class="figures">
     <Figure
@@ -52,6 +56,7 @@ pub view Figures(setup: Setup, progress: Progress) {
 
 view NextCamp(stage: Stage) {
   camp = "{stage.end.name}, {words.km(stage.end.km)}"
+
   if stage.arrival is :estimated(at, _) {
     <Figure
       label="Next camp"

@@ -7,7 +7,15 @@ import /share/words
 import /src/model/progress { Split }
 import ./stage_words
 
-pub data SplitRow { marker: Text, km: Km, at: RaceTime, running: Int, running_text: Text, pace: Int, notes: Text }
+pub data SplitRow {
+  marker: Text,
+  km: Km,
+  at: RaceTime,
+  running: Int,
+  running_text: Text,
+  pace: Int,
+  notes: Text,
+}
 
 pub SplitRow is fields.Fields
 
@@ -23,7 +31,8 @@ pub view SplitsTable(splits: List<Split>, has_camps: Bool) {
   })
 
   live slowest = max(1, splits.map(split => split.pace).max() else 1)
-  live table = data_table.table(@rows, row => "{row.km}", columns(splits, has_camps), default_sort: "-km")
+  live table =
+    data_table.table(@rows, row => "{row.km}", columns(splits, has_camps), default_sort: "-km")
 
   <data_table.Table table={@table} label="Splits" class="splits">
     view cell(row, field) {

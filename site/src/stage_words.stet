@@ -12,6 +12,7 @@ pub fn running_time(minutes: Int, split: Split) -> Text {
 
 // What follows an estimated arrival.
 pub fn lateness(stage: Stage) -> Str {
-  is_late = stage.arrival is :estimated(at, _) and stage.end.camp is some(camp) and at > camp.restart
+  is_late =
+    stage.arrival is :estimated(at, _) and stage.end.camp is some(camp) and at > camp.restart
   if is_late { ", after the restart" } else { "" }
 }

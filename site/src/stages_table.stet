@@ -46,7 +46,9 @@ view ArrivalCell(stage: Stage) {
   match stage.arrival {
     :reached(at, _, _) => "{words.day_and_time(at)}"
     :estimated(at, _) => <span>
-      {words.day_and_time(at)} <small class="muted">" estimated{stage_words.lateness(stage)}"</small>
+      {words.day_and_time(at)} <small class="muted">
+        " estimated{stage_words.lateness(stage)}"
+      </small>
     </span>
     :no_time => <span class="muted">"No time"</span>
     :unknown => ""
