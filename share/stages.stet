@@ -6,7 +6,16 @@ import ./race_time { RaceTime }
 pub data Point { at: RaceTime, km: Km }
 
 // In order along the course.
-pub fn camps_of(markers: [Marker]) -> List<Marker> {
+pub fn camps_of(markers: Markers) -> List<Marker> {
+  claim every i in 0..result.size {
+    every j in 0..i { result[j].km < result[i].km }
+  }
+
+  claim every it in result { markers.has(it) and it.camp is not none }
+  claim every it in markers {
+    if it.camp is not none { result.has(it) }
+  }
+
   markers.filter(it => it.camp is not none).sorted_by(it => it.km.units)
 }
 
@@ -42,10 +51,24 @@ pub fn first_flaw(start: RaceTime, markers: Markers) -> (Marker, Flaw)? {
 
   (camps, length) = (camps_of(markers), course.length(markers))
   for i, marker in camps {
+    invariant every j in 0..i {
+      camps[j].km < length and camps[j].camp is some(camp) and camp.restart.minute > start.minute
+    }
+
+    invariant every j in 0..i {
+      every k in 0..j { restarts_before(camps[k], camps[j]) }
+    }
+
     if marker.km == length { return (marker, :is_finish) }
     if restart_of(marker) <= start { return (marker, :not_after_start) }
     if i > 0 and restart_of(marker) <= restart_of(camps[i - 1]) {
       return (marker, :not_after(camps[i - 1]))
+    }
+  }
+
+  prove every one in camps {
+    every other in camps {
+      if other.km < one.km { restarts_before(other, one) }
     }
   }
 
@@ -61,12 +84,16 @@ pub spec fn are_camps_sound(start: RaceTime, markers: [Marker]) -> Bool {
       camp.restart.minute > start.minute
         and (any farther in markers { farther.km > marker.km })
         and every other in markers {
-          if other.km < marker.km and other.camp is some(earlier) {
-            earlier.restart.minute < camp.restart.minute
-          }
+          if other.km < marker.km and other.camp is not none { restarts_before(other, marker) }
         }
     }
   }
+}
+
+spec fn restarts_before(one: Marker, other: Marker) -> Bool {
+  one.camp is some(first)
+    and other.camp is some(second)
+    and first.restart.minute < second.restart.minute
 }
 
 // `from` is the start or a restart that's short of `km`, and there's no camp between them.

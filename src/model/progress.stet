@@ -1,4 +1,6 @@
 // Works out every figure that anyone is shown, from a race and the sightings that they may see.
+part proofs/progress
+
 import time
 import /share/course { Distance, Km, Marker }
 import /share/race_time { RaceTime }
@@ -54,6 +56,14 @@ pub fn measure(race: Race, sightings: [Sighting]) -> Progress {
   }
 
   claim has_true_paces(race, result.splits)
+  claim every split in result.splits { is_timed_truly(race, result.splits, split) }
+  claim if stages.are_camps_sound(race.details.start, race.markers) {
+    has_no_time_in_camp(race, result.splits)
+  }
+
+  claim arrivals.are_true_stages(race, result.splits, result.stages)
+  claim arrivals.waits_for_restarts(race, result.splits, result.stages)
+  claim result.stages.last() is some(last) and is_finish_at(last, result.finish)
   claim every split in result.splits { are_notes_at(split.marker, sightings, split.notes) }
   claim if result.splits.last() is some(latest) {
     (any marker in race.markers { marker.camp is not none })
@@ -83,6 +93,7 @@ pub proof fn order_makes_no_difference(race: Race, typed: [Sighting], retyped: [
 fn measure_sorted(race: Race, sightings: [Sighting]) -> Progress {
   series = timeline.longest_forward_series(passings_in(race, sightings))
   splits = splits_of(race, series, sightings)
+  proof legs_add_up(race, splits)
   by_stage = arrivals.stage_by_stage(race, splits)
   finish: Finish = match by_stage[by_stage.size - 1].arrival {
     :reached(at, _, _) => :reached(at)
@@ -90,6 +101,7 @@ fn measure_sorted(race: Race, sightings: [Sighting]) -> Progress {
     :no_time | :unknown => :unknown
   }
 
+  proof last_stage_ends_the_race(race, splits, by_stage, finish)
   Progress { splits, stages: by_stage, finish }
 }
 
@@ -110,11 +122,19 @@ fn on_course(race: Race, camps: [Marker], sighting: Sighting) -> Passing? {
 }
 
 fn splits_of(race: Race, series: [Passing], sightings: [Sighting]) -> List<Split> {
+  proved require timeline.moves_forward(series)
+  proved require every it in series { is_in_its_stage(race, it.marker, it.at) }
   claim result.map(it => passing_of(it)) == series
   claim every split in result { are_notes_at(split.marker, sightings, split.notes) }
+  claim has_true_paces(race, result)
+  claim every split in result { split.running > 0 and split.timed > 0.0 }
 
   var splits = List<Split>()
-  for passing in series {
+  for i, passing in series {
+    invariant splits.size == i and every j in 0..i { passing_of(splits[j]) == series[j] }
+    invariant has_true_paces(race, splits)
+    invariant every split in splits { split.running > 0 and split.timed > 0.0 }
+
     splits.push(split_after(race, splits.last(), passing, notes_at(passing.marker, sightings)))
   }
 
@@ -123,6 +143,14 @@ fn splits_of(race: Race, series: [Passing], sightings: [Sighting]) -> List<Split
 
 // No leg reaches back past a restart, so a stage's legs add up to the time from its start.
 fn split_after(race: Race, previous: Split?, passing: Passing, take notes: List<Text>) -> Split {
+  proved require is_in_its_stage(race, passing.marker, passing.at)
+  proved require if previous is some(it) {
+    timeline.is_after(passing, passing_of(it)) and it.running > 0 and it.timed > 0.0
+  }
+
+  claim passing_of(result) == passing and result.notes == old notes
+  claim is_true_leg(race, previous, result) and result.running > 0 and result.timed > 0.0
+
   Passing { marker, at } = passing
   stage = stages.stage_start(race.details.start, race.markers, marker.km)
   from = if previous is some(it) and it.marker.km > stage.km {
@@ -180,24 +208,26 @@ spec fn was_logged(race: Race, sightings: [Sighting], passing: Passing) -> Bool 
 }
 
 // Its own stage and those before it had started, and no later one had been under way for a minute.
-spec fn is_in_its_stage(race: Race, passed: Marker, at: RaceTime) -> Bool {
+pub spec fn is_in_its_stage(race: Race, passed: Marker, at: RaceTime) -> Bool {
   at.minute > race.details.start.minute and every marker in race.markers {
     if marker.camp is some(camp) { (camp.restart.minute < at.minute) == (marker.km < passed.km) }
   }
 }
 
 // `value` is the nearest whole number to `dividend / divisor`, with a half rounded up.
-spec fn is_rounded(value: Int, dividend: Int, divisor: Int) -> Bool {
+pub spec fn is_rounded(value: Int, dividend: Int, divisor: Int) -> Bool {
   -divisor < 2 * (value * divisor - dividend) <= divisor
 }
 
-spec fn is_pace(seconds_a_km: Int, minutes: Int, tenths_of_a_km: Int) -> Bool {
+pub spec fn is_pace(seconds_a_km: Int, minutes: Int, tenths_of_a_km: Int) -> Bool {
   is_rounded(seconds_a_km, minutes * 60 * 10, tenths_of_a_km)
 }
 
 // Each leg is timed from the split before if that's in the same stage, and else from the stage's
 // start. Her running time is the sum of the legs so far, and her average pace is that over theirs.
 spec fn has_true_paces(race: Race, splits: [Split]) -> Bool {
+  opaque
+
   every i in 0..splits.size {
     is_true_leg(race, if i == 0 { none } else { splits[i - 1] }, splits[i])
   }
@@ -219,6 +249,36 @@ spec fn is_true_leg(race: Race, previous: Split?, split: Split) -> Bool {
     }
 }
 
+// The timed distance is short exactly when an earlier camp has no split. In the first stage, which
+// is all of a race with no camps, her running time is simply the time since the start.
+spec fn is_timed_truly(race: Race, splits: [Split], split: Split) -> Bool {
+  opaque
+
+  is_in_first_stage = every it in race.markers { it.camp is none or it.km >= split.marker.km }
+  0.0 < split.timed <= split.marker.km
+    and (split.timed == split.marker.km) == (every it in race.markers {
+      if it.camp is not none and it.km < split.marker.km {
+        any arrival in splits { arrival.marker.km == it.km }
+      }
+    })
+    and if is_in_first_stage { split.running == split.at.minute - race.details.start.minute }
+}
+
+// Whether or not her arrival is among the splits, a leg that ends beyond a camp counts no minute
+// from before its restart.
+spec fn has_no_time_in_camp(race: Race, splits: [Split]) -> Bool {
+  opaque
+
+  every i in 0..splits.size {
+    counted = splits[i].running - if i == 0 { 0 } else { splits[i - 1].running }
+    counted > 0 and every marker in race.markers {
+      if marker.camp is some(camp) and marker.km < splits[i].marker.km {
+        splits[i].at.minute - counted >= camp.restart.minute
+      }
+    }
+  }
+}
+
 // They're just the notes that were given for this marker, once each and with no blank one.
 spec fn are_notes_at(marker: Marker, sightings: [Sighting], notes: [Text]) -> Bool {
   (every note in notes {
@@ -233,9 +293,19 @@ spec fn are_notes_at(marker: Marker, sightings: [Sighting], notes: [Text]) -> Bo
     }
 }
 
+spec fn is_finish_at(last: Stage, finish: Finish) -> Bool {
+  match finish {
+    :reached(at) => last.arrival is :reached(arrived, _, _) and arrived == at
+    :estimated(at) => last.arrival is :estimated(expected, _) and expected == at
+    :unknown => last.arrival is :unknown
+  }
+}
+
 // With no camps, an estimate keeps her average pace over the whole course. It's only left out
 // if it would come after the last minute that a clock can show.
 spec fn is_true_finish(race: Race, latest: Passing, finish: Finish) -> Bool {
+  opaque
+
   (start, covered) = (race.details.start.minute, latest.marker.km.units)
   elapsed = latest.at.minute - start
   any farthest in race.markers {
