@@ -61,12 +61,16 @@ dialog:has(.fields) { width: 34rem }
 .offer > div * { white-space: normal }
 
 /* A dashboard. */
-.figures { display: grid; grid-auto-flow: column; grid-auto-columns: 1fr; gap: 1rem; margin: 0 }
+.figures { display: grid; grid-template-columns: repeat(4, 1fr); gap: 1rem; margin: 0 }
 .figures > div { display: grid; gap: .15rem; align-content: start; padding: 1rem 1.15rem; overflow-wrap: anywhere }
 .figures dd { margin: 0 }
 .figures dt, .figures .detail { font-size: .85rem; color: var(--muted-foreground) }
 .figures .value { font: 600 clamp(1.3rem, 2.6vw, 1.9rem) / 1.25 var(--font-heading) }
 .figures > :nth-child(4) { --muted-foreground: var(--primary-foreground); color: var(--primary-foreground); background: var(--primary); border-color: transparent }
+
+/* The next camp has a row to itself, unless there's room for five. */
+@media (width < 68rem) { .figures > :nth-child(5) { grid-column: 1 / -1 } }
+@media (width >= 68rem) { .figures:has(> :nth-child(5)) { grid-template-columns: repeat(5, 1fr) } }
 
 /* A marker's column sorts by its distance, but reads as a name. */
 :is(.splits, .entries, .stages) :is(th, td):first-child { text-align: start }
@@ -124,8 +128,7 @@ fieldset[name=code] { display: contents }
   .sky { --dunes: 2.75rem }
   .banner { padding: 1.1rem 1.1rem 3.25rem }
   .sections { gap: 0 .75rem; justify-content: space-between }
-  .figures { grid-auto-flow: row; grid-template-columns: 1fr 1fr; gap: .6rem }
-  .figures > :nth-child(5) { grid-column: 1 / -1 }
+  .figures { grid-template-columns: 1fr 1fr; gap: .6rem }
   .doorway { grid-template: auto 1fr / 1fr }
   .doorway > aside { --dunes: 3.5rem; padding: 2rem 1.25rem 5.5rem; font-size: 1rem }
   .doorway > main { align-self: start }

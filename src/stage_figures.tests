@@ -3,12 +3,16 @@
 import calls { Edit }
 import test_tabs { BrowserTab, css }
 import server/scenarios { TestClient, becomes_true, wait }
+import /share/course { Camp }
+import /share/race_time { RaceTime, march }
 import ./account { joined }
 import ./camps { give_long_pass, set_camp, stage_race }
 import ./entries
 import ./following
 import ./helpers { hide, log_time, sighting }
 import ./main { play }
+import ./model/race { RaceDetails }
+import ./races
 
 with scenarios, test_tabs
 
@@ -294,5 +298,27 @@ test "a follower's open table of stages follows a restart that's moved, even wit
       "1. To Checkpoint 6 | 60 km | Mon 1 Mar, 08:00 |  |  | ",
       "2. To Finish | 30 km | Tue 2 Mar, 05:30 |  |  | ",
     ]
+  })
+}
+
+test "with a camp at each of 199 markers, every stage is drawn and can be paged to" {
+  play(() => {
+    (ann, start) = (joined("ann"), march("01 00:00"))
+    details = RaceDetails { name: "Long", start, utc_offset: 0 }
+    race_id = ann.send(Server.races.create(details, 2000.0, 10.0))
+    seen = ann.send(Server.races.setup(race_id))
+    var staged = copy seen
+    for i in 0..199 {
+      staged.markers[i].camp = Camp { restart: RaceTime { minute: start.minute + (i + 1) * 120 } }
+    }
+
+    _ = ann.send(Server.races.change(race_id, Edit.of(seen, staged)))
+    log_all(ann, race_id, [(1, "01 01:00")])
+    tab = ann.open_tab("/races/{race_id}/progress")
+    expect figures(tab)[3] == "Estimated finish | Wed 15:00 | Wed 17 Mar, in a time of 200 h"
+    expect tab.count(css(".chart .tent")) == 199
+    tab.click("Next page")
+    expect rows(tab, ".stages")[0]
+      == "26. To Checkpoint 26 | 10 km | Wed 3 Mar, 02:00 | Wed 3 Mar, 03:00 estimated |  | "
   })
 }

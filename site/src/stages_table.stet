@@ -33,7 +33,7 @@ pub view StagesTable(stages: List<Stage>) {
 // Stages only make sense in their own order, so no column sorts.
 fn columns() -> List<Column> {
   [
-    data_table.column("number", "Stage", sortable: false),
+    data_table.column("number", "Stage", sortable: false, cell_class: "wrap"),
     data_table.column("length", "Length", has_data: false),
     data_table.column("start", "Start", has_data: false),
     data_table.column("arrival", "Arrival", has_data: false),
