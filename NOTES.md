@@ -1,7 +1,7 @@
 # Notes
 
 ## Open questions
-- **What if someone logs a camp as she leaves it?** Any time at a camp, up to its restart, fits and is taken as her arrival. If her real arrival is in the same viewer's series, that one counts. If it's hidden from them or was never logged, the later time counts, and so does her rest before it. The alternative is to let the crew mark a time as a departure.
+- **What if someone logs a camp as she leaves it?** Any time at a camp, up to its restart, fits and is taken as her arrival. Her real arrival usually wins, as the earlier time. But if that's hidden from the viewer, was never logged or is contradicted by another time, the later one counts, and so does her rest before it. The alternative is to let the crew mark a time as a departure.
 - **What should the chart do if she's short of a camp at the very minute of its restart?** That time fits, but a line from it to the camp at its restart would have her in two places at once. So in just that case, the "No times between" line goes straight on to the next point.
 
 ## Rules that must always hold

@@ -1,6 +1,6 @@
 # Follow My Desert Race
 
-A race diary for an ultramarathon. The crew logs the time at each marker, however late or out of order. The runner gives each follower a pass with its own delay and last day, marks stretches of time as private, and can preview what any one of them sees. A pass arrives as an offer, which shows her address. Followers get a chart, her pace and an estimated finish, and can send her a cheer. NOTES.md has the rules.
+A race diary for an ultramarathon. The crew logs the time at each marker, however late or out of order. The runner gives each follower a pass with its own delay and last day, marks stretches of time as private, and can preview what any one of them sees. A pass arrives as an offer, which shows her address. Followers get a chart, her pace and an estimated finish, and can send her a cheer. In a stage race she marks her camps and their restarts, so that her nights don't count as running, and everyone sees when she should reach the next camp. NOTES.md has the rules.
 
     stet run --watch    # serves it at http://127.0.0.1:8081, with no settings
 
@@ -10,6 +10,8 @@ Create an account, with the code that it prints in place of a mail, and press **
     stet accept                                                # after the saved types change
 
 ## Limits
+- **A stage has one start, so a late arrival counts only if she moves the restart.** Until then, a time after the restart, at that camp or before it, is saved but marked "Outside its stage". The next stage is timed from the restart, whenever she really left.
+- **A time at a camp is taken as her arrival,** so the crew shouldn't log her leaving it. NOTES.md has that as an open question.
 - **Crew can find the edges of a private stretch,** even one that's going on now, by logging times and seeing which are listed. They never see anyone else's time inside it.
 - **Changing the race's clock moves every delay and each pass's end.** If the old clock was right, a follower can see a time before their delay is up, or get back a pass that had ended. The page warns the runner first.
 - **An address can have only A to Z, digits and signs such as `. + - _ '`,** since no other can be given a pass. So émile@example.com and bo@exämple.com can't join or be invited. An older account at such an address can sign in and run races, but needs another account to follow one, and some browsers won't take that address on the form for a forgotten password. ADMIN_EMAIL isn't held to this limit.
@@ -23,8 +25,8 @@ These hold for calls that return. They take Stet's store on trust, and that sign
 - Someone gets a race if they hold a pass for it, and not otherwise. With no pass, they're refused in the same way whether or not it exists.
 - Their figures are made from exactly those entries of that race which are at least as old as their delay, and outside every stretch that's hidden from them, however those overlap. The figures have no notes unless the pass shows them.
 - Current crew also get exactly their own entries that are outside those stretches. Nobody else gets such a list.
-- All that they get besides is the race's id and name, its course, start and clock, the runner's name, and their own pass's kind, delay and last day. After that day they get no times and no course.
-- A race's card on the first screen has only parts of that: the names, the last day, the start, the length and the latest split's marker and time.
+- All that they get besides is the race's id and name, its course with any camps and restarts, its start and clock, the runner's name, and their own pass's kind, delay and last day. After that day they get no times and no course.
+- A race's card on the first screen has only parts of that: the names, the last day, the start, the length and the latest split's marker and time. It has no camp or restart.
 - If two stores agree on those things, `following.one` gives the same answer from both. So hidden entries, withheld notes and the order of the entries make no difference to their figures.
 - The runner can preview any pass, and the preview is just what its holder is sent. That assumes that no two passes in the race have the same id.
 - The race's clock reads UTC plus its offset.
@@ -35,10 +37,14 @@ These hold for calls that return. They take Stet's store on trust, and that sign
 - Whoever holds a pass can follow its race, and nobody else can. Following changes nothing that `following.one` sends to anyone.
 
 **The figures,** for any times that they're given:
-- The same times give the same splits, paces, notes and finish in any order.
-- Every split is one of those times, after the start and at a marker, and each is farther and later than the last. No such series is longer, and a tie goes by the rule in NOTES.md.
-- Each pace is the time over the distance, to the nearest second. A split has just the notes that were given for its marker, once each.
-- She has finished exactly when her latest split is at the farthest marker. Until then the estimate keeps her average pace, to the nearest minute, and is never before that split. It's only missing if there's no split, or if it's past the year 9999.
+- The same times give the same splits, paces, running times, notes, stages and finish in any order.
+- Every split is one of those times, at a marker and inside its stage, and each is farther and later than the last. No such series is longer, and a tie goes by the rule in NOTES.md. A split has just the notes that were given for its marker, once each.
+- Each leg is timed from the split before, or from its stage's start if it's that stage's first. Running time is the sum of the legs, and each pace is the time over the distance, to the nearest second. The timed distance falls short exactly when an earlier camp has no split.
+- No leg beyond a camp counts a minute from before its restart, whether or not her arrival is among the times. That assumes that the restarts are in order, which is checked at each save.
+- There's a stage for each camp and for the finish, in order. One that she has reached has its own time and pace, and one behind her with no split has neither.
+- Each stage ahead is estimated at her unrounded average pace, to the nearest minute, and adds those minutes to her running time. No estimate has her leave a camp before its restart or before she gets there. One is only missing if there's no split, or if it's past the year 9999.
+- She has finished exactly when her latest split is at the farthest marker. Until then the estimated finish is the last stage's, and is never before that split.
+- With no camps, her running time is the time since the start, and the estimate keeps that pace over the whole course.
 
 **Who may change what,** for every route:
 - Only the runner changes her race, her private stretches or a pass, though its holder can follow it or hand it back.
@@ -47,21 +53,22 @@ These hold for calls that return. They take Stet's store on trust, and that sign
 - Nobody joins, is mailed a code to join or is invited at an address that the form for a pass would refuse.
 
 ## What's checked at each save
-A change is refused if it logs a time in the future, changes how much of their limit on times someone else has used, leaves an entry with no marker or a row with no race, gives someone an address that isn't their account's, or removes it while they have one. So is one that sets another person's name, unless staff make it.
+A change is refused if it logs a time in the future, changes how much of their limit on times someone else has used, leaves an entry with no marker or a row with no race, gives someone an address that isn't their account's, or removes it while they have one. So is one that sets another person's name, unless staff make it, and one that makes the finish a camp, or has a restart that isn't after the start and the previous camp's. It's proved that the check on camps refuses just those courses.
 
 ## What's only tested
 - That the other queries, the mutations' replies and refusals, and a screen that's left open give nothing away. src/secrecy.tests plays a race with secrets and without them, and compares the replies for crew, family, a sponsor, passes with no notes, one that has ended, one that was taken back, and an admin. It leaves out `reset.set_password`, and nothing checks how long a reply takes.
 - That each mutation saves what was asked, and the counts above a preview. src/plain_race.tests compares generated races with plain lists.
 - The order of offers, that a stranger who tries to follow can't tell whether the race exists, and that an offered race's rows don't slow the first screen, in src/offers.tests and test/worst_case.sh.
 - That other addresses can join and get their passes, in src/addresses.tests.
-- That older passes count as followed, and that older accounts with an accent can sign in, in test/old_data.sh.
+- That older races have no camps and keep their figures, that older passes count as followed, and that older accounts with an accent can sign in, in test/old_data.sh.
+- Which camp a refusal names, in src/camps.tests, and the marks "Outside its stage", "at least" and "after the restart", the choice of the next camp and the chart's lines, in src/stage_figures.tests and src/stage_chart.tests. src/model/plain_stages.tests also compares generated stage races with a plain model.
 - What happens when the race's clock is changed, in src/race_clock.tests.
 - That a time has to be after the start to be logged, the limits, and the order of a marker's notes.
 - That a race's card is small, in src/first_screen.tests, and that the costliest race known doesn't make a call slow, in test/worst_case.sh.
 - Writing an answer as JSON, the combined spans that the runner is shown, and everything on the page.
 
 ## Reading the code
-- src/model/ has the saved types and the pure rules. Start with visibility.stet and progress.stet.
+- src/model/ has the saved types and the pure rules. Start with visibility.stet, progress.stet and arrivals.stet. share/stages.stet has the rules for camps.
 - src/state.stet and src/change_rules.stet say what may be saved, and src/access.stet who may see it. Entries, stretches and cheers are private rows, which only access.stet and the rules can open.
 - src/allowed.stet says what a pass allows, for the claims in access.stet and following.stet. src/secrecy.stet has the proofs that compare two replies. Neither runs.
 - The other files in src/ export what the screens in site/src/ call. share/ is for both sides.
@@ -75,7 +82,7 @@ Stet's pages are experimental, and `stet doc KNOWN.pages` lists their known bugs
 
 To allow joining only by invitation, set `anyone_may_join` to false in share/joining.stet before you build, and set ADMIN_EMAIL and ADMIN_PASSWORD. Staff then invite each person at /people, followers too, since a pass isn't an invitation to join. Existing accounts stay.
 
-An earlier release won't start on data that has an offer, so take a backup before you upgrade.
+An earlier release won't start once this one has saved a race or an offer, even if there's no camp, so take a backup before you upgrade.
 
 For a hosting service, run `stet release --verify --target x86_64-linux-gnu` and then `stet deploy docker`, which adds a Dockerfile and out/backup. Ship everything in out/, and give it these settings. `stet doc DEPLOY BACKUPS` has the rest.
 - HOST=0.0.0.0 serves other machines, and PORT is 8080 by default. HOSTS lists the names that people call it by, separated by commas, such as notes.example.com or a router's nas.lan or nas.fritz.box. The server refuses any other, apart from an address or a local name such as localhost.
