@@ -3,6 +3,7 @@ import server/access_test { Customer }
 import server/scenarios { TestClient, anonymous }
 import server/two_worlds
 import ./account { joined, signed_in }
+import ./camps { set_camp }
 import ./helpers { follow, give_pass, hide, log_time, new_race, sighting, stretch_of, terms_for }
 import ./main { play }
 import ./model/pass { Terms }
@@ -85,8 +86,10 @@ fn set_up_crew(runner: TestClient, race_id: Str, name: Str) -> (TestClient, Text
 
 fn set_up_race(runner: TestClient, name: Str) -> Text {
   race_id = new_race(runner, "{name}'s race")
-  setup = runner.send(Server.races.setup(race_id))
-  _ = runner.send(Server.races.change(race_id, Edit.of(setup, setup)))
+  for id in [race_id, new_race(runner, "{name}'s spare race")] {
+    set_camp(runner, id, 3, "01 08:00")
+  }
+
   set_up_passes(runner, race_id, name)
   set_up_stretches(runner, race_id, name)
   set_up_entries(runner, race_id, name)

@@ -78,12 +78,17 @@ test "family and sponsors can't tell what's hidden from them, even if the crew t
     for holder in [mum, acme] { follow(holder, race_id) }
     _ = hide(ann, race_id, "01 03:00", "01 03:45", [bos_pass])
     _ = hide(ann, race_id, "01 03:30", "01 04:00", [bos_pass])
+    bos_time = log_time(bo, race_id, 1, "01 00:55")
     _ = worlds.secretly(owner: ann, outsiders: [mum, acme], () => {
       // Marker 2 is on both their charts, so this note would show if its time got through.
       _ = log_time(bo, race_id, 2, "01 03:00", "Went back for the doctor")
       bo.send(Server.cheers.send(race_id, "Don't tell your mum"))
       make_secrets(ann, race_id)
     })
+
+    for holder in [mum, acme] {
+      expect try_changing(holder, race_id, bos_time, sighting(1, "01 00:55")) == (403, 403)
+    }
   })
 }
 
