@@ -1,8 +1,7 @@
 # Notes
 
 ## Open questions
-- **What if someone logs a camp as she leaves it?** Any time at a camp, up to its restart, fits and is taken as her arrival. Her real arrival usually wins, as the earlier time. But if that's hidden from the viewer, was never logged or is contradicted by another time, the later one counts, and so does her rest before it. The alternative is to let the crew mark a time as a departure.
-- **What should the chart do if she's short of a camp at the very minute of its restart?** That time fits, but a line from it to the camp at its restart would have her in two places at once. So in just that case, the "No times between" line goes straight on to the next point.
+- **Should the crew's marks always match the runner's log?** They can't without giving away times that a pass doesn't allow, so they leave out private times, and other people's until the delay has passed. Bo can then read "Counted" where her log says "Doesn't fit", or the other way around. To have them match, she can give him no delay and open her stretches to him.
 
 ## Rules that must always hold
 Who may do what:
@@ -23,11 +22,13 @@ What a follower sees:
 - The one exception to those two rules is that she may change the race's clock, after the page's warning. That moves every delay and each pass's end. So a clock that's put forward can show a time before its delay is really up, or end a pass, and one that's put back can restore a pass that had ended.
 - Nobody sees a time that's in a stretch which is private to them. Overlapping stretches hide their whole combined span.
 - Crew list their own times at once, notes and all, outside the stretches that are private to them. Their chart, pace and estimate still wait for the delay. The owner accepts that they can find a stretch's edges that way.
+- The marks on that list come only from the times on it and the entries that the pass allows. So neither a private time, even their own, nor someone else's that's still delayed changes a mark or the warning.
 - Nobody but the runner is sent a private stretch, the reason for it, a cheer, or someone else's pass.
-- Her preview of a pass shows exactly what its holder sees.
+- Her preview of a pass shows exactly what its holder sees, marks and warning included.
 
 The figures:
 - The same entries give the same chart, pace and estimate, whatever order they were typed in.
+- The same times get the same marks, whatever order they were typed in. Marking a time changes nobody's chart, pace or estimate.
 - Entries that disagree are all saved, since a refusal would tell the crew about a time that may be hidden from them. The figures use the longest series of times that always moves forward, and her log marks the rest.
 - The chart never shows her going backward, or in two places at once.
 - Nobody can log a time that hasn't come yet, or in someone else's name.
@@ -36,7 +37,7 @@ The figures:
 Stages:
 - Any marker but the finish can be a **camp**, which has a **restart**. Each restart is after the start, and later than the previous camp's. A **stage** runs from the start or a restart to the next camp or the finish, and a camp belongs to the stage that it ends.
 - A time **fits** if it's after its stage's start, and no later than the next stage's. The series is chosen only from times that fit. Others are still saved, and no logged time blocks changing a restart.
-- No pace or running time includes her time in camp, even when her arrival is hidden or was never logged.
+- No pace or running time includes her time in camp, even when her arrival is hidden or was never logged. The one exception is that any time which counts at a camp is taken as her arrival, even if someone logged her leaving.
 - No estimate has her leave a camp before its restart.
 - Every figure about a stage comes only from the course and the entries that the pass allows, whatever order they were typed in.
 - Cards and offers have no camp or restart, and nor does a pass that has ended.
@@ -46,11 +47,13 @@ Stages:
 - "Passed at" follows the race's clock until someone types in it or presses the button. If that save fails, the time stays for the next try. A reload starts it from the clock again, and a notice quotes the time that wasn't sent.
 - A private stretch includes its first and last minute. It's hidden from everyone but the passes that she ticks, so it's also hidden from a pass that she gives later.
 - The finish is the farthest marker. A course whose camps break the rules above isn't saved, and the message names the first such camp. Removing a camp's marker removes the camp.
-- Her log and the crew's own list mark a time that doesn't fit "Outside its stage", even if another counts for its marker.
+- Her log and the crew's own list give every time a **mark**. One that doesn't fit its stage is "Outside its stage", even if another counts for its marker. Any other is "Counted" if the series has its marker at that minute, "Another time counts" if it has it at another, and "Doesn't fit" if it leaves the marker out. An open screen's marks follow later changes.
+- Between the crew's form and their list, a warning counts their listed times that are marked "Doesn't fit" or "Outside its stage", and asks them to check those. With none, there's no warning.
+- In a race with camps, both forms for logging say "At a camp, log the arrival, not the departure."
 - A stage's first leg runs from that stage's start. Each stage is timed from its start to its latest split, rests on the way included. **Running time** is the sum of those minutes, and average pace is that over their distance. So if a camp has no split, the rest of its stage adds neither, and each running time beyond it says "at least".
 - From her latest split, each camp ahead and then the finish is estimated at her unrounded average pace, to the nearest minute, a half up. She leaves a camp at its restart, or on arriving if that's later, which is marked "after the restart". The finish's time adds the estimated running to her running time. With no split, nothing is estimated.
 - Where there are camps, "Next camp" is the first one beyond her latest split, if she has one. "Stage by stage" shows even before any split, and says "No time" for a camp behind her that has no split.
-- The chart marks each camp where she leaves it, and is level from an arrival to the restart, in the estimate too. Where a camp has no split, the "No times between" line leads to it at its restart.
+- The chart marks each camp where she leaves it, and is level from an arrival to the restart, in the estimate too. Where a camp has no split, the "No times between" line leads to it at its restart. But if she's short of the camp in that very minute, it goes straight on to the next point.
 - If two series are equally long, the one whose last time is earlier counts, or in the same minute, the one at the farther marker. If they end alike, the time before that decides in the same way, and so on. So if two times for one marker fit equally well, the earlier one counts.
 - A time has to be after the start. So the start can't be moved past a logged time, and a marker that has one can't be removed.
 - Each follower's series is chosen from just the times that they may see, so it can use a time that the runner's leaves out.
