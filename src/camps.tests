@@ -16,6 +16,8 @@ import ./races { Setup }
 
 with scenarios
 
+pub const arrival_line = "At a camp, log the arrival, not the departure."
+
 // Ann's race is 90 km from Monday at 08:00, and its markers' ids are 1 to 9. The camp at 30 km
 // restarts on Tuesday at 08:00, and the one at 60 km on Wednesday at 07:00. This waits until the
 // clock reads `now`, and returns her and the race's id.
@@ -147,6 +149,23 @@ test "the crew can't make, change or undo a camp" {
       each(with_camp(seen, 1, "01 15:00"), with_camp(seen, 3, "02 06:00"), with_camp(seen, 3, none))
     expect bo.post_call(Server.races.change(race_id, Edit.of(seen, changed))).status() == 404
     expect ann.send(Server.races.setup(race_id)) == seen
+  })
+}
+
+test "both forms ask for the arrival at a camp, for as long as the race has one" with test_tabs {
+  play(() => {
+    ((ann, race_id), bo) = (stage_race(), joined("bo"))
+    _ = give_long_pass(ann, race_id, "bo", :crew)
+    tabs = [ann.open_tab("/races/{race_id}/log"), bo.open_tab("/follow/{race_id}")]
+    for camp_id in [3, 6] {
+      for tab in tabs { expect tab.has_text(css(".log-form"), arrival_line) }
+      set_camp(ann, race_id, camp_id, none)
+      wait(2s)
+    }
+
+    for tab in tabs {
+      expect tab.is_visible("Log a time") and not tab.is_visible(arrival_line)
+    }
   })
 }
 

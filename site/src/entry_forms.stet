@@ -33,6 +33,9 @@ pub view LogForm(race_id: Text, setup: Setup) {
       <p>
         "Late or out of order is fine. The race clock says " <time>{@now.clock_face()}</time> "."
       </p>
+      if setup.markers.any(marker => marker.camp is not none) {
+        <p>"At a camp, log the arrival, not the departure."</p>
+      }
     </hgroup>
     <div>
       <label>
