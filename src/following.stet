@@ -10,6 +10,7 @@ import ./model/entry { Sighting }
 import ./model/pass { Delay, Pass, PassKind, Terms }
 import ./model/progress { Progress }
 import ./model/race { Race }
+import ./model/timeline { Passing }
 import ./races { Glance, Setup }
 import ./state { State }
 
@@ -81,13 +82,17 @@ fn card_for(user: User, db: State, now: Now, race_id: Text) -> RaceCard {
     result.race_id == race_id and is_card_for_user(db, user.id, now, result)
   }
 
-  FollowedRace { name, runner, last_day, diary, .. } = one(user, db, now, race_id)
+  follower = access.follower(db, user, race_id, now)
   RaceCard {
     race_id,
-    name,
-    runner,
-    last_day,
-    glance: diary.map(it => Glance(it.setup, it.progress)),
+    name: follower.race.details.name,
+    runner: account.name_of(db, follower.race.runner_id),
+    last_day: follower.pass.terms.last_day,
+    glance: if follower.pass.is_current(follower.now) {
+      Glance(Setup(follower.race), progress.measure(follower.race, follower.sightings(db)))
+    } else {
+      none
+    },
   }
 }
 
@@ -173,19 +178,32 @@ spec fn is_diary(
 // A card has nothing but parts of what the race's own screen may be sent.
 spec fn is_card_for_user(db: State, user_id: Text, now: Moment, card: RaceCard) -> Bool {
   RaceCard { race_id, name, runner, last_day, glance } = card
-  any whole: FollowedRace {
-    is_for_user(db, user_id, now, whole)
-      and (race_id, name, runner, last_day)
-        == (whole.race_id, whole.name, whole.runner, whole.last_day)
-      and is_glance_at(whole.diary, glance)
-  }
+  db.races.get(race_id) is some(race)
+    and allowed.pass_of(db, user_id, race_id) is some(pass)
+    and name == race.details.name
+    and runner == (db.names.get(race.runner_id) else "")
+    and last_day == pass.terms.last_day
+    and is_glance(db, race_id, race, pass, race.clock(now), glance)
 }
 
-spec fn is_glance_at(diary: Diary?, sent: Glance?) -> Bool {
-  Glance { start, length, latest } = sent else return diary is none
-  diary is some(whole)
-    and start == whole.setup.details.start
-    and length == course.length(whole.setup.markers)
-    and latest?.marker == whole.progress.splits.last().map(it => Marker { ..it.marker, camp: none })
-    and latest?.at == whole.progress.splits.last()?.at
+spec fn is_glance(
+  db: State,
+  race_id: Str,
+  race: Race,
+  pass: Pass,
+  now: RaceTime,
+  sent: Glance?,
+) -> Bool {
+  Glance { start, length, latest } = sent else return not allowed.is_current(pass, now)
+  sightings = allowed.sightings(db, race_id, pass, now)
+  allowed.is_current(pass, now)
+    and start == race.details.start
+    and length == course.length(race.markers)
+    and progress.measure(race, sightings) returns _
+    and is_latest(progress.measure(race, sightings), latest)
+}
+
+spec fn is_latest(figures: Progress, sent: Passing?) -> Bool {
+  sent?.marker == figures.splits.last().map(it => Marker { ..it.marker, camp: none })
+    and sent?.at == figures.splits.last()?.at
 }
