@@ -22,13 +22,17 @@ pub const arrival_line = "At a camp, log the arrival, not the departure."
 // restarts on Tuesday at 08:00, and the one at 60 km on Wednesday at 07:00. This waits until the
 // clock reads `now`, and returns her and the race's id.
 pub fn stage_race(now: Str = "03 20:00") -> (TestClient, Text) {
-  wait(1m * (march(now).minute - march("01 09:00").minute))
-  ann = joined("ann")
-  details = RaceDetails { name: "Six Dunes", start: march("01 08:00"), utc_offset: 0 }
-  race_id = ann.send(Server.races.create(details, 90.0, 10.0))
+  (ann, race_id) = race_without_camps(now)
   set_camp(ann, race_id, 3, "02 08:00")
   set_camp(ann, race_id, 6, "03 07:00")
   (ann, race_id)
+}
+
+pub fn race_without_camps(now: Str) -> (TestClient, Text) {
+  wait(1m * (march(now).minute - march("01 09:00").minute))
+  ann = joined("ann")
+  details = RaceDetails { name: "Six Dunes", start: march("01 08:00"), utc_offset: 0 }
+  (ann, ann.send(Server.races.create(details, 90.0, 10.0)))
 }
 
 // With no restart, the marker is no longer a camp.

@@ -4,22 +4,15 @@
 // is typing, and since the first to be typed would then win.
 import calls { Edit, Seen }
 import server/backend { Tx, User }
-import /share/course { Marker }
-import /share/stages { Point }
 import /share/words
 import ./access { Logger }
 import ./account
 import ./model/entry { Entry, Sighting }
-import ./model/progress { Progress }
-import ./model/race { Race }
+import ./model/marks { Standing }
 import ./state { State }
 
 // For each person in each race, so that nobody can count anyone else's by reaching it.
 const max_entries = 1_000
-
-// Whether the runner's own figures use a time, or another for its marker, or none for its marker.
-// One that's outside its stage isn't considered at all.
-pub type Standing = counted | spare | out_of_line | outside_stage
 
 pub data LogLine { key id: Text, sighting: Sighting, author: Text, standing: Standing }
 
@@ -27,25 +20,14 @@ pub data LogLine { key id: Text, sighting: Sighting, author: Text, standing: Sta
 export query list(user: User, db: State, race_id: Text) -> List<LogLine> {
   runner = access.runner(db, user, race_id)
   logged = runner.entries(db)
-  measured = progress.measure(runner.race, logged.map(it => it.sighting))
-  camps = stages.camps_of(runner.race.markers)
-  logged.map(it => LogLine {
-    id: it.id,
-    sighting: it.sighting,
-    author: account.name_of(db, it.author_id),
-    standing: standing_of(it.sighting, runner.race, camps, measured),
+  sightings = logged.map(it => it.sighting)
+  standings = marks.standings(runner.race, sightings, sightings)
+  List.filled_by(logged.size, i => LogLine {
+    id: logged[i].id,
+    sighting: logged[i].sighting,
+    author: account.name_of(db, logged[i].author_id),
+    standing: standings[i],
   })
-}
-
-fn standing_of(sighting: Sighting, race: Race, camps: [Marker], measured: Progress) -> Standing {
-  km = race.marker(sighting.marker_id)?.km else panic("every entry is at a marker")
-  if not stages.fits(race.details.start, camps, Point { at: sighting.at, km }) {
-    return :outside_stage
-  }
-
-  split =
-    measured.splits.first_where(it => it.marker.id == sighting.marker_id) else return :out_of_line
-  if split.at == sighting.at { :counted } else { :spare }
 }
 
 // Returns the new entry's id.

@@ -6,7 +6,8 @@ import /share/race_time { RaceTime }
 import ./access { Follower }
 import ./account
 import ./allowed
-import ./model/entry { Sighting }
+import ./model/entry { Entry, Sighting }
+import ./model/marks { Standing }
 import ./model/pass { Delay, Pass, PassKind, Terms }
 import ./model/progress { Progress }
 import ./model/race { Race }
@@ -14,7 +15,7 @@ import ./model/timeline { Passing }
 import ./races { Glance, Setup }
 import ./state { State }
 
-pub data OwnEntry { key id: Text, sighting: Sighting }
+pub data OwnEntry { key id: Text, sighting: Sighting, standing: Standing }
 
 // Only crew have `own_entries`.
 pub data Diary { setup: Setup, progress: Progress, own_entries: List<OwnEntry> }
@@ -124,11 +125,21 @@ fn diary_for(db: State, follower: Follower) -> Diary? {
   )
 
   if not follower.pass.is_current(follower.now) { return none }
+  shared = follower.sightings(db)
   Diary {
     setup: Setup(follower.race),
-    progress: progress.measure(follower.race, follower.sightings(db)),
-    own_entries: follower.own_entries(db).map(it => OwnEntry { id: it.id, sighting: it.sighting }),
+    progress: progress.measure(follower.race, shared),
+    own_entries: with_marks(follower.race, shared, follower.own_entries(db)),
   }
+}
+
+// The marks in the runner's log would give away hidden times, so these come from just what the crew
+// are shown anyway. That includes their own times that are still delayed, which the figures don't.
+fn with_marks(race: Race, shared: [Sighting], own: [Entry]) -> List<OwnEntry> {
+  if own.is_empty() { return [] }
+  listed = own.map(it => it.sighting)
+  standings = marks.standings(race, shared + listed, listed)
+  List.filled_by(own.size, i => OwnEntry { id: own[i].id, sighting: listed[i], standing: standings[i] })
 }
 
 // ## All that a follower may be sent
@@ -171,8 +182,15 @@ spec fn is_diary(
     and setup == Setup { details: race.details, markers: race.markers }
     and progress.measure(race, sightings) returns _
     and figures == progress.measure(race, sightings)
-    and own_entries == allowed.own_entries(db, race_id, pass, now, holder_id)
-      .map(it => OwnEntry { id: it.id, sighting: it.sighting })
+    and is_own_list(race, sightings, allowed.own_entries(db, race_id, pass, now, holder_id), own_entries)
+}
+
+spec fn is_own_list(race: Race, shared: [Sighting], own: [Entry], sent: [OwnEntry]) -> Bool {
+  known = shared + own.map(it => it.sighting)
+  sent.size == own.size and every i in 0..own.size {
+    OwnEntry { id, sighting, standing } = sent[i]
+    id == own[i].id and sighting == own[i].sighting and marks.is_standing(race, known, sighting, standing)
+  }
 }
 
 // A card has nothing but parts of what the race's own screen may be sent.

@@ -21,7 +21,7 @@ pub fn log_all(author: TestClient, race_id: Str, times: [(Int, Str)]) {
 }
 
 // Each time's marker and status, the latest first.
-fn statuses(tab: BrowserTab, status_column: Int) -> List<Text> {
+pub fn statuses(tab: BrowserTab, status_column: Int) -> List<Text> {
   markers = tab.texts(css(".entries td:nth-child(1) small"))
   marks = tab.texts(css(".entries td:nth-child({status_column})"))
   List.filled_by(markers.size, i => "{markers[i].trim()}: {marks[i]}")
@@ -36,7 +36,7 @@ test "times outside their stage are saved and marked, and count once the restart
     desk.click("Times you've logged (4)")
     outside = ["30 km", "40 km", "90 km"].map(km => "{km}: Outside its stage")
     expect statuses(log, 5) == outside + ["10 km: Counted"]
-    expect statuses(desk, 4) == outside + ["10 km: "]
+    expect statuses(desk, 4) == outside + ["10 km: Counted"]
     expect log.texts(css(".alert")) == [
       "Your figures leave out 3 times marked “Outside its stage”. If the schedule has slipped, move the restart on the Course screen.",
     ]
@@ -46,7 +46,7 @@ test "times outside their stage are saved and marked, and count once the restart
     set_camp(ann, race_id, 3, "02 06:00")
     wait(2s)
     expect statuses(log, 5) == [outside[0], "40 km: Counted", outside[2], "10 km: Counted"]
-    expect statuses(desk, 4) == [outside[0], "40 km: ", outside[2], "10 km: "]
+    expect statuses(desk, 4) == [outside[0], "40 km: Counted", outside[2], "10 km: Counted"]
     expect figures(desk)[1..] == [
       "Latest time | Tue 08:00 | At Checkpoint 4, after at least 3 h 40 min",
       "Average pace | 11:00 /km | 12:00 /km since Checkpoint 3",

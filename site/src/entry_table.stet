@@ -3,26 +3,25 @@ import fields
 import extra/data_table { Column }
 import /share/course { Km, Markers }
 import /share/words
-import /src/entries { Standing }
 import /src/model/entry { Sighting }
+import /src/model/marks { Standing }
 import ./entry_forms { EntryActions, EntryEditor }
 
-// Only the runner's rows have an author. The crew's have a standing only if they're outside their
-// stage, since the others depend on times that they may not see.
+// Only the runner's rows have an author.
 pub data EntryRow {
   id: Text,
   marker: Text,
   km: Km,
   sighting: Sighting,
+  standing: Standing,
   author: Text = "",
-  standing: Standing? = none,
 }
 
 pub EntryRow is fields.Fields
 
-pub fn EntryRow.new(markers: Markers, id: Str, sighting: Sighting) -> EntryRow {
+pub fn EntryRow.new(markers: Markers, id: Str, sighting: Sighting, standing: Standing) -> EntryRow {
   marker = markers.first_where(it => it.id == sighting.marker_id)
-  EntryRow { id, marker: marker?.name else "", km: marker?.km else 0.0, sighting }
+  EntryRow { id, marker: marker?.name else "", km: marker?.km else 0.0, sighting, standing }
 }
 
 pub view EntryTable(
@@ -49,7 +48,7 @@ pub view EntryTable(
       match field {
         "km" => <span>{row.marker} <small class="muted">" {words.km(row.km)}"</small></span>
         "sighting.at" => "{when}"
-        "standing" => if row.standing is some(standing) { <StandingBadge standing={standing}/> }
+        "standing" => <StandingBadge standing={row.standing}/>
         "actions" => <EntryActions
           race_id={race_id}
           id={row.id}
@@ -83,6 +82,7 @@ fn columns(more: [Column]) -> List<Column> {
   ]
 
   listed.extend(more)
+  listed.push(data_table.column("standing", "Status"))
   listed.push(data_table.actions_column("Actions", width: 96))
   listed
 }

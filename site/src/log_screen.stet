@@ -12,9 +12,8 @@ view LogScreen(race_id: Text) at "/races/{race_id}/log" in RaceLayout {
   live misfits = @lines.count(line => line.standing is :out_of_line)
   live strays = @lines.count(line => line.standing is :outside_stage)
   live rows = @lines.map(line => EntryRow {
-    ..EntryRow(@setup.markers, line.id, line.sighting),
+    ..EntryRow(@setup.markers, line.id, line.sighting, line.standing),
     author: line.author,
-    standing: line.standing,
   })
 
   <LogForm race_id={race_id} setup={@setup}/>
@@ -34,9 +33,7 @@ view LogScreen(race_id: Text) at "/races/{race_id}/log" in RaceLayout {
       race_id={race_id}
       markers={@setup.markers}
       rows={@rows}
-      more_columns={[
-        data_table.column("author", "Logged by"), data_table.column("standing", "Status"),
-      ]}
+      more_columns={[data_table.column("author", "Logged by")]}
     />
   </div>
 }

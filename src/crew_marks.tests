@@ -1,0 +1,155 @@
+// The marks on the crew's own times, read back from the page.
+import calls { Edit }
+import test_tabs { BrowserTab, css }
+import server/scenarios { TestClient, wait }
+import ./account { joined }
+import ./camps { arrival_line, give_long_pass, race_without_camps, set_camp }
+import ./entries
+import ./following { figures }
+import ./helpers { log_time, sighting }
+import ./main { play }
+import ./model/pass { Delay, PassKind }
+import ./stage_figures { log_all, statuses }
+
+with scenarios, test_tabs
+
+data Holder { client: TestClient, race_id: Text, pass_id: Text }
+
+// It's Monday at 16:00, in a race of 90 km that started at 08:00.
+data Scene { ann: TestClient, race_id: Text, bo: Holder, cy: Holder, mum: Holder }
+
+fn Scene.new(bos_delay: Delay = 0) -> Scene {
+  (ann, race_id) = race_without_camps("01 16:00")
+  Scene {
+    ann,
+    race_id,
+    bo: Holder(ann, race_id, "bo", :crew, bos_delay),
+    cy: Holder(ann, race_id, "cy", :crew, 0),
+    mum: Holder(ann, race_id, "mum", :family, 0),
+  }
+}
+
+fn Holder.new(runner: TestClient, race_id: Str, name: Str, kind: PassKind, delay: Delay) -> Holder {
+  pass_id = give_long_pass(runner, race_id, name, kind, delay)
+  Holder { client: joined(name), race_id, pass_id }
+}
+
+fn Holder.log(self, marker_id: Int, at: Str) -> Text { log_time(@client, @race_id, marker_id, at) }
+
+fn Holder.screen(self) -> BrowserTab { @client.open_tab("/follow/{@race_id}") }
+
+fn Scene.preview(self, of: Holder) -> BrowserTab {
+  @ann.open_tab("/preview/{@race_id}/{of.pass_id}")
+}
+
+// Waits for other people's changes to arrive, and then opens the list, reads it and closes it. The
+// latest time comes first.
+fn marks_on(tab: BrowserTab) -> List<Text> {
+  wait(2s)
+  tab.click(css(".own-entries summary"))
+  found = statuses(tab, 4)
+  tab.click(css(".own-entries summary"))
+  found
+}
+
+// Both times are on Monday.
+fn correct_on(tab: BrowserTab, marker_id: Int, from: Str, to: Str) {
+  tab.click(css(".own-entries summary"))
+  tab.click("Correct Checkpoint {marker_id} on Mon 1 Mar, {from}")
+  tab.type("Right time", "2027-03-01T{to}")
+  tab.click("Save")
+  tab.click(css(".own-entries summary"))
+}
+
+test "Bo leaves a missed marker on the present time, and is told at once whatever his delay" {
+  play(() => {
+    delay = each(0, 12 * 60)
+    scene = Scene(bos_delay: delay)
+    log_all(scene.bo.client, scene.race_id, [(1, "01 09:40"), (3, "01 13:00")])
+    tab = scene.bo.screen()
+    expect marks_on(tab) == ["30 km: Counted", "10 km: Counted"]
+
+    tab.type("Which marker", "Checkpoint 2 (20 km)")
+    tab.click("Log the time")
+    expect tab.is_visible("The time is saved.")
+    expect marks_on(tab) == ["20 km: Doesn't fit", "30 km: Counted", "10 km: Counted"]
+    expect figures(tab) == if delay == 0 { at_thirty_km } else { [] }
+
+    correct_on(tab, 2, "16:00", "11:20")
+    expect marks_on(tab) == ["30 km: Counted", "20 km: Counted", "10 km: Counted"]
+    expect figures(tab) == if delay == 0 { at_thirty_km } else { [] }
+    expect tab.count(css(".dot")) == if delay == 0 { 3 } else { 0 }
+  })
+}
+
+const at_thirty_km: List<Text> = ["30 km", "Mon 13:00", "10:00 /km", "Mon 23:00"]
+
+test "Bo's time disagrees with Cy's in any order, and the previews say the same" {
+  set_time_limit(2m)
+  play(() => {
+    scene = Scene()
+    typed = [(scene.cy, 1, "01 09:40"), (scene.cy, 3, "01 13:00"), (scene.bo, 2, "01 14:00")]
+    for i in each([0, 1, 2], [0, 2, 1], [1, 0, 2], [1, 2, 0], [2, 0, 1], [2, 1, 0]) {
+      (author, marker_id, at) = typed[i]
+      _ = author.log(marker_id, at)
+    }
+
+    for tab in [scene.bo.screen(), scene.preview(scene.bo)] {
+      expect marks_on(tab) == ["20 km: Doesn't fit"]
+    }
+
+    for tab in [scene.cy.screen(), scene.preview(scene.cy)] {
+      expect marks_on(tab) == ["30 km: Counted", "10 km: Counted"]
+    }
+
+    mums = scene.mum.screen()
+    expect mums.count(css(".own-entries")) == 0 and figures(mums) == at_thirty_km
+  })
+}
+
+test "Ann corrects Cy's time, and Bo's counts on his open screen" {
+  play(() => {
+    Scene { ann, race_id, bo, cy, .. } = Scene()
+    (_, slip, _) = (cy.log(1, "01 09:40"), cy.log(3, "01 13:00"), bo.log(2, "01 14:00"))
+    tab = bo.screen()
+    expect marks_on(tab) == ["20 km: Doesn't fit"]
+
+    correction = Edit.of(sighting(3, "01 13:00"), sighting(3, "01 14:30"))
+    _ = ann.send(Server.entries.correct(race_id, slip, correction))
+    expect marks_on(tab) == ["20 km: Counted"]
+  })
+}
+
+test "of Bo's and Cy's times for one marker the earlier counts, and in the same minute both do" {
+  play(() => {
+    Scene { bo, cy, .. } = Scene()
+    _ = (cy.log(2, "01 11:20"), bo.log(2, "01 11:25"))
+    (bos, cys) = (bo.screen(), cy.screen())
+    expect marks_on(bos) + marks_on(cys) == ["20 km: Another time counts", "20 km: Counted"]
+
+    correct_on(bos, 2, "11:25", "11:20")
+    expect marks_on(bos) + marks_on(cys) == ["20 km: Counted", "20 km: Counted"]
+
+    correct_on(bos, 2, "11:20", "11:15")
+    expect marks_on(bos) + marks_on(cys) == ["20 km: Counted", "20 km: Another time counts"]
+  })
+}
+
+test "a time beyond a camp is outside its stage until Ann undoes the camp" {
+  play(() => {
+    Scene { ann, race_id, bo, .. } = Scene()
+    set_camp(ann, race_id, 3, "02 08:00")
+    (log, tab) = (ann.open_tab("/races/{race_id}/log"), bo.screen())
+    expect log.is_visible(arrival_line) and tab.is_visible(arrival_line)
+    log_all(bo.client, race_id, [
+      (1, "01 09:40"), (2, "01 16:00"), (3, "01 13:00"), (4, "01 15:00"),
+    ])
+    expect marks_on(tab)
+      == ["20 km: Doesn't fit", "40 km: Outside its stage", "30 km: Counted", "10 km: Counted"]
+
+    set_camp(ann, race_id, 3, none)
+    expect marks_on(tab)
+      == ["20 km: Doesn't fit", "40 km: Counted", "30 km: Counted", "10 km: Counted"]
+    expect not log.is_visible(arrival_line) and not tab.is_visible(arrival_line)
+  })
+}
