@@ -1,4 +1,4 @@
-// The marks on the crew's own times, read back from the page.
+// The marks on the crew's own times and the warning about them, read back from the page.
 import calls { Edit }
 import test_tabs { BrowserTab, css }
 import server/scenarios { TestClient, wait }
@@ -6,7 +6,7 @@ import ./account { joined }
 import ./camps { arrival_line, give_long_pass, race_without_camps, set_camp }
 import ./entries
 import ./following { figures }
-import ./helpers { log_time, sighting }
+import ./helpers { hide, log_time, sighting }
 import ./main { play }
 import ./model/pass { Delay, PassKind }
 import ./stage_figures { log_all, statuses }
@@ -52,6 +52,16 @@ fn marks_on(tab: BrowserTab) -> List<Text> {
   found
 }
 
+fn warnings_on(tab: BrowserTab) -> List<Text> { tab.texts(css(".alert")) }
+
+const about_one: List<Text> = [
+  "1 time of yours doesn't count. Please check it in “Times you've logged”, below.",
+]
+
+const about_two: List<Text> = [
+  "2 times of yours don't count. Please check them in “Times you've logged”, below.",
+]
+
 // Both times are on Monday.
 fn correct_on(tab: BrowserTab, marker_id: Int, from: Str, to: Str) {
   tab.click(css(".own-entries summary"))
@@ -68,15 +78,19 @@ test "Bo leaves a missed marker on the present time, and is told at once whateve
     log_all(scene.bo.client, scene.race_id, [(1, "01 09:40"), (3, "01 13:00")])
     tab = scene.bo.screen()
     expect marks_on(tab) == ["30 km: Counted", "10 km: Counted"]
+    expect warnings_on(tab).is_empty()
 
     tab.type("Which marker", "Checkpoint 2 (20 km)")
     tab.click("Log the time")
     expect tab.is_visible("The time is saved.")
+    expect warnings_on(tab) == about_one and not tab.is_visible("Doesn't fit")
+    expect tab.count(css(".log-form + .alert + .own-entries")) == 1
     expect marks_on(tab) == ["20 km: Doesn't fit", "30 km: Counted", "10 km: Counted"]
     expect figures(tab) == if delay == 0 { at_thirty_km } else { [] }
 
     correct_on(tab, 2, "16:00", "11:20")
     expect marks_on(tab) == ["30 km: Counted", "20 km: Counted", "10 km: Counted"]
+    expect warnings_on(tab).is_empty()
     expect figures(tab) == if delay == 0 { at_thirty_km } else { [] }
     expect tab.count(css(".dot")) == if delay == 0 { 3 } else { 0 }
   })
@@ -95,15 +109,16 @@ test "Bo's time disagrees with Cy's in any order, and the previews say the same"
     }
 
     for tab in [scene.bo.screen(), scene.preview(scene.bo)] {
-      expect marks_on(tab) == ["20 km: Doesn't fit"]
+      expect marks_on(tab) == ["20 km: Doesn't fit"] and warnings_on(tab) == about_one
     }
 
     for tab in [scene.cy.screen(), scene.preview(scene.cy)] {
-      expect marks_on(tab) == ["30 km: Counted", "10 km: Counted"]
+      expect marks_on(tab) == ["30 km: Counted", "10 km: Counted"] and warnings_on(tab).is_empty()
     }
 
     mums = scene.mum.screen()
-    expect mums.count(css(".own-entries")) == 0 and figures(mums) == at_thirty_km
+    expect mums.count(css(".own-entries")) == 0 and warnings_on(mums).is_empty()
+    expect figures(mums) == at_thirty_km
   })
 }
 
@@ -112,11 +127,11 @@ test "Ann corrects Cy's time, and Bo's counts on his open screen" {
     Scene { ann, race_id, bo, cy, .. } = Scene()
     (_, slip, _) = (cy.log(1, "01 09:40"), cy.log(3, "01 13:00"), bo.log(2, "01 14:00"))
     tab = bo.screen()
-    expect marks_on(tab) == ["20 km: Doesn't fit"]
+    expect marks_on(tab) == ["20 km: Doesn't fit"] and warnings_on(tab) == about_one
 
     correction = Edit.of(sighting(3, "01 13:00"), sighting(3, "01 14:30"))
     _ = ann.send(Server.entries.correct(race_id, slip, correction))
-    expect marks_on(tab) == ["20 km: Counted"]
+    expect marks_on(tab) == ["20 km: Counted"] and warnings_on(tab).is_empty()
   })
 }
 
@@ -126,6 +141,7 @@ test "of Bo's and Cy's times for one marker the earlier counts, and in the same 
     _ = (cy.log(2, "01 11:20"), bo.log(2, "01 11:25"))
     (bos, cys) = (bo.screen(), cy.screen())
     expect marks_on(bos) + marks_on(cys) == ["20 km: Another time counts", "20 km: Counted"]
+    expect warnings_on(bos).is_empty() and warnings_on(cys).is_empty()
 
     correct_on(bos, 2, "11:25", "11:20")
     expect marks_on(bos) + marks_on(cys) == ["20 km: Counted", "20 km: Counted"]
@@ -146,10 +162,28 @@ test "a time beyond a camp is outside its stage until Ann undoes the camp" {
     ])
     expect marks_on(tab)
       == ["20 km: Doesn't fit", "40 km: Outside its stage", "30 km: Counted", "10 km: Counted"]
+    expect warnings_on(tab) == about_two
 
     set_camp(ann, race_id, 3, none)
     expect marks_on(tab)
       == ["20 km: Doesn't fit", "40 km: Counted", "30 km: Counted", "10 km: Counted"]
+    expect warnings_on(tab) == about_one
     expect not log.is_visible(arrival_line) and not tab.is_visible(arrival_line)
+  })
+}
+
+test "the warning counts each time, on every page of the list, and none that's private" {
+  play(() => {
+    Scene { ann, race_id, bo, .. } = Scene()
+    log_all(bo.client, race_id, [
+      (4, "01 08:10"), (4, "01 08:20"), (1, "01 09:40"), (2, "01 11:20"),
+    ])
+    for minute in 10..35 { _ = bo.log(3, "01 13:{minute}") }
+    tab = bo.screen()
+    expect not marks_on(tab).has("40 km: Doesn't fit") and warnings_on(tab) == about_two
+
+    _ = hide(ann, race_id, "01 08:00", "01 08:10")
+    wait(2s)
+    expect warnings_on(tab) == about_one
   })
 }

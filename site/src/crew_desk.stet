@@ -6,8 +6,10 @@ import ./entry_table { EntryRow, EntryTable }
 pub view CrewDesk(race_id: Text, diary: Diary) {
   live markers = diary.setup.markers
   live rows = diary.own_entries.map(own => EntryRow(@markers, own.id, own.sighting, own.standing))
+  live slips = @rows.count(row => row.standing is :out_of_line | :outside_stage)
 
   <LogForm race_id={race_id} setup={diary.setup}/>
+  if @slips > 0 { <p class="alert warning" role="alert">{warning_about(@slips)}</p> }
   <details class="card own-entries">
     <summary>"Times you've logged ({@rows.size})"</summary>
     <p class="muted">
@@ -20,4 +22,9 @@ pub view CrewDesk(race_id: Text, diary: Diary) {
       rows={@rows}
     />
   </details>
+}
+
+fn warning_about(slips: Int) -> Text {
+  (verb, them) = if slips == 1 { ("doesn't", "it") } else { ("don't", "them") }
+  "{slips.with_noun("time", "times")} of yours {verb} count. Please check {them} in “Times you've logged”, below."
 }
