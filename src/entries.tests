@@ -207,6 +207,20 @@ test "after a reload the page quotes a time that wasn't sent, and a save frees t
   })
 }
 
+// Only a real browser showed that notice, and asking about layout moves a test to one.
+test "once the suggested time is saved, no notice says that it may not have been"
+    with scenarios, test_tabs {
+  play(() => {
+    ann = joined("ann")
+    tab = ann.open_tab("/races/{new_race(ann)}/log")
+    tab.type("Which marker", "Checkpoint 1 (10 km)")
+    tab.click("Log the time")
+    expect tab.is_visible("The time is saved.") and not tab.screen().contains("You had typed")
+    expect tab.value("Passed at") == "2027-03-01T09:00"
+    expect not tab.overflows_horizontally(css(".log-form"))
+  })
+}
+
 test "a time outlasts a restart, and isn't saved again if it's sent again" with scenarios {
   play(() => {
     ann = joined("ann")

@@ -24,6 +24,7 @@ pub view LogForm(race_id: Text, setup: Setup) {
     on.submit={
       await hold_time(form)
       _ = await Server.entries.log(race_id, form)
+      await release_time()
       form.reset()
       toasts.show("The time is saved.", kind: :success)
     }
@@ -58,6 +59,9 @@ fn hold_time(sighting: Sighting) {
   await form_state.enter("log-form", "at", "")  // Entering what a field already shows does nothing.
   await form_state.enter("log-form", "at", "{sighting.at}")
 }
+
+// That counts as typing since the press, which a reset would quote as if it hadn't been saved.
+fn release_time() { await form_state.enter("log-form", "at", "") }
 
 view MarkerOptions(markers: Markers) {
   for marker in markers {
