@@ -48,7 +48,7 @@ Stages:
 - A private stretch includes its first and last minute. It's hidden from everyone but the passes that she ticks, so it's also hidden from a pass that she gives later.
 - The finish is the farthest marker. A course whose camps break the rules above isn't saved, and the message names the first such camp. Removing a camp's marker removes the camp.
 - Her log and the crew's own list give every time a **mark**. One that doesn't fit its stage is "Outside its stage", even if another counts for its marker. Any other is "Counted" if the series has its marker at that minute, "Another time counts" if it has it at another, and "Doesn't fit" if it leaves the marker out. An open screen's marks follow later changes.
-- Between the crew's form and their list, a warning counts their listed times that are marked "Doesn't fit" or "Outside its stage", and asks them to check those. With none, there's no warning.
+- Between the crew's form and their list, a warning counts their listed times that are marked "Doesn't fit" or "Outside its stage", and asks them to check those. With none, there's no warning. When they log a time, the page scrolls as far as it takes to show any warning.
 - In a race with camps, both forms for logging say "At a camp, log the arrival, not the departure."
 - A stage's first leg runs from that stage's start. Each stage is timed from its start to its latest split, rests on the way included. **Running time** is the sum of those minutes, and average pace is that over their distance. So if a camp has no split, the rest of its stage adds neither, and each running time beyond it says "at least".
 - From her latest split, each camp ahead and then the finish is estimated at her unrounded average pace, to the nearest minute, a half up. She leaves a camp at its restart, or on arriving if that's later, which is marked "after the restart". The finish's time adds the estimated running to her running time. With no split, nothing is estimated.

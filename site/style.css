@@ -88,6 +88,7 @@ dialog:has(.fields) { width: 34rem }
 }
 .row-buttons { display: flex; justify-content: end; gap: .25rem }
 .row-buttons > button { margin: 0 }
+#crew-warning { max-width: none; scroll-margin-bottom: 7rem /* clear of a toast */ }
 .own-entries { padding-block: .35rem }
 .own-entries > p { margin-block: .5rem 1rem }
 

@@ -187,3 +187,28 @@ test "the warning counts each time, on every page of the list, and none that's p
     expect warnings_on(tab) == about_one
   })
 }
+
+test "on a phone, the warning comes into sight when Bo saves, and not for anyone else's time" {
+  play(() => {
+    Scene { bo, cy, .. } = Scene()
+    _ = (bo.log(1, "01 09:40"), bo.log(2, "01 14:00"))
+    tab = bo.screen()
+    tab.resize(360, 640)
+    is_warned_already = each(false, true)
+    if is_warned_already {
+      _ = cy.log(3, "01 13:00")
+      wait(2s)
+      expect warnings_on(tab) == about_one and tab.bounding_box(css(".alert")).y > 640.0
+    }
+
+    tab.type("Which marker", "Checkpoint 4 (40 km)")
+    tab.type("Passed at", "2027-03-01T09:00")
+    tab.click("Log the time")
+    wait(1s)
+    expect warnings_on(tab) == if is_warned_already { about_two } else { about_one }
+    (warning, toast) =
+      (tab.bounding_box(css(".alert")), tab.bounding_box(css("[data-kind=success]")))
+    expect 0.0 < warning.y < toast.y - warning.height
+    expect not tab.overflows_horizontally(css("main"))
+  })
+}

@@ -1,4 +1,5 @@
 // What a crew pass adds to a follower's screen.
+import page
 import /src/following { Diary }
 import ./entry_forms { LogForm }
 import ./entry_table { EntryRow, EntryTable }
@@ -8,8 +9,8 @@ pub view CrewDesk(race_id: Text, diary: Diary) {
   live rows = diary.own_entries.map(own => EntryRow(@markers, own.id, own.sighting, own.standing))
   live slips = @rows.count(row => row.standing is :out_of_line | :outside_stage)
 
-  <LogForm race_id={race_id} setup={diary.setup}/>
-  if @slips > 0 { <p class="alert warning" role="alert">{warning_about(@slips)}</p> }
+  <LogForm race_id={race_id} setup={diary.setup} on.save={await show_any_warning()}/>
+  if @slips > 0 { <p id="crew-warning" class="alert warning" role="alert">{warning_about(@slips)}</p> }
   <details class="card own-entries">
     <summary>"Times you've logged ({@rows.size})"</summary>
     <p class="muted">
@@ -22,6 +23,12 @@ pub view CrewDesk(race_id: Text, diary: Diary) {
       rows={@rows}
     />
   </details>
+}
+
+// On a phone, it would often be off the screen or under "The time is saved".
+fn show_any_warning() {
+  await next_draw()
+  if page.exists("#crew-warning") { Window.scroll_into_view("crew-warning") }
 }
 
 fn warning_about(slips: Int) -> Text {

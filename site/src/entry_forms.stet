@@ -14,7 +14,7 @@ import /src/races { Setup }
 import ./controls { Field, FormButtons, IconButton }
 import ./ticking
 
-pub view LogForm(race_id: Text, setup: Setup) {
+pub view LogForm(race_id: Text, setup: Setup, on.save) {
   live now = race_time.read_clock(setup.details.utc_offset, ticking.now)
 
   // allow(unchecked-edit): This only adds a time, and suggests the present one.
@@ -27,6 +27,7 @@ pub view LogForm(race_id: Text, setup: Setup) {
       await release_time()
       form.reset()
       toasts.show("The time is saved.", kind: :success)
+      await on.save()
     }
   >
     <hgroup>
