@@ -13,7 +13,6 @@ import ./passes
 import ./entries
 import ./following
 import ./preview
-import ./races
 import ./cheers
 
 // This fails if a user can see or change what's another's, or use what's only for staff. It finds

@@ -84,7 +84,7 @@ test "Bo leaves a missed marker on the present time, and is told at once whateve
     tab.click("Log the time")
     expect tab.is_visible("The time is saved.")
     expect warnings_on(tab) == about_one and not tab.is_visible("Doesn't fit")
-    expect tab.count(css(".log-form + .alert + .own-entries")) == 1
+    expect tab.count(css(":has(> .log-form) + .alert + .own-entries")) == 1
     expect marks_on(tab) == ["20 km: Doesn't fit", "30 km: Counted", "10 km: Counted"]
     expect figures(tab) == if delay == 0 { at_thirty_km } else { [] }
 
@@ -174,13 +174,24 @@ test "a time beyond a camp is outside its stage until Ann undoes the camp" {
 
 test "the warning counts each time, on every page of the list, and none that's private" {
   play(() => {
-    Scene { ann, race_id, bo, .. } = Scene()
+    scene = Scene()
+    Scene { ann, race_id, bo, .. } = scene
     log_all(bo.client, race_id, [
       (4, "01 08:10"), (4, "01 08:20"), (1, "01 09:40"), (2, "01 11:20"),
     ])
     for minute in 10..35 { _ = bo.log(3, "01 13:{minute}") }
-    tab = bo.screen()
-    expect not marks_on(tab).has("40 km: Doesn't fit") and warnings_on(tab) == about_two
+    (tab, preview) = (bo.screen(), scene.preview(bo))
+    for it in [tab, preview] {
+      expect not marks_on(it).has("40 km: Doesn't fit") and warnings_on(it) == about_two
+      it.click(css(".own-entries summary"))
+      it.click("Next page")
+      expect statuses(it, 4)[2..] == ["40 km: Doesn't fit", "40 km: Doesn't fit"]
+    }
+
+    for verb in ["Correct", "Remove"] {
+      button = "{verb} Checkpoint 4 on Mon 1 Mar, 08:10"
+      expect tab.is_enabled(button) and preview.is_disabled(button)
+    }
 
     _ = hide(ann, race_id, "01 08:00", "01 08:10")
     wait(2s)

@@ -139,7 +139,11 @@ fn with_marks(race: Race, shared: [Sighting], own: [Entry]) -> List<OwnEntry> {
   if own.is_empty() { return [] }
   listed = own.map(it => it.sighting)
   standings = marks.standings(race, shared + listed, listed)
-  List.filled_by(own.size, i => OwnEntry { id: own[i].id, sighting: listed[i], standing: standings[i] })
+  List.filled_by(own.size, i => OwnEntry {
+    id: own[i].id,
+    sighting: listed[i],
+    standing: standings[i],
+  })
 }
 
 // ## All that a follower may be sent
@@ -182,14 +186,21 @@ spec fn is_diary(
     and setup == Setup { details: race.details, markers: race.markers }
     and progress.measure(race, sightings) returns _
     and figures == progress.measure(race, sightings)
-    and is_own_list(race, sightings, allowed.own_entries(db, race_id, pass, now, holder_id), own_entries)
+    and is_own_list(
+      race,
+      sightings,
+      allowed.own_entries(db, race_id, pass, now, holder_id),
+      own_entries,
+    )
 }
 
 spec fn is_own_list(race: Race, shared: [Sighting], own: [Entry], sent: [OwnEntry]) -> Bool {
   known = shared + own.map(it => it.sighting)
   sent.size == own.size and every i in 0..own.size {
     OwnEntry { id, sighting, standing } = sent[i]
-    id == own[i].id and sighting == own[i].sighting and marks.is_standing(race, known, sighting, standing)
+    id == own[i].id
+      and sighting == own[i].sighting
+      and marks.is_standing(race, known, sighting, standing)
   }
 }
 

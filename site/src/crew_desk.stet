@@ -4,24 +4,24 @@ import /src/following { Diary }
 import ./entry_forms { LogForm }
 import ./entry_table { EntryRow, EntryTable }
 
-pub view CrewDesk(race_id: Text, diary: Diary) {
+pub view CrewDesk(race_id: Text, diary: Diary, is_preview: Bool) {
   live markers = diary.setup.markers
   live rows = diary.own_entries.map(own => EntryRow(@markers, own.id, own.sighting, own.standing))
   live slips = @rows.count(row => row.standing is :out_of_line | :outside_stage)
 
-  <LogForm race_id={race_id} setup={diary.setup} on.save={await show_any_warning()}/>
-  if @slips > 0 { <p id="crew-warning" class="alert warning" role="alert">{warning_about(@slips)}</p> }
+  <fieldset class="stack" disabled={is_preview}>
+    <LogForm race_id={race_id} setup={diary.setup} on.save={await show_any_warning()}/>
+  </fieldset>
+  if @slips > 0 {
+    <p id="crew-warning" class="alert warning" role="alert">{warning_about(@slips)}</p>
+  }
   <details class="card own-entries">
     <summary>"Times you've logged ({@rows.size})"</summary>
     <p class="muted">
       "Each status goes by these times and any others that your pass shows. "
       "A time isn't listed here if it's in a private stretch, or if the runner has changed it. It's still saved."
     </p>
-    <EntryTable
-      race_id={race_id}
-      markers={@markers}
-      rows={@rows}
-    />
+    <EntryTable race_id={race_id} markers={@markers} rows={@rows} is_read_only={is_preview}/>
   </details>
 }
 

@@ -71,7 +71,14 @@ view MarkerOptions(markers: Markers) {
 }
 
 // The buttons at the end of an entry's row. `label` tells it from the others.
-pub view EntryActions(race_id: Text, id: Text, sighting: Sighting, label: Text, on.correct) {
+pub view EntryActions(
+  race_id: Text,
+  id: Text,
+  sighting: Sighting,
+  label: Text,
+  is_disabled: Bool,
+  on.correct,
+) {
   live decision = calls.deciding_on(sighting)
 
   fn remove() {
@@ -81,8 +88,20 @@ pub view EntryActions(race_id: Text, id: Text, sighting: Sighting, label: Text, 
   }
 
   <div class="row-buttons">
-    <IconButton icon={icons.pencil} verb="Correct" object={label} on.click={on.correct()}/>
-    <IconButton icon={icons.trash_2} verb="Remove" object={label} on.click={await remove()}/>
+    <IconButton
+      icon={icons.pencil}
+      verb="Correct"
+      object={label}
+      disabled={is_disabled}
+      on.click={on.correct()}
+    />
+    <IconButton
+      icon={icons.trash_2}
+      verb="Remove"
+      object={label}
+      disabled={is_disabled}
+      on.click={await remove()}
+    />
   </div>
 }
 

@@ -29,6 +29,7 @@ pub view EntryTable(
   markers: Markers,
   rows: List<EntryRow>,
   more_columns: List<Column> = [],
+  is_read_only: Bool = false,
 ) {
   live table =
     data_table.table(rows, row => row.id, columns(more_columns), default_sort: "-sighting.at")
@@ -54,6 +55,7 @@ pub view EntryTable(
           id={row.id}
           sighting={row.sighting}
           label="{row.marker} on {when}"
+          is_disabled={is_read_only}
           on.correct={@correcting_id = row.id}
         />
         else => "{@table.cell_text(row, field)}"

@@ -52,9 +52,7 @@ pub view FollowerView(followed: FollowedRace, is_preview: Bool = false) {
         </span>
       </p>
       if followed.kind is :crew {
-        <fieldset class="stack" disabled={is_preview}>
-          <CrewDesk race_id={followed.race_id} diary={diary}/>
-        </fieldset>
+        <CrewDesk race_id={followed.race_id} diary={diary} is_preview={is_preview}/>
       }
       <Dashboard setup={diary.setup} progress={diary.progress}/>
       <fieldset class="stack" disabled={is_preview}>
