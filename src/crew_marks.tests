@@ -172,6 +172,42 @@ test "a time beyond a camp is outside its stage until Ann undoes the camp" {
   })
 }
 
+test "someone else's time changes Bo's mark only once his delay has passed" {
+  play(() => {
+    scene = Scene(bos_delay: 65)
+    _ = (scene.cy.log(3, "01 15:00"), scene.bo.log(2, "01 15:30"))
+    tabs = [scene.bo.screen(), scene.preview(scene.bo)]
+    wait(4m)
+    for tab in tabs {
+      expect marks_on(tab) == ["20 km: Counted"] and warnings_on(tab).is_empty()
+    }
+
+    expect marks_in_log(scene) == ["20 km: Doesn't fit", "30 km: Counted"]
+
+    wait(2m)
+    for tab in tabs {
+      expect marks_on(tab) == ["20 km: Doesn't fit"] and warnings_on(tab) == about_one
+    }
+  })
+}
+
+test "a time that's private to Bo changes no mark of his, even if he logged it" {
+  play(() => {
+    scene = Scene()
+    _ = hide(scene.ann, scene.race_id, "01 12:30", "01 13:30", open_to: [scene.cy.pass_id])
+    _ = (each(scene.bo, scene.cy).log(3, "01 13:00"), scene.bo.log(2, "01 14:00"))
+    for tab in [scene.bo.screen(), scene.preview(scene.bo)] {
+      expect marks_on(tab) == ["20 km: Counted"] and warnings_on(tab).is_empty()
+    }
+
+    expect marks_in_log(scene) == ["20 km: Doesn't fit", "30 km: Counted"]
+  })
+}
+
+fn marks_in_log(scene: Scene) -> List<Text> {
+  statuses(scene.ann.open_tab("/races/{scene.race_id}/log"), 5)
+}
+
 test "the warning counts each time, on every page of the list, and none that's private" {
   play(() => {
     scene = Scene()

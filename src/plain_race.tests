@@ -11,6 +11,7 @@ import ./following
 import ./helpers { address_of, follow, new_race, terms_for }
 import ./main { play }
 import ./model/entry { Sighting }
+import ./model/marks { Standing }
 import ./model/pass { PassKind, Terms }
 import ./model/progress
 import ./model/race { Race }
@@ -35,6 +36,7 @@ data Hiding { from: Hour, length: Hours, is_open_to_bo: Bool }
 // Bo follows, and logs if he's on the crew. The rest are all Ann's.
 type Step =
   | log(MarkerId, Hour)
+  | ann_logs(MarkerId, Hour)
   | correct_oldest(MarkerId, Hour)
   | remove_oldest
   | hide(Hiding)
@@ -89,8 +91,9 @@ test "whatever is logged, hidden or changed, Bo is sent what plain lists say" (
 
 fn PlainRace.take_step(edit self, ann: TestClient, bo: TestClient, step: Step) {
   match step {
-    :log(marker_id, hour) => {
-      (is_bos, sighting) = (@terms.kind is :crew, sighting_at(marker_id, hour))
+    :log(marker_id, hour) | :ann_logs(marker_id, hour) => {
+      is_bos = step is :log(_, _) and @terms.kind is :crew
+      sighting = sighting_at(marker_id, hour)
       logging = Server.entries.log(@id, sighting)
       id = if is_bos { bo.send(logging) } else { ann.send(logging) }
       @log.push(Logged { id, is_bos, sighting })
@@ -175,6 +178,12 @@ fn PlainRace.compare(self, ann: TestClient, bo: TestClient) {
   expect diary.own_entries.map(it => it.sighting).sorted()
     == unhidden.filter(it => it.is_bos and @terms.kind is :crew).map(it => it.sighting).sorted()
 
+  known = shown + diary.own_entries.map(it => it.sighting)
+  for it in diary.own_entries { expect it.standing == @mark_of(it.sighting, known) }
+  for it in ann.send(Server.entries.list(@id)) {
+    expect it.standing == @mark_of(it.sighting, @log.map(logged => logged.sighting))
+  }
+
   (cards, offered) = (bo.send(Server.following.all()), bo.send(Server.offers.list()))
   expect (cards.size, offered.size) == if @is_followed { (1, 0) } else { (0, 1) }
 
@@ -186,6 +195,31 @@ fn PlainRace.compare(self, ann: TestClient, bo: TestClient) {
     delayed: unhidden.size - shown.size,
     private: @log.size - unhidden.size,
   }
+}
+
+fn PlainRace.mark_of(self, time: Sighting, known: [Sighting]) -> Standing {
+  if not @is_in_stage(time) { return :outside_stage }
+  best = all_series(known.filter(it => @is_in_stage(it)), 0, at_hour(0))
+      .min_by(series => (-series.size, series.map(it => (it.at.minute, -it.marker_id))))
+    else never
+  counted = best.first_where(it => it.marker_id == time.marker_id) else return :out_of_line
+  if counted.at == time.at { :counted } else { :spare }
+}
+
+// Every series that goes on from that marker and time, each with its last time first.
+fn all_series(times: [Sighting], marker_id: Int, at: RaceTime) -> List<List<Sighting>> {
+  var found: List<List<Sighting>> = [[]]
+  for next in times.filter(it => it.marker_id > marker_id and it.at > at) {
+    for onward in all_series(times, next.marker_id, next.at) { found.push(onward + [next]) }
+  }
+
+  found
+}
+
+fn PlainRace.is_in_stage(self, time: Sighting) -> Bool {
+  began = @restart_hours[..time.marker_id - 1].filter_map(it => it).last() else 0
+  next = @restart_hours[time.marker_id - 1..].filter_map(it => it).first() else 23
+  at_hour(began) < time.at <= at_hour(next)
 }
 
 fn PlainRace.is_private(self, at: RaceTime) -> Bool {

@@ -132,6 +132,30 @@ test "in a stage race, nobody can tell whether a hidden arrival in camp was logg
   })
 }
 
+test "crew can't tell from their marks that a hidden time disagrees with theirs" {
+  set_time_limit(5m)
+  two_worlds.run(play, worlds => {
+    (ann, bo, cy) = (joined("ann"), joined("bo"), joined("cy"))
+    race_id = new_race(ann)
+    _ = give_pass(ann, race_id, "bo", :crew, delay: 120)
+    _ = hide(ann, race_id, "01 03:00", "01 04:00", [give_pass(ann, race_id, "cy", :crew)])
+    for (marker_id, at) in [(1, "01 04:30"), (2, "01 05:00"), (4, "01 08:30")] {
+      _ = log_time(bo, race_id, marker_id, at)
+    }
+
+    // In her log, the private times take the place of his first two, and the delayed one puts out
+    // his third.
+    _ = worlds.secretly(owner: cy, outsiders: [bo], () => {
+      _ = log_time(cy, race_id, 1, "01 03:10")
+      _ = log_time(cy, race_id, 2, "01 03:30")
+      cy.post_call(Server.entries.log(race_id, sighting(5, "01 08:00")))
+    })
+
+    diary = bo.send(Server.following.one(race_id)).diary else panic("his pass hasn't ended")
+    expect diary.own_entries.map(it => it.standing) == [:counted, :counted, :counted]
+  })
+}
+
 test "a pass with no notes can't tell whether a time that it shows has one" {
   set_time_limit(5m)
   two_worlds.run(play, worlds => {
