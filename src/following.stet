@@ -138,7 +138,8 @@ fn diary_for(db: State, follower: Follower) -> Diary? {
 fn with_marks(race: Race, shared: [Sighting], own: [Entry]) -> List<OwnEntry> {
   if own.is_empty() { return [] }
   listed = own.map(it => it.sighting)
-  standings = marks.standings(race, shared + listed, listed)
+  known = shared.map(it => it.without_note()) + listed.map(it => it.without_note())
+  standings = marks.standings(race, known, listed)
   List.filled_by(own.size, i => OwnEntry {
     id: own[i].id,
     sighting: listed[i],
@@ -195,7 +196,8 @@ spec fn is_diary(
 }
 
 spec fn is_own_list(race: Race, shared: [Sighting], own: [Entry], sent: [OwnEntry]) -> Bool {
-  known = shared + own.map(it => it.sighting)
+  known =
+    (shared + own.map(it => it.sighting)).map(it => Sighting { marker_id: it.marker_id, at: it.at })
   sent.size == own.size and every i in 0..own.size {
     OwnEntry { id, sighting, standing } = sent[i]
     id == own[i].id

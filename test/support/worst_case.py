@@ -37,7 +37,7 @@ def fill_race(ann, crew, mum):
         details = {"span": {"from": after(1), "until": after(9000)}, "reason": "", "open_to": ids}
         ann.call("stretches/add", race_id=race, details=details)
 
-    return race, ids[-1]
+    return race, ids[-1], ids[0]
 
 
 def seconds_for(person, path, **arguments):
@@ -76,9 +76,10 @@ def check_speeds(ann, race, calls):
 with serving(sys.argv[1]) as join:
     ann, mum = join("ann@example.com"), join("mum@example.com")
     crew = [join(f"crew{number}@example.com") for number in range(3)]
-    race, mums_pass = fill_race(ann, crew, mum)
+    race, mums_pass, crews_pass = fill_race(ann, crew, mum)
     check_offer_is_free(ann, mum, join("dad@example.com"), race)
     in_race = {"race_id": race}
+    crew[0].call("offers/follow", race_id=race)
     spare_race = ann.new_race()
     for number in range(500):
         ann.call("passes/give", race_id=spare_race, address=f"fan{number}@example.com", terms=TERMS)
@@ -93,7 +94,9 @@ with serving(sys.argv[1]) as join:
         (mum, "following/all", {}),
         (mum, "following/one", in_race),
         (crew[0], "following/one", in_race),
+        (crew[0], "following/all", {}),
         (ann, "preview/of_pass", {**in_race, "pass_id": mums_pass}),
+        (ann, "preview/of_pass", {**in_race, "pass_id": crews_pass}),
         (ann, "races/mine", {}),
         (ann, "races/full_progress", in_race),
         (ann, "entries/list", in_race),
