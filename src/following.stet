@@ -136,6 +136,8 @@ fn diary_for(db: State, follower: Follower) -> Diary? {
 // The marks in the runner's log would give away hidden times, so these come from just what the crew
 // are shown anyway. That includes their own times that are still delayed, which the figures don't.
 fn with_marks(race: Race, shared: [Sighting], own: [Entry]) -> List<OwnEntry> {
+  claim is_own_list(race, shared, own, result)
+
   if own.is_empty() { return [] }
   listed = own.map(it => it.sighting)
   known = shared.map(it => it.without_note()) + listed.map(it => it.without_note())
@@ -195,15 +197,20 @@ spec fn is_diary(
     )
 }
 
-spec fn is_own_list(race: Race, shared: [Sighting], own: [Entry], sent: [OwnEntry]) -> Bool {
-  known =
-    (shared + own.map(it => it.sighting)).map(it => Sighting { marker_id: it.marker_id, at: it.at })
+pub spec fn is_own_list(race: Race, shared: [Sighting], own: [Entry], sent: [OwnEntry]) -> Bool {
+  known = known_to_crew(shared, own)
   sent.size == own.size and every i in 0..own.size {
     OwnEntry { id, sighting, standing } = sent[i]
     id == own[i].id
       and sighting == own[i].sighting
       and marks.is_standing(race, known, sighting, standing)
   }
+}
+
+// All that the marks on their list are made from.
+pub spec fn known_to_crew(shared: [Sighting], own: [Entry]) -> [Sighting] {
+  shared.map(it => Sighting { marker_id: it.marker_id, at: it.at })
+    + own.map(it => Sighting { marker_id: it.sighting.marker_id, at: it.sighting.at })
 }
 
 // A card has nothing but parts of what the race's own screen may be sent.

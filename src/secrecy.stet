@@ -1,8 +1,11 @@
 // Proofs that compare two replies. Nothing calls this code.
 import server/backend { Now, User }
 import ./allowed
-import ./following { FollowedRace }
+import ./following { FollowedRace, OwnEntry }
+import ./model/entry { Entry, Sighting }
+import ./model/marks
 import ./model/progress
+import ./model/race { Race }
 import ./offers
 import ./preview
 import ./state { State }
@@ -75,6 +78,44 @@ proof fn views_agree(
       race,
       allowed.sightings(a, race_id, pass, race.clock(now)),
       allowed.sightings(b, race_id, pass, race.clock(now)),
+    )
+    if from_a.diary is some(first) and from_b.diary is some(second) {
+      lists_agree(
+        race,
+        allowed.sightings(a, race_id, pass, race.clock(now)),
+        allowed.sightings(b, race_id, pass, race.clock(now)),
+        allowed.own_entries(a, race_id, pass, race.clock(now), user_id),
+        first.own_entries,
+        second.own_entries,
+      )
+    }
+  }
+}
+
+proof fn lists_agree(
+  race: Race,
+  shared_a: [Sighting],
+  shared_b: [Sighting],
+  own: [Entry],
+  from_a: [OwnEntry],
+  from_b: [OwnEntry],
+) {
+  require is_permutation(shared_a, shared_b)
+  require following.is_own_list(race, shared_a, own, from_a)
+  require following.is_own_list(race, shared_b, own, from_b)
+  claim identical(from_a, from_b)
+
+  (known_a, known_b) =
+    (following.known_to_crew(shared_a, own), following.known_to_crew(shared_b, own))
+  prove is_permutation(known_a, known_b)
+  prove every i in 0..own.size { from_a[i].standing == from_b[i].standing } by {
+    marks.order_makes_no_difference(
+      race,
+      known_a,
+      known_b,
+      own[i].sighting,
+      from_a[i].standing,
+      from_b[i].standing,
     )
   }
 }

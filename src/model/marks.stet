@@ -2,8 +2,9 @@
 import /share/course { Marker }
 import /share/stages { Point }
 import ./entry { Sighting }
-import ./progress { Progress }
+import ./progress { Progress, Split }
 import ./race { Race }
+import ./timeline { Passing }
 
 // Whether the series uses a time, or another for its marker, or none for its marker. One that's
 // outside its stage isn't considered at all.
@@ -11,11 +12,17 @@ pub type Standing = counted | spare | out_of_line | outside_stage
 
 // The standing of each `listed` time. `known` is all that the reader may see, including those.
 pub fn standings(race: Race, known: [Sighting], listed: [Sighting]) -> List<Standing> {
+  claim result.size == listed.size
+  claim every i in 0..listed.size { is_standing(race, known, listed[i], result[i]) }
+
   (camps, measured) = (stages.camps_of(race.markers), progress.measure(race, known))
   listed.map(it => standing_of(it, race, camps, measured))
 }
 
 fn standing_of(sighting: Sighting, race: Race, camps: [Marker], measured: Progress) -> Standing {
+  proved require camps == stages.camps_of(race.markers)
+  claim is_standing_by(race, measured.splits, sighting, result)
+
   km = race.marker(sighting.marker_id)?.km else panic("every entry is at a marker")
   if not stages.fits(race.details.start, camps, Point { at: sighting.at, km }) {
     return :outside_stage
@@ -26,18 +33,118 @@ fn standing_of(sighting: Sighting, race: Race, camps: [Marker], measured: Progre
   if split.at == sighting.at { :counted } else { :spare }
 }
 
+// The same times get the same marks, whatever order they were typed in.
+pub proof fn order_makes_no_difference(
+  race: Race,
+  typed: [Sighting],
+  retyped: [Sighting],
+  time: Sighting,
+  first: Standing,
+  second: Standing,
+) {
+  require is_permutation(typed, retyped)
+  require is_standing(race, typed, time, first) and is_standing(race, retyped, time, second)
+  claim first == second
+
+  progress.order_makes_no_difference(race, typed, retyped)
+  splits_are_in_order(race, typed)
+}
+
+// Nobody is told that two times both count if they'd have her running backward, or in two places.
+pub proof fn counted_times_agree(race: Race, known: [Sighting], one: Sighting, other: Sighting) {
+  require is_standing(race, known, one, :counted) and is_standing(race, known, other, :counted)
+  claim do_agree(race, one, other)
+
+  splits_are_in_order(race, known)
+}
+
+// Nobody is told that a time doesn't fit unless there's another that it disagrees with.
+pub proof fn no_false_alarm(race: Race, known: [Sighting], time: Sighting) {
+  require known.has(time) and is_standing(race, known, time, :out_of_line)
+  claim any other in known {
+    other.marker_id != time.marker_id
+      and race.marker(other.marker_id) is not none
+      and not do_agree(race, time, other)
+  }
+
+  // If every split agreed with it, adding it would give a longer series than the longest.
+  splits_are_in_order(race, known)
+  splits = progress.measure(race, known).splits
+  if race.marker(time.marker_id) is some(marker) {
+    (series, added) = (splits.map(it => progress.passing_of(it)), Passing { marker, at: time.at })
+    if every it in series { timeline.is_after(it, added) or timeline.is_after(added, it) } {
+      spec longer = with_added(series, added)
+      prove every it in longer { progress.was_logged(race, known, it) }
+      prove timeline.is_as_good(series, longer)
+    }
+
+    prove every it in splits {
+      any given in known { given.marker_id == it.marker.id and given.at == it.at }
+    }
+
+    prove any it in splits {
+      it.marker.id != marker.id
+        and not timeline.is_after(progress.passing_of(it), added)
+        and not timeline.is_after(added, progress.passing_of(it))
+    }
+
+    prove every it in splits { it.marker.id == marker.id or it.marker.km != marker.km }
+  }
+}
+
+spec fn with_added(series: [Passing], added: Passing) -> [Passing] {
+  require timeline.moves_forward(series)
+  require every it in series { timeline.is_after(it, added) or timeline.is_after(added, it) }
+  claim timeline.moves_forward(result) and result.size == series.size + 1
+  claim every it in result { it == added or series.has(it) }
+  claim result[series.size] == added
+    or (series.size > 0 and result[series.size] == series[series.size - 1])
+
+  last = series.last() else return [added]
+  if timeline.is_after(added, last) {
+    series + [added]
+  } else {
+    with_added(series[..series.size - 1], added) + [last]
+  }
+}
+
+proof fn splits_are_in_order(race: Race, known: [Sighting]) {
+  require progress.measure(race, known) returns _
+
+  spec splits = progress.measure(race, known).splits
+  claim every it in splits { race.marker(it.marker.id) == it.marker }
+  claim every i in 0..splits.size {
+    every j in 0..i {
+      splits[j].marker.km < splits[i].marker.km and splits[j].at.minute < splits[i].at.minute
+    }
+  }
+}
+
 // ## What the marks mean, written without the helpers that work them out
 
 // The time that counts for a marker is its split, in the figures that `known` would give.
 pub spec fn is_standing(race: Race, known: [Sighting], time: Sighting, standing: Standing) -> Bool {
-  progress.measure(race, known) returns _ and any marker in race.markers {
-    splits = progress.measure(race, known).splits
-    fits = progress.is_in_its_stage(race, marker, time.at)
-    marker.id == time.marker_id and match standing {
-      :counted => fits and any it in splits { it.marker == marker and it.at == time.at }
-      :spare => fits and any it in splits { it.marker == marker and it.at != time.at }
-      :out_of_line => fits and every it in splits { it.marker != marker }
-      :outside_stage => not fits
-    }
+  opaque
+
+  progress.measure(race, known) returns _
+    and is_standing_by(race, progress.measure(race, known).splits, time, standing)
+}
+
+spec fn is_standing_by(race: Race, splits: [Split], time: Sighting, standing: Standing) -> Bool {
+  marker = race.marker(time.marker_id) else return false
+  fits = progress.is_in_its_stage(race, marker, time.at)
+  match standing {
+    :counted => fits and any it in splits { it.marker.id == marker.id and it.at == time.at }
+    :spare => fits and any it in splits { it.marker.id == marker.id and it.at != time.at }
+    :out_of_line => fits and every it in splits { it.marker.id != marker.id }
+    :outside_stage => not fits
   }
+}
+
+// The farther of the two is the later, and at one marker they're in the same minute.
+spec fn do_agree(race: Race, one: Sighting, other: Sighting) -> Bool {
+  race.marker(one.marker_id) is some(here)
+    and race.marker(other.marker_id) is some(there)
+    and (here.km < there.km) == (one.at.minute < other.at.minute)
+    and (here.km > there.km) == (one.at.minute > other.at.minute)
 }

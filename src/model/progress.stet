@@ -197,9 +197,9 @@ pub fn nearest(dividend: Int, divisor: Int) -> Int { (2 * dividend + divisor) / 
 
 // ## What the figures mean, written without the helpers that work them out
 
-spec fn passing_of(split: Split) -> Passing { Passing { marker: split.marker, at: split.at } }
+pub spec fn passing_of(split: Split) -> Passing { Passing { marker: split.marker, at: split.at } }
 
-spec fn was_logged(race: Race, sightings: [Sighting], passing: Passing) -> Bool {
+pub spec fn was_logged(race: Race, sightings: [Sighting], passing: Passing) -> Bool {
   race.markers.has(passing.marker)
     and is_in_its_stage(race, passing.marker, passing.at)
     and any given in sightings {
