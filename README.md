@@ -1,17 +1,18 @@
 # Follow My Desert Race
 
-A race diary for an ultramarathon. The crew logs the time at each marker, however late or out of order. The runner gives each follower a pass with its own delay and last day, marks stretches of time as private, and can preview what any one of them sees. A pass arrives as an offer, which shows her address. Followers get a chart, her pace and an estimated finish, and can send her a cheer. In a stage race she marks her camps and their restarts, so that her nights don't count as running, and everyone sees when she should reach the next camp. NOTES.md has the rules.
+A race diary for an ultramarathon. The crew logs the time at each marker, however late or out of order, and is warned when one of theirs doesn't count. The runner gives each follower a pass with its own delay and last day, marks stretches of time as private, and can preview what any one of them sees. A pass arrives as an offer, which shows her address. Followers get a chart, her pace and an estimated finish, and can send her a cheer. In a stage race she marks her camps and their restarts, so that her nights don't count as running, and everyone sees when she should reach the next camp. NOTES.md has the rules.
 
     stet run --watch    # serves it at http://127.0.0.1:8081, with no settings
 
-Create an account, with the code that it prints in place of a mail, and press **Try a sample race**. A built server only prints its mail if you set SMTP=log. `stet run` and the tests need Node 22.15 or later, and the scripts in test/ need Python 3.
+Create an account, with the code that it prints in place of a mail, and press **Try a sample race**. A built server only prints its mail if you set SMTP=log. `stet run` and the tests need Node 22.15 or later, two of the tests need Chromium, and the scripts in test/ need Python 3.
 
     stet prove --thorough && stet test --thorough --scripts    # what a change has to pass
     stet accept                                                # after the saved types change
 
 ## Limits
 - **A stage has one start, so a late arrival counts only if she moves the restart.** Until then, a time after the restart, at that camp or before it, is saved but marked "Outside its stage". The next stage is timed from the restart, whenever she really left.
-- **A time at a camp is taken as her arrival,** so the crew shouldn't log her leaving it. NOTES.md has that as an open question.
+- **A time at a camp is taken as her arrival,** as both forms say. If someone logs her leaving and that time counts, so does her rest before it.
+- **The crew's marks can differ from the runner's log,** since they leave out private times, and other people's until the delay has passed. NOTES.md has that as an open question.
 - **Crew can find the edges of a private stretch,** even one that's going on now, by logging times and seeing which are listed. They never see anyone else's time inside it.
 - **Changing the race's clock moves every delay and each pass's end.** If the old clock was right, a follower can see a time before their delay is up, or get back a pass that had ended. The page warns the runner first.
 - **An address can have only A to Z, digits and signs such as `. + - _ '`,** since no other can be given a pass. So émile@example.com and bo@exämple.com can't join or be invited. An older account at such an address can sign in and run races, but needs another account to follow one, and some browsers won't take that address on the form for a forgotten password. ADMIN_EMAIL isn't held to this limit.
@@ -24,10 +25,10 @@ These hold for calls that return. They take Stet's store on trust, and that sign
 **What a follower is sent,** from the saved rows to the answers of `following.one` and `following.all`:
 - Someone gets a race if they hold a pass for it, and not otherwise. With no pass, they're refused in the same way whether or not it exists.
 - Their figures are made from exactly those entries of that race which are at least as old as their delay, and outside every stretch that's hidden from them, however those overlap. The figures have no notes unless the pass shows them.
-- Current crew also get exactly their own entries that are outside those stretches. Nobody else gets such a list.
+- Current crew also get exactly their own entries that are outside those stretches. Each one's mark is made from just that list and the entries behind their figures. Nobody else gets such a list.
 - All that they get besides is the race's id and name, its course with any camps and restarts, its start and clock, the runner's name, and their own pass's kind, delay and last day. After that day they get no times and no course.
 - A race's card on the first screen has only parts of that: the names, the last day, the start, the length and the latest split's marker and time. It has no camp or restart.
-- If two stores agree on those things, `following.one` gives the same answer from both. So hidden entries, withheld notes and the order of the entries make no difference to their figures.
+- If two stores agree on those things, `following.one` gives the same answer from both. So hidden entries, withheld notes and the order of the entries make no difference to their figures or marks.
 - The runner can preview any pass, and the preview is just what its holder is sent. That assumes that no two passes in the race have the same id.
 - The race's clock reads UTC plus its offset.
 
@@ -46,6 +47,12 @@ These hold for calls that return. They take Stet's store on trust, and that sign
 - She has finished exactly when her latest split is at the farthest marker. Until then the estimated finish is the last stage's, and is never before that split.
 - With no camps, her running time is the time since the start, and the estimate keeps that pace over the whole course.
 
+**The marks,** for any times that they're given:
+- A time is "Outside its stage" exactly when it doesn't fit its stage. Any other is "Counted", "Another time counts" or "Doesn't fit" as those times' splits have its marker at that minute, at another, or not at all.
+- The same times get the same marks in any order.
+- Two times that are both "Counted" never have her running backward, or in two places at once.
+- A time is only marked "Doesn't fit" if there's one at another marker that it disagrees with.
+
 **Who may change what,** for every route:
 - Only the runner changes her race, her private stretches or a pass, though its holder can follow it or hand it back.
 - Every new pass is an offer, and only a change that its holder makes turns it into a card. That only "Follow" does so is only tested.
@@ -61,14 +68,15 @@ A change is refused if it logs a time in the future, changes how much of their l
 - The order of offers, that a stranger who tries to follow can't tell whether the race exists, and that an offered race's rows don't slow the first screen, in src/offers.tests and test/worst_case.sh.
 - That other addresses can join and get their passes, in src/addresses.tests.
 - That older races have no camps and keep their figures, that older passes count as followed, and that older accounts with an accent can sign in, in test/old_data.sh.
-- Which camp a refusal names, in src/camps.tests, and the marks "Outside its stage", "at least" and "after the restart", the choice of the next camp and the chart's lines, in src/stage_figures.tests and src/stage_chart.tests. src/model/plain_stages.tests also compares generated stage races with a plain model.
+- Which camp a refusal names, in src/camps.tests, and the words "at least" and "after the restart", the choice of the next camp and the chart's lines, in src/stage_figures.tests and src/stage_chart.tests. src/model/plain_stages.tests also compares generated stage races with a plain model.
+- The words for each mark, the crew's warning, and that both follow later changes and match the preview, in src/crew_marks.tests. That the runner's log is marked from all of her race's times is in src/plain_race.tests, which compares her marks and the crew's with a plain model.
 - What happens when the race's clock is changed, in src/race_clock.tests.
 - That a time has to be after the start to be logged, the limits, and the order of a marker's notes.
 - That a race's card is small, in src/first_screen.tests, and that the costliest race known doesn't make a call slow, in test/worst_case.sh.
 - Writing an answer as JSON, the combined spans that the runner is shown, and everything on the page.
 
 ## Reading the code
-- src/model/ has the saved types and the pure rules. Start with visibility.stet, progress.stet and arrivals.stet. share/stages.stet has the rules for camps.
+- src/model/ has the saved types and the pure rules. Start with visibility.stet, progress.stet, arrivals.stet and marks.stet. share/stages.stet has the rules for camps.
 - src/state.stet and src/change_rules.stet say what may be saved, and src/access.stet who may see it. Entries, stretches and cheers are private rows, which only access.stet and the rules can open.
 - src/allowed.stet says what a pass allows, for the claims in access.stet and following.stet. src/secrecy.stet has the proofs that compare two replies. Neither runs.
 - The other files in src/ export what the screens in site/src/ call. share/ is for both sides.
