@@ -50,7 +50,7 @@ These hold for calls that return. They take Stet's store on trust, and that sign
 **The marks,** for any times that they're given:
 - A time is "Outside its stage" exactly when it doesn't fit its stage. Any other is "Counted", "Another time counts" or "Doesn't fit" as those times' splits have its marker at that minute, at another, or not at all.
 - The same times get the same marks in any order.
-- Two times that are both "Counted" never have her running backward, or in two places at once.
+- Two times that one screen marks "Counted" never have her running backward, or in two places at once.
 - A time is only marked "Doesn't fit" if there's one at another marker that it disagrees with.
 
 **Who may change what,** for every route:
