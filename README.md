@@ -20,47 +20,47 @@ Create an account, with the code that it prints in place of a mail, and press **
 - **Anyone may join, and there's no quota.** One account can save about 100 MB, and the store refuses everyone's new rows once memory is full. "Putting it online" says how to allow joining only by invitation.
 
 ## What's proved
-These hold for calls that return. They take Stet's store on trust, and that sign-in found the right person.
+The proofs cover what the server answers and saves, in calls that return. How the page shows that is only tested. The proofs take Stet's store on trust, and that sign-in found the right person. They go by the passes, stretches and times as saved, and by the race's clock, so a time that's typed too early is also shown too early.
 
-**What a follower is sent,** from the saved rows to the answers of `following.one` and `following.all`:
+**What a follower is sent,** for a race's screen (`following.one`) and its card (`following.all`):
 - Someone gets a race if they hold a pass for it, and not otherwise. With no pass, they're refused in the same way whether or not it exists.
 - Their figures are made from exactly those entries of that race which are at least as old as their delay, and outside every stretch that's hidden from them, however those overlap. The figures have no notes unless the pass shows them.
-- Current crew also get exactly their own entries that are outside those stretches. Each one's mark is made from just that list and the entries behind their figures. Nobody else gets such a list.
+- Current crew also get a list of exactly their own entries that are outside those stretches, with no delay and with their notes. Each one's mark is made from just that list and the entries behind their figures. Nobody else gets such a list.
 - All that they get besides is the race's id and name, its course with any camps and restarts, its start and clock, the runner's name, and their own pass's kind, delay and last day. After that day they get no times and no course.
-- A race's card on the first screen has only parts of that: the names, the last day, the start, the length and the latest split's marker and time. It has no camp or restart.
-- If two stores agree on those things, `following.one` gives the same answer from both. So hidden entries, withheld notes and the order of the entries make no difference to their figures or marks.
+- Nothing else changes what their race's screen is sent. So hidden entries, withheld notes and the order of the entries make no difference to their figures or marks.
+- A race's card on the first screen has only parts of what that screen gets: the names, the last day, the start, the length, and the latest marker and time that count. It has no camp or restart.
 - The runner can preview any pass, and the preview is just what its holder is sent. That assumes that no two passes in the race have the same id.
 - The race's clock reads UTC plus its offset.
 
 **Cards and offers,** from `following.all`, `offers.list` and `offers.follow`:
-- Someone gets a follower's card for exactly the passes of theirs that aren't offers, and an offer for exactly the others that haven't ended. Either list could only be refused if one of their passes had no race, which is checked at each save.
+- Someone gets a card for each pass that they follow, an offer for each other pass that hasn't ended, and no others. That needs every pass to have a race, which is checked at each save.
 - An offer has only the race's id and name, the runner's name and her saved address. That this is her account's address is checked at each save. Making the list opens no time, note or stretch.
-- Whoever holds a pass can follow its race, and nobody else can. Following changes nothing that `following.one` sends to anyone.
+- Whoever holds a pass can follow its race, and nobody else can. Following changes nothing that any follower is sent for a race's screen.
 
-**The figures,** for any times that they're given:
+**The figures,** where a *split* is the time that counts for a marker, and a *leg* is the run that ends at a split. These and the marks are proved for any list of times. That the runner's own are made from all of her race's times is only tested.
 - The same times give the same splits, paces, running times, notes, stages and finish in any order.
 - Every split is one of those times, at a marker and inside its stage, and each is farther and later than the last. No such series is longer, and a tie goes by the rule in NOTES.md. A split has just the notes that were given for its marker, once each.
-- Each leg is timed from the split before, or from its stage's start if it's that stage's first. Running time is the sum of the legs, and each pace is the time over the distance, to the nearest second. The timed distance falls short exactly when an earlier camp has no split.
-- No leg beyond a camp counts a minute from before its restart, whether or not her arrival is among the times. That assumes that the restarts are in order, which is checked at each save.
+- Each leg is timed from the split before, or from its stage's start if it's that stage's first. Running time is the sum of the legs, and each pace is the time over the distance, to the nearest second. The legs cover the whole distance so far exactly when every earlier camp has a split.
+- No leg beyond a camp counts a minute from before its restart, whether or not her arrival is among the times. That assumes that the restarts are in order, which is checked at each save. But the leg into a camp includes her rest there if the time that counts is really her leaving.
 - There's a stage for each camp and for the finish, in order. One that she has reached has its own time and pace, and one behind her with no split has neither.
 - Each stage ahead is estimated at her unrounded average pace, to the nearest minute, and adds those minutes to her running time. No estimate has her leave a camp before its restart or before she gets there. One is only missing if there's no split, or if it's past the year 9999.
 - She has finished exactly when her latest split is at the farthest marker. Until then the estimated finish is the last stage's, and is never before that split.
 - With no camps, her running time is the time since the start, and the estimate keeps that pace over the whole course.
 
-**The marks,** for any times that they're given:
-- A time is "Outside its stage" exactly when it doesn't fit its stage. Any other is "Counted", "Another time counts" or "Doesn't fit" as those times' splits have its marker at that minute, at another, or not at all.
+**The marks:**
+- A time is "Outside its stage" exactly when it doesn't fit its stage. Any other is "Counted" if its marker's split is in that minute, "Another time counts" if it's in another, and "Doesn't fit" if its marker has no split.
 - The same times get the same marks in any order.
 - Two times that one screen marks "Counted" never have her running backward, or in two places at once.
-- A time is only marked "Doesn't fit" if there's one at another marker that it disagrees with.
+- A time is only marked "Doesn't fit" if there's one at another marker that it disagrees with. Either of the two may be the wrong one.
 
-**Who may change what,** for every route:
+**Who may change what,** for every route. These say who can't make a change. That the right person can is only tested, apart from following a race.
 - Only the runner changes her race, her private stretches or a pass, though its holder can follow it or hand it back.
 - Every new pass is an offer, and only a change that its holder makes turns it into a card. That only "Follow" does so is only tested.
-- A time is changed only by the runner, or by its author while they have a current crew pass. Nobody logs a time or sends a cheer in another's name.
+- A time is changed only by the runner, or by its author while they have a current crew pass. Nobody logs a time or sends a cheer from another's account. The runner only sees the account's name, though, and anyone can choose any name.
 - Nobody joins, is mailed a code to join or is invited at an address that the form for a pass would refuse.
 
 ## What's checked at each save
-A change is refused if it logs a time in the future, changes how much of their limit on times someone else has used, leaves an entry with no marker or a row with no race, gives someone an address that isn't their account's, or removes it while they have one. So is one that sets another person's name, unless staff make it, and one that makes the finish a camp, or has a restart that isn't after the start and the previous camp's. It's proved that the check on camps refuses just those courses.
+A change is refused if it logs a time in the future, changes how much of their limit on times someone else has used, leaves an entry with no marker or a row with no race, files an entry under someone who isn't its author, gives someone an address that isn't their account's, or removes it while they have one. So is one that sets another person's name, unless staff make it, and one that makes the finish a camp, or has a restart that isn't after the start and the previous camp's. It's proved that the check on camps refuses just those courses.
 
 ## What's only tested
 - That the other queries, the mutations' replies and refusals, and a screen that's left open give nothing away. src/secrecy.tests plays a race with secrets and without them, and compares the replies for crew, family, a sponsor, passes with no notes, one that has ended, one that was taken back, and an admin. It leaves out `reset.set_password`, and nothing checks how long a reply takes.
