@@ -1,7 +1,7 @@
 # Notes
 
 ## Open questions
-- **Should the crew's marks always match the runner's log?** They can't without giving away times that a pass doesn't allow, so they leave out private times, and other people's until the delay has passed. Bo can then read "Counted" where her log says "Doesn't fit", or the other way around. To have them match, she can give him no delay and open her stretches to him.
+None.
 
 ## Rules that must always hold
 Who may do what:
@@ -22,7 +22,7 @@ What a follower sees:
 - The one exception to those two rules is that she may change the race's clock, after the page's warning. That moves every delay and each pass's end. So a clock that's put forward can show a time before its delay is really up, or end a pass, and one that's put back can restore a pass that had ended.
 - Nobody sees a time that's in a stretch which is private to them. Overlapping stretches hide their whole combined span.
 - Crew list their own times at once, notes and all, outside the stretches that are private to them. Their chart, pace and estimate still wait for the delay. The owner accepts that they can find a stretch's edges that way.
-- The marks on that list come only from the times on it and the entries that the pass allows. So neither a private time, even their own, nor someone else's that's still delayed changes a mark or the warning.
+- The marks on that list come only from the times on it and the entries that the pass allows. So neither a private time, even their own, nor someone else's that's still delayed changes a mark or the warning. They can therefore differ from the runner's log, since a mark mustn't give away a hidden time.
 - Nobody but the runner is sent a private stretch, the reason for it, a cheer, or someone else's pass.
 - Her preview of a pass shows exactly what its holder sees, marks and warning included.
 
