@@ -1,0 +1,76 @@
+// A slip in a stretch's dates, which would leave its times in plain sight.
+import calls { Edit }
+import test_tabs { BrowserTab, css }
+import server/scenarios { wait }
+import /share/race_time { march }
+import ./camps { set_camp }
+import ./following { markers_seen_by }
+import ./helpers { hide }
+import ./long_race { LongRace }
+import ./main { play }
+import ./races
+import ./stage_figures { log_all }
+
+with scenarios, test_tabs
+
+const warning = "This looks outside your race. Check its dates."
+
+// Whether each row has the warning, the earliest stretch first.
+fn warned_rows(tab: BrowserTab) -> List<Bool> {
+  tab.texts(css(".stretches li")).map(row => row.contains(warning))
+}
+
+fn type_dates(tab: BrowserTab, year: Int) {
+  tab.type("From", "{year}-03-01T11:00")
+  tab.type("Until", "{year}-03-01T12:00")
+}
+
+test "a stretch in the wrong year is saved, shows its year, and has a warning until it's put right" {
+  play(() => {
+    race = LongRace()
+    log_all(race.bo, race.id, [(1, "01 09:40"), (2, "01 11:20")])
+    tab = race.anns_screen("private")
+    tab.click("Mark a stretch")
+    type_dates(tab, 2026)
+    tab.click("Keep it private")
+    in_2026 = "Sun 1 Mar 2026, 11:00 to 12:00"
+    expect tab.texts(css(".stretches strong")) == [in_2026]
+    expect tab.texts(css(".combined dd")) == [in_2026, in_2026]
+    expect tab.is_visible("Start: Mon 1 Mar 2027, 08:00")
+    expect warned_rows(tab) == [true] and markers_seen_by(race.mum, race.id) == [1, 2]
+
+    tab.click("Edit {in_2026}")
+    type_dates(tab, 2028)
+    tab.click("Save")
+    expect warned_rows(tab) == [true] and markers_seen_by(race.mum, race.id) == [1, 2]
+
+    tab.click("Edit Wed 1 Mar 2028, 11:00 to 12:00")
+    type_dates(tab, 2027)
+    tab.click("Save")
+    expect warned_rows(tab) == [false] and markers_seen_by(race.mum, race.id) == [1]
+  })
+}
+
+test "the warning's edges are exact, and follow the course on a screen that's open" {
+  play(() => {
+    race = LongRace()
+    LongRace { id, ann, .. } = race
+    _ = hide(ann, id, "01 06:00", "01 08:00")
+    _ = hide(ann, id, "01 06:30", "01 08:01")
+    _ = hide(ann, id, "22 08:00", "22 09:00")
+    _ = hide(ann, id, "22 08:01", "22 09:00")
+    tab = race.anns_screen("private")
+    expect warned_rows(tab) == [true, false, false, true]
+
+    set_camp(ann, id, 3, "02 08:00")
+    wait(2s)
+    expect warned_rows(tab) == [true, false, false, false]
+
+    seen = ann.send(Server.races.setup(id))
+    var earlier = copy seen
+    earlier.details.start = march("01 07:00")
+    _ = ann.send(Server.races.change(id, Edit.of(seen, earlier)))
+    wait(2s)
+    expect warned_rows(tab) == [false, false, false, false]
+  })
+}
