@@ -2,7 +2,9 @@
 import calls { Edit }
 import test_tabs { BrowserTab, css }
 import server/scenarios { wait }
-import /share/race_time { march }
+import /share/course { Camp }
+import /share/race_time { RaceTime, march }
+import /share/span { Span }
 import ./camps { set_camp }
 import ./following { markers_seen_by }
 import ./helpers { hide }
@@ -10,6 +12,7 @@ import ./long_race { LongRace }
 import ./main { play }
 import ./races
 import ./stage_figures { log_all }
+import ./stretches { StretchDetails }
 
 with scenarios, test_tabs
 
@@ -73,4 +76,40 @@ test "the warning's edges are exact, and follow the course on a screen that's op
     wait(2s)
     expect warned_rows(tab) == [false, false, false, false]
   })
+}
+
+type Days = Int where 0 <= it <= 21
+
+test "in any race, a stretch that's a year out has the warning, and one with a time in it doesn't" (
+  stage_lengths: (Days, Days),
+  days_into_last_stage: Days,
+) {
+  set_time_limit(2m)
+  play(() => {
+    race = LongRace()
+    seen = race.ann.send(Server.races.setup(race.id))
+    var course = copy seen
+    var last_start = copy seen.details.start
+    for i, days in [stage_lengths.0, stage_lengths.1] {
+      if days == 0 { continue }
+      last_start = days_after(last_start, days)
+      course.markers[i].camp = Camp { restart: last_start }
+    }
+
+    _ = race.ann.send(Server.races.change(race.id, Edit.of(seen, course)))
+    first_minute = RaceTime { minute: seen.details.start.minute + 1 }
+    meant = [first_minute, max(first_minute, days_after(last_start, days_into_last_stage))]
+    for slip in [-365, 0, 365] {
+      for at in meant {
+        span = Span { from: days_after(at, slip), until: days_after(at, slip) }
+        _ = race.ann.send(Server.stretches.add(race.id, StretchDetails { span }))
+      }
+    }
+
+    expect warned_rows(race.anns_screen("private")) == [true, true, false, false, true, true]
+  })
+}
+
+fn days_after(at: RaceTime, days: Int) -> RaceTime {
+  RaceTime { minute: at.minute + days * 24 * 60 }
 }
