@@ -46,6 +46,7 @@ Stages:
 - Every time is typed and shown on the race's clock, which is a fixed offset from UTC. Changing the offset leaves the typed times as they read, so the same ones stay private. A time that's then in the future stays in her log and her figures, and followers' figures wait for it.
 - "Passed at" follows the race's clock until someone types in it or presses the button. If that save fails, the time stays for the next try. A reload starts it from the clock again, and a notice quotes the time that wasn't sent.
 - A private stretch includes its first and last minute. It's hidden from everyone but the passes that she ticks, so it's also hidden from a pass that she gives later.
+- A stretch is always listed with its year, and so is the banner's start. Its row says "This looks outside your race. Check its dates." if it ends at or before the start, or begins more than 21 days after the last stage starts, by the course as it is now. It's saved all the same, and hides just what it covers.
 - The finish is the farthest marker. A course whose camps break the rules above isn't saved, and the message names the first such camp. Removing a camp's marker removes the camp.
 - Her log and the crew's own list give every time a **mark**. One that doesn't fit its stage is "Outside its stage", even if another counts for its marker. Any other is "Counted" if the series has its marker at that minute, "Another time counts" if it has it at another, and "Doesn't fit" if it leaves the marker out. An open screen's marks follow later changes.
 - Between the crew's form and their list, a warning counts their listed times that are marked "Doesn't fit" or "Outside its stage", and asks them to check those. With none, there's no warning. When they log a time, the page scrolls as far as it takes to show any warning.

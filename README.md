@@ -13,6 +13,7 @@ Create an account, with the code that it prints in place of a mail, and press **
 - **A stage has one start, so a late arrival counts only if she moves the restart.** Until then, a time after the restart, at that camp or before it, is saved but marked "Outside its stage". The next stage is timed from the restart, whenever she really left.
 - **A time at a camp is taken as her arrival,** as both forms say. If someone logs her leaving and that time counts, so does her rest before it.
 - **The crew's marks can differ from the runner's log,** since they leave out private times, and other people's until the delay has passed. To have them match, she can give the crew no delay and open her stretches to them.
+- **A stretch only gets a warning if it's well outside the race,** which means that it ends by the start, or begins more than 21 days after the last stage starts. A nearer slip, such as the wrong day or hour, gets no warning, and leaves the times that she meant to hide in sight.
 - **Crew can find the edges of a private stretch,** even one that's going on now, by logging times and seeing which are listed. They never see anyone else's time inside it.
 - **Changing the race's clock moves every delay and each pass's end.** If the old clock was right, a follower can see a time before their delay is up, or get back a pass that had ended. The page warns the runner first.
 - **An address can have only A to Z, digits and signs such as `. + - _ '`,** since no other can be given a pass. So émile@example.com and bo@exämple.com can't join or be invited. An older account at such an address can sign in and run races, but needs another account to follow one, and some browsers won't take that address on the form for a forgotten password. ADMIN_EMAIL isn't held to this limit.

@@ -20,6 +20,8 @@ pub fn day_and_year(date: time.Date) -> Text { "{day(date)} {date.year}" }
 
 pub fn day_and_time(at: RaceTime) -> Text { "{day(at.date())}, {at.clock_face()}" }
 
+pub fn day_year_and_time(at: RaceTime) -> Text { "{day_and_year(at.date())}, {at.clock_face()}" }
+
 pub fn weekday_and_time(at: RaceTime) -> Text { "{weekday(at.date())} {at.clock_face()}" }
 
 pub fn utc_offset(offset: UtcOffset) -> Text {
@@ -48,6 +50,6 @@ pub fn pace(seconds_a_km: Int) -> Text {
 
 pub fn from_until(stretch: Span) -> Text {
   Span { from, until } = stretch
-  end = if from.date() == until.date() { until.clock_face() } else { day_and_time(until) }
-  "{day_and_time(from)} to {end}"
+  end = if from.date() == until.date() { until.clock_face() } else { day_year_and_time(until) }
+  "{day_year_and_time(from)} to {end}"
 }

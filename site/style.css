@@ -93,7 +93,8 @@ dialog:has(.fields) { width: 34rem }
 .own-entries > p { margin-block: .5rem 1rem }
 
 /* Private stretches. */
-.stretches :is(small, strong) { white-space: normal }
+.stretches :is(small, strong, p) { white-space: normal }
+.stretches .alert { margin-block: .5rem 0 }
 .combined { display: grid; grid-template-columns: fit-content(40%) 1fr; gap: .9rem 1.25rem; align-items: baseline; margin: 0; overflow-wrap: anywhere }
 .combined dd { display: flex; flex-wrap: wrap; gap: .35rem; margin: 0 }
 .preview-bar { padding: .9rem 1.1rem; border: 1px dashed var(--private); border-radius: var(--radius); background: #8a68f018 }

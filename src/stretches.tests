@@ -24,15 +24,15 @@ test "a runner marks overlapping stretches, and is shown what they come to"
       == ["Medical tent · Hidden from everyone", "Hidden from everyone but bo"]
     expect tab.texts(css(".combined dt")) == ["bo", "mum"]
     expect tab.texts(css(".combined dd"))
-      == ["Mon 1 Mar, 20:00 to 23:00", "Mon 1 Mar, 20:00 to Tue 2 Mar, 05:00"]
+      == ["Mon 1 Mar 2027, 20:00 to 23:00", "Mon 1 Mar 2027, 20:00 to Tue 2 Mar 2027, 05:00"]
 
-    tab.click("Edit Mon 1 Mar, 20:00 to 23:00")
+    tab.click("Edit Mon 1 Mar 2027, 20:00 to 23:00")
     tab.type("Until", "2027-03-01T21:00")
     tab.click("Save")
-    tab.click("Remove Mon 1 Mar, 20:00 to 21:00")
+    tab.click("Remove Mon 1 Mar 2027, 20:00 to 21:00")
     tab.click("Stop hiding it")
     expect tab.texts(css(".combined dd"))
-      == ["Nothing is hidden", "Mon 1 Mar, 22:00 to Tue 2 Mar, 05:00"]
+      == ["Nothing is hidden", "Mon 1 Mar 2027, 22:00 to Tue 2 Mar 2027, 05:00"]
   })
 }
 

@@ -17,7 +17,7 @@ pub view Banner(eyebrow: Str, details: RaceDetails, markers: Markers) {
     <h1>{details.name}</h1>
     <p class="outline">
       <span>{@distance}</span>
-      <span>"Start: {words.day_and_time(details.start)}"</span>
+      <span>"Start: {words.day_year_and_time(details.start)}"</span>
       <span>"Race clock: " <time>{words.weekday_and_time(@now)}</time> " ({@clock})"</span>
     </p>
   </div>

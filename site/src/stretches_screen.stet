@@ -3,8 +3,9 @@ import calls
 import icons { Icon }
 import locale
 import widgets/dialog
+import /share/stages
 import /share/words
-import /src/races
+import /src/races { Setup }
 import /src/stretches { HiddenFrom, OwnStretch }
 import ./controls { IconButton }
 import ./race_layout { RaceLayout }
@@ -37,7 +38,7 @@ view StretchesScreen(race_id: Text) at "/races/{race_id}/private" in RaceLayout 
         <h3>"What you've marked"</h3>
         <ul class="list stretches">
           for own in @own_stretches {
-            <StretchRow race_id={race_id} own={own} followers={@followers}/>
+            <StretchRow race_id={race_id} setup={@setup} own={own} followers={@followers}/>
           }
         </ul>
       </div>
@@ -54,7 +55,7 @@ view StretchesScreen(race_id: Text) at "/races/{race_id}/private" in RaceLayout 
   }
 }
 
-view StretchRow(race_id: Text, own: OwnStretch, followers: List<HiddenFrom>) {
+view StretchRow(race_id: Text, setup: Setup, own: OwnStretch, followers: List<HiddenFrom>) {
   live when = words.from_until(own.details.span)
   live let_in = followers.filter(it => own.details.open_to.has(it.pass_id)).map(it => it.name)
   live decision = calls.deciding_on(own.details)
@@ -80,6 +81,9 @@ view StretchRow(race_id: Text, own: OwnStretch, followers: List<HiddenFrom>) {
         "Hidden from everyone"
         if not @let_in.is_empty() { " but {locale.list(@let_in)}" }
       </small>
+      if stages.looks_outside_race(setup.details.start, setup.markers, own.details.span) {
+        <p class="alert warning">"This looks outside your race. Check its dates."</p>
+      }
     </div>
     <IconButton icon={icons.pencil} verb="Edit" object={@when} on.click={@is_editing = true}/>
     <IconButton icon={icons.trash_2} verb="Remove" object={@when} on.click={await remove()}/>
