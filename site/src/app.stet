@@ -4,6 +4,7 @@ import calls { CallError }
 import icons { Icon }
 import site
 import ./layout { Doorway, Layout }
+import ./phone { BuiltInClock, PhoneClock }
 import ./account_screen
 import ./cheers_screen
 import ./course_screen
@@ -18,6 +19,8 @@ import ./preview_screen
 import ./reset_screens
 import ./stretches_screen
 import ./sign_in { SignInForm }
+
+with PhoneClock = BuiltInClock {}
 
 // The page's settings, which an ordinary app leaves as they are.
 const config = site.Config {}

@@ -5,6 +5,7 @@ import /share/race_time { RaceTime }
 import /src/model/race { RaceDetails }
 import /src/stretches { HiddenFrom, OwnStretch, StretchDetails }
 import ./controls { Field, FormButtons }
+import ./phone { PhoneClock }
 
 // It suggests the next two hours of the race.
 pub view NewStretchDialog(
@@ -13,7 +14,7 @@ pub view NewStretchDialog(
   followers: List<HiddenFrom>,
   on.close,
 ) {
-  var from = max(details.start, race_time.read_clock(details.utc_offset, Clock.now()))
+  var from = max(details.start, race_time.read_clock(details.utc_offset, PhoneClock.now()))
   var draft = Draft<StretchDetails>.blank().preset((edit new) => {
     new.span.from.set(@from)
     new.span.until.set(RaceTime.at_minute(@from.minute + 120) else @from)
