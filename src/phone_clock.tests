@@ -1,0 +1,110 @@
+// The page goes by the server's time, whatever the phone's clock says.
+import test_tabs { BrowserTab, css }
+import server/scenarios { host, main_host, wait }
+import /site/src/phone { PhoneClock }
+import ./entries
+import ./following { markers_seen_by }
+import ./long_race { LongRace }
+import ./main { play }
+
+with scenarios, test_tabs, PhoneClock = ScenesPhone {}
+
+// Every tab has the date of one simulated machine, which isn't the server's.
+type ScenesPhone {}
+
+ScenesPhone is PhoneClock {
+  fn now(self) -> Moment { host("phone").run_function(() => Clock.now()) }
+}
+
+fn change_phone(by: Duration) { host("phone").move_clock(by) }
+
+// The dates move on, but no timer fires, and the page's monotonic clock stands still.
+fn sleep_phone(time: Duration) {
+  change_phone(time)
+  main_host().move_clock(time)
+}
+
+// The banner, "The race clock says" and "Passed at".
+fn clocks_on(tab: BrowserTab) -> List<Text> {
+  tab.texts(css(".banner time, .log-form time")) + [tab.value("Passed at")]
+}
+
+fn on_monday(face: Str) -> List<Text> { ["Mon {face}", face, "2027-03-01T{face}"] }
+
+fn saved_times(race: LongRace) -> List<Text> {
+  race.ann.send(Server.entries.list(race.id)).map(it => it.sighting.at.clock_face()).sorted()
+}
+
+test "on a phone that's slow or fast, the time is saved as it really was, and Mum's delay holds" {
+  play(() => {
+    race = LongRace()
+    change_phone(each(-2h, 2h))
+    tab = race.bos_screen()
+    expect clocks_on(tab) == on_monday("16:00")
+    tab.type("Which marker", "Checkpoint 1 (10 km)")
+    tab.click("Log the time")
+    expect saved_times(race) == ["16:00"]
+    wait(59m)
+    expect markers_seen_by(race.mum, race.id).is_empty()
+    wait(1m)
+    expect markers_seen_by(race.mum, race.id) == [1]
+
+    tab.type("Which marker", "Checkpoint 1 (10 km)")
+    tab.type("Passed at", "2027-03-01T09:40")
+    wait(2m)
+    tab.click("Log the time")
+    expect saved_times(race) == ["09:40", "16:00"]
+  })
+}
+
+test "on a slow phone, a new stretch suggests the next two hours of the race" {
+  play(() => {
+    race = LongRace()
+    change_phone(-2h)
+    tab = race.anns_screen("private")
+    tab.click("Mark a stretch")
+    expect (tab.value("From"), tab.value("Until")) == ("2027-03-01T16:00", "2027-03-01T18:00")
+  })
+}
+
+test "an untouched time is that of the press, even in a minute that has only just begun" {
+  play(() => {
+    race = LongRace()
+    wait(5s)
+    tab = race.bos_screen()
+    tab.type("Which marker", "Checkpoint 1 (10 km)")
+    wait(55s)
+    tab.click("Log the time")
+    expect saved_times(race) == ["16:01"]
+  })
+}
+
+test "a phone that has just woken saves the time of the press, and keeps it if it's offline" {
+  play(() => {
+    race = LongRace()
+    change_phone(each(0s, -2h, 2h))
+    tab = race.bos_screen()
+    tab.type("Which marker", "Checkpoint 1 (10 km)")
+    sleep_phone(2h)
+    if each(false, true) {
+      tab.set_network(:offline)
+      tab.click("Log the time")
+      wait(1h)
+      tab.set_network(:ok)
+      wait(1m)
+      expect clocks_on(tab) == ["Mon 19:01", "19:01", "2027-03-01T18:00"]
+    }
+
+    tab.click("Log the time")
+    expect saved_times(race) == ["18:00"]
+  })
+}
+
+test "a minute after the phone's clock is changed, the page is right again" {
+  play(() => {
+    tab = LongRace().bos_screen()
+    change_phone(each(-1h, 1h))
+    wait(1m)
+    expect clocks_on(tab) == on_monday("16:01")
+  })
+}
