@@ -1,6 +1,8 @@
 // The page goes by the server's time, whatever the phone's clock says.
 import test_tabs { BrowserTab, css }
 import server/scenarios { host, main_host, wait }
+import /share/race_time { RaceTime, march }
+import /share/words
 import /site/src/phone { PhoneClock }
 import ./entries
 import ./following { markers_seen_by }
@@ -29,7 +31,7 @@ fn clocks_on(tab: BrowserTab) -> List<Text> {
   tab.texts(css(".banner time, .log-form time")) + [tab.value("Passed at")]
 }
 
-fn on_monday(face: Str) -> List<Text> { ["Mon {face}", face, "2027-03-01T{face}"] }
+fn reading(at: RaceTime) -> List<Text> { [words.weekday_and_time(at), at.clock_face(), "{at}"] }
 
 fn saved_times(race: LongRace) -> List<Text> {
   race.ann.send(Server.entries.list(race.id)).map(it => it.sighting.at.clock_face()).sorted()
@@ -40,7 +42,7 @@ test "on a phone that's slow or fast, the time is saved as it really was, and Mu
     race = LongRace()
     change_phone(each(-2h, 2h))
     tab = race.bos_screen()
-    expect clocks_on(tab) == on_monday("16:00")
+    expect clocks_on(tab) == reading(march("01 16:00"))
     tab.type("Which marker", "Checkpoint 1 (10 km)")
     tab.click("Log the time")
     expect saved_times(race) == ["16:00"]
@@ -105,6 +107,85 @@ test "a minute after the phone's clock is changed, the page is right again" {
     tab = LongRace().bos_screen()
     change_phone(each(-1h, 1h))
     wait(1m)
-    expect clocks_on(tab) == on_monday("16:01")
+    expect clocks_on(tab) == reading(march("01 16:01"))
+  })
+}
+
+test "the choice of race clocks, and a new pass's last day, don't go by the phone either" {
+  play(() => {
+    race = LongRace()
+    change_phone(each(-50h, 50h))
+    for tab in [race.ann.open_tab("/new"), race.anns_screen("course")] {
+      expect tab.count(css("option", text: "UTC+1 (now 17:00)")) == 1
+    }
+
+    passes = race.anns_screen("passes")
+    passes.click("Give a pass")
+    expect passes.value("Last day") == "2027-03-15"
+  })
+}
+
+type Minutes = Int where 0 <= it <= 180
+type Seconds = Int where 0 <= it <= 90
+
+type Event =
+  | put_forward(Minutes)
+  | put_back(Minutes)
+  | sleeps(Minutes)
+  | waits(Seconds)
+  | goes_offline(Seconds)
+  | is_hidden(Seconds)
+
+type Events = List<Event> where it.size <= 6
+
+fn go_through(tab: BrowserTab, event: Event) {
+  match event {
+    :put_forward(minutes) => change_phone(1m * minutes)
+    :put_back(minutes) => change_phone(-1m * minutes)
+    :sleeps(minutes) => sleep_phone(1m * minutes)
+    :waits(seconds) => wait(1s * seconds)
+    :goes_offline(seconds) => {
+      tab.set_network(:offline)
+      wait(1s * seconds)
+      tab.set_network(:ok)
+    }
+    :is_hidden(seconds) => {
+      tab.hide()
+      wait(1s * seconds)
+      tab.show()
+    }
+  }
+}
+
+// The race's clock is UTC, and a scene's own Clock is the server's.
+fn server_time(ago: Duration = 0s) -> RaceTime { race_time.read_clock(0, Clock.now() - ago) }
+
+test "whatever a phone has been through, after a minute online it shows and saves the true time" (
+  events: Events,
+  nap: Minutes,
+  is_offline_for_press: Bool,
+) {
+  set_time_limit(2m)
+  play(() => {
+    race = LongRace()
+    tab = race.bos_screen()
+    tab.type("Which marker", "Checkpoint 1 (10 km)")
+    for event in events { go_through(tab, event) }
+    wait(1m)
+    expect [server_time(), server_time(ago: 2s)].any(it => clocks_on(tab) == reading(it))
+
+    sleep_phone(1m * nap)
+    pressed_at = server_time()
+    if is_offline_for_press {
+      tab.set_network(:offline)
+      tab.click("Log the time")
+      for event in events.filter(it => it is not :goes_offline(_)) { go_through(tab, event) }
+      wait(1m)
+      tab.set_network(:ok)
+      wait(1s)
+    }
+
+    tab.click("Log the time")
+    expect race.ann.send(Server.entries.list(race.id)).map(it => it.sighting.at) == [pressed_at]
   })
 }
