@@ -15,6 +15,7 @@ Create an account, with the code that it prints in place of a mail, and press **
 - **The crew's marks can differ from the runner's log,** since they leave out private times, and other people's until the delay has passed. To have them match, she can give the crew no delay and open her stretches to them.
 - **A stretch only gets a warning if it's well outside the race,** which means that it ends by the start, or begins more than 21 days after the last stage starts. A nearer slip, such as the wrong day or hour, gets no warning, and leaves the times that she meant to hide in sight.
 - **Crew can find the edges of a private stretch,** even one that's going on now, by logging times and seeing which are listed. They never see anyone else's time inside it.
+- **If a phone's clock is changed while the page is open, the page is right again within a minute of being online.** It asks the server for the time every 20 seconds, and counts on from the last answer. Offline, it can't tell a changed clock from sleep, so an untouched "Passed at" can then be wrong, and a failed save keeps that time. If it has had no answer at all since it loaded, it asks for the time to be typed.
 - **Changing the race's clock moves every delay and each pass's end.** If the old clock was right, a follower can see a time before their delay is up, or get back a pass that had ended. The page warns the runner first.
 - **An address can have only A to Z, digits and signs such as `. + - _ '`,** since no other can be given a pass. So émile@example.com and bo@exämple.com can't join or be invited. An older account at such an address can sign in and run races, but needs another account to follow one, and some browsers won't take that address on the form for a forgotten password. ADMIN_EMAIL isn't held to this limit.
 - **Passes and addresses from before offers stay as they were.** Every older pass counts as followed, so a stranger's card stays until it's handed back. An older account can have an address that only looks like someone else's, such as one with a Cyrillic "а", which its offers show as it is. Staff can disable that account, but its offers stay.
@@ -71,7 +72,7 @@ A change is refused if it logs a time in the future, changes how much of their l
 - That older races have no camps and keep their figures, that older passes count as followed, and that older accounts with an accent can sign in, in test/old_data.sh.
 - Which camp a refusal names, in src/camps.tests, and the words "at least" and "after the restart", the choice of the next camp and the chart's lines, in src/stage_figures.tests and src/stage_chart.tests. src/model/plain_stages.tests also compares generated stage races with a plain model.
 - The words for each mark, the crew's warning, and that both follow later changes and match the preview, in src/crew_marks.tests. That the runner's log is marked from all of her race's times is in src/plain_race.tests, which compares her marks and the crew's with a plain model.
-- What happens when the race's clock is changed, in src/race_clock.tests.
+- What happens when the race's clock is changed, in src/race_clock.tests, and when a phone's clock is wrong or changed, or the phone sleeps, in src/phone_clock.tests.
 - That a time has to be after the start to be logged, the limits, and the order of a marker's notes.
 - That a race's card is small, in src/first_screen.tests, and that the costliest race known doesn't make a call slow, in test/worst_case.sh.
 - Writing an answer as JSON, the combined spans that the runner is shown, and everything on the page.
@@ -80,6 +81,7 @@ A change is refused if it logs a time in the future, changes how much of their l
 - src/model/ has the saved types and the pure rules. Start with visibility.stet, progress.stet, arrivals.stet and marks.stet. share/stages.stet has the rules for camps.
 - src/state.stet and src/change_rules.stet say what may be saved, and src/access.stet who may see it. Entries, stretches and cheers are private rows, which only access.stet and the rules can open.
 - src/allowed.stet says what a pass allows, for the claims in access.stet and following.stet. src/secrecy.stet has the proofs that compare two replies. Neither runs.
+- site/src/ticking.stet keeps the page on the server's time, which it gets from src/server_time.stet.
 - The other files in src/ export what the screens in site/src/ call. share/ is for both sides.
 
 The page uses Stet's look, icons, data tables, dialogs, menus, toasts and tooltips. It leaves out the tabs widget, since each section of a race has its own address and is reached by a link. Its choices are plain selects and checkboxes and not comboboxes, since the lists are short and a phone's own picker needs no typing. Stet has no chart, so that's drawn by hand.

@@ -91,7 +91,8 @@ test "a phone that has just woken saves the time of the press, and keeps it if i
     if each(false, true) {
       tab.set_network(:offline)
       tab.click("Log the time")
-      wait(1h)
+      wait(1m)
+      sleep_phone(59m)
       tab.set_network(:ok)
       wait(1m)
       expect clocks_on(tab) == ["Mon 19:01", "19:01", "2027-03-01T18:00"]
@@ -108,6 +109,90 @@ test "a minute after the phone's clock is changed, the page is right again" {
     change_phone(each(-1h, 1h))
     wait(1m)
     expect clocks_on(tab) == reading(march("01 16:01"))
+  })
+}
+
+test "a phone whose clock has only just been changed asks the server before it saves" {
+  play(() => {
+    race = LongRace()
+    tab = race.bos_screen()
+    tab.type("Which marker", "Checkpoint 1 (10 km)")
+    change_phone(each(-1h, 1h))
+    tab.click("Log the time")
+    expect saved_times(race) == ["16:00"]
+  })
+}
+
+test "a typed time stays as typed, even when the clock passes it" {
+  play(() => {
+    race = LongRace()
+    tab = race.bos_screen()
+    tab.type("Which marker", "Checkpoint 1 (10 km)")
+    tab.type("Passed at", "2027-03-01T16:01")
+    wait(3m)
+    tab.click("Log the time")
+    expect saved_times(race) == ["16:01"]
+  })
+}
+
+test "a press with no marker holds no time" {
+  play(() => {
+    race = LongRace()
+    tab = race.bos_screen()
+    tab.click("Log the time")
+    wait(3m)
+    tab.type("Which marker", "Checkpoint 1 (10 km)")
+    tab.click("Log the time")
+    expect saved_times(race) == ["16:03"]
+  })
+}
+
+test "an answer that the phone has slept through isn't taken for the time" {
+  play(() => {
+    race = LongRace()
+    tab = race.bos_screen()
+    tab.type("Which marker", "Checkpoint 1 (10 km)")
+    tab.set_network(:late_reply(5s), only: "GET /time")
+    wait(22s)
+    sleep_phone(2h)
+    wait(4s)
+    tab.click("Log the time")
+    expect saved_times(race) == ["18:00"]
+  })
+}
+
+test "until the server has answered, the page shows and saves no time from the phone" {
+  play(() => {
+    race = LongRace()
+    change_phone(-2h)
+    tab = race.bos_screen()
+    tab.set_network(:lost_request(1000), only: "GET /time")
+    tab.reload()
+    expect clocks_on(tab) == ["…", "…", ""]
+    tab.type("Which marker", "Checkpoint 1 (10 km)")
+    tab.click("Log the time")
+    expect tab.texts(css(".field-error")) == ["The race clock can't be reached, so type the time."]
+    expect saved_times(race).is_empty()
+
+    tab.set_network(:ok)
+    wait(1s)
+    tab.click("Log the time")
+    expect saved_times(race) == ["16:00"]
+  })
+}
+
+test "a stretch that's opened before the server has answered gets its suggestion afterward" {
+  play(() => {
+    race = LongRace()
+    change_phone(-2h)
+    tab = race.anns_screen("private")
+    tab.set_network(:lost_request(1000), only: "GET /time")
+    tab.reload()
+    tab.click("Mark a stretch")
+    expect tab.value("From") == ""
+    tab.set_network(:ok)
+    wait(3m)
+    expect (tab.value("From"), tab.value("Until")) == ("2027-03-01T16:00", "2027-03-01T18:00")
   })
 }
 
@@ -172,7 +257,7 @@ test "whatever a phone has been through, after a minute online it shows and save
     tab.type("Which marker", "Checkpoint 1 (10 km)")
     for event in events { go_through(tab, event) }
     wait(1m)
-    expect [server_time(), server_time(ago: 2s)].any(it => clocks_on(tab) == reading(it))
+    expect [server_time(), server_time(ago: 11s)].any(it => clocks_on(tab) == reading(it))
 
     sleep_phone(1m * nap)
     pressed_at = server_time()

@@ -13,6 +13,7 @@ import ./preview
 import ./races
 import ./reset
 import ./sample
+import ./server_time
 import ./state { database }
 import ./stretches
 
@@ -36,6 +37,7 @@ pub fn add(edit router: backend.Router) {
   races.add_routes(edit router)
   reset.add_routes(edit router)
   sample.add_routes(edit router)
+  server_time.add_routes(edit router)
   stretches.add_routes(edit router)
   backend.add_sign_out(edit router, database)
   router.background(() => account_mail.send_codes(database))

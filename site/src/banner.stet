@@ -9,7 +9,7 @@ import ./ticking
 pub view Banner(eyebrow: Str, details: RaceDetails, markers: Markers) {
   live distance = words.km(course.length(markers))
   live clock = words.utc_offset(details.utc_offset)
-  live now = race_time.read_clock(details.utc_offset, ticking.now)
+  live now = ticking.now.map(it => race_time.read_clock(details.utc_offset, it))
 
   <div class="banner sky">
     <Dunes/>
@@ -18,7 +18,11 @@ pub view Banner(eyebrow: Str, details: RaceDetails, markers: Markers) {
     <p class="outline">
       <span>{@distance}</span>
       <span>"Start: {words.day_year_and_time(details.start)}"</span>
-      <span>"Race clock: " <time>{words.weekday_and_time(@now)}</time> " ({@clock})"</span>
+      <span>
+        "Race clock: "
+        <time>{@now.map(it => words.weekday_and_time(it)) else "…"}</time>
+        " ({@clock})"
+      </span>
     </p>
   </div>
 }

@@ -42,7 +42,8 @@ pub view ClockOptions() {
   for quarters in -48..=56 if quarters % 2 == 0 or odd_offsets.has(quarters * 15) {
     offset = UtcOffset.of(quarters * 15) else continue
     <option value={offset}>
-      "{words.utc_offset(offset)} (now {race_time.read_clock(offset, ticking.now).clock_face()})"
+      {words.utc_offset(offset)}
+      if ticking.now is some(now) { " (now {race_time.read_clock(offset, now).clock_face()})" }
     </option>
   }
 }

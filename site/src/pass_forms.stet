@@ -7,7 +7,7 @@ import /share/words
 import /src/model/pass { PassKind, Terms }
 import /src/passes { GivenPass }
 import ./controls { Field, FormButtons }
-import ./phone { PhoneClock }
+import ./ticking
 
 // In minutes.
 const usual_delays: [Int] = [
@@ -25,7 +25,7 @@ pub view KindBadge(kind: PassKind) {
 }
 
 pub view NewPassDialog(race_id: Text, start: RaceTime, on.close) {
-  var today = time.date(PhoneClock.now())
+  live today = ticking.now.map(it => time.date(it)) else start.date()
   var draft = Draft<Terms>.blank().preset((edit new) => {
     new.kind.set(:family)
     new.delay.set(60)

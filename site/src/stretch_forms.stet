@@ -5,7 +5,7 @@ import /share/race_time { RaceTime }
 import /src/model/race { RaceDetails }
 import /src/stretches { HiddenFrom, OwnStretch, StretchDetails }
 import ./controls { Field, FormButtons }
-import ./phone { PhoneClock }
+import ./ticking
 
 // It suggests the next two hours of the race.
 pub view NewStretchDialog(
@@ -14,10 +14,12 @@ pub view NewStretchDialog(
   followers: List<HiddenFrom>,
   on.close,
 ) {
-  var from = max(details.start, race_time.read_clock(details.utc_offset, PhoneClock.now()))
+  var opened = Clock.monotonic()
+  live opened_at = ticking.time_at(@opened).map(it => race_time.read_clock(details.utc_offset, it))
   var draft = Draft<StretchDetails>.blank().preset((edit new) => {
-    new.span.from.set(@from)
-    new.span.until.set(RaceTime.at_minute(@from.minute + 120) else @from)
+    from = max(details.start, @opened_at else return)
+    new.span.from.set(from)
+    new.span.until.set(RaceTime.at_minute(from.minute + 120) else from)
   })
 
   <dialog.Dialog aria-label="Mark a private stretch" on.close={on.close()}>
