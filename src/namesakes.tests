@@ -1,10 +1,11 @@
 // People who have the same name, whom the runner tells apart by their addresses.
 import calls { Seen }
-import test_tabs { css }
+import test_tabs { BrowserTab, css }
 import server/scenarios { wait }
+import /share/course { Name }
 import ./account { joined }
 import ./cheers
-import ./helpers { address_of, log_time, terms_for }
+import ./helpers { address_of, hide, log_time, new_race, terms_for }
 import ./long_race { LongRace }
 import ./main { play }
 import ./passes
@@ -53,5 +54,59 @@ test "a cheer and a time show Ann the account's address, even once its pass has 
     mums_tab.reload()
     received = mums_tab.received_text()
     expect received.contains("T09:40") and not received.contains("@example.com")
+  })
+}
+
+// Names that are the same, or that pass for someone else's address.
+table Alias | text: Name {
+  mum       | "Mum"
+  runner    | "ann"
+  address   | "bo@example.com"
+  in_full   | "Mum (mum@example.com)"
+  arabic    | "أمي"
+}
+
+// The last has nowhere to break, and is as long as the part before an @ can be.
+const mailboxes: List<Text> = ["cy", "di", "w".repeat(64)]
+
+// Returns Ann's screens for her stretches, her cheers and her log. Each of the three holds a crew
+// pass, has cheered and has logged a time, the first of them last.
+fn screens_with(aliases: [(Alias, Alias)]) -> (BrowserTab, BrowserTab, BrowserTab) {
+  ann = joined("ann")
+  race_id = new_race(ann)
+  var pass_ids = List<Text>()
+  for i, (on_pass, on_account) in reverse aliases {
+    terms = terms_for(on_pass.text, :crew)
+    pass_ids.push(ann.send(Server.passes.give(race_id, address_of(mailboxes[i]), terms)))
+    holder = joined(mailboxes[i], called: on_account.text)
+    holder.send(Server.cheers.send(race_id, "Go on!"))
+    _ = log_time(holder, race_id, 1, "01 0{3 - i}:00")
+  }
+
+  _ = hide(ann, race_id, "01 01:00", "01 02:00", pass_ids)
+  (
+    ann.open_tab("/races/{race_id}/private"),
+    ann.open_tab("/races/{race_id}/cheers"),
+    ann.open_tab("/races/{race_id}/log"),
+  )
+}
+
+test "whatever people are called, each is shown with their own address" (
+  aliases: [(Alias, Alias); 3],
+) {
+  set_time_limit(2m)
+  play(() => {
+    (stretches, cheered, log) = screens_with(aliases)
+    stretches.click("Mark a stretch")
+    for i, (on_pass, on_account) in aliases {
+      address = "{mailboxes[i]}@example.com"
+      expect stretches.has_text(css(".stretches small"), "{on_pass.text} ({address})")
+      for place in ["dialog fieldset label", ".combined dt"] {
+        expect stretches.texts(css(place)).count(it => it == "{on_pass.text} {address}") == 1
+      }
+
+      expect cheered.texts(css(".cheer .holder"))[i].contains("{on_account.text} {address}")
+      expect log.texts(css(".entries td:nth-child(4)"))[i] == "{on_account.text} {address}"
+    }
   })
 }
