@@ -23,7 +23,7 @@ What a follower sees:
 - Nobody sees a time that's in a stretch which is private to them. Overlapping stretches hide their whole combined span.
 - Crew list their own times at once, notes and all, outside the stretches that are private to them. Their chart, pace and estimate still wait for the delay. The owner accepts that they can find a stretch's edges that way.
 - The marks on that list come only from the times on it and the entries that the pass allows. So neither a private time, even their own, nor someone else's that's still delayed changes a mark or the warning. They can therefore differ from the runner's log, since a mark mustn't give away a hidden time.
-- Nobody but the runner is sent a private stretch, the reason for it, a cheer, or someone else's pass.
+- Nobody but the runner is sent a private stretch, the reason for it, a cheer, someone else's pass, or another follower's address.
 - Nothing that a follower is sent shows when a hidden time was saved.
 - Her preview of a pass shows exactly what its holder sees, marks and warning included.
 
@@ -48,6 +48,7 @@ Stages:
 - Every clock that the page shows, and every time that it suggests, goes by the server's time to within a minute, and never by the phone's date. Until the server has first answered, the clocks read "…" and no time is suggested.
 - "Passed at" follows the race's clock until someone types in it or presses the button. Untouched, it saves the time of the press, even on a phone that has just woken. If that save fails, the time stays for the next try. A reload starts it from the clock again, and a notice quotes the time that wasn't sent.
 - A private stretch includes its first and last minute. It's hidden from everyone but the passes that she ticks, so it's also hidden from a pass that she gives later.
+- The runner sees a pass's address with its name on a stretch's boxes, in "Hidden from everyone but" and in "What each follower can't see". On a cheer and under "Logged by" she sees the account's address with its name, even after its pass has gone. Names can repeat.
 - A stretch is always listed with its year, and so is the banner's start. Its row says "This looks outside your race. Check its dates." if it ends at or before the start, or begins more than 21 days after the last stage starts, by the course as it is now. It's saved all the same, and hides just what it covers.
 - The finish is the farthest marker. A course whose camps break the rules above isn't saved, and the message names the first such camp. Removing a camp's marker removes the camp.
 - Her log and the crew's own list give every time a **mark**. One that doesn't fit its stage is "Outside its stage", even if another counts for its marker. Any other is "Counted" if the series has its marker at that minute, "Another time counts" if it has it at another, and "Doesn't fit" if it leaves the marker out. An open screen's marks follow later changes.

@@ -58,7 +58,7 @@ The proofs cover what the server answers and saves, in calls that return. How th
 **Who may change what,** for every route. These say who can't make a change. That the right person can is only tested, apart from following a race.
 - Only the runner changes her race, her private stretches or a pass, though its holder can follow it or hand it back.
 - Every new pass is an offer, and only a change that its holder makes turns it into a card. That only "Follow" does so is only tested.
-- A time is changed only by the runner, or by its author while they have a current crew pass. Nobody logs a time or sends a cheer from another's account. The runner only sees the account's name, though, and anyone can choose any name.
+- A time is changed only by the runner, or by its author while they have a current crew pass. Nobody logs a time or sends a cheer from another's account. That the runner is shown that account's address is only tested.
 - Nobody joins, is mailed a code to join or is invited at an address that the form for a pass would refuse.
 
 ## What's checked at each save
@@ -68,6 +68,7 @@ A change is refused if it logs a time in the future, changes how much of their l
 - That the other queries, the mutations' replies and refusals, and a screen that's left open give nothing away. src/secrecy.tests plays a race with secrets and without them, and compares the replies for crew, family, a sponsor, passes with no notes, one that has ended, one that was taken back, and an admin. It leaves out `reset.set_password`, and nothing checks how long a reply takes.
 - That each mutation saves what was asked, and the counts above a preview. src/plain_race.tests compares generated races with plain lists.
 - The order of offers, that a stranger who tries to follow can't tell whether the race exists, and that an offered race's rows don't slow the first screen, in src/offers.tests and test/worst_case.sh.
+- That the runner sees each person's own address with their name, in src/namesakes.tests.
 - That other addresses can join and get their passes, in src/addresses.tests.
 - That older races have no camps and keep their figures, that older passes count as followed, and that older accounts with an accent can sign in, in test/old_data.sh.
 - Which camp a refusal names, in src/camps.tests, and the words "at least" and "after the restart", the choice of the next camp and the chart's lines, in src/stage_figures.tests and src/stage_chart.tests. src/model/plain_stages.tests also compares generated stage races with a plain model.

@@ -60,6 +60,10 @@ dialog:has(.fields) { width: 34rem }
 .offer > div { flex: 1 1 16rem }
 .offer > div * { white-space: normal }
 
+/* So does the address under a name. */
+.person { min-width: 0; color: var(--foreground); overflow-wrap: anywhere; white-space: normal }
+.person > *, .cheer small { display: block }
+
 /* A dashboard. */
 .figures { display: grid; grid-template-columns: repeat(4, 1fr); gap: 1rem; margin: 0 }
 .figures > div { display: grid; gap: .15rem; align-content: start; padding: 1rem 1.15rem; overflow-wrap: anywhere }
@@ -93,7 +97,7 @@ dialog:has(.fields) { width: 34rem }
 .own-entries > p { margin-block: .5rem 1rem }
 
 /* Private stretches. */
-.stretches :is(small, strong, p) { white-space: normal }
+.stretches :is(small, strong, p) { overflow-wrap: anywhere; white-space: normal }
 .stretches .alert { margin-block: .5rem 0 }
 .combined { display: grid; grid-template-columns: fit-content(40%) 1fr; gap: .9rem 1.25rem; align-items: baseline; margin: 0; overflow-wrap: anywhere }
 .combined dd { display: flex; flex-wrap: wrap; gap: .35rem; margin: 0 }
@@ -131,6 +135,8 @@ fieldset[name=code] { display: contents }
   .banner { padding: 1.1rem 1.1rem 3.25rem }
   .sections { gap: 0 .75rem; justify-content: space-between }
   .figures { grid-template-columns: 1fr 1fr; gap: .6rem }
+  .combined { grid-template-columns: 1fr; gap: .35rem }
+  .combined dd + dt { margin-top: .6rem }
   .doorway { grid-template: auto 1fr / 1fr }
   .doorway > aside { --dunes: 3.5rem; padding: 2rem 1.25rem 5.5rem; font-size: 1rem }
   .doorway > main { align-self: start }

@@ -12,6 +12,11 @@ pub type UserName = state.UserName
 
 pub fn name_of(db: State, user_id: Str) -> Text { db.names.get(user_id) else "" }
 
+// Only someone who never signed in can lose their account, so whoever has saved a row has one.
+pub fn address_of(db: State, user_id: Str) -> Text {
+  db.addresses.get(user_id) else panic("every account has an address")
+}
+
 // An account is only of use at an address that can be given a pass. Returns it with no spaces
 // around it.
 pub fn new_address(typed: Str) -> Text {

@@ -11,7 +11,13 @@ import ./state { State }
 // For each follower in each race.
 const max_cheers = 200
 
-pub data ReceivedCheer { key id: Text, sender: Text, text: Text, sent_at: RaceTime }
+pub data ReceivedCheer {
+  key id: Text,
+  sender: Text,
+  sender_address: Text,
+  text: Text,
+  sent_at: RaceTime,
+}
 
 // The latest comes first.
 export query list(user: User, db: State, race_id: Text) -> List<ReceivedCheer> {
@@ -21,6 +27,7 @@ export query list(user: User, db: State, race_id: Text) -> List<ReceivedCheer> {
     .map(((sender_id, id, saved)) => ReceivedCheer {
       id,
       sender: account.name_of(db, sender_id),
+      sender_address: account.address_of(db, sender_id),
       text: saved.text,
       sent_at: runner.race.clock(saved.sent_at),
     })

@@ -14,7 +14,13 @@ import ./state { State }
 // For each person in each race, so that nobody can count anyone else's by reaching it.
 const max_entries = 1_000
 
-pub data LogLine { key id: Text, sighting: Sighting, author: Text, standing: Standing }
+pub data LogLine {
+  key id: Text,
+  sighting: Sighting,
+  author: Text,
+  author_address: Text,
+  standing: Standing,
+}
 
 // Every entry, for the runner.
 export query list(user: User, db: State, race_id: Text) -> List<LogLine> {
@@ -26,6 +32,7 @@ export query list(user: User, db: State, race_id: Text) -> List<LogLine> {
     id: logged[i].id,
     sighting: logged[i].sighting,
     author: account.name_of(db, logged[i].author_id),
+    author_address: account.address_of(db, logged[i].author_id),
     standing: standings[i],
   })
 }

@@ -22,7 +22,7 @@ test "a time is logged, corrected and removed" with scenarios, test_tabs {
     tab.type("Passed at", "2027-03-01T02:30")
     tab.click("Log the time")
     expect tab.texts(css(".entries td"))[..5]
-      == ["Checkpoint 2 20 km", "Mon 1 Mar, 02:30", "Smiling", "ann", "Counted"]
+      == ["Checkpoint 2 20 km", "Mon 1 Mar, 02:30", "Smiling", "ann ann@example.com", "Counted"]
 
     tab.click("Correct Checkpoint 2 on Mon 1 Mar, 02:30")
     tab.type("Right marker", "Checkpoint 1 (10 km)")

@@ -47,7 +47,8 @@ test "a cheer and a time show Ann the account's address, even once its pass has 
       }
     }
 
-    expect race.anns_screen("cheers").has_text(css(".cheer .holder"), "ann di@example.com")
+    expect race.anns_screen("cheers").texts(css(".cheer :is(h3, small)"))
+      == ["ann", "di@example.com", "Mon 1 Mar, 16:00"]
     expect race.anns_screen("log").texts(css(".entries td:nth-child(4)")) == ["bo bo@example.com"]
 
     wait(2s)
@@ -108,5 +109,20 @@ test "whatever people are called, each is shown with their own address" (
       expect cheered.texts(css(".cheer .holder"))[i].contains("{on_account.text} {address}")
       expect log.texts(css(".entries td:nth-child(4)"))[i] == "{on_account.text} {address}"
     }
+  })
+}
+
+test "the longest address is shown whole on a phone" {
+  set_time_limit(2m)
+  play(() => {
+    (stretches, cheered, log) = screens_with([(:mum, :mum), (:mum, :mum), (:in_full, :in_full)])
+    width = each(320, 800)
+    for tab in [stretches, cheered, log] {
+      tab.resize(width, 800)
+      expect not tab.overflows_horizontally(css("html, .card, .card :is(small, dt, td)"))
+    }
+
+    stretches.click("Mark a stretch")
+    expect not stretches.overflows_horizontally(css("dialog, dialog :is(fieldset, small)"))
   })
 }

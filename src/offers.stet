@@ -43,7 +43,7 @@ fn offer_to(db: State, holder: Follower) -> Offer? {
     race_id: holder.race_id,
     name: holder.race.details.name,
     runner: account.name_of(db, runner_id),
-    runner_address: db.addresses.get(runner_id) else panic("every account has an address"),
+    runner_address: account.address_of(db, runner_id),
   }
 }
 

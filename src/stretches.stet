@@ -13,7 +13,7 @@ pub data StretchDetails { span: Span, reason: Reason = "", open_to: List<Text> =
 pub data OwnStretch { key id: Text, details: StretchDetails }
 
 // What the stretches come to for one pass.
-pub data HiddenFrom { key pass_id: Text, name: Text, spans: List<Span> }
+pub data HiddenFrom { key pass_id: Text, name: Text, address: Text, spans: List<Span> }
 
 export query list(user: User, db: State, race_id: Text) -> List<OwnStretch> {
   saved = access.runner(db, user, race_id).stretches(db)
@@ -24,11 +24,12 @@ export query list(user: User, db: State, race_id: Text) -> List<OwnStretch> {
 
 export query by_pass(user: User, db: State, race_id: Text) -> List<HiddenFrom> {
   runner = access.runner(db, user, race_id)
-  given = runner.passes(db).map(it => it.1)
-  spans = stretch.hidden_spans(runner.stretches(db).map(it => it.1), given.map(it => it.id))
+  given = runner.passes(db)
+  spans = stretch.hidden_spans(runner.stretches(db).map(it => it.1), given.map(it => it.1.id))
   listed = List.filled_by(given.size, i => HiddenFrom {
-    pass_id: given[i].id,
-    name: given[i].terms.name,
+    pass_id: given[i].1.id,
+    name: given[i].1.terms.name,
+    address: given[i].0,
     spans: spans[i],
   })
 

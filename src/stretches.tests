@@ -15,14 +15,14 @@ test "a runner marks overlapping stretches, and is shown what they come to"
     tab = ann.open_tab("/races/{race_id}/private")
     tab.click("Mark a stretch")
     tab.type("From", "2027-03-01T22:00")
-    tab.click("bo")
+    tab.click("bo bo@example.com")
     tab.click("Keep it private")
     expect tab.has_text(css("dialog"), "A stretch can't end before it begins.")
     tab.type("Until", "2027-03-02T05:00")
     tab.click("Keep it private")
     expect tab.texts(css(".stretches small"))
-      == ["Medical tent · Hidden from everyone", "Hidden from everyone but bo"]
-    expect tab.texts(css(".combined dt")) == ["bo", "mum"]
+      == ["Medical tent · Hidden from everyone", "Hidden from everyone but bo (bo@example.com)"]
+    expect tab.texts(css(".combined dt")) == ["bo bo@example.com", "mum mum@example.com"]
     expect tab.texts(css(".combined dd"))
       == ["Mon 1 Mar 2027, 20:00 to 23:00", "Mon 1 Mar 2027, 20:00 to Tue 2 Mar 2027, 05:00"]
 

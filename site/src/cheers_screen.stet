@@ -22,7 +22,9 @@ view CheersScreen(race_id: Text) at "/races/{race_id}/cheers" in RaceLayout {
         <div class="holder">
           <Avatar name={cheer.sender}/>
           <div>
-            <h3>{cheer.sender}</h3><small class="muted">{words.day_and_time(cheer.sent_at)}</small>
+            <h3>{cheer.sender}</h3>
+            <small class="muted">{cheer.sender_address}</small>
+            <small class="muted">{words.day_and_time(cheer.sent_at)}</small>
           </div>
         </div>
       </article>

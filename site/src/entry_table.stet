@@ -6,6 +6,7 @@ import /share/words
 import /src/model/entry { Sighting }
 import /src/model/marks { Standing }
 import ./entry_forms { EntryActions, EntryEditor }
+import ./name_and_address { NameAndAddress }
 
 // Only the runner's rows have an author.
 pub data EntryRow {
@@ -15,6 +16,7 @@ pub data EntryRow {
   sighting: Sighting,
   standing: Standing,
   author: Text = "",
+  author_address: Text = "",
 }
 
 pub EntryRow is fields.Fields
@@ -49,6 +51,7 @@ pub view EntryTable(
       match field {
         "km" => <span>{row.marker} <small class="muted">" {words.km(row.km)}"</small></span>
         "sighting.at" => "{when}"
+        "author" => <NameAndAddress name={row.author} address={row.author_address}/>
         "standing" => <StandingBadge standing={row.standing}/>
         "actions" => <EntryActions
           race_id={race_id}

@@ -14,6 +14,7 @@ view LogScreen(race_id: Text) at "/races/{race_id}/log" in RaceLayout {
   live rows = @lines.map(line => EntryRow {
     ..EntryRow(@setup.markers, line.id, line.sighting, line.standing),
     author: line.author,
+    author_address: line.author_address,
   })
 
   <LogForm race_id={race_id} setup={@setup}/>
@@ -33,7 +34,7 @@ view LogScreen(race_id: Text) at "/races/{race_id}/log" in RaceLayout {
       race_id={race_id}
       markers={@setup.markers}
       rows={@rows}
-      more_columns={[data_table.column("author", "Logged by")]}
+      more_columns={[data_table.column("author", "Logged by", cell_class: "wrap")]}
     />
   </div>
 }

@@ -5,6 +5,7 @@ import /share/race_time { RaceTime }
 import /src/model/race { RaceDetails }
 import /src/stretches { HiddenFrom, OwnStretch, StretchDetails }
 import ./controls { Field, FormButtons }
+import ./name_and_address { NameAndAddress }
 import ./ticking
 
 // It suggests the next two hours of the race.
@@ -69,7 +70,7 @@ view StretchFields(edit stretch: Draft<StretchDetails>, followers: List<HiddenFr
       for follower in followers {
         <label>
           <input type="checkbox" value={follower.pass_id} checked={edit @stretch.open_to}/>
-          {follower.name}
+          <NameAndAddress name={follower.name} address={follower.address}/>
         </label>
       }
     </fieldset>

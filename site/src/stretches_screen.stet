@@ -8,6 +8,7 @@ import /share/words
 import /src/races { Setup }
 import /src/stretches { HiddenFrom, OwnStretch }
 import ./controls { IconButton }
+import ./name_and_address { NameAndAddress }
 import ./race_layout { RaceLayout }
 import ./stretch_forms { NewStretchDialog, StretchEditor }
 
@@ -57,7 +58,7 @@ view StretchesScreen(race_id: Text) at "/races/{race_id}/private" in RaceLayout 
 
 view StretchRow(race_id: Text, setup: Setup, own: OwnStretch, followers: List<HiddenFrom>) {
   live when = words.from_until(own.details.span)
-  live let_in = followers.filter(it => own.details.open_to.has(it.pass_id)).map(it => it.name)
+  live let_in = followers.filter(it => own.details.open_to.has(it.pass_id)).map(it => "{it.name} ({it.address})")
   live decision = calls.deciding_on(own.details)
   var is_editing = false
 
@@ -103,7 +104,7 @@ view CombinedSpans(followers: List<HiddenFrom>) {
     <h3>"What each follower can't see"</h3>
     <dl class="combined">
       for follower in followers {
-        <dt>{follower.name}</dt>
+        <dt><NameAndAddress name={follower.name} address={follower.address}/></dt>
         <dd>
           if follower.spans.is_empty() { <span class="muted">"Nothing is hidden"</span> }
           for hidden in follower.spans key hidden.from.minute {
