@@ -63,6 +63,7 @@ Stages:
 - Each follower's series is chosen from just the times that they may see, so it can use a time that the runner's leaves out.
 - A marker shows the notes of all its entries that the pass allows, even those outside its stage. A new pass shows no notes unless she ticks that.
 - A time that the runner corrects becomes hers, and leaves its author's list. Times and cheers stay when a pass is taken back.
+- A table has page buttons and "Rows per page" whenever it shows only some of its rows, or has over 25. If the open page no longer exists, it shows the last one.
 - In a preview, the runner can sort a crew list and turn its pages, but can't log, correct or remove a time.
 - A follower with a current pass sees the whole course, with its start, camps and restarts. A gap in their chart looks the same whether a time is hidden or was never logged.
 - Marking a stretch hides its times from then on, but can't take back what someone has already seen.

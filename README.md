@@ -69,6 +69,7 @@ A change is refused if it logs a time in the future, changes how much of their l
 - That each mutation saves what was asked, and the counts above a preview. src/plain_race.tests compares generated races with plain lists.
 - The order of offers, that a stranger who tries to follow can't tell whether the race exists, and that an offered race's rows don't slow the first screen, in src/offers.tests and test/worst_case.sh.
 - That the runner sees each person's own address with their name, in src/namesakes.tests.
+- That every row of a table can be reached as rows come and go, in src/paging.tests.
 - That other addresses can join and get their passes, in src/addresses.tests.
 - That older races have no camps and keep their figures, that older passes count as followed, and that older accounts with an accent can sign in, in test/old_data.sh.
 - Which camp a refusal names, in src/camps.tests, and the words "at least" and "after the restart", the choice of the next camp and the chart's lines, in src/stage_figures.tests and src/stage_chart.tests. src/model/plain_stages.tests also compares generated stage races with a plain model.

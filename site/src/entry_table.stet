@@ -7,6 +7,7 @@ import /src/model/entry { Sighting }
 import /src/model/marks { Standing }
 import ./entry_forms { EntryActions, EntryEditor }
 import ./name_and_address { NameAndAddress }
+import ./page_buttons { PageButtons }
 
 // Only the runner's rows have an author.
 pub data EntryRow {
@@ -65,7 +66,7 @@ pub view EntryTable(
       }
     }
   </data_table.Table>
-  if rows.size > 25 { <data_table.Footer table={@table}/> }
+  <PageButtons table={@table}/>
 
   // This isn't drawn in its row, which someone else's time can push onto another page.
   if @correcting is some(row) {

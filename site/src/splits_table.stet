@@ -5,6 +5,7 @@ import /share/course { Km }
 import /share/race_time { RaceTime }
 import /share/words
 import /src/model/progress { Split }
+import ./page_buttons { PageButtons }
 import ./stage_words
 
 pub data SplitRow {
@@ -49,7 +50,7 @@ pub view SplitsTable(splits: List<Split>, has_camps: Bool) {
       }
     }
   </data_table.Table>
-  if splits.size > 25 { <data_table.Footer table={@table}/> }
+  <PageButtons table={@table}/>
 }
 
 fn columns(splits: [Split], has_camps: Bool) -> List<Column> {

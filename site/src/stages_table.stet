@@ -3,6 +3,7 @@ import fields
 import extra/data_table { Column }
 import /share/words
 import /src/model/arrivals { Stage }
+import ./page_buttons { PageButtons }
 import ./stage_words
 
 // `number` counts from 1.
@@ -27,7 +28,7 @@ pub view StagesTable(stages: List<Stage>) {
       }
     }
   </data_table.Table>
-  if stages.size > 25 { <data_table.Footer table={@table}/> }
+  <PageButtons table={@table}/>
 }
 
 // Stages only make sense in their own order, so no column sorts.
