@@ -1,9 +1,12 @@
 // What a field for a date and time says to a year that can't be saved.
-import test_tabs { css }
+import test_tabs { BrowserTab, css }
 import server/scenarios
 import ./entries
+import ./helpers { hide, log_time }
 import ./long_race { LongRace }
 import ./main { play }
+import ./races
+import ./stretches
 
 with scenarios, test_tabs
 
@@ -26,5 +29,77 @@ test "Bo is told about a mistyped year, and can put it right" {
     tab.click("Log the time")
     expect race.ann.send(Server.entries.list(race.id)).map(it => "{it.sighting.at}")
       == ["2027-03-01T09:40"]
+  })
+}
+
+// Every field for a date and time, on its screen. `opener` is what has to be pressed to show it.
+table DateField | section: Str | opener: Str?                               | label: Str              | button: Str {
+  passed_at     | "log"        | none                                       | "Passed at"             | "Log the time"
+  right_time    | "log"        | "Correct Checkpoint 1 on Mon 1 Mar, 09:40" | "Right time"            | "Save"
+  new_start     | "new"        | none                                       | "Start"                 | "Create the race"
+  start         | "course"     | none                                       | "Start"                 | "Save"
+  restart       | "course"     | "Camp at marker 3"                         | "Restart from marker 3" | "Save"
+  new_from      | "private"    | "Mark a stretch"                           | "From"                  | "Keep it private"
+  new_until     | "private"    | "Mark a stretch"                           | "Until"                 | "Keep it private"
+  from          | "private"    | "Edit Mon 1 Mar 2027, 11:00 to 12:00"      | "From"                  | "Save"
+  until         | "private"    | "Edit Mon 1 Mar 2027, 11:00 to 12:00"      | "Until"                 | "Save"
+}
+
+// Opens the field's form, and fills in whatever else that needs.
+fn open_form(race: LongRace, field: DateField) -> BrowserTab {
+  tab = if field is :new_start {
+    race.ann.open_tab("/new")
+  } else {
+    race.anns_screen(field.section)
+  }
+
+  if field.opener is some(opener) { tab.click(opener) }
+  if field is :passed_at { tab.type("Which marker", "Checkpoint 2 (20 km)") }
+  if field is :new_start {
+    tab.type("Name of the race", "Another")
+    tab.type("Distance (km)", "50")
+  }
+
+  tab
+}
+
+fn all_that_is_saved(race: LongRace) -> List<Text> {
+  [
+    race.ann.post_call(Server.races.mine()).body,
+    race.ann.post_call(Server.races.setup(race.id)).body,
+    race.ann.post_call(Server.entries.list(race.id)).body,
+    race.ann.post_call(Server.stretches.list(race.id)).body,
+  ]
+}
+
+// A browser's field takes years up to 275760.
+type EarlyYear = Int where 1 <= it < 1970
+type LateYear = Int where 9999 < it <= 275_760
+
+test "every field refuses any year that's out of range, keeps what was typed, and saves nothing" (
+  early: EarlyYear,
+  late: LateYear,
+) {
+  set_time_limit(2m)
+  play(() => {
+    race = LongRace()
+    _ = log_time(race.bo, race.id, 1, "01 09:40")
+    _ = hide(race.ann, race.id, "01 11:00", "01 12:00")
+    before = all_that_is_saved(race)
+    for field in DateField.all {
+      tab = open_form(race, field)
+      for year in [early, late, 1969, 20270] {
+        typed = "{year.zero_pad(4)}-03-01T09:40"
+        tab.type(field.label, typed)
+        tab.click(field.button)
+
+        // Stet has its own sentence for a year that's only partly typed.
+        refusal = if year < 1000 { "Enter the year in full." } else { about_the_year }
+        expect tab.texts(css(".field-error, .form-error")) == [refusal]
+        expect tab.value(field.label) == typed and all_that_is_saved(race) == before
+      }
+
+      tab.close()
+    }
   })
 }
