@@ -47,6 +47,7 @@ Stages:
 - Every time is typed and shown on the race's clock, which is a fixed offset from UTC. Changing the offset leaves the typed times as they read, so the same ones stay private. A time that's then in the future stays in her log and her figures, and followers' figures wait for it.
 - Every clock that the page shows, and every time that it suggests, goes by the server's time to within a minute, and never by the phone's date. Until the server has first answered, the clocks read "…" and no time is suggested.
 - "Passed at" follows the race's clock until someone types in it or presses the button. Untouched, it saves the time of the press, even on a phone that has just woken. If that save fails, the time stays for the next try. A reload starts it from the clock again, and a notice quotes the time that wasn't sent.
+- Every field for a date and time refuses a year outside 1970 to 9999, and says so. Nothing is saved, and what was typed stays.
 - A private stretch includes its first and last minute. It's hidden from everyone but the passes that she ticks, so it's also hidden from a pass that she gives later.
 - The runner sees a pass's address with its name on a stretch's boxes, in "Hidden from everyone but" and in "What each follower can't see". On a cheer and under "Logged by" she sees the account's address with its name, even after its pass has gone. Names can repeat.
 - A stretch is always listed with its year, and so is the banner's start. Its row says "This looks outside your race. Check its dates." if it ends at or before the start, or begins more than 21 days after the last stage starts, by the course as it is now. It's saved all the same, and hides just what it covers.

@@ -4,7 +4,7 @@ A race diary for an ultramarathon. The crew logs the time at each marker, howeve
 
     stet run --watch    # serves it at http://127.0.0.1:8081, with no settings
 
-Create an account, with the code that it prints in place of a mail, and press **Try a sample race**. A built server only prints its mail if you set SMTP=log. `stet run` and the tests need Node 22.15 or later, two of the tests need Chromium, and the scripts in test/ need Python 3.
+Create an account, with the code that it prints in place of a mail, and press **Try a sample race**. A built server only prints its mail if you set SMTP=log. `stet run` and the tests need Node 22.15 or later, some of the tests need Chromium, and the scripts in test/ need Python 3.
 
     stet prove --thorough && stet test --thorough --scripts    # what a change has to pass
     stet accept                                                # after the saved types change
@@ -22,7 +22,7 @@ Create an account, with the code that it prints in place of a mail, and press **
 - **Anyone may join, and there's no quota.** One account can save about 100 MB, and the store refuses everyone's new rows once memory is full. "Putting it online" says how to allow joining only by invitation.
 
 ## What's proved
-The proofs cover what the server answers and saves, in calls that return. How the page shows that is only tested. The proofs take Stet's store on trust, and that sign-in found the right person. They go by the passes, stretches and times as saved, and by the race's clock, so a time that's typed too early is also shown too early.
+The proofs mostly cover what the server answers and saves, in calls that return. How the page shows that is only tested. The proofs take Stet's store on trust, and that sign-in found the right person. They go by the passes, stretches and times as saved, and by the race's clock, so a time that's typed too early is also shown too early.
 
 **What a follower is sent,** for a race's screen (`following.one`) and its card (`following.all`):
 - Someone gets a race if they hold a pass for it, and not otherwise. With no pass, they're refused in the same way whether or not it exists.
@@ -55,6 +55,10 @@ The proofs cover what the server answers and saves, in calls that return. How th
 - Two times that one screen marks "Counted" never have her running backward, or in two places at once.
 - A time is only marked "Doesn't fit" if there's one at another marker that it disagrees with. Either of the two may be the wrong one.
 
+**The warning on a stretch** is called for exactly when it ends at or before the start, or begins more than 21 days after the start and every restart. That assumes that the restarts are in order, which is checked at each save.
+
+**The page's clocks:** only site/src/ticking.stet reads the phone's date, apart from Stet's own parts. That it works out the server's time is only tested.
+
 **Who may change what,** for every route. These say who can't make a change. That the right person can is only tested, apart from following a race.
 - Only the runner changes her race, her private stretches or a pass, though its holder can follow it or hand it back.
 - Every new pass is an offer, and only a change that its holder makes turns it into a card. That only "Follow" does so is only tested.
@@ -70,6 +74,7 @@ A change is refused if it logs a time in the future, changes how much of their l
 - The order of offers, that a stranger who tries to follow can't tell whether the race exists, and that an offered race's rows don't slow the first screen, in src/offers.tests and test/worst_case.sh.
 - That the runner sees each person's own address with their name, in src/namesakes.tests.
 - That every row of a table can be reached as rows come and go, in src/paging.tests.
+- That a stretch is listed with its year and any warning, in src/stretch_dates.tests, and what each field says to a year that's out of range, in src/mistyped_year.tests.
 - That other addresses can join and get their passes, in src/addresses.tests.
 - That older races have no camps and keep their figures, that older passes count as followed, and that older accounts with an accent can sign in, in test/old_data.sh.
 - Which camp a refusal names, in src/camps.tests, and the words "at least" and "after the restart", the choice of the next camp and the chart's lines, in src/stage_figures.tests and src/stage_chart.tests. src/model/plain_stages.tests also compares generated stage races with a plain model.

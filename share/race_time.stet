@@ -19,7 +19,8 @@ pub RaceTime is Shown {
 }
 
 pub RaceTime is FromText {
-  misfit = "Enter a date and a time."
+  // A form puts "This" before it, and a full stop after.
+  misfit = "needs a date and a time, and the year has to be from 1970 to 9999"
 
   fn read(text: Str) -> RaceTime? {
     (day, rest) = text.cut('T')

@@ -72,14 +72,8 @@ fn all_that_is_saved(race: LongRace) -> List<Text> {
   ]
 }
 
-// A browser's field takes years up to 275760.
-type EarlyYear = Int where 1 <= it < 1970
-type LateYear = Int where 9999 < it <= 275_760
-
-test "every field refuses any year that's out of range, keeps what was typed, and saves nothing" (
-  early: EarlyYear,
-  late: LateYear,
-) {
+// Typing these needs Chromium, which is slow, so the other years are drawn in race_time.tests.
+test "every field refuses a year that's out of range, keeps what was typed, and saves nothing" {
   set_time_limit(2m)
   play(() => {
     race = LongRace()
@@ -88,14 +82,12 @@ test "every field refuses any year that's out of range, keeps what was typed, an
     before = all_that_is_saved(race)
     for field in DateField.all {
       tab = open_form(race, field)
-      for year in [early, late, 1969, 20270] {
+      for year in [27, 1927, 1969, 10_000, 20_270, 202_710] {
         typed = "{year.zero_pad(4)}-03-01T09:40"
         tab.type(field.label, typed)
         tab.click(field.button)
 
-        // Stet has its own sentence for a year that's only partly typed.
-        refusal = if year < 1000 { "Enter the year in full." } else { about_the_year }
-        expect tab.texts(css(".field-error, .form-error")) == [refusal]
+        expect tab.texts(css(".field-error, .form-error")) == [about_the_year]
         expect tab.value(field.label) == typed and all_that_is_saved(race) == before
       }
 

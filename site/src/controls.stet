@@ -5,6 +5,12 @@ import icons { Drawing, Icon }
 // the div.
 pub view Field(label: Str, ...input) {<div><label>{label} <input .../></label></div>}
 
+// A field for a RaceTime. Without `min`, a year such as 0027 would be refused in other words than
+// RaceTime's, which say that 1000 will do.
+pub view TimeField(label: Str, ...input) {
+  <div><label>{label} <input type="datetime-local" min="0001-01-01T00:00" .../></label></div>
+}
+
 // It's not `type="email"`, with which some browsers refuse émile@example.com in words of their own,
 // and change bo@exämple.com to another address, before the server can judge them.
 pub view EmailField(label: Str, ...input) {

@@ -7,7 +7,7 @@ import widgets/dialog
 import widgets/toasts
 import /share/words
 import /src/races { Setup }
-import ./controls { Field, IconButton }
+import ./controls { Field, IconButton, TimeField }
 import ./new_race_screen { ClockOptions }
 import ./race_layout { RaceLayout }
 
@@ -28,7 +28,7 @@ view CourseScreen(race_id: Text) at "/races/{race_id}/course" in RaceLayout {
     <h2>"The race"</h2>
     <Field label="Name of the race" value={edit @draft.details.name} required/>
     <div class="fields">
-      <Field label="Start" type="datetime-local" value={edit @draft.details.start} required/>
+      <TimeField label="Start" value={edit @draft.details.start} required/>
       <label>
         "Race clock" <select value={edit @draft.details.utc_offset}><ClockOptions/></select>
       </label>
@@ -110,10 +110,9 @@ view MarkerFields(edit setup: Draft<Setup>) {
             "Camp"
           </label>
           if marker.camp.is_on() {
-            <Field
+            <TimeField
               label="Restart"
               aria-label="Restart from marker {i + 1}"
-              type="datetime-local"
               value={edit @setup.markers[i].camp.restart}
             />
           }

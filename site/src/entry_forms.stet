@@ -11,7 +11,7 @@ import /share/words
 import /src/entries
 import /src/model/entry { Note, Sighting }
 import /src/races { Setup }
-import ./controls { Field, FormButtons, IconButton }
+import ./controls { Field, FormButtons, IconButton, TimeField }
 import ./ticking
 
 // "Passed at" is blank until the server has first told the page the time.
@@ -71,10 +71,9 @@ pub view LogForm(race_id: Text, setup: Setup, on.save) {
         </select>
       </label>
     </div>
-    <Field
+    <TimeField
       label="Passed at"
       name="at"
-      type="datetime-local"
       value={@stopped_at else @suggested}
       required={@now is not none}
       on.input={@stopped_at = @stopped_at else @suggested}
@@ -152,7 +151,7 @@ pub view EntryEditor(race_id: Text, markers: Markers, id: Text, sighting: Sighti
         "Right marker"
         <select value={edit @draft.marker_id}><MarkerOptions markers={markers}/></select>
       </label>
-      <Field label="Right time" type="datetime-local" value={edit @draft.at} required/>
+      <TimeField label="Right time" value={edit @draft.at} required/>
       <label>"Its note" <textarea value={edit @draft.note}></textarea></label>
       <FormButtons label="Save" on.cancel={on.close()}/>
     </form>

@@ -3,7 +3,7 @@ import router
 import /share/race_time { UtcOffset }
 import /share/words
 import /src/races
-import ./controls { Field, FormButtons }
+import ./controls { Field, FormButtons, TimeField }
 import ./layout { Narrow }
 import ./ticking
 
@@ -22,7 +22,7 @@ view NewRaceScreen() at "/new" in Narrow {
   >
     <Field label="Name of the race" name="name" required autofocus/>
     <div class="fields">
-      <Field label="Start" name="start" type="datetime-local" required/>
+      <TimeField label="Start" name="start" required/>
       <label>"Race clock" <select name="utc_offset" value="0"><ClockOptions/></select></label>
     </div>
     <small class="muted">

@@ -4,7 +4,7 @@ import widgets/dialog
 import /share/race_time { RaceTime }
 import /src/model/race { RaceDetails }
 import /src/stretches { HiddenFrom, OwnStretch, StretchDetails }
-import ./controls { Field, FormButtons }
+import ./controls { Field, FormButtons, TimeField }
 import ./name_and_address { NameAndAddress }
 import ./ticking
 
@@ -60,8 +60,8 @@ pub view StretchEditor(race_id: Text, own: OwnStretch, followers: List<HiddenFro
 
 view StretchFields(edit stretch: Draft<StretchDetails>, followers: List<HiddenFrom>) {
   <div class="fields">
-    <Field label="From" type="datetime-local" value={edit @stretch.span.from} required/>
-    <Field label="Until" type="datetime-local" value={edit @stretch.span.until} required/>
+    <TimeField label="From" value={edit @stretch.span.from} required/>
+    <TimeField label="Until" value={edit @stretch.span.until} required/>
   </div>
   <Field label="Reason (only you see this)" value={edit @stretch.reason} placeholder="Night camp"/>
   if not followers.is_empty() {
