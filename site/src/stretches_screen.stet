@@ -58,7 +58,9 @@ view StretchesScreen(race_id: Text) at "/races/{race_id}/private" in RaceLayout 
 
 view StretchRow(race_id: Text, setup: Setup, own: OwnStretch, followers: List<HiddenFrom>) {
   live when = words.from_until(own.details.span)
-  live let_in = followers.filter(it => own.details.open_to.has(it.pass_id)).map(it => "{it.name} ({it.address})")
+  live let_in = followers
+    .filter(it => own.details.open_to.has(it.pass_id))
+    .map(it => "{it.name} ({it.address})")
   live decision = calls.deciding_on(own.details)
   var is_editing = false
 

@@ -5,7 +5,7 @@ import ./clock_reading { PhoneTime, Reading }
 import ./phone { PhoneClock }
 
 port Site at "/" {
-  time() within 20s -> Moment at "GET /time"
+  time() within slowest_answer -> Moment at "GET /time"
 }
 
 // The slowest answer, the wait for the next and a tick have to add up to under a minute.
