@@ -1,6 +1,7 @@
 // What followers can find out, if they call the server themselves.
 import calls { Edit, Seen }
 import test_tabs
+import time
 import server/scenarios { Reply, TestClient, wait }
 import server/two_worlds
 import ./account { joined, signed_in }
@@ -244,6 +245,22 @@ test "a follower's open screen is sent nothing when a secret is saved" with test
     _ = log_time(ann, race_id, 1, "01 00:55")
     wait(5s)
     expect tab.received_text().contains("T00:55")
+  })
+}
+
+test "the server's time reaches a follower's screen at its own pace, whenever a secret is saved"
+    with test_tabs {
+  play(() => {
+    (ann, race_id) = race_under_way()
+    _ = give_pass(ann, race_id, "mum", :family, delay: 120)
+    tab = joined("mum").open_tab("/follow/{race_id}")
+    saved_after = each(3s, 19s, 31s)
+    wait(saved_after)
+    _ = log_time(ann, race_id, 5, "01 08:55")
+    wait(50s - saved_after)
+    received = tab.received_text()
+    told = received.split('"').list().filter_map(it => time.parse(it))
+    expect told.map(it => (it - told[0]).ms() / 1000) == [0, 20, 40]
   })
 }
 
