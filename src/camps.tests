@@ -2,62 +2,20 @@
 import calls { Edit }
 import test_tabs { css }
 import server/scenarios { TestClient, kill, start, wait }
-import /share/course { Camp }
 import /share/race_time { march }
 import ./account { joined }
 import ./following
-import ./helpers { address_of, follow, log_time, terms_for }
+import ./helpers {
+  address_of, arrival_line, follow, give_long_pass, log_time, set_camp, stage_race, terms_for,
+  with_camp,
+}
 import ./main { play }
 import ./model/pass { Delay, PassKind, Terms }
-import ./model/race { RaceDetails }
 import ./offers
 import ./passes
 import ./races { Setup }
 
 with scenarios
-
-pub const arrival_line = "At a camp, log the arrival, not the departure."
-
-// Ann's race is 90 km from Monday at 08:00, and its markers' ids are 1 to 9. The camp at 30 km
-// restarts on Tuesday at 08:00, and the one at 60 km on Wednesday at 07:00. This waits until the
-// clock reads `now`, and returns her and the race's id.
-pub fn stage_race(now: Str = "03 20:00") -> (TestClient, Text) {
-  (ann, race_id) = race_without_camps(now)
-  set_camp(ann, race_id, 3, "02 08:00")
-  set_camp(ann, race_id, 6, "03 07:00")
-  (ann, race_id)
-}
-
-pub fn race_without_camps(now: Str) -> (TestClient, Text) {
-  wait(1m * (march(now).minute - march("01 09:00").minute))
-  ann = joined("ann")
-  details = RaceDetails { name: "Six Dunes", start: march("01 08:00"), utc_offset: 0 }
-  (ann, ann.send(Server.races.create(details, 90.0, 10.0)))
-}
-
-// With no restart, the marker is no longer a camp.
-pub fn set_camp(runner: TestClient, race_id: Str, marker_id: Int, restart: Str?) {
-  seen = runner.send(Server.races.setup(race_id))
-  _ = runner.send(Server.races.change(race_id, Edit.of(seen, with_camp(seen, marker_id, restart))))
-}
-
-fn with_camp(setup: Setup, marker_id: Int, restart: Str?) -> Setup {
-  var changed = copy setup
-  changed.markers[marker_id - 1].camp = restart.map(it => Camp { restart: march(it) })
-  changed
-}
-
-// Gives a pass whose last day is 4 March, and returns its id.
-pub fn give_long_pass(
-  runner: TestClient,
-  race_id: Str,
-  name: Str,
-  kind: PassKind,
-  delay: Delay = 0,
-) -> Text {
-  terms = Terms { ..terms_for(name, kind, delay), last_day: march("04 00:00").date() }
-  runner.send(Server.passes.give(race_id, address_of(name), terms))
-}
 
 fn restarts(runner: TestClient, race_id: Str) -> List<Text> {
   markers = runner.send(Server.races.setup(race_id)).markers

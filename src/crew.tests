@@ -5,8 +5,10 @@ import test_tabs { css }
 import server/scenarios { TestClient, becomes_true, wait }
 import ./account { joined }
 import ./entries
-import ./following { figures, markers_seen_by }
-import ./helpers { give_pass, hide, log_time, new_race, sighting, stretch_of, terms_for }
+import ./following
+import ./helpers {
+  figures, give_pass, hide, log_time, markers_seen_by, new_race, sighting, stretch_of, terms_for,
+}
 import ./main { play }
 import ./passes
 import ./races

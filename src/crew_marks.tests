@@ -3,13 +3,13 @@ import calls { Edit }
 import test_tabs { BrowserTab, css }
 import server/scenarios { TestClient, wait }
 import ./account { joined }
-import ./camps { arrival_line, give_long_pass, race_without_camps, set_camp }
 import ./entries
-import ./following { figures }
-import ./helpers { hide, log_time, sighting }
+import ./helpers {
+  arrival_line, figures, give_long_pass, hide, log_all, log_time, race_without_camps, set_camp,
+  sighting, statuses,
+}
 import ./main { play }
 import ./model/pass { Delay, PassKind }
-import ./stage_figures { log_all, statuses }
 
 with scenarios, test_tabs
 

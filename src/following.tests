@@ -3,29 +3,13 @@ import test_tabs { BrowserTab, css, open_tab }
 import server/scenarios { TestClient, anonymous, becomes_true, wait }
 import /share/race_time { march }
 import ./account { join_by_form, joined, signed_in }
-import ./helpers { follow, give_pass, hide, log_time, new_race, terms_for }
+import ./helpers {
+  figures, follow, give_pass, hide, log_time, markers_seen_by, new_race, race_under_way, terms_for,
+}
 import ./main { play }
 import ./model/race { RaceDetails }
 import ./offers
 import ./passes
-
-// Ann has passed four markers. Returns her, and the race's id.
-pub fn race_under_way() -> (TestClient, Text) {
-  ann = joined("ann")
-  race_id = new_race(ann)
-  for (marker_id, at) in [(3, "01 05:00"), (1, "01 01:00"), (4, "01 08:30"), (2, "01 02:30")] {
-    _ = log_time(ann, race_id, marker_id, at, "Note {marker_id}")
-  }
-
-  (ann, race_id)
-}
-
-pub fn figures(tab: BrowserTab) -> List<Text> { tab.texts(css(".figures .value")) }
-
-pub fn markers_seen_by(follower: TestClient, race_id: Str) -> List<Int> {
-  diary = follower.send(Server.following.one(race_id)).diary else return []
-  diary.progress.splits.map(split => split.marker.id)
-}
 
 test "Mum joins, finds her pass, and sees a time once its delay has passed"
     with scenarios, test_tabs {

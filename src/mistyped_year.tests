@@ -2,8 +2,7 @@
 import test_tabs { BrowserTab, css }
 import server/scenarios
 import ./entries
-import ./helpers { hide, log_time }
-import ./long_race { LongRace }
+import ./helpers { LongRace, hide, log_time }
 import ./main { play }
 import ./races
 import ./stretches

@@ -5,8 +5,7 @@ import server/scenarios { wait }
 import /share/course { Name }
 import ./account { joined }
 import ./cheers
-import ./helpers { address_of, hide, log_time, new_race, terms_for }
-import ./long_race { LongRace }
+import ./helpers { LongRace, address_of, hide, log_time, new_race, terms_for }
 import ./main { play }
 import ./passes
 

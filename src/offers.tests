@@ -5,8 +5,8 @@ import test_tabs { BrowserTab, css }
 import server/scenarios { TestClient, wait }
 import /share/race_time { march }
 import ./account { joined }
-import ./following { figures }
-import ./helpers { address_of, follow, give_pass, log_time, terms_for }
+import ./following
+import ./helpers { address_of, figures, follow, give_pass, log_time, terms_for }
 import ./main { play }
 import ./model/pass { Terms }
 import ./model/race { RaceDetails }

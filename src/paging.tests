@@ -5,8 +5,7 @@ import server/scenarios { wait }
 import /share/course { Camp, Km, Marker }
 import /share/race_time { march }
 import ./entries
-import ./helpers { hide, log_time }
-import ./long_race { LongRace }
+import ./helpers { LongRace, hide, log_time }
 import ./main { play }
 import ./races { Setup }
 

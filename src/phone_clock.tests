@@ -5,8 +5,7 @@ import /share/race_time { RaceTime, march }
 import /share/words
 import /site/src/phone { PhoneClock }
 import ./entries
-import ./following { markers_seen_by }
-import ./long_race { LongRace }
+import ./helpers { LongRace, markers_seen_by }
 import ./main { play }
 
 with scenarios, test_tabs, PhoneClock = ScenesPhone {}

@@ -8,7 +8,7 @@ import /share/span { Span }
 import ./account { joined }
 import ./entries
 import ./following
-import ./helpers { address_of, follow, new_race, terms_for }
+import ./helpers { address_of, follow, hide, new_race, set_camp, set_clock, terms_for }
 import ./main { play }
 import ./model/entry { Sighting }
 import ./model/marks { Standing }
@@ -18,7 +18,6 @@ import ./model/race { Race }
 import ./offers
 import ./passes
 import ./preview
-import ./race_clock { set_clock }
 import ./races
 import ./stretches { StretchDetails }
 

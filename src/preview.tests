@@ -1,8 +1,8 @@
 import test_tabs { css }
 import server/scenarios { wait }
 import ./account { joined }
-import ./following { figures, race_under_way }
-import ./helpers { give_pass, hide, log_time }
+import ./following
+import ./helpers { figures, give_pass, hide, log_time, race_under_way }
 import ./main { play }
 import ./model/pass { PassKind }
 

@@ -3,25 +3,19 @@
 import calls { Edit }
 import test_tabs { css }
 import server/scenarios { TestClient, becomes_true, kill, start, wait }
-import /share/race_time { UtcOffset }
 import ./account { joined }
 import ./cheers
 import ./entries
-import ./following { figures, markers_seen_by, race_under_way }
-import ./helpers { give_pass, hide, log_time, sighting }
+import ./following
+import ./helpers {
+  figures, give_pass, hide, log_time, markers_seen_by, race_under_way, set_clock, sighting,
+}
 import ./main { play }
 import ./passes
 import ./preview
 import ./races
 
 with scenarios
-
-pub fn set_clock(runner: TestClient, race_id: Str, utc_offset: UtcOffset) {
-  seen = runner.send(Server.races.setup(race_id))
-  var changed = copy seen
-  changed.details.utc_offset = utc_offset
-  _ = runner.send(Server.races.change(race_id, Edit.of(seen, changed)))
-}
 
 test "a new clock leaves her log and her figures alone, and the same times private" {
   play(() => {

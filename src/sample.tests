@@ -1,7 +1,7 @@
 import test_tabs
 import server/scenarios { wait }
 import ./account { joined }
-import ./following { figures }
+import ./helpers { figures }
 import ./main { play }
 
 test "the sample race is under way at any hour" with scenarios, test_tabs {

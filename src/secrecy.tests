@@ -5,19 +5,18 @@ import time
 import server/scenarios { Reply, TestClient, wait }
 import server/two_worlds
 import ./account { joined, signed_in }
-import ./camps { set_camp }
 import ./cheers
 import ./entries
-import ./following { race_under_way }
+import ./following
 import ./helpers {
-  address_of, follow, give_pass, hide, log_time, new_race, sighting, stretch_of, terms_for,
+  address_of, follow, give_pass, hide, log_time, markers_seen_by, new_race, race_under_way,
+  set_camp, set_clock, sighting, stretch_of, terms_for,
 }
 import ./main { play }
 import ./model/entry { Sighting }
 import ./model/pass { PassKind, Terms }
 import ./passes
 import ./preview
-import ./race_clock { set_clock }
 import ./races
 import ./stretches { StretchDetails }
 
@@ -178,7 +177,7 @@ test "a pass with no notes can't tell whether a time that it shows has one" {
     )
     for kind in PassKind.all {
       holder = holders[Int(kind)]
-      expect following.markers_seen_by(holder, race_id) == [1, 2, 3, 4, 5]
+      expect markers_seen_by(holder, race_id) == [1, 2, 3, 4, 5]
       refusal = if kind is :crew { 404 } else { 403 }
       expect try_changing(holder, race_id, logged.text_at(""), noted) == (refusal, refusal)
     }

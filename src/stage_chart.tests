@@ -3,9 +3,8 @@ import test_tabs { BrowserTab, css }
 import server/scenarios
 import /share/race_time { RaceTime, march }
 import /share/words
-import ./camps { stage_race }
+import ./helpers { log_all, stage_race }
 import ./main { play }
-import ./stage_figures { log_all }
 
 with scenarios, test_tabs
 

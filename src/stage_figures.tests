@@ -6,26 +6,17 @@ import server/scenarios { TestClient, becomes_true, wait }
 import /share/course { Camp }
 import /share/race_time { RaceTime, march }
 import ./account { joined }
-import ./camps { give_long_pass, set_camp, stage_race }
 import ./entries
 import ./following
-import ./helpers { hide, log_time, sighting }
+import ./helpers {
+  figures_in_full, give_long_pass, hide, log_all, log_time, set_camp, sighting, stage_race,
+  statuses,
+}
 import ./main { play }
 import ./model/race { RaceDetails }
 import ./races
 
 with scenarios, test_tabs
-
-pub fn log_all(author: TestClient, race_id: Str, times: [(Int, Str)]) {
-  for (marker_id, at) in times { _ = log_time(author, race_id, marker_id, at) }
-}
-
-// Each time's marker and status, the latest first.
-pub fn statuses(tab: BrowserTab, status_column: Int) -> List<Text> {
-  markers = tab.texts(css(".entries td:nth-child(1) small"))
-  marks = tab.texts(css(".entries td:nth-child({status_column})"))
-  List.filled_by(markers.size, i => "{markers[i].trim()}: {marks[i]}")
-}
 
 test "times outside their stage are saved and marked, and count once the restart has moved" {
   play(() => {
@@ -41,13 +32,13 @@ test "times outside their stage are saved and marked, and count once the restart
       "Your figures leave out 3 times marked “Outside its stage”. If the schedule has slipped, move the restart on the Course screen.",
     ]
 
-    expect figures(desk) == after_ten_km
+    expect figures_in_full(desk) == after_ten_km
 
     set_camp(ann, race_id, 3, "02 06:00")
     wait(2s)
     expect statuses(log, 5) == [outside[0], "40 km: Counted", outside[2], "10 km: Counted"]
     expect statuses(desk, 4) == [outside[0], "40 km: Counted", outside[2], "10 km: Counted"]
-    expect figures(desk)[1..] == [
+    expect figures_in_full(desk)[1..] == [
       "Latest time | Tue 08:00 | At Checkpoint 4, after at least 3 h 40 min",
       "Average pace | 11:00 /km | 12:00 /km since Checkpoint 3",
       "Estimated finish | Wed 12:30 | Wed 3 Mar, in a time of at least 12 h 50 min",
@@ -107,11 +98,6 @@ const after_ten_km: List<Text> = [
   "Next camp | Mon 13:00 | Checkpoint 3, 30 km, estimated for Mon 1 Mar",
 ]
 
-// Each figure's label, value and detail.
-fn figures(tab: BrowserTab) -> List<Text> {
-  tab.texts(css(".figures dt, .figures dd")).chunks(3).map(parts => parts.join(" | "))
-}
-
 fn rows(tab: BrowserTab, table: Str) -> List<Text> {
   tab.texts(css("{table} td")).chunks(tab.count(css("{table} th"))).map(row => row.join(" | "))
 }
@@ -124,7 +110,7 @@ test "her night in camp is in no pace or running time, whichever time was typed 
     order = each([0, 1, 2], [0, 2, 1], [1, 0, 2], [1, 2, 0], [2, 0, 1], [2, 1, 0])
     log_all(ann, race_id, order.map(i => into_stage_two[i]))
     tab = ann.open_tab("/races/{race_id}/progress")
-    expect figures(tab) == in_stage_two
+    expect figures_in_full(tab) == in_stage_two
     expect rows(tab, ".stages") == [
       "1. To Checkpoint 3 | 30 km | Mon 1 Mar, 08:00 | Mon 1 Mar, 13:00 | 5 h | 10:00 /km",
       "2. To Checkpoint 6 | 30 km | Tue 2 Mar, 08:00 | Tue 2 Mar, 14:00 estimated |  | ",
@@ -151,7 +137,7 @@ test "if her arrival is hidden, the rest of that stage adds neither minutes nor 
     expect mum.post_call(Server.following.one(race_id)).body == never_logged
 
     for tab in [mum.open_tab("/follow/{race_id}"), ann.open_tab("/preview/{race_id}/{pass_id}")] {
-      expect figures(tab)[1..] == [
+      expect figures_in_full(tab)[1..] == [
         "Latest time | Tue 10:20 | At Checkpoint 4, after at least 4 h",
         "Average pace | 12:00 /km | 14:00 /km since Checkpoint 3",
         "Estimated finish | Wed 13:00 | Wed 3 Mar, in a time of at least 14 h",
@@ -166,7 +152,7 @@ test "if her arrival is hidden, the rest of that stage adds neither minutes nor 
       ]
     }
 
-    expect figures(ann.open_tab("/races/{race_id}/progress")) == in_stage_two
+    expect figures_in_full(ann.open_tab("/races/{race_id}/progress")) == in_stage_two
   })
 }
 
@@ -174,7 +160,7 @@ test "an estimate waits for each restart, until she undoes the camps" {
   play(() => {
     (ann, race_id) = stage_race()
     tab = ann.open_tab("/races/{race_id}/progress")
-    expect figures(tab).is_empty() and tab.is_visible("Stage by stage")
+    expect figures_in_full(tab).is_empty() and tab.is_visible("Stage by stage")
     expect rows(tab, ".stages") == [
       "1. To Checkpoint 3 | 30 km | Mon 1 Mar, 08:00 |  |  | ",
       "2. To Checkpoint 6 | 30 km | Tue 2 Mar, 08:00 |  |  | ",
@@ -183,13 +169,14 @@ test "an estimate waits for each restart, until she undoes the camps" {
 
     log_all(ann, race_id, [(1, "01 09:40")])
     wait(2s)
-    expect figures(tab) == after_ten_km
+    expect figures_in_full(tab) == after_ten_km
     expect arrivals(tab)
       == ["Mon 1 Mar, 13:00 estimated", "Tue 2 Mar, 13:00 estimated", "Wed 3 Mar, 12:00 estimated"]
 
     for marker_id in [3, 6] { set_camp(ann, race_id, marker_id, none) }
     wait(2s)
-    expect figures(tab)[3..] == ["Estimated finish | Mon 23:00 | Mon 1 Mar, in a time of 15 h"]
+    expect figures_in_full(tab)[3..]
+      == ["Estimated finish | Mon 23:00 | Mon 1 Mar, in a time of 15 h"]
     expect not tab.is_visible("Stage by stage") and tab.count(css(".stages")) == 0
   })
 }
@@ -200,7 +187,7 @@ test "a follower has her in camp until the delay on her next time is up" {
     _ = give_long_pass(ann, race_id, "mum", :family, delay: 60)
     log_all(ann, race_id, into_stage_two)
     tab = mum.open_tab("/follow/{race_id}")
-    expect figures(tab) == [
+    expect figures_in_full(tab) == [
       "Distance | 30 km | 33% done, 60 km to go",
       "Latest time | Mon 13:00 | At Checkpoint 3, after 5 h",
       "Average pace | 10:00 /km | 10:00 /km since Checkpoint 1",
@@ -209,8 +196,8 @@ test "a follower has her in camp until the delay on her next time is up" {
     ]
 
     wait(1m)
-    expect figures(mum.open_tab("/follow/{race_id}")) == in_stage_two
-    expect becomes_true(30s, () => figures(tab) == in_stage_two)
+    expect figures_in_full(mum.open_tab("/follow/{race_id}")) == in_stage_two
+    expect becomes_true(30s, () => figures_in_full(tab) == in_stage_two)
   })
 }
 
@@ -219,7 +206,7 @@ test "each arrival goes by her unrounded pace, and is rounded by itself, a half 
     (ann, race_id) = stage_race()
     log_all(ann, race_id, [(2, "01 11:21")])
     tab = ann.open_tab("/races/{race_id}/progress")
-    expect figures(tab)[2..] == [
+    expect figures_in_full(tab)[2..] == [
       "Average pace | 10:03 /km | 10:03 /km since the start",
       "Estimated finish | Wed 12:02 | Wed 3 Mar, in a time of 15 h 6 min",
       "Next camp | Mon 13:02 | Checkpoint 3, 30 km, estimated for Mon 1 Mar",
@@ -235,7 +222,7 @@ test "if she's expected after a restart, she leaves on arriving" {
     (ann, race_id) = stage_race()
     log_all(ann, race_id, [(1, "01 18:00")])
     tab = ann.open_tab("/races/{race_id}/progress")
-    expect figures(tab)[3..] == [
+    expect figures_in_full(tab)[3..] == [
       "Estimated finish | Fri 02:00 | Fri 5 Mar, in a time of 90 h",
       "Next camp | Tue 14:00 | Checkpoint 3, 30 km, estimated for Tue 2 Mar, after the restart",
     ]
@@ -252,7 +239,7 @@ test "an arrival in the very minute of the restart isn't after it" {
   play(() => {
     (ann, race_id) = stage_race()
     log_all(ann, race_id, [(1, "01 16:00")])
-    expect figures(ann.open_tab("/races/{race_id}/progress"))[4]
+    expect figures_in_full(ann.open_tab("/races/{race_id}/progress"))[4]
       == "Next camp | Tue 08:00 | Checkpoint 3, 30 km, estimated for Tue 2 Mar"
   })
 }
@@ -270,7 +257,7 @@ test "her finishing time is that of her stages, however long the nights were" {
     }
 
     tab = ann.open_tab("/races/{race_id}/progress")
-    expect figures(tab)[1..] == [
+    expect figures_in_full(tab)[1..] == [
       "Latest time | Wed {finished_at} | At Finish, after 16 h 45 min",
       "Average pace | 11:10 /km | 11:30 /km since Checkpoint 6",
       "Finished | Wed {finished_at} | Wed 3 Mar, in a time of 16 h 45 min",
@@ -315,7 +302,8 @@ test "with a camp at each of 199 markers, every stage is drawn and can be paged 
     _ = ann.send(Server.races.change(race_id, Edit.of(seen, staged)))
     log_all(ann, race_id, [(1, "01 01:00")])
     tab = ann.open_tab("/races/{race_id}/progress")
-    expect figures(tab)[3] == "Estimated finish | Wed 15:00 | Wed 17 Mar, in a time of 200 h"
+    expect figures_in_full(tab)[3]
+      == "Estimated finish | Wed 15:00 | Wed 17 Mar, in a time of 200 h"
     expect tab.count(css(".chart .tent")) == 199
     tab.click("Next page")
     expect rows(tab, ".stages")[0]

@@ -5,13 +5,9 @@ import server/scenarios { wait }
 import /share/course { Camp }
 import /share/race_time { RaceTime, march }
 import /share/span { Span }
-import ./camps { set_camp }
-import ./following { markers_seen_by }
-import ./helpers { hide }
-import ./long_race { LongRace }
+import ./helpers { LongRace, hide, log_all, markers_seen_by, set_camp }
 import ./main { play }
 import ./races
-import ./stage_figures { log_all }
 import ./stretches { StretchDetails }
 
 with scenarios, test_tabs
