@@ -2,17 +2,11 @@
 import calls { Edit }
 import test_tabs { css }
 import server/scenarios { TestClient, kill, start, wait }
-import /share/race_time { march }
 import ./account { joined }
 import ./following
-import ./helpers {
-  address_of, arrival_line, follow, give_long_pass, log_time, set_camp, stage_race, terms_for,
-  with_camp,
-}
+import ./helpers { arrival_line, camp_change, follow, give_pass, log_time, set_camp, stage_race }
 import ./main { play }
-import ./model/pass { Delay, PassKind, Terms }
 import ./offers
-import ./passes
 import ./races { Setup }
 
 with scenarios
@@ -94,7 +88,7 @@ test "the server refuses a camp with no restart too" {
   play(() => {
     (ann, race_id) = stage_race()
     seen = ann.send(Server.races.setup(race_id))
-    sound = Server.races.change(race_id, Edit.of(seen, with_camp(seen, 1, "01 15:00")))
+    sound = camp_change(ann, race_id, 1, "01 15:00")
     body = sound.body.replace(`"restart":"2027-03-01T15:00"`, each("", `"restart":null`))
     expect ann.post("/_calls/races/change", body).status() == 400
     expect ann.send(Server.races.setup(race_id)) == seen
@@ -105,11 +99,10 @@ test "the server refuses a camp with no restart too" {
 test "the crew can't make, change or undo a camp" {
   play(() => {
     ((ann, race_id), bo) = (stage_race(), joined("bo"))
-    _ = give_long_pass(ann, race_id, "bo", :crew)
+    _ = give_pass(ann, race_id, "bo", :crew, last_day: 4)
     seen = ann.send(Server.races.setup(race_id))
-    changed =
-      each(with_camp(seen, 1, "01 15:00"), with_camp(seen, 3, "02 06:00"), with_camp(seen, 3, none))
-    expect bo.post_call(Server.races.change(race_id, Edit.of(seen, changed))).status() == 404
+    (marker_id, restart) = each((1, some("01 15:00")), (3, some("02 06:00")), (3, none))
+    expect bo.post_call(camp_change(ann, race_id, marker_id, restart)).status() == 404
     expect ann.send(Server.races.setup(race_id)) == seen
   })
 }
@@ -117,7 +110,7 @@ test "the crew can't make, change or undo a camp" {
 test "both forms ask for the arrival at a camp, for as long as the race has one" with test_tabs {
   play(() => {
     ((ann, race_id), bo) = (stage_race(), joined("bo"))
-    _ = give_long_pass(ann, race_id, "bo", :crew)
+    _ = give_pass(ann, race_id, "bo", :crew, last_day: 4)
     tabs = [ann.open_tab("/races/{race_id}/log"), bo.open_tab("/follow/{race_id}")]
     for camp_id in [3, 6] {
       for tab in tabs { expect tab.has_text(css(".log-form"), arrival_line) }
@@ -134,7 +127,7 @@ test "both forms ask for the arrival at a camp, for as long as the race has one"
 test "no card has a restart, even while she's in camp, and nor does an offer" {
   play(() => {
     ((ann, race_id), mum) = (stage_race(), joined("mum"))
-    _ = give_long_pass(ann, race_id, "mum", :family)
+    _ = give_pass(ann, race_id, "mum", :family, last_day: 4)
     _ = log_time(ann, race_id, 3, "01 13:00")
     offered = mum.post_call(Server.offers.list())
     follow(mum, race_id)
@@ -150,8 +143,7 @@ test "no card has a restart, even while she's in camp, and nor does an offer" {
 test "a follower whose pass ended on Monday is sent no camp and no restart" with test_tabs {
   play(() => {
     ((ann, race_id), pal) = (stage_race(now: "01 09:00"), joined("pal"))
-    terms = Terms { ..terms_for("pal", :family), last_day: march("01 00:00").date() }
-    _ = ann.send(Server.passes.give(race_id, address_of("pal"), terms))
+    _ = give_pass(ann, race_id, "pal", :family, last_day: 1)
     expect pal.post_call(Server.following.one(race_id)).contains("2027-03-02T08:00")
 
     wait(26h + 20m)

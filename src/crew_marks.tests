@@ -5,8 +5,8 @@ import server/scenarios { TestClient, wait }
 import ./account { joined }
 import ./entries
 import ./helpers {
-  arrival_line, figures, give_long_pass, hide, log_all, log_time, race_without_camps, set_camp,
-  sighting, statuses,
+  arrival_line, figures, give_pass, hide, listed_marks, log_all, log_time, race_without_camps,
+  set_camp, sighting,
 }
 import ./main { play }
 import ./model/pass { Delay, PassKind }
@@ -30,7 +30,7 @@ fn Scene.new(bos_delay: Delay = 0) -> Scene {
 }
 
 fn Holder.new(runner: TestClient, race_id: Str, name: Str, kind: PassKind, delay: Delay) -> Holder {
-  pass_id = give_long_pass(runner, race_id, name, kind, delay)
+  pass_id = give_pass(runner, race_id, name, kind, delay, last_day: 4)
   Holder { client: joined(name), race_id, pass_id }
 }
 
@@ -47,7 +47,7 @@ fn Scene.preview(self, of: Holder) -> BrowserTab {
 fn marks_on(tab: BrowserTab) -> List<Text> {
   wait(2s)
   tab.click(css(".own-entries summary"))
-  found = statuses(tab, 4)
+  found = listed_marks(tab)
   tab.click(css(".own-entries summary"))
   found
 }
@@ -205,7 +205,7 @@ test "a time that's private to Bo changes no mark of his, even if he logged it" 
 }
 
 fn marks_in_log(scene: Scene) -> List<Text> {
-  statuses(scene.ann.open_tab("/races/{scene.race_id}/log"), 5)
+  listed_marks(scene.ann.open_tab("/races/{scene.race_id}/log"))
 }
 
 test "the warning counts each time, on every page of the list, and none that's private" {
@@ -221,7 +221,7 @@ test "the warning counts each time, on every page of the list, and none that's p
       expect not marks_on(it).has("40 km: Doesn't fit") and warnings_on(it) == about_two
       it.click(css(".own-entries summary"))
       it.click("Next page")
-      expect statuses(it, 4)[2..] == ["40 km: Doesn't fit", "40 km: Doesn't fit"]
+      expect listed_marks(it)[2..] == ["40 km: Doesn't fit", "40 km: Doesn't fit"]
     }
 
     for verb in ["Correct", "Remove"] {

@@ -2,7 +2,7 @@
 import test_tabs { BrowserTab, css }
 import server/scenarios
 import ./account { joined }
-import ./helpers { log_time, new_race }
+import ./helpers { figures, log_time, new_race, rows }
 import ./main { play }
 
 // Opens the runner's dashboard after logging these markers and times, in that order.
@@ -20,7 +20,7 @@ test "the figures and splits are right, whichever time was typed first" with sce
   play(() => {
     times: List<(Int, Str)> = [(2, "01 02:30"), (4, "01 06:00"), (1, "01 01:00")]
     tab = dashboard_of(if each(true, false) { times } else { times.reversed() })
-    expect tab.texts(css(".figures .value")) == ["40 km", "Mon 06:00", "9:00 /km", "Mon 07:30"]
+    expect figures(tab) == ["40 km", "Mon 06:00", "9:00 /km", "Mon 07:30"]
     expect tab.texts(css(".figures .detail")) == [
       "80% done, 10 km to go",
       "At Checkpoint 4, after 6 h",
@@ -29,7 +29,7 @@ test "the figures and splits are right, whichever time was typed first" with sce
     ]
 
     expect tab.is_visible("Since the start") and not tab.is_visible("Running time")
-    expect tab.texts(css(".splits td")).chunks(5).map(row => row.join(" | ")) == [
+    expect rows(tab, ".splits") == [
       "Checkpoint 4 40 km | Mon 1 Mar, 06:00 | 6 h | 10:30 /km | Note 4",
       "Checkpoint 2 20 km | Mon 1 Mar, 02:30 | 2 h 30 min | 9:00 /km | Note 2",
       "Checkpoint 1 10 km | Mon 1 Mar, 01:00 | 1 h | 6:00 /km | Note 1",
@@ -41,7 +41,7 @@ test "a finish takes the estimate's place" with scenarios, test_tabs {
   play(() => {
     tab = dashboard_of([(5, "01 08:20")])
     expect tab.is_visible("Finished") and not tab.is_visible("Estimated finish")
-    expect tab.texts(css(".figures .value")) == ["50 km", "Mon 08:20", "10:00 /km", "Mon 08:20"]
+    expect figures(tab) == ["50 km", "Mon 08:20", "10:00 /km", "Mon 08:20"]
   })
 }
 

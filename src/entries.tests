@@ -1,12 +1,8 @@
 import test_tabs { BrowserTab, css }
 import server/scenarios { kill, start, wait }
 import ./account { joined }
-import ./helpers { log_time, new_race, sighting }
+import ./helpers { column, log_time, new_race, sighting }
 import ./main { play }
-
-fn column(tab: BrowserTab, number: Int) -> List<Text> {
-  tab.texts(css(".entries td:nth-child({number})"))
-}
 
 test "a time is logged, corrected and removed" with scenarios, test_tabs {
   play(() => {
@@ -43,9 +39,10 @@ test "the log is in order of time, and marks what the figures leave out" with sc
     }
 
     tab = ann.open_tab("/races/{race_id}/log")
-    expect column(tab, 2)
+    expect column(tab, ".entries", "Time")
       == ["Mon 1 Mar, 08:00", "Mon 1 Mar, 03:00", "Mon 1 Mar, 02:05", "Mon 1 Mar, 02:00"]
-    expect column(tab, 5) == ["Doesn't fit", "Counted", "Another time counts", "Counted"]
+    expect column(tab, ".entries", "Status")
+      == ["Doesn't fit", "Counted", "Another time counts", "Counted"]
     expect tab.has_text(css(".alert"), "leave out 1 time that")
   })
 }

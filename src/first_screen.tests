@@ -1,13 +1,11 @@
 // The first screen waits for every card, so a race's card has to be small, whatever is in the race.
 import server/scenarios
 import /share/course
-import /share/race_time { march }
 import ./account { joined }
 import ./following
-import ./helpers { follow, give_pass, log_time }
+import ./helpers { follow, give_pass, log_time, new_race }
 import ./main { play }
 import ./model/pass { PassKind }
-import ./model/race { RaceDetails }
 import ./races
 
 type MarkerCount = Int where 1 <= it <= 200
@@ -28,8 +26,7 @@ test "a race's card is small, for its runner and for a follower" (
   set_time_limit(5m)
   play(() => {
     (ann, bo) = (joined("ann"), joined("bo"))
-    details = RaceDetails { name: "Dune Dash", start: march("01 00:00"), utc_offset: 0 }
-    race_id = ann.send(Server.races.create(details, course.Km.units(marker_count * 10), 1.0))
+    race_id = new_race(ann, km: course.Km.units(marker_count * 10), spacing: 1.0)
     _ = give_pass(ann, race_id, "bo", kind)
     for number, it in log {
       (marker_id, note) = (min(it.marker_id, marker_count), "{number}" + "!".repeat(it.note_size))

@@ -1,13 +1,11 @@
 import calls { Seen }
 import test_tabs { BrowserTab, css, open_tab }
 import server/scenarios { TestClient, anonymous, becomes_true, wait }
-import /share/race_time { march }
 import ./account { join_by_form, joined, signed_in }
 import ./helpers {
   figures, follow, give_pass, hide, log_time, markers_seen_by, new_race, race_under_way, terms_for,
 }
 import ./main { play }
-import ./model/race { RaceDetails }
 import ./offers
 import ./passes
 
@@ -54,8 +52,7 @@ test "a pass ends at midnight on the race's clock, even on an open screen"
   play(() => {
     // At 14 hours ahead of UTC, it's already 23:00.
     ann = joined("ann")
-    details = RaceDetails { name: "Atoll", start: march("01 20:00"), utc_offset: 14 * 60 }
-    race_id = ann.send(Server.races.create(details, 50.0, 10.0))
+    race_id = new_race(ann, "Atoll", start: "01 20:00", utc_offset: 14 * 60)
     _ = log_time(ann, race_id, 1, "01 22:00")
     _ = give_pass(ann, race_id, "mum", :family)
     wait(24h + 59m)

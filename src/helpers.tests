@@ -3,11 +3,11 @@
 //
 // A time such as "01 09:30" is a day in March 2027 and a time on the race's clock. A scene begins
 // on Monday the 1st, just after 09:00 UTC.
-import calls { Edit }
+import calls { Edit, ExportCall }
 import email { Email }
 import test_tabs { BrowserTab, css }
 import server/scenarios { TestClient, wait }
-import /share/course { Camp }
+import /share/course { Camp, Distance }
 import /share/race_time { UtcOffset, march }
 import /share/span { span_of }
 import ./account { joined }
@@ -23,11 +23,17 @@ import ./stretches { StretchDetails }
 
 // ## Races to start from
 
-// Starts a 50 km race at midnight, nine hours before a scene begins, and returns its id. Its
-// markers are 10 km apart, and their ids are 1 to 5.
-pub fn new_race(runner: TestClient, name: Str = "Dune Dash") -> Text {
-  details = RaceDetails { name, start: march("01 00:00"), utc_offset: 0 }
-  runner.send(Server.races.create(details, 50.0, 10.0))
+// Returns the race's id. Its markers' ids count from 1, so by default they're 1 to 5.
+pub fn new_race(
+  runner: TestClient,
+  name: Str = "Dune Dash",
+  start: Str = "01 00:00",
+  km: Distance = 50.0,
+  spacing: Distance = 10.0,
+  utc_offset: UtcOffset = 0,
+) -> Text {
+  details = RaceDetails { name, start: march(start), utc_offset }
+  runner.send(Server.races.create(details, km, spacing))
 }
 
 // Ann has passed four markers. Returns her, and the race's id.
@@ -54,8 +60,7 @@ pub fn stage_race(now: Str = "03 20:00") -> (TestClient, Text) {
 pub fn race_without_camps(now: Str) -> (TestClient, Text) {
   wait(1m * (march(now).minute - march("01 09:00").minute))
   ann = joined("ann")
-  details = RaceDetails { name: "Six Dunes", start: march("01 08:00"), utc_offset: 0 }
-  (ann, ann.send(Server.races.create(details, 90.0, 10.0)))
+  (ann, new_race(ann, "Six Dunes", start: "01 08:00", km: 90.0))
 }
 
 // It's Monday at 16:00, and Ann's race of 300 km started at 08:00. Its markers' ids are 1 to 30. Bo
@@ -65,10 +70,9 @@ pub data LongRace { id: Text, ann: TestClient, bo: TestClient, mum: TestClient }
 pub fn LongRace.new() -> LongRace {
   wait(7h)
   ann = joined("ann")
-  details = RaceDetails { name: "Long Sands", start: march("01 08:00"), utc_offset: 0 }
-  id = ann.send(Server.races.create(details, 300.0, 10.0))
-  _ = give_long_pass(ann, id, "bo", :crew)
-  _ = give_long_pass(ann, id, "mum", :family, 60)
+  id = new_race(ann, "Long Sands", start: "01 08:00", km: 300.0)
+  _ = give_pass(ann, id, "bo", :crew, last_day: 4)
+  _ = give_pass(ann, id, "mum", :family, 60, last_day: 4)
   LongRace { id, ann, bo: joined("bo"), mum: joined("mum") }
 }
 
@@ -82,30 +86,48 @@ pub fn LongRace.mums_screen(self) -> BrowserTab { @mum.open_tab("/follow/{@id}")
 
 // ## Changing the course
 
-// With no restart, the marker is no longer a camp.
-pub fn set_camp(runner: TestClient, race_id: Str, marker_id: Int, restart: Str?) {
+// The call that would save the course as `make_edit` leaves it, for a scene that checks the reply.
+pub fn course_change(
+  runner: TestClient,
+  race_id: Str,
+  make_edit: fn(edit Setup),
+) -> ExportCall<Setup> {
   seen = runner.send(Server.races.setup(race_id))
-  _ = runner.send(Server.races.change(race_id, Edit.of(seen, with_camp(seen, marker_id, restart))))
+  var changed = copy seen
+  make_edit(edit changed)
+  Server.races.change(race_id, Edit.of(seen, changed))
 }
 
-pub fn with_camp(setup: Setup, marker_id: Int, restart: Str?) -> Setup {
-  var changed = copy setup
-  changed.markers[marker_id - 1].camp = restart.map(it => Camp { restart: march(it) })
-  changed
+pub fn change_course(runner: TestClient, race_id: Str, make_edit: fn(edit Setup)) {
+  _ = runner.send(course_change(runner, race_id, make_edit))
+}
+
+// With no restart, the marker is no longer a camp.
+pub fn camp_change(
+  runner: TestClient,
+  race_id: Str,
+  marker_id: Int,
+  restart: Str?,
+) -> ExportCall<Setup> {
+  course_change(runner, race_id, setup => {
+    setup.markers[marker_id - 1].camp = restart.map(it => Camp { restart: march(it) })
+  })
+}
+
+pub fn set_camp(runner: TestClient, race_id: Str, marker_id: Int, restart: Str?) {
+  _ = runner.send(camp_change(runner, race_id, marker_id, restart))
 }
 
 pub fn set_clock(runner: TestClient, race_id: Str, utc_offset: UtcOffset) {
-  seen = runner.send(Server.races.setup(race_id))
-  var changed = copy seen
-  changed.details.utc_offset = utc_offset
-  _ = runner.send(Server.races.change(race_id, Edit.of(seen, changed)))
+  change_course(runner, race_id, setup => { setup.details.utc_offset = utc_offset })
 }
 
 // ## Passes
 
-// Terms whose last day is 2 March.
-pub fn terms_for(name: Str, kind: PassKind, delay: Delay = 0) -> Terms {
-  Terms { name, kind, delay, last_day: march("02 00:00").date(), shows_notes: kind is not :sponsor }
+// `last_day` is a day in March.
+pub fn terms_for(name: Str, kind: PassKind, delay: Delay = 0, last_day: Int = 2) -> Terms {
+  date = march("{last_day.zero_pad(2)} 00:00").date()
+  Terms { name, kind, delay, last_day: date, shows_notes: kind is not :sponsor }
 }
 
 pub fn address_of(name: Str) -> Email { Email.read("{name}@example.com") else never }
@@ -117,19 +139,9 @@ pub fn give_pass(
   name: Str,
   kind: PassKind,
   delay: Delay = 0,
+  last_day: Int = 2,
 ) -> Text {
-  runner.send(Server.passes.give(race_id, address_of(name), terms_for(name, kind, delay)))
-}
-
-// Gives a pass whose last day is 4 March, and returns its id.
-pub fn give_long_pass(
-  runner: TestClient,
-  race_id: Str,
-  name: Str,
-  kind: PassKind,
-  delay: Delay = 0,
-) -> Text {
-  terms = Terms { ..terms_for(name, kind, delay), last_day: march("04 00:00").date() }
+  terms = terms_for(name, kind, delay, last_day)
   runner.send(Server.passes.give(race_id, address_of(name), terms))
 }
 
@@ -180,11 +192,25 @@ pub fn figures_in_full(tab: BrowserTab) -> List<Text> {
   tab.texts(css(".figures dt, .figures dd")).chunks(3).map(parts => parts.join(" | "))
 }
 
-// Each time's marker and status, the latest first.
-pub fn statuses(tab: BrowserTab, status_column: Int) -> List<Text> {
-  markers = tab.texts(css(".entries td:nth-child(1) small"))
-  marks = tab.texts(css(".entries td:nth-child({status_column})"))
-  List.filled_by(markers.size, i => "{markers[i].trim()}: {marks[i]}")
+// `table` is a selector, such as ".entries", ".splits" or ".stages".
+pub fn rows(tab: BrowserTab, table: Str) -> List<Text> {
+  cells_of(tab, table).map(row => row.join(" | "))
+}
+
+pub fn column(tab: BrowserTab, table: Str, heading: Str) -> List<Text> {
+  index = tab.texts(css("{table} th")).find(heading) else panic("no column has that heading")
+  cells_of(tab, table).map(row => row[index])
+}
+
+fn cells_of(tab: BrowserTab, table: Str) -> List<List<Text>> {
+  tab.texts(css("{table} td")).chunks(tab.count(css("{table} th"))).map(row => row.list())
+}
+
+// Each listed time's distance and mark, as in "10 km: Counted", the latest first.
+pub fn listed_marks(tab: BrowserTab) -> List<Text> {
+  distances = tab.texts(css(".entries td:first-child small"))
+  marks = column(tab, ".entries", "Status")
+  List.filled_by(distances.size, i => "{distances[i].trim()}: {marks[i]}")
 }
 
 pub const arrival_line = "At a camp, log the arrival, not the departure."

@@ -5,7 +5,7 @@ import server/scenarios { wait }
 import /share/course { Name }
 import ./account { joined }
 import ./cheers
-import ./helpers { LongRace, address_of, hide, log_time, new_race, terms_for }
+import ./helpers { LongRace, address_of, column, hide, log_time, new_race, terms_for }
 import ./main { play }
 import ./passes
 
@@ -48,7 +48,7 @@ test "a cheer and a time show Ann the account's address, even once its pass has 
 
     expect race.anns_screen("cheers").texts(css(".cheer :is(h3, small)"))
       == ["ann", "di@example.com", "Mon 1 Mar, 16:00"]
-    expect race.anns_screen("log").texts(css(".entries td:nth-child(4)")) == ["bo bo@example.com"]
+    expect column(race.anns_screen("log"), ".entries", "Logged by") == ["bo bo@example.com"]
 
     wait(2s)
     mums_tab.reload()
@@ -106,7 +106,7 @@ test "whatever people are called, each is shown with their own address" (
       }
 
       expect cheered.texts(css(".cheer .holder"))[i].contains("{on_account.text} {address}")
-      expect log.texts(css(".entries td:nth-child(4)"))[i] == "{on_account.text} {address}"
+      expect column(log, ".entries", "Logged by")[i] == "{on_account.text} {address}"
     }
   })
 }

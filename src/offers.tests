@@ -6,19 +6,16 @@ import server/scenarios { TestClient, wait }
 import /share/race_time { march }
 import ./account { joined }
 import ./following
-import ./helpers { address_of, figures, follow, give_pass, log_time, terms_for }
+import ./helpers { figures, follow, give_pass, log_time, new_race, terms_for }
 import ./main { play }
 import ./model/pass { Terms }
-import ./model/race { RaceDetails }
 import ./passes
-import ./races
 
 with scenarios, test_tabs
 
 // Starts a 30 km race at 06:00, on a clock that reads 12:00 as a scene begins, and logs 10 km.
 fn start_race(runner: TestClient, name: Str = "Dunes") -> Text {
-  details = RaceDetails { name, start: march("01 06:00"), utc_offset: 3 * 60 }
-  race_id = runner.send(Server.races.create(details, 30.0, 10.0))
+  race_id = new_race(runner, name, start: "01 06:00", km: 30.0, utc_offset: 3 * 60)
   _ = log_time(runner, race_id, 1, "01 07:40")
   race_id
 }
@@ -125,8 +122,7 @@ test "an offer is listed until its pass ends, and again once that's extended" {
   play(() => {
     ann = joined("ann")
     race_id = start_race(ann)
-    for_today = Terms { ..terms_for("mum", :family), last_day: march("01 00:00").date() }
-    _ = ann.send(Server.passes.give(race_id, address_of("mum"), for_today))
+    _ = give_pass(ann, race_id, "mum", :family, last_day: 1)
     mum = joined("mum")
     wait(11h + 59m)
     tab = mum.open_tab("/")

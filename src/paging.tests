@@ -5,9 +5,8 @@ import server/scenarios { wait }
 import /share/course { Camp, Km, Marker }
 import /share/race_time { march }
 import ./entries
-import ./helpers { LongRace, hide, log_time }
+import ./helpers { LongRace, change_course, hide, log_time }
 import ./main { play }
-import ./races { Setup }
 
 with scenarios, test_tabs
 
@@ -83,7 +82,6 @@ fn set_rows(race: LongRace, count: RowCount) {
     race.ann.send(Server.entries.remove(race.id, line.id, Seen.of(line.sighting)))
   }
 
-  seen = race.ann.send(Server.races.setup(race.id))
   markers = List.filled_by(count, i => Marker {
     id: i + 1,
     name: "Checkpoint {i + 1}",
@@ -91,7 +89,7 @@ fn set_rows(race: LongRace, count: RowCount) {
     camp: if i + 1 < count { Camp { restart: march(time_at(i + 1)) } } else { none },
   })
 
-  _ = race.ann.send(Server.races.change(race.id, Edit.of(seen, Setup { ..seen, markers })))
+  change_course(race.ann, race.id, setup => { setup.markers = markers })
   log_markers(race, logged.size + 1, count)
 }
 

@@ -2,13 +2,12 @@
 // The proofs start from the saved rows, so this checks that each mutation saves what was asked.
 import calls { Edit, Seen }
 import server/scenarios { TestClient, kill, start }
-import /share/course { Camp }
 import /share/race_time { RaceTime, march }
 import /share/span { Span }
 import ./account { joined }
 import ./entries
 import ./following
-import ./helpers { address_of, follow, hide, new_race, set_camp, set_clock, terms_for }
+import ./helpers { address_of, camp_change, follow, hide, new_race, set_camp, set_clock, terms_for }
 import ./main { play }
 import ./model/entry { Sighting }
 import ./model/marks { Standing }
@@ -137,10 +136,8 @@ fn PlainRace.take_step(edit self, ann: TestClient, bo: TestClient, step: Step) {
       is_sound =
         hours[4] is none and starts == starts.sorted() and Set.of(starts).size == starts.size
 
-      seen = ann.send(Server.races.setup(@id))
-      var changed = copy seen
-      changed.markers[marker_id - 1].camp = hour.map(it => Camp { restart: at_hour(it) })
-      reply = ann.post_call(Server.races.change(@id, Edit.of(seen, changed)))
+      restart = hour.map(it => "01 {it.zero_pad(2)}:00")
+      reply = ann.post_call(camp_change(ann, @id, marker_id, restart))
       expect reply.status() == if is_sound { 200 } else { 400 }
       if is_sound { @restart_hours = hours }
     }

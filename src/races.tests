@@ -3,7 +3,7 @@ import server/scenarios
 import /share/race_time { march }
 import ./account { join_by_form, joined }
 import ./following
-import ./helpers { follow, give_pass, hide, log_time, new_race }
+import ./helpers { change_course, figures, follow, give_pass, hide, log_time, new_race }
 import ./main { play }
 
 test "a runner joins, and sets up a race" with scenarios, test_tabs {
@@ -48,7 +48,7 @@ test "a runner renames, moves and adds markers, and her figures follow" with sce
       == ["First dune", "The well"]
 
     tab.click("Progress")
-    expect tab.texts(css(".figures .value")) == ["12.5 km", "Mon 02:00", "9:36 /km", "Mon 08:00"]
+    expect figures(tab) == ["12.5 km", "Mon 02:00", "9:36 /km", "Mon 08:00"]
   })
 }
 
@@ -56,14 +56,11 @@ test "the course can't be changed out from under a logged time" with scenarios {
   play(() => {
     ann = joined("ann")
     race_id = new_race(ann)
-    seen = ann.send(Server.races.setup(race_id))
     _ = log_time(ann, race_id, 1, "01 02:00")
 
-    shorter = Setup { ..seen, markers: seen.markers.filter(marker => marker.id != 1) }
-    expect ann.send(Server.races.change(race_id, Edit.of(seen, shorter))) fails e
+    expect change_course(ann, race_id, it => { _ = it.markers.remove(0) }) fails e
       and e.message == "Checkpoint 1 has a time in the log. Correct or remove that time first."
-    later = Setup { ..seen, details: RaceDetails { ..seen.details, start: march("01 02:00") } }
-    expect ann.send(Server.races.change(race_id, Edit.of(seen, later))) fails e
+    expect change_course(ann, race_id, it => { it.details.start = march("01 02:00") }) fails e
       and e.message.starts_with("The start has to be before the time at Checkpoint 1")
   })
 }

@@ -9,25 +9,23 @@ import ./account { joined }
 import ./entries
 import ./following
 import ./helpers {
-  figures_in_full, give_long_pass, hide, log_all, log_time, set_camp, sighting, stage_race,
-  statuses,
+  change_course, column, figures_in_full, give_pass, hide, listed_marks, log_all, log_time,
+  new_race, rows, set_camp, sighting, stage_race,
 }
 import ./main { play }
-import ./model/race { RaceDetails }
-import ./races
 
 with scenarios, test_tabs
 
 test "times outside their stage are saved and marked, and count once the restart has moved" {
   play(() => {
     ((ann, race_id), bo) = (stage_race(), joined("bo"))
-    _ = give_long_pass(ann, race_id, "bo", :crew)
+    _ = give_pass(ann, race_id, "bo", :crew, last_day: 4)
     log_all(bo, race_id, [(1, "01 09:40"), (9, "01 14:40"), (4, "02 08:00"), (3, "02 08:01")])
     (log, desk) = (ann.open_tab("/races/{race_id}/log"), bo.open_tab("/follow/{race_id}"))
     desk.click("Times you've logged (4)")
     outside = ["30 km", "40 km", "90 km"].map(km => "{km}: Outside its stage")
-    expect statuses(log, 5) == outside + ["10 km: Counted"]
-    expect statuses(desk, 4) == outside + ["10 km: Counted"]
+    expect listed_marks(log) == outside + ["10 km: Counted"]
+    expect listed_marks(desk) == outside + ["10 km: Counted"]
     expect log.texts(css(".alert")) == [
       "Your figures leave out 3 times marked “Outside its stage”. If the schedule has slipped, move the restart on the Course screen.",
     ]
@@ -36,8 +34,8 @@ test "times outside their stage are saved and marked, and count once the restart
 
     set_camp(ann, race_id, 3, "02 06:00")
     wait(2s)
-    expect statuses(log, 5) == [outside[0], "40 km: Counted", outside[2], "10 km: Counted"]
-    expect statuses(desk, 4) == [outside[0], "40 km: Counted", outside[2], "10 km: Counted"]
+    expect listed_marks(log) == [outside[0], "40 km: Counted", outside[2], "10 km: Counted"]
+    expect listed_marks(desk) == [outside[0], "40 km: Counted", outside[2], "10 km: Counted"]
     expect figures_in_full(desk)[1..] == [
       "Latest time | Tue 08:00 | At Checkpoint 4, after at least 3 h 40 min",
       "Average pace | 11:00 /km | 12:00 /km since Checkpoint 3",
@@ -70,7 +68,7 @@ test "times outside their stage can't outvote one that fits, or pass for spare o
   play(() => {
     (ann, race_id) = stage_race()
     log_all(ann, race_id, [(3, "01 13:00"), (4, "01 11:00"), (5, "01 12:00"), (3, "02 09:00")])
-    expect statuses(ann.open_tab("/races/{race_id}/log"), 5) == [
+    expect listed_marks(ann.open_tab("/races/{race_id}/log")) == [
       "30 km: Outside its stage",
       "30 km: Counted",
       "50 km: Outside its stage",
@@ -98,11 +96,7 @@ const after_ten_km: List<Text> = [
   "Next camp | Mon 13:00 | Checkpoint 3, 30 km, estimated for Mon 1 Mar",
 ]
 
-fn rows(tab: BrowserTab, table: Str) -> List<Text> {
-  tab.texts(css("{table} td")).chunks(tab.count(css("{table} th"))).map(row => row.join(" | "))
-}
-
-fn arrivals(tab: BrowserTab) -> List<Text> { tab.texts(css(".stages td:nth-child(4)")) }
+fn arrivals(tab: BrowserTab) -> List<Text> { column(tab, ".stages", "Arrival") }
 
 test "her night in camp is in no pace or running time, whichever time was typed first" {
   play(() => {
@@ -129,7 +123,7 @@ test "her night in camp is in no pace or running time, whichever time was typed 
 test "if her arrival is hidden, the rest of that stage adds neither minutes nor distance" {
   play(() => {
     ((ann, race_id), mum) = (stage_race(), joined("mum"))
-    pass_id = give_long_pass(ann, race_id, "mum", :family)
+    pass_id = give_pass(ann, race_id, "mum", :family, last_day: 4)
     log_all(ann, race_id, [into_stage_two[0], into_stage_two[2]])
     never_logged = mum.post_call(Server.following.one(race_id)).body
     log_all(ann, race_id, [into_stage_two[1]])
@@ -184,7 +178,7 @@ test "an estimate waits for each restart, until she undoes the camps" {
 test "a follower has her in camp until the delay on her next time is up" {
   play(() => {
     ((ann, race_id), mum) = (stage_race(now: "02 11:19"), joined("mum"))
-    _ = give_long_pass(ann, race_id, "mum", :family, delay: 60)
+    _ = give_pass(ann, race_id, "mum", :family, delay: 60, last_day: 4)
     log_all(ann, race_id, into_stage_two)
     tab = mum.open_tab("/follow/{race_id}")
     expect figures_in_full(tab) == [
@@ -263,8 +257,8 @@ test "her finishing time is that of her stages, however long the nights were" {
       "Finished | Wed {finished_at} | Wed 3 Mar, in a time of 16 h 45 min",
     ]
 
-    expect tab.texts(css(".stages td:nth-child(5)")) == ["5 h", "6 h", "5 h 45 min"]
-    expect tab.texts(css(".stages td:nth-child(6)")) == ["10:00 /km", "12:00 /km", "11:30 /km"]
+    expect column(tab, ".stages", "Time") == ["5 h", "6 h", "5 h 45 min"]
+    expect column(tab, ".stages", "Pace") == ["10:00 /km", "12:00 /km", "11:30 /km"]
     expect rows(tab, ".splits") == [
       "Finish 90 km | Wed 3 Mar, {finished_at} | 16 h 45 min | 11:30 /km",
       "Checkpoint 6 60 km | Tue 2 Mar, 14:00 | 11 h | 12:00 /km",
@@ -276,7 +270,7 @@ test "her finishing time is that of her stages, however long the nights were" {
 test "a follower's open table of stages follows a restart that's moved, even with no times" {
   play(() => {
     ((ann, race_id), mum) = (stage_race(), joined("mum"))
-    _ = give_long_pass(ann, race_id, "mum", :family, delay: 600)
+    _ = give_pass(ann, race_id, "mum", :family, delay: 600, last_day: 4)
     tab = mum.open_tab("/follow/{race_id}")
     set_camp(ann, race_id, 3, none)
     set_camp(ann, race_id, 6, "02 05:30")
@@ -291,15 +285,13 @@ test "a follower's open table of stages follows a restart that's moved, even wit
 test "with a camp at each of 199 markers, every stage is drawn and can be paged to" {
   play(() => {
     (ann, start) = (joined("ann"), march("01 00:00"))
-    details = RaceDetails { name: "Long", start, utc_offset: 0 }
-    race_id = ann.send(Server.races.create(details, 2000.0, 10.0))
-    seen = ann.send(Server.races.setup(race_id))
-    var staged = copy seen
-    for i in 0..199 {
-      staged.markers[i].camp = Camp { restart: RaceTime { minute: start.minute + (i + 1) * 120 } }
-    }
+    race_id = new_race(ann, "Long", km: 2000.0)
+    change_course(ann, race_id, setup => {
+      for i in 0..199 {
+        setup.markers[i].camp = Camp { restart: RaceTime { minute: start.minute + (i + 1) * 120 } }
+      }
+    })
 
-    _ = ann.send(Server.races.change(race_id, Edit.of(seen, staged)))
     log_all(ann, race_id, [(1, "01 01:00")])
     tab = ann.open_tab("/races/{race_id}/progress")
     expect figures_in_full(tab)[3]

@@ -5,9 +5,8 @@ import server/scenarios { wait }
 import /share/course { Camp }
 import /share/race_time { RaceTime, march }
 import /share/span { Span }
-import ./helpers { LongRace, hide, log_all, markers_seen_by, set_camp }
+import ./helpers { LongRace, change_course, hide, log_all, markers_seen_by, set_camp }
 import ./main { play }
-import ./races
 import ./stretches { StretchDetails }
 
 with scenarios, test_tabs
@@ -65,10 +64,7 @@ test "the warning's edges are exact, and follow the course on a screen that's op
     wait(2s)
     expect warned_rows(tab) == [true, false, false, false]
 
-    seen = ann.send(Server.races.setup(id))
-    var earlier = copy seen
-    earlier.details.start = march("01 07:00")
-    _ = ann.send(Server.races.change(id, Edit.of(seen, earlier)))
+    change_course(ann, id, setup => { setup.details.start = march("01 07:00") })
     wait(2s)
     expect warned_rows(tab) == [false, false, false, false]
   })
@@ -83,17 +79,16 @@ test "in any race, a stretch that's a year out has the warning, and one with a t
   set_time_limit(2m)
   play(() => {
     race = LongRace()
-    seen = race.ann.send(Server.races.setup(race.id))
-    var course = copy seen
-    var last_start = copy seen.details.start
-    for i, days in [stage_lengths.0, stage_lengths.1] {
-      if days == 0 { continue }
-      last_start = days_after(last_start, days)
-      course.markers[i].camp = Camp { restart: last_start }
-    }
+    var last_start = march("01 08:00")
+    change_course(race.ann, race.id, setup => {
+      for i, days in [stage_lengths.0, stage_lengths.1] {
+        if days == 0 { continue }
+        last_start = days_after(last_start, days)
+        setup.markers[i].camp = Camp { restart: last_start }
+      }
+    })
 
-    _ = race.ann.send(Server.races.change(race.id, Edit.of(seen, course)))
-    first_minute = RaceTime { minute: seen.details.start.minute + 1 }
+    first_minute = march("01 08:01")
     meant = [first_minute, max(first_minute, days_after(last_start, days_into_last_stage))]
     for slip in [-365, 0, 365] {
       for at in meant {
