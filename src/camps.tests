@@ -1,5 +1,4 @@
 // Making camps, on the Course screen.
-import calls { Edit }
 import test_tabs { css }
 import server/scenarios { TestClient, kill, start, wait }
 import ./account { joined }
@@ -7,7 +6,7 @@ import ./following
 import ./helpers { arrival_line, camp_change, follow, give_pass, log_time, set_camp, stage_race }
 import ./main { play }
 import ./offers
-import ./races { Setup }
+import ./races
 
 with scenarios
 

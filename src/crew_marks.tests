@@ -1,46 +1,14 @@
 // The marks on the crew's own times and the warning about them, read back from the page.
 import calls { Edit }
 import test_tabs { BrowserTab, css }
-import server/scenarios { TestClient, wait }
-import ./account { joined }
+import server/scenarios { wait }
 import ./entries
 import ./helpers {
-  arrival_line, figures, give_pass, hide, listed_marks, log_all, log_time, race_without_camps,
-  set_camp, sighting,
+  LongRace, arrival_line, figures, hide, listed_marks, log_all, set_camp, sighting,
 }
 import ./main { play }
-import ./model/pass { Delay, PassKind }
 
 with scenarios, test_tabs
-
-data Holder { client: TestClient, race_id: Text, pass_id: Text }
-
-// It's Monday at 16:00, in a race of 90 km that started at 08:00.
-data Scene { ann: TestClient, race_id: Text, bo: Holder, cy: Holder, mum: Holder }
-
-fn Scene.new(bos_delay: Delay = 0) -> Scene {
-  (ann, race_id) = race_without_camps("01 16:00")
-  Scene {
-    ann,
-    race_id,
-    bo: Holder(ann, race_id, "bo", :crew, bos_delay),
-    cy: Holder(ann, race_id, "cy", :crew, 0),
-    mum: Holder(ann, race_id, "mum", :family, 0),
-  }
-}
-
-fn Holder.new(runner: TestClient, race_id: Str, name: Str, kind: PassKind, delay: Delay) -> Holder {
-  pass_id = give_pass(runner, race_id, name, kind, delay, last_day: 4)
-  Holder { client: joined(name), race_id, pass_id }
-}
-
-fn Holder.log(self, marker_id: Int, at: Str) -> Text { log_time(@client, @race_id, marker_id, at) }
-
-fn Holder.screen(self) -> BrowserTab { @client.open_tab("/follow/{@race_id}") }
-
-fn Scene.preview(self, of: Holder) -> BrowserTab {
-  @ann.open_tab("/preview/{@race_id}/{of.pass_id}")
-}
 
 // Waits for other people's changes to arrive, and then opens the list, reads it and closes it. The
 // latest time comes first.
@@ -74,9 +42,9 @@ fn correct_on(tab: BrowserTab, marker_id: Int, from: Str, to: Str) {
 test "Bo leaves a missed marker on the present time, and is told at once whatever his delay" {
   play(() => {
     delay = each(0, 12 * 60)
-    scene = Scene(bos_delay: delay)
-    log_all(scene.bo.client, scene.race_id, [(1, "01 09:40"), (3, "01 13:00")])
-    tab = scene.bo.screen()
+    race = LongRace(bos_delay: delay)
+    log_all(race.bo.client, race.id, [(1, "01 09:40"), (3, "01 13:00")])
+    tab = race.bo.screen()
     expect marks_on(tab) == ["30 km: Counted", "10 km: Counted"]
     expect warnings_on(tab).is_empty()
 
@@ -96,27 +64,28 @@ test "Bo leaves a missed marker on the present time, and is told at once whateve
   })
 }
 
-const at_thirty_km: List<Text> = ["30 km", "Mon 13:00", "10:00 /km", "Mon 23:00"]
+const at_thirty_km: List<Text> = ["30 km", "Mon 13:00", "10:00 /km", "Wed 10:00"]
 
 test "Bo's time disagrees with Cy's in any order, and the previews say the same" {
   set_time_limit(2m)
   play(() => {
-    scene = Scene()
-    typed = [(scene.cy, 1, "01 09:40"), (scene.cy, 3, "01 13:00"), (scene.bo, 2, "01 14:00")]
+    race = LongRace()
+    cy = race.add_crew("cy")
+    typed = [(cy, 1, "01 09:40"), (cy, 3, "01 13:00"), (race.bo, 2, "01 14:00")]
     for i in each([0, 1, 2], [0, 2, 1], [1, 0, 2], [1, 2, 0], [2, 0, 1], [2, 1, 0]) {
       (author, marker_id, at) = typed[i]
       _ = author.log(marker_id, at)
     }
 
-    for tab in [scene.bo.screen(), scene.preview(scene.bo)] {
+    for tab in [race.bo.screen(), race.preview(race.bo)] {
       expect marks_on(tab) == ["20 km: Doesn't fit"] and warnings_on(tab) == about_one
     }
 
-    for tab in [scene.cy.screen(), scene.preview(scene.cy)] {
+    for tab in [cy.screen(), race.preview(cy)] {
       expect marks_on(tab) == ["30 km: Counted", "10 km: Counted"] and warnings_on(tab).is_empty()
     }
 
-    mums = scene.mum.screen()
+    mums = race.mum.screen()
     expect mums.count(css(".own-entries")) == 0 and warnings_on(mums).is_empty()
     expect figures(mums) == at_thirty_km
   })
@@ -124,20 +93,22 @@ test "Bo's time disagrees with Cy's in any order, and the previews say the same"
 
 test "Ann corrects Cy's time, and Bo's counts on his open screen" {
   play(() => {
-    Scene { ann, race_id, bo, cy, .. } = Scene()
+    race = LongRace()
+    (bo, cy) = (race.bo, race.add_crew("cy"))
     (_, slip, _) = (cy.log(1, "01 09:40"), cy.log(3, "01 13:00"), bo.log(2, "01 14:00"))
     tab = bo.screen()
     expect marks_on(tab) == ["20 km: Doesn't fit"] and warnings_on(tab) == about_one
 
     correction = Edit.of(sighting(3, "01 13:00"), sighting(3, "01 14:30"))
-    _ = ann.send(Server.entries.correct(race_id, slip, correction))
+    _ = race.ann.send(Server.entries.correct(race.id, slip, correction))
     expect marks_on(tab) == ["20 km: Counted"] and warnings_on(tab).is_empty()
   })
 }
 
 test "of Bo's and Cy's times for one marker the earlier counts, and in the same minute both do" {
   play(() => {
-    Scene { bo, cy, .. } = Scene()
+    race = LongRace()
+    (bo, cy) = (race.bo, race.add_crew("cy"))
     _ = (cy.log(2, "01 11:20"), bo.log(2, "01 11:25"))
     (bos, cys) = (bo.screen(), cy.screen())
     expect marks_on(bos) + marks_on(cys) == ["20 km: Another time counts", "20 km: Counted"]
@@ -153,7 +124,7 @@ test "of Bo's and Cy's times for one marker the earlier counts, and in the same 
 
 test "a time beyond a camp is outside its stage until Ann undoes the camp" {
   play(() => {
-    Scene { ann, race_id, bo, .. } = Scene()
+    LongRace { id: race_id, ann, bo, .. } = LongRace()
     set_camp(ann, race_id, 3, "02 08:00")
     (log, tab) = (ann.open_tab("/races/{race_id}/log"), bo.screen())
     expect log.is_visible(arrival_line) and tab.is_visible(arrival_line)
@@ -174,15 +145,15 @@ test "a time beyond a camp is outside its stage until Ann undoes the camp" {
 
 test "someone else's time changes Bo's mark only once his delay has passed" {
   play(() => {
-    scene = Scene(bos_delay: 65)
-    _ = (scene.cy.log(3, "01 15:00"), scene.bo.log(2, "01 15:30"))
-    tabs = [scene.bo.screen(), scene.preview(scene.bo)]
+    race = LongRace(bos_delay: 65)
+    _ = (race.add_crew("cy").log(3, "01 15:00"), race.bo.log(2, "01 15:30"))
+    tabs = [race.bo.screen(), race.preview(race.bo)]
     wait(4m)
     for tab in tabs {
       expect marks_on(tab) == ["20 km: Counted"] and warnings_on(tab).is_empty()
     }
 
-    expect marks_in_log(scene) == ["20 km: Doesn't fit", "30 km: Counted"]
+    expect marks_in_log(race) == ["20 km: Doesn't fit", "30 km: Counted"]
 
     wait(2m)
     for tab in tabs {
@@ -193,30 +164,29 @@ test "someone else's time changes Bo's mark only once his delay has passed" {
 
 test "a time that's private to Bo changes no mark of his, even if he logged it" {
   play(() => {
-    scene = Scene()
-    _ = hide(scene.ann, scene.race_id, "01 12:30", "01 13:30", open_to: [scene.cy.pass_id])
-    _ = (each(scene.bo, scene.cy).log(3, "01 13:00"), scene.bo.log(2, "01 14:00"))
-    for tab in [scene.bo.screen(), scene.preview(scene.bo)] {
+    race = LongRace()
+    cy = race.add_crew("cy")
+    _ = hide(race.ann, race.id, "01 12:30", "01 13:30", open_to: [cy.pass_id])
+    _ = (each(race.bo, cy).log(3, "01 13:00"), race.bo.log(2, "01 14:00"))
+    for tab in [race.bo.screen(), race.preview(race.bo)] {
       expect marks_on(tab) == ["20 km: Counted"] and warnings_on(tab).is_empty()
     }
 
-    expect marks_in_log(scene) == ["20 km: Doesn't fit", "30 km: Counted"]
+    expect marks_in_log(race) == ["20 km: Doesn't fit", "30 km: Counted"]
   })
 }
 
-fn marks_in_log(scene: Scene) -> List<Text> {
-  listed_marks(scene.ann.open_tab("/races/{scene.race_id}/log"))
-}
+fn marks_in_log(race: LongRace) -> List<Text> { listed_marks(race.anns_screen("log")) }
 
 test "the warning counts each time, on every page of the list, and none that's private" {
   play(() => {
-    scene = Scene()
-    Scene { ann, race_id, bo, .. } = scene
+    race = LongRace()
+    LongRace { id: race_id, ann, bo, .. } = race
     log_all(bo.client, race_id, [
       (4, "01 08:10"), (4, "01 08:20"), (1, "01 09:40"), (2, "01 11:20"),
     ])
     for minute in 10..35 { _ = bo.log(3, "01 13:{minute}") }
-    (tab, preview) = (bo.screen(), scene.preview(bo))
+    (tab, preview) = (bo.screen(), race.preview(bo))
     for it in [tab, preview] {
       expect not marks_on(it).has("40 km: Doesn't fit") and warnings_on(it) == about_two
       it.click(css(".own-entries summary"))
@@ -237,7 +207,8 @@ test "the warning counts each time, on every page of the list, and none that's p
 
 test "on a phone, the warning comes into sight when Bo saves, and not for anyone else's time" {
   play(() => {
-    Scene { bo, cy, .. } = Scene()
+    race = LongRace()
+    (bo, cy) = (race.bo, race.add_crew("cy"))
     _ = (bo.log(1, "01 09:40"), bo.log(2, "01 14:00"))
     tab = bo.screen()
     tab.resize(360, 640)

@@ -1,4 +1,4 @@
-import test_tabs { BrowserTab, css }
+import test_tabs { css }
 import server/scenarios { kill, start, wait }
 import ./account { joined }
 import ./helpers { column, log_time, new_race, sighting }

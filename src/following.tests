@@ -1,6 +1,6 @@
 import calls { Seen }
-import test_tabs { BrowserTab, css, open_tab }
-import server/scenarios { TestClient, anonymous, becomes_true, wait }
+import test_tabs { css, open_tab }
+import server/scenarios { anonymous, becomes_true, wait }
 import ./account { join_by_form, joined, signed_in }
 import ./helpers {
   figures, follow, give_pass, hide, log_time, markers_seen_by, new_race, race_under_way, terms_for,

@@ -51,38 +51,55 @@ pub fn race_under_way() -> (TestClient, Text) {
 // restarts on Tuesday at 08:00, and the one at 60 km on Wednesday at 07:00. This waits until the
 // clock reads `now`, and returns her and the race's id.
 pub fn stage_race(now: Str = "03 20:00") -> (TestClient, Text) {
-  (ann, race_id) = race_without_camps(now)
+  wait(1m * (march(now).minute - march("01 09:00").minute))
+  ann = joined("ann")
+  race_id = new_race(ann, "Six Dunes", start: "01 08:00", km: 90.0)
   set_camp(ann, race_id, 3, "02 08:00")
   set_camp(ann, race_id, 6, "03 07:00")
   (ann, race_id)
 }
 
-pub fn race_without_camps(now: Str) -> (TestClient, Text) {
-  wait(1m * (march(now).minute - march("01 09:00").minute))
-  ann = joined("ann")
-  (ann, new_race(ann, "Six Dunes", start: "01 08:00", km: 90.0))
-}
-
 // It's Monday at 16:00, and Ann's race of 300 km started at 08:00. Its markers' ids are 1 to 30. Bo
-// is on the crew with no delay, and Mum is family with an hour's.
-pub data LongRace { id: Text, ann: TestClient, bo: TestClient, mum: TestClient }
+// is on the crew, and Mum is family with an hour's delay.
+pub data LongRace { id: Text, ann: TestClient, bo: Holder, mum: Holder }
 
-pub fn LongRace.new() -> LongRace {
+pub fn LongRace.new(bos_delay: Delay = 0) -> LongRace {
   wait(7h)
   ann = joined("ann")
   id = new_race(ann, "Long Sands", start: "01 08:00", km: 300.0)
-  _ = give_pass(ann, id, "bo", :crew, last_day: 4)
-  _ = give_pass(ann, id, "mum", :family, 60, last_day: 4)
-  LongRace { id, ann, bo: joined("bo"), mum: joined("mum") }
+  LongRace {
+    id,
+    ann,
+    bo: Holder(ann, id, "bo", :crew, bos_delay),
+    mum: Holder(ann, id, "mum", :family, 60),
+  }
 }
+
+pub fn LongRace.add_crew(self, name: Str) -> Holder { Holder(@ann, @id, name, :crew, 0) }
 
 pub fn LongRace.anns_screen(self, section: Str) -> BrowserTab {
   @ann.open_tab("/races/{@id}/{section}")
 }
 
-pub fn LongRace.bos_screen(self) -> BrowserTab { @bo.open_tab("/follow/{@id}") }
+pub fn LongRace.preview(self, of: Holder) -> BrowserTab {
+  @ann.open_tab("/preview/{@id}/{of.pass_id}")
+}
 
-pub fn LongRace.mums_screen(self) -> BrowserTab { @mum.open_tab("/follow/{@id}") }
+// Someone who has joined, and has a pass whose last day is 4 March. It's still an offer.
+pub data Holder { client: TestClient, race_id: Text, pass_id: Text }
+
+fn Holder.new(runner: TestClient, race_id: Str, name: Str, kind: PassKind, delay: Delay) -> Holder {
+  pass_id = give_pass(runner, race_id, name, kind, delay, last_day: 4)
+  Holder { client: joined(name), race_id, pass_id }
+}
+
+pub fn Holder.screen(self) -> BrowserTab { @client.open_tab("/follow/{@race_id}") }
+pub fn Holder.markers_seen(self) -> List<Int> { markers_seen_by(@client, @race_id) }
+
+// Returns the entry's id.
+pub fn Holder.log(self, marker_id: Int, at: Str, note: Str = "") -> Text {
+  log_time(@client, @race_id, marker_id, at, note)
+}
 
 // ## Changing the course
 

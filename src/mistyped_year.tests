@@ -2,7 +2,7 @@
 import test_tabs { BrowserTab, css }
 import server/scenarios
 import ./entries
-import ./helpers { LongRace, hide, log_time }
+import ./helpers { LongRace, hide }
 import ./main { play }
 import ./races
 import ./stretches
@@ -14,7 +14,7 @@ const about_the_year = "This needs a date and a time, and the year has to be fro
 test "Bo is told about a mistyped year, and can put it right" {
   play(() => {
     race = LongRace()
-    tab = race.bos_screen()
+    tab = race.bo.screen()
     tab.type("Which marker", "Checkpoint 1 (10 km)")
     for year in [202710, 1927] {
       tab.type("Passed at", "{year}-03-01T09:40")
@@ -76,7 +76,7 @@ test "every field refuses a year that's out of range, keeps what was typed, and 
   set_time_limit(2m)
   play(() => {
     race = LongRace()
-    _ = log_time(race.bo, race.id, 1, "01 09:40")
+    _ = race.bo.log(1, "01 09:40")
     _ = hide(race.ann, race.id, "01 11:00", "01 12:00")
     before = all_that_is_saved(race)
     for field in DateField.all {

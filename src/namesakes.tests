@@ -36,9 +36,9 @@ test "a cheer and a time show Ann the account's address, even once its pass has 
   play(() => {
     (race, di) = (LongRace(), joined("di", called: "ann"))
     _ = race.ann.send(Server.passes.give(race.id, address_of("di"), terms_for("Acme", :sponsor)))
-    mums_tab = race.mums_screen()
+    mums_tab = race.mum.screen()
     di.send(Server.cheers.send(race.id, "Go on!"))
-    _ = log_time(race.bo, race.id, 1, "01 09:40")
+    _ = race.bo.log(1, "01 09:40")
     if each(false, true) {
       for given in race.ann.send(Server.passes.list(race.id)) {
         if given.terms.kind is :family { continue }

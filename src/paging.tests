@@ -1,20 +1,18 @@
 // Every row of a table can be reached without a reload.
-import calls { Edit, Seen }
+import calls { Seen }
 import test_tabs { BrowserTab, css }
 import server/scenarios { wait }
 import /share/course { Camp, Km, Marker }
 import /share/race_time { march }
 import ./entries
-import ./helpers { LongRace, change_course, hide, log_time }
+import ./helpers { LongRace, change_course, hide }
 import ./main { play }
 
 with scenarios, test_tabs
 
 // Bo logs these markers. She passes one every ten minutes.
 fn log_markers(race: LongRace, first: Int, last: Int) {
-  for marker_id in first..=last {
-    _ = log_time(race.bo, race.id, marker_id, time_at(marker_id))
-  }
+  for marker_id in first..=last { _ = race.bo.log(marker_id, time_at(marker_id)) }
 }
 
 fn time_at(marker_id: Int) -> Text { "01 {(8 + marker_id / 6).zero_pad(2)}:{marker_id % 6}0" }
@@ -49,7 +47,7 @@ test "tables keep their pages as rows go, and one whose page has gone shows its 
   play(() => {
     race = LongRace()
     log_markers(race, 1, 26)
-    (desk, log, mums_tab) = (race.bos_screen(), race.anns_screen("log"), race.mums_screen())
+    (desk, log, mums_tab) = (race.bo.screen(), race.anns_screen("log"), race.mum.screen())
     desk.click("Times you've logged (26)")
     listings = [
       Listing { tab: desk, class: "entries" },
@@ -102,7 +100,7 @@ test "however a table's rows come and go, each of them is on one page that can b
   play(() => {
     race = LongRace()
     set_rows(race, 30)
-    (log, mums_tab) = (race.anns_screen("log"), race.mums_screen())
+    (log, mums_tab) = (race.anns_screen("log"), race.mum.screen())
     listings = [
       Listing { tab: log, class: "entries" },
       Listing { tab: mums_tab, class: "splits" },

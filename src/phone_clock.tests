@@ -5,7 +5,7 @@ import /share/race_time { RaceTime, march }
 import /share/words
 import /site/src/phone { PhoneClock }
 import ./entries
-import ./helpers { LongRace, markers_seen_by }
+import ./helpers { LongRace }
 import ./main { play }
 
 with scenarios, test_tabs, PhoneClock = ScenesPhone {}
@@ -40,15 +40,15 @@ test "on a phone that's slow or fast, the time is saved as it really was, and Mu
   play(() => {
     race = LongRace()
     change_phone(each(-2h, 2h))
-    tab = race.bos_screen()
+    tab = race.bo.screen()
     expect clocks_on(tab) == reading(march("01 16:00"))
     tab.type("Which marker", "Checkpoint 1 (10 km)")
     tab.click("Log the time")
     expect saved_times(race) == ["16:00"]
     wait(59m)
-    expect markers_seen_by(race.mum, race.id).is_empty()
+    expect race.mum.markers_seen().is_empty()
     wait(1m)
-    expect markers_seen_by(race.mum, race.id) == [1]
+    expect race.mum.markers_seen() == [1]
 
     tab.type("Which marker", "Checkpoint 1 (10 km)")
     tab.type("Passed at", "2027-03-01T09:40")
@@ -72,7 +72,7 @@ test "an untouched time is that of the press, even in a minute that has only jus
   play(() => {
     race = LongRace()
     wait(5s)
-    tab = race.bos_screen()
+    tab = race.bo.screen()
     tab.type("Which marker", "Checkpoint 1 (10 km)")
     wait(55s)
     tab.click("Log the time")
@@ -84,7 +84,7 @@ test "a phone that has just woken saves the time of the press, and keeps it if i
   play(() => {
     race = LongRace()
     change_phone(each(0s, -2h, 2h))
-    tab = race.bos_screen()
+    tab = race.bo.screen()
     tab.type("Which marker", "Checkpoint 1 (10 km)")
     sleep_phone(2h)
     if each(false, true) {
@@ -104,7 +104,7 @@ test "a phone that has just woken saves the time of the press, and keeps it if i
 
 test "a minute after the phone's clock is changed, the page is right again" {
   play(() => {
-    tab = LongRace().bos_screen()
+    tab = LongRace().bo.screen()
     change_phone(each(-1h, 1h))
     wait(1m)
     expect clocks_on(tab) == reading(march("01 16:01"))
@@ -114,7 +114,7 @@ test "a minute after the phone's clock is changed, the page is right again" {
 test "a phone whose clock has only just been changed asks the server before it saves" {
   play(() => {
     race = LongRace()
-    tab = race.bos_screen()
+    tab = race.bo.screen()
     tab.type("Which marker", "Checkpoint 1 (10 km)")
     change_phone(each(-1h, 1h))
     tab.click("Log the time")
@@ -125,7 +125,7 @@ test "a phone whose clock has only just been changed asks the server before it s
 test "a typed time stays as typed, even when the clock passes it" {
   play(() => {
     race = LongRace()
-    tab = race.bos_screen()
+    tab = race.bo.screen()
     tab.type("Which marker", "Checkpoint 1 (10 km)")
     tab.type("Passed at", "2027-03-01T16:01")
     wait(3m)
@@ -137,7 +137,7 @@ test "a typed time stays as typed, even when the clock passes it" {
 test "a press with no marker holds no time" {
   play(() => {
     race = LongRace()
-    tab = race.bos_screen()
+    tab = race.bo.screen()
     tab.click("Log the time")
     wait(3m)
     tab.type("Which marker", "Checkpoint 1 (10 km)")
@@ -149,7 +149,7 @@ test "a press with no marker holds no time" {
 test "an answer that the phone has slept through isn't taken for the time" {
   play(() => {
     race = LongRace()
-    tab = race.bos_screen()
+    tab = race.bo.screen()
     tab.type("Which marker", "Checkpoint 1 (10 km)")
     tab.set_network(:late_reply(5s), only: "GET /time")
     wait(22s)
@@ -164,7 +164,7 @@ test "until the server has answered, the page shows and saves no time from the p
   play(() => {
     race = LongRace()
     change_phone(-2h)
-    tab = race.bos_screen()
+    tab = race.bo.screen()
     tab.set_network(:lost_request(1000), only: "GET /time")
     tab.reload()
     expect clocks_on(tab) == ["…", "…", ""]
@@ -252,7 +252,7 @@ test "whatever a phone has been through, after a minute online it shows and save
   set_time_limit(2m)
   play(() => {
     race = LongRace()
-    tab = race.bos_screen()
+    tab = race.bo.screen()
     tab.type("Which marker", "Checkpoint 1 (10 km)")
     for event in events { go_through(tab, event) }
     wait(1m)

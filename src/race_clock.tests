@@ -2,7 +2,7 @@
 // so every delay and each pass's end move too. A scene starts at 09:00 UTC.
 import calls { Edit }
 import test_tabs { css }
-import server/scenarios { TestClient, becomes_true, kill, start, wait }
+import server/scenarios { becomes_true, kill, start, wait }
 import ./account { joined }
 import ./cheers
 import ./entries

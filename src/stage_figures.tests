@@ -2,7 +2,7 @@
 // worked out by hand.
 import calls { Edit }
 import test_tabs { BrowserTab, css }
-import server/scenarios { TestClient, becomes_true, wait }
+import server/scenarios { becomes_true, wait }
 import /share/course { Camp }
 import /share/race_time { RaceTime, march }
 import ./account { joined }

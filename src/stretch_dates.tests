@@ -5,7 +5,7 @@ import server/scenarios { wait }
 import /share/course { Camp }
 import /share/race_time { RaceTime, march }
 import /share/span { Span }
-import ./helpers { LongRace, change_course, hide, log_all, markers_seen_by, set_camp }
+import ./helpers { LongRace, change_course, hide, log_all, set_camp }
 import ./main { play }
 import ./stretches { StretchDetails }
 
@@ -26,7 +26,7 @@ fn type_dates(tab: BrowserTab, year: Int) {
 test "a stretch in the wrong year is saved, shows its year, and has a warning until it's put right" {
   play(() => {
     race = LongRace()
-    log_all(race.bo, race.id, [(1, "01 09:40"), (2, "01 11:20")])
+    log_all(race.bo.client, race.id, [(1, "01 09:40"), (2, "01 11:20")])
     tab = race.anns_screen("private")
     tab.click("Mark a stretch")
     type_dates(tab, 2026)
@@ -35,17 +35,17 @@ test "a stretch in the wrong year is saved, shows its year, and has a warning un
     expect tab.texts(css(".stretches strong")) == [in_2026]
     expect tab.texts(css(".combined dd")) == [in_2026, in_2026]
     expect tab.is_visible("Start: Mon 1 Mar 2027, 08:00")
-    expect warned_rows(tab) == [true] and markers_seen_by(race.mum, race.id) == [1, 2]
+    expect warned_rows(tab) == [true] and race.mum.markers_seen() == [1, 2]
 
     tab.click("Edit {in_2026}")
     type_dates(tab, 2028)
     tab.click("Save")
-    expect warned_rows(tab) == [true] and markers_seen_by(race.mum, race.id) == [1, 2]
+    expect warned_rows(tab) == [true] and race.mum.markers_seen() == [1, 2]
 
     tab.click("Edit Wed 1 Mar 2028, 11:00 to 12:00")
     type_dates(tab, 2027)
     tab.click("Save")
-    expect warned_rows(tab) == [false] and markers_seen_by(race.mum, race.id) == [1]
+    expect warned_rows(tab) == [false] and race.mum.markers_seen() == [1]
   })
 }
 
