@@ -6,9 +6,7 @@ import server/scenarios { TestClient, becomes_true, wait }
 import ./account { joined }
 import ./entries
 import ./following
-import ./helpers {
-  figures, give_pass, hide, log_time, markers_seen_by, new_race, sighting, stretch_of, terms_for,
-}
+import ./helpers { figures, give_pass, hide, log_time, markers_seen_by, new_race, sighting, stretch_of, terms_for }
 import ./main { play }
 import ./passes
 import ./races

@@ -3,9 +3,7 @@ import calls { Edit }
 import test_tabs { BrowserTab, css }
 import server/scenarios { wait }
 import ./entries
-import ./helpers {
-  LongRace, arrival_line, figures, hide, listed_marks, log_all, set_camp, sighting,
-}
+import ./helpers { LongRace, arrival_line, figures, hide, listed_marks, log_all, set_camp, sighting }
 import ./main { play }
 
 with scenarios, test_tabs

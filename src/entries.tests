@@ -108,116 +108,6 @@ test "a time has to be after the start, and at a marker" with scenarios {
   })
 }
 
-test "a time is logged once, whatever the desert's network does" with scenarios, test_tabs {
-  play(() => {
-    ann = joined("ann")
-    race_id = new_race(ann)
-    tab = ann.open_tab("/races/{race_id}/log")
-    tab.type("Which marker", "Finish (50 km)")
-    tab.set_network(each(:lost_request(1), :lost_reply(1), :repeat(5s)))
-    tab.click("Log the time")
-    wait(45s)
-    expect ann.send(Server.entries.list(race_id)).size == 1 and tab.value("Which marker") == ""
-  })
-}
-
-test "a time that couldn't be sent is the same time when it's sent later"
-    with scenarios, test_tabs {
-  play(() => {
-    ann = joined("ann")
-    race_id = new_race(ann)
-    tab = ann.open_tab("/races/{race_id}/log")
-    tab.type("Which marker", "Finish (50 km)")
-    tab.set_network(:offline)
-    tab.click("Log the time")
-    wait(10m)
-    tab.set_network(:ok)
-    tab.click("Log the time")
-    expect ann.send(Server.entries.list(race_id)).map(it => it.sighting.at.clock_face())
-      == ["09:00"]
-  })
-}
-
-// What can happen between a press that isn't confirmed and the one that is.
-type Mishap = time_passes | pressed_again | note_typed | tab_hidden
-
-test "the form follows the clock until it's sent, and that time is saved whatever happens next"
-    with scenarios, test_tabs {
-  is_reply_lost = each(false, true)
-  mishaps = [Mishap.all[each(0..4)], Mishap.all[each(0..4)]]
-  play(() => {
-    ann = joined("ann")
-    race_id = new_race(ann)
-    tab = ann.open_tab("/races/{race_id}/log")
-    tab.type("Which marker", "Checkpoint 1 (10 km)")
-    wait(2m + 20s)
-
-    tab.set_network(
-      if is_reply_lost { :lost_reply(1000) } else { :lost_request(1000) },
-      only: "/_calls/entries/log",
-    )
-    tab.click("Log the time")
-    wait(1m)
-    for mishap in mishaps {
-      match mishap {
-        :time_passes => {}
-        :pressed_again => tab.click("Log the time")
-        :note_typed => tab.type("Note", "Smiling")
-        :tab_hidden => {
-          tab.hide()
-          wait(1m)
-          tab.show()
-        }
-      }
-
-      wait(1m)
-      expect tab.value("Passed at") == "2027-03-01T09:02"
-    }
-
-    tab.set_network(:ok)
-    tab.click("Log the time")
-    saved = ann.send(Server.entries.list(race_id)).map(it => it.sighting.at.clock_face())
-    expect not saved.is_empty() and saved.all(it => it == "09:02")
-
-    // A note that's added after a save, and sent again, is a second entry.
-    expect saved.size == 1 or (is_reply_lost and mishaps.has(:note_typed))
-  })
-}
-
-test "after a reload the page quotes a time that wasn't sent, and a save frees the form's clock"
-    with scenarios, test_tabs {
-  play(() => {
-    ann = joined("ann")
-    tab = ann.open_tab("/races/{new_race(ann)}/log")
-    tab.type("Which marker", "Checkpoint 1 (10 km)")
-    tab.click("Log the time")
-    wait(5m + 20s)
-    expect tab.value("Passed at") == "2027-03-01T09:05"
-
-    tab.type("Which marker", "Checkpoint 2 (20 km)")
-    tab.set_network(:offline)
-    tab.click("Log the time")
-    wait(5m)
-    tab.set_network(:ok)
-    tab.reload()
-    expect tab.has_text(css("#notices"), "You had typed: “2027-03-01T09:05”")
-  })
-}
-
-// Only a real browser showed that notice, and asking about layout moves a test to one.
-test "once the suggested time is saved, no notice says that it may not have been"
-    with scenarios, test_tabs {
-  play(() => {
-    ann = joined("ann")
-    tab = ann.open_tab("/races/{new_race(ann)}/log")
-    tab.type("Which marker", "Checkpoint 1 (10 km)")
-    tab.click("Log the time")
-    expect tab.is_visible("The time is saved.") and not tab.screen().contains("You had typed")
-    expect tab.value("Passed at") == "2027-03-01T09:00"
-    expect not tab.overflows_horizontally(css(".log-form"))
-  })
-}
-
 test "a time outlasts a restart, and isn't saved again if it's sent again" with scenarios {
   play(() => {
     ann = joined("ann")

@@ -6,10 +6,12 @@
 import calls { Edit, ExportCall }
 import email { Email }
 import test_tabs { BrowserTab, css }
-import server/scenarios { TestClient, wait }
+import server/scenarios { TestClient, host, main_host, wait }
 import /share/course { Camp, Distance }
-import /share/race_time { UtcOffset, march }
+import /share/race_time { RaceTime, UtcOffset, march }
 import /share/span { span_of }
+import /share/words
+import /site/src/phone { PhoneClock }
 import ./account { joined }
 import ./entries
 import ./following
@@ -194,6 +196,24 @@ pub fn hide(
   runner.send(Server.stretches.add(race_id, stretch_of(from, until, open_to)))
 }
 
+// ## The phone's clock
+// These need `with PhoneClock = ScenesPhone {}`.
+
+// Every tab has the date of one simulated machine, which isn't the server's.
+pub data ScenesPhone {}
+
+pub ScenesPhone is PhoneClock {
+  fn now(self) -> Moment { host("phone").run_function(() => Clock.now()) }
+}
+
+pub fn change_phone(by: Duration) { host("phone").move_clock(by) }
+
+// The dates move on, but no timer fires, and the page's monotonic clock stands still.
+pub fn sleep_phone(time: Duration) {
+  change_phone(time)
+  main_host().move_clock(time)
+}
+
 // ## Reading back
 
 pub fn markers_seen_by(follower: TestClient, race_id: Str) -> List<Int> {
@@ -229,5 +249,13 @@ pub fn listed_marks(tab: BrowserTab) -> List<Text> {
   marks = column(tab, ".entries", "Status")
   List.filled_by(distances.size, i => "{distances[i].trim()}: {marks[i]}")
 }
+
+// The banner, "The race clock says" and "Passed at".
+pub fn clocks_on(tab: BrowserTab) -> List<Text> {
+  tab.texts(css(".banner time, .log-form time")) + [tab.value("Passed at")]
+}
+
+// What `clocks_on` gives when all three agree.
+pub fn all_reading(at: RaceTime) -> List<Text> { [words.weekday_and_time(at), at.clock_face(), "{at}"] }
 
 pub const arrival_line = "At a camp, log the arrival, not the departure."
