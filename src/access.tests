@@ -3,7 +3,9 @@ import server/access_test { Customer }
 import server/scenarios { TestClient, anonymous }
 import server/two_worlds
 import ./account { joined, signed_in }
-import ./helpers { follow, give_pass, hide, log_time, new_race, set_camp, sighting, stretch_of, terms_for }
+import ./helpers {
+  follow, give_pass, hide, log_time, new_race, set_camp, sighting, stretch_of, terms_for,
+}
 import ./main { play }
 import ./model/pass { Terms }
 import ./people { invited }

@@ -6,7 +6,10 @@ import server/scenarios { TestClient, becomes_true, wait }
 import ./account { joined }
 import ./entries
 import ./following
-import ./helpers { figures, give_pass, hide, log_time, markers_seen_by, new_race, sighting, stretch_of, terms_for }
+import ./helpers {
+  LongRace, column, figures, give_pass, hide, listed_marks, log_time, markers_seen_by, new_race,
+  sighting, stretch_of, terms_for,
+}
 import ./main { play }
 import ./passes
 import ./races
@@ -190,5 +193,30 @@ test "someone who is taken off the crew waits for their own times too" with scen
     expect own_count(bo, race_id) == 0
     expect bo.send(Server.entries.remove(race_id, id, Seen.of(sighting(1, "01 08:30")))) fails e
       and e.kind is :forbidden
+  })
+}
+
+test "a time stays Bo's if Ann saves it unchanged, and becomes hers if she changes only its note"
+    with scenarios, test_tabs {
+  play(() => {
+    race = LongRace()
+    _ = race.bo.log(1, "01 09:40")
+    (desk, log) = (race.bo.screen(), race.anns_screen("log"))
+    desk.click("Times you've logged (1)")
+    expect desk.texts(css(".entries th")) == ["Marker", "Time", "Notes", "Status", "Actions"]
+
+    log.click("Correct Checkpoint 1 on Mon 1 Mar, 09:40")
+    log.click("Save")
+    wait(2s)
+    expect column(log, ".entries", "Logged by") == ["bo bo@example.com"]
+    expect listed_marks(desk) == ["10 km: Counted"]
+
+    log.click("Correct Checkpoint 1 on Mon 1 Mar, 09:40")
+    log.type("Its note", "Smiling")
+    log.click("Save")
+    wait(2s)
+    expect column(log, ".entries", "Logged by") == ["ann ann@example.com"]
+    expect desk.is_visible("Times you've logged (0)")
+    expect figures(desk) == ["10 km", "Mon 09:40", "10:00 /km", "Wed 10:00"]
   })
 }

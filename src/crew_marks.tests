@@ -3,7 +3,9 @@ import calls { Edit }
 import test_tabs { BrowserTab, css }
 import server/scenarios { wait }
 import ./entries
-import ./helpers { LongRace, arrival_line, figures, hide, listed_marks, log_all, set_camp, sighting }
+import ./helpers {
+  LongRace, arrival_line, column, figures, hide, listed_marks, log_all, set_camp, sighting,
+}
 import ./main { play }
 
 with scenarios, test_tabs
@@ -226,5 +228,32 @@ test "on a phone, the warning comes into sight when Bo saves, and not for anyone
       (tab.bounding_box(css(".alert")), tab.bounding_box(css("[data-kind=success]")))
     expect 0.0 < warning.y < toast.y - warning.height
     expect not tab.overflows_horizontally(css("main"))
+  })
+}
+
+test "with all four marks in a race, Ann has a warning for each kind of slip, and Bo has one" {
+  play(() => {
+    race = LongRace()
+    set_camp(race.ann, race.id, 3, "02 08:00")
+    _ = (race.bo.log(1, "01 09:45", "Ate"), race.bo.log(1, "01 09:40", "Hot"))
+    log_all(race.bo.client, race.id, [(2, "01 14:00"), (3, "01 13:00"), (4, "01 14:30")])
+    log = race.anns_screen("log")
+    expect listed_marks(log) == [
+      "40 km: Outside its stage",
+      "20 km: Doesn't fit",
+      "30 km: Counted",
+      "10 km: Another time counts",
+      "10 km: Counted",
+    ]
+
+    expect warnings_on(log) == [
+      "Your figures leave out 1 time that would have you running backward. Check the times on either side too, since one of those may be the slip.",
+      "Your figures leave out 1 time marked “Outside its stage”. If the schedule has slipped, move the restart on the Course screen.",
+    ]
+
+    expect warnings_on(race.bo.screen()) == about_two
+    mums = race.mum.screen()
+    expect figures(mums) == ["30 km", "Mon 13:00", "10:00 /km", "Thu 05:00"]
+    expect column(mums, ".splits", "Notes") == ["", "Hot · Ate"]
   })
 }

@@ -1,7 +1,7 @@
 import test_tabs { css }
 import server/scenarios { kill, start, wait }
 import ./account { joined }
-import ./helpers { column, log_time, new_race, sighting }
+import ./helpers { LongRace, column, give_pass, log_time, new_race, sighting }
 import ./main { play }
 
 test "a time is logged, corrected and removed" with scenarios, test_tabs {
@@ -119,5 +119,27 @@ test "a time outlasts a restart, and isn't saved again if it's sent again" with 
       == [sighting(1, "01 01:00")]
     _ = log_time(same_call, race_id, 1, "01 01:00")
     expect ann.send(Server.entries.list(race_id)).size == 1
+  })
+}
+
+test "the log has its columns even when it's empty, and sorts by who logged each time"
+    with scenarios, test_tabs {
+  play(() => {
+    race = LongRace()
+    log = race.anns_screen("log")
+    expect log.texts(css(".entries th"))
+      == ["Marker", "Time", "Notes", "Logged by", "Status", "Actions"]
+
+    // The name decides, and not the address.
+    _ = give_pass(race.ann, race.id, "al", :crew)
+    _ = log_time(joined("al", called: "zoe"), race.id, 2, "01 11:20")
+    _ = race.bo.log(1, "01 09:40")
+    _ = log_time(race.ann, race.id, 2, "01 11:25")
+    wait(2s)
+    log.click("Logged by")
+    expect column(log, ".entries", "Logged by")
+      == ["ann ann@example.com", "bo bo@example.com", "zoe al@example.com"]
+    log.click("Status")
+    expect column(log, ".entries", "Status") == ["Counted", "Counted", "Another time counts"]
   })
 }

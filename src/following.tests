@@ -2,7 +2,9 @@ import calls { Seen }
 import test_tabs { css, open_tab }
 import server/scenarios { anonymous, becomes_true, wait }
 import ./account { join_by_form, joined, signed_in }
-import ./helpers { figures, follow, give_pass, hide, log_time, markers_seen_by, new_race, race_under_way, terms_for }
+import ./helpers {
+  figures, follow, give_pass, hide, log_time, markers_seen_by, new_race, race_under_way, terms_for,
+}
 import ./main { play }
 import ./offers
 import ./passes

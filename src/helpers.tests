@@ -256,6 +256,8 @@ pub fn clocks_on(tab: BrowserTab) -> List<Text> {
 }
 
 // What `clocks_on` gives when all three agree.
-pub fn all_reading(at: RaceTime) -> List<Text> { [words.weekday_and_time(at), at.clock_face(), "{at}"] }
+pub fn all_reading(at: RaceTime) -> List<Text> {
+  [words.weekday_and_time(at), at.clock_face(), "{at}"]
+}
 
 pub const arrival_line = "At a camp, log the arrival, not the departure."

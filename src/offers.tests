@@ -6,7 +6,7 @@ import server/scenarios { TestClient, wait }
 import /share/race_time { march }
 import ./account { joined }
 import ./following
-import ./helpers { figures, follow, give_pass, log_time, new_race, terms_for }
+import ./helpers { LongRace, figures, follow, give_pass, log_time, new_race, terms_for }
 import ./main { play }
 import ./model/pass { Terms }
 import ./passes
@@ -174,5 +174,18 @@ test "the empty first screen and the form for a pass say that a race arrives as 
     tab.click("Give a pass")
     expect tab.has_text(css("dialog form"), "Your race arrives as an offer")
     expect tab.has_text(css("dialog form"), "they'll see the address that you sign in with")
+  })
+}
+
+test "following from a screen that's out of date gives the card of a pass that has ended" {
+  play(() => {
+    race = LongRace()
+    _ = race.bo.log(1, "01 09:40")
+    wait(80h)  // until Friday at 00:00
+    tab = race.mum.client.open_tab("/")
+    expect shows(tab, cards: 0, offers: 0)
+    follow(race.mum.client, race.id)
+    expect shows(tab, cards: 1, offers: 0)
+    expect tab.texts(css(".race-card .glance")) == ["Your pass ended on Thu 4 Mar 2027."]
   })
 }

@@ -7,7 +7,9 @@ import ./account { joined }
 import ./cheers
 import ./entries
 import ./following
-import ./helpers { figures, give_pass, hide, log_time, markers_seen_by, race_under_way, set_clock, sighting }
+import ./helpers {
+  figures, give_pass, hide, log_time, markers_seen_by, race_under_way, set_clock, sighting,
+}
 import ./main { play }
 import ./passes
 import ./preview

@@ -8,7 +8,10 @@ import ./account { joined, signed_in }
 import ./cheers
 import ./entries
 import ./following
-import ./helpers { address_of, follow, give_pass, hide, log_time, markers_seen_by, new_race, race_under_way, set_camp, set_clock, sighting, stretch_of, terms_for }
+import ./helpers {
+  address_of, follow, give_pass, hide, log_time, markers_seen_by, new_race, race_under_way,
+  set_camp, set_clock, sighting, stretch_of, terms_for,
+}
 import ./main { play }
 import ./model/entry { Sighting }
 import ./model/pass { PassKind, Terms }

@@ -8,7 +8,10 @@ import /share/race_time { RaceTime, march }
 import ./account { joined }
 import ./entries
 import ./following
-import ./helpers { change_course, column, figures_in_full, give_pass, hide, listed_marks, log_all, log_time, new_race, rows, set_camp, sighting, stage_race }
+import ./helpers {
+  change_course, column, figures_in_full, give_pass, hide, listed_marks, log_all, log_time,
+  new_race, rows, set_camp, sighting, stage_race,
+}
 import ./main { play }
 
 with scenarios, test_tabs

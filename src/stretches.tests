@@ -1,8 +1,9 @@
 import test_tabs { css }
-import server/scenarios
+import server/scenarios { wait }
 import ./account { joined }
-import ./helpers { give_pass, hide, log_time, new_race, stretch_of }
+import ./helpers { LongRace, give_pass, hide, log_time, new_race, stretch_of, terms_for }
 import ./main { play }
+import ./passes
 
 test "a runner marks overlapping stretches, and is shown what they come to"
     with scenarios, test_tabs {
@@ -60,5 +61,27 @@ test "a stretch that was widened on another device isn't removed unseen" with sc
     )
     expect ann.send(Server.stretches.remove(race_id, id, Seen.of(first))) fails e
       and e.code == "changed_elsewhere"
+  })
+}
+
+test "a stretch that was open to a pass is hidden from the next one at the same address"
+    with scenarios, test_tabs {
+  play(() => {
+    race = LongRace()
+    _ = race.bo.log(2, "01 11:20")
+    _ = hide(race.ann, race.id, "01 10:00", "01 11:00")
+    _ = hide(race.ann, race.id, "01 11:01", "01 12:00", [race.mum.pass_id])
+    tab = race.anns_screen("private")
+    (first, both) = ("Mon 1 Mar 2027, 10:00 to 11:00", "Mon 1 Mar 2027, 10:00 to 12:00")
+    expect tab.texts(css(".combined dd")) == [both, first] and race.mum.markers_seen() == [2]
+
+    seen = Seen.of(terms_for("mum", :family, 60, last_day: 4))
+    race.ann.send(Server.passes.take_back(race.id, race.mum.pass_id, seen))
+    _ = give_pass(race.ann, race.id, "mum", :family, 60, last_day: 4)
+    wait(2s)
+    expect tab.texts(css(".stretches small"))
+      == ["Medical tent · Hidden from everyone", "Medical tent · Hidden from everyone"]
+    expect tab.texts(css(".combined dd")) == [both, both]
+    expect race.mum.screen().is_visible("No times to show yet")
   })
 }
