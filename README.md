@@ -57,7 +57,7 @@ The proofs mostly cover what the server answers and saves, in calls that return.
 
 **The warning on a stretch** is called for exactly when it ends at or before the start, or begins more than 21 days after the start and every restart. That assumes that the restarts are in order, which is checked at each save.
 
-**The page's clocks:** only site/src/ticking.stet reads the phone's date, apart from Stet's own parts. That it works out the server's time is only tested.
+**The page's clocks:** only site/src/server_clock.stet reads the phone's date, apart from Stet's own parts. That it works out the server's time is only tested.
 
 **Who may change what,** for every route. These say who can't make a change. That the right person can is only tested, apart from following a race.
 - Only the runner changes her race, her private stretches or a pass, though its holder can follow it or hand it back.
@@ -88,7 +88,7 @@ A change is refused if it logs a time in the future, changes how much of their l
 - src/model/ has the saved types and the pure rules. Start with visibility.stet, progress.stet, arrivals.stet and marks.stet. share/stages.stet has the rules for camps.
 - src/state.stet and src/change_rules.stet say what may be saved, and src/access.stet who may see it. Entries, stretches and cheers are private rows, which only access.stet and the rules can open.
 - src/allowed.stet says what a pass allows, for the claims in access.stet and following.stet. src/secrecy.stet has the proofs that compare two replies. Neither runs.
-- site/src/ticking.stet keeps the page on the server's time, which it gets from src/server_time.stet.
+- site/src/server_clock.stet keeps the page on the server's time, which it gets from src/server_time.stet.
 - The other files in src/ export what the screens in site/src/ call. share/ is for both sides.
 
 The page uses Stet's look, icons, data tables, dialogs, menus, toasts and tooltips. It leaves out the tabs widget, since each section of a race has its own address and is reached by a link. Its choices are plain selects and checkboxes and not comboboxes, since the lists are short and a phone's own picker needs no typing. Stet has no chart, so that's drawn by hand.

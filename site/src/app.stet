@@ -18,13 +18,14 @@ import ./people_screen
 import ./preview_screen
 import ./reset_screens
 import ./stretches_screen
-import ./ticking
+import ./server_clock
 import ./sign_in { SignInForm }
 
 with PhoneClock = BuiltInClock {}
 
-// No screen goes by the phone's own date, which may be wrong. They get the time from ticking.stet.
-claim never uses PhoneClock.now except [ticking.read_phone]
+// No screen goes by the phone's own date, which may be wrong. They get the time from
+// server_clock.stet.
+claim never uses PhoneClock.now except [server_clock.read_phone]
 claim never uses Clock.now except [BuiltInClock.now]
 
 // The page's settings, which an ordinary app leaves as they are.

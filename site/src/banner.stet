@@ -1,15 +1,14 @@
 // A race's name and outline, at the top of its screens.
 import /share/course { Markers }
-import /share/race_time
 import /share/words
 import /src/model/race { RaceDetails }
 import ./dunes { Dunes }
-import ./ticking
+import ./server_clock
 
 pub view Banner(eyebrow: Str, details: RaceDetails, markers: Markers) {
   live distance = words.km(course.length(markers))
   live clock = words.utc_offset(details.utc_offset)
-  live now = ticking.now.map(it => race_time.read_clock(details.utc_offset, it))
+  live now = server_clock.now(details.utc_offset)
 
   <div class="banner sky">
     <Dunes/>

@@ -12,13 +12,13 @@ import /src/entries
 import /src/model/entry { Note, Sighting }
 import /src/races { Setup }
 import ./controls { Field, FormButtons, IconButton, TimeField }
-import ./ticking
+import ./server_clock
 
 // "Passed at" is blank until the server has first told the page the time.
 data TypedSighting { marker_id: Int, at: RaceTime?, note: Note }
 
 pub view LogForm(race_id: Text, setup: Setup, on.save) {
-  live now = ticking.now.map(it => race_time.read_clock(setup.details.utc_offset, it))
+  live now = server_clock.now(setup.details.utc_offset)
   live suggested = @now?.text() else ""
 
   // The suggestion stops once a time is entered. A field whose default catches up with its entry
@@ -30,9 +30,8 @@ pub view LogForm(race_id: Text, setup: Setup, on.save) {
     passed = if @stopped_at is not none and at is some(entered) {
       entered
     } else {
-      pressed = (await ticking.time_of_press())
+      (await server_clock.at_press(setup.details.utc_offset))
         else fail calls.invalid("The race clock can't be reached, so type the time.", field: "at")
-      race_time.read_clock(setup.details.utc_offset, pressed)
     }
 
     await hold_time(passed)

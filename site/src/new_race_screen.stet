@@ -5,7 +5,7 @@ import /share/words
 import /src/races
 import ./controls { Field, FormButtons, TimeField }
 import ./layout { Narrow }
-import ./ticking
+import ./server_clock
 
 view NewRaceScreen() at "/new" in Narrow {
   <title>"New race"</title>
@@ -43,7 +43,7 @@ pub view ClockOptions() {
     offset = UtcOffset.of(quarters * 15) else continue
     <option value={offset}>
       {words.utc_offset(offset)}
-      if ticking.now is some(now) { " (now {race_time.read_clock(offset, now).clock_face()})" }
+      if server_clock.now(offset) is some(now) { " (now {now.clock_face()})" }
     </option>
   }
 }

@@ -1,13 +1,12 @@
 // The dialogs that give a pass and change one.
 import editing { Draft }
-import time
 import widgets/dialog
 import /share/race_time { RaceTime }
 import /share/words
 import /src/model/pass { PassKind, Terms }
 import /src/passes { GivenPass }
 import ./controls { Field, FormButtons }
-import ./ticking
+import ./server_clock
 
 // In minutes.
 const usual_delays: [Int] = [
@@ -25,11 +24,11 @@ pub view KindBadge(kind: PassKind) {
 }
 
 pub view NewPassDialog(race_id: Text, start: RaceTime, on.close) {
-  live today = ticking.now.map(it => time.date(it)) else start.date()
+  live today_in_utc = (server_clock.now(0) else start).date()
   var draft = Draft<Terms>.blank().preset((edit new) => {
     new.kind.set(:family)
     new.delay.set(60)
-    new.last_day.set(max(start.date(), @today).plus_days(14) else start.date())
+    new.last_day.set(max(start.date(), @today_in_utc).plus_days(14) else start.date())
   })
 
   <dialog.Dialog aria-label="Give a pass" on.close={on.close()}>

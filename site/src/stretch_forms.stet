@@ -6,7 +6,7 @@ import /src/model/race { RaceDetails }
 import /src/stretches { HiddenFrom, OwnStretch, StretchDetails }
 import ./controls { Field, FormButtons, TimeField }
 import ./name_and_address { NameAndAddress }
-import ./ticking
+import ./server_clock
 
 // It suggests the next two hours of the race.
 pub view NewStretchDialog(
@@ -16,7 +16,7 @@ pub view NewStretchDialog(
   on.close,
 ) {
   var opened = Clock.monotonic()
-  live opened_at = ticking.time_at(@opened).map(it => race_time.read_clock(details.utc_offset, it))
+  live opened_at = server_clock.at_instant(details.utc_offset, @opened)
   var draft = Draft<StretchDetails>.blank().preset((edit new) => {
     from = max(details.start, @opened_at else return)
     new.span.from.set(from)

@@ -1,6 +1,8 @@
-// The time by the server. The phone's clocks only measure how long ago it said so.
+// Tells the page what a race's clock reads, by the server's time. The phone's clocks only measure
+// how long ago the server said so.
 import calls
 import tab
+import /share/race_time { RaceTime, UtcOffset }
 import ./clock_reading { PhoneTime, Reading }
 import ./phone { PhoneClock }
 
@@ -15,15 +17,23 @@ const time_between_questions = 20s
 var reading: Reading? = none
 var ticked = read_phone()
 
-// It's none until the server has first answered.
-pub live now = @reading.map(it => it.time_at(@ticked))
+live time_at_tick = @reading.map(it => it.time_at(@ticked))
 
-// What the time was when Clock.monotonic read `steady`.
-pub fn time_at(steady: MonotonicTime) -> Moment? { @now.map(it => it + (steady - @ticked.steady)) }
+// What a race's clock reads. It's none until the server has first answered.
+pub fn now(offset: UtcOffset) -> RaceTime? { race_time.read_clock(offset, try @time_at_tick) }
 
-// The time at which this is called, for saving. `now` won't do, since on a phone that has just
-// woken it's still the time at which that fell asleep.
-pub fn time_of_press() -> Moment? {
+// What it read when Clock.monotonic read `steady`.
+pub fn at_instant(offset: UtcOffset, steady: MonotonicTime) -> RaceTime? {
+  race_time.read_clock(offset, (try @time_at_tick) + (steady - @ticked.steady))
+}
+
+// What it reads as this is called, for saving. `now` won't do, since on a phone that has just woken
+// it's still the time at which that fell asleep.
+pub fn at_press(offset: UtcOffset) -> RaceTime? {
+  race_time.read_clock(offset, try await time_of_press())
+}
+
+fn time_of_press() -> Moment? {
   pressed = read_phone()
   last = @reading else return await ask()
   if last.is_fresh(pressed) { return last.time_at(pressed) }
