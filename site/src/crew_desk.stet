@@ -1,8 +1,8 @@
 // What a crew pass adds to a follower's screen.
 import page
 import /src/following { Diary }
-import ./entry_forms { LogForm }
 import ./entry_table { EntryRow, EntryTable }
+import ./log_form { LogForm }
 
 pub view CrewDesk(race_id: Text, diary: Diary, is_preview: Bool) {
   live markers = diary.setup.markers

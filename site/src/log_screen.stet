@@ -2,8 +2,8 @@
 import extra/data_table
 import /src/entries
 import /src/races
-import ./entry_forms { LogForm }
 import ./entry_table { EntryRow, EntryTable }
+import ./log_form { LogForm }
 import ./race_layout { RaceLayout }
 
 view LogScreen(race_id: Text) at "/races/{race_id}/log" in RaceLayout {
