@@ -36,7 +36,7 @@ pub fn stage_start(start: RaceTime, markers: [Marker], km: Km) -> Point {
 
 // Whether a time is after its stage's start, and no later than the next stage's. Restarts are in
 // order, so it's then on the right side of all of them. Only the camps among `markers` matter.
-pub fn fits(start: RaceTime, markers: [Marker], passed: Point) -> Bool {
+pub fn is_inside_stage(start: RaceTime, markers: [Marker], passed: Point) -> Bool {
   passed.at > start and markers.all(marker => {
     camp = marker.camp else return true
     if marker.km < passed.km { passed.at > camp.restart } else { passed.at <= camp.restart }

@@ -8,7 +8,7 @@ import /share/words
 import ./access { Logger }
 import ./account
 import ./model/entry { Entry, Sighting }
-import ./model/marks { Standing }
+import ./model/marks { Mark }
 import ./state { State }
 
 // For each person in each race, so that nobody can count anyone else's by reaching it.
@@ -19,7 +19,7 @@ pub data LogLine {
   sighting: Sighting,
   author: Text,
   author_address: Text,
-  standing: Standing,
+  standing: Mark,
 }
 
 // Every entry, for the runner.
@@ -27,13 +27,13 @@ export query list(user: User, db: State, race_id: Text) -> List<LogLine> {
   runner = access.runner(db, user, race_id)
   logged = runner.entries(db)
   sightings = logged.map(it => it.sighting)
-  standings = marks.standings(runner.race, sightings, sightings)
+  marked = marks.of_times(runner.race, sightings, sightings)
   List.filled_by(logged.size, i => LogLine {
     id: logged[i].id,
     sighting: logged[i].sighting,
     author: account.name_of(db, logged[i].author_id),
     author_address: account.address_of(db, logged[i].author_id),
-    standing: standings[i],
+    standing: marked[i],
   })
 }
 

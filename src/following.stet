@@ -7,7 +7,7 @@ import ./access { Follower }
 import ./account
 import ./allowed
 import ./model/entry { Entry, Sighting }
-import ./model/marks { Standing }
+import ./model/marks { Mark }
 import ./model/pass { Delay, Pass, PassKind, Terms }
 import ./model/progress { Progress }
 import ./model/race { Race }
@@ -15,7 +15,7 @@ import ./model/timeline { Passing }
 import ./races { Glance, Setup }
 import ./state { State }
 
-pub data OwnEntry { key id: Text, sighting: Sighting, standing: Standing }
+pub data OwnEntry { key id: Text, sighting: Sighting, standing: Mark }
 
 // Only crew have `own_entries`.
 pub data Diary { setup: Setup, progress: Progress, own_entries: List<OwnEntry> }
@@ -141,11 +141,11 @@ fn with_marks(race: Race, shared: [Sighting], own: [Entry]) -> List<OwnEntry> {
   if own.is_empty() { return [] }
   listed = own.map(it => it.sighting)
   known = shared.map(it => it.without_note()) + listed.map(it => it.without_note())
-  standings = marks.standings(race, known, listed)
+  marked = marks.of_times(race, known, listed)
   List.filled_by(own.size, i => OwnEntry {
     id: own[i].id,
     sighting: listed[i],
-    standing: standings[i],
+    standing: marked[i],
   })
 }
 
@@ -203,7 +203,7 @@ pub spec fn is_own_list(race: Race, shared: [Sighting], own: [Entry], sent: [Own
     OwnEntry { id, sighting, standing } = sent[i]
     id == own[i].id
       and sighting == own[i].sighting
-      and marks.is_standing(race, known, sighting, standing)
+      and marks.is_mark(race, known, sighting, standing)
   }
 }
 

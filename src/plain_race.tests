@@ -10,7 +10,7 @@ import ./following
 import ./helpers { address_of, camp_change, follow, hide, new_race, set_camp, set_clock, terms_for }
 import ./main { play }
 import ./model/entry { Sighting }
-import ./model/marks { Standing }
+import ./model/marks { Mark }
 import ./model/pass { PassKind, Terms }
 import ./model/progress
 import ./model/race { Race }
@@ -193,7 +193,7 @@ fn PlainRace.compare(self, ann: TestClient, bo: TestClient) {
   }
 }
 
-fn PlainRace.mark_of(self, time: Sighting, known: [Sighting]) -> Standing {
+fn PlainRace.mark_of(self, time: Sighting, known: [Sighting]) -> Mark {
   if not @is_in_stage(time) { return :outside_stage }
   best = all_series(known.filter(it => @is_in_stage(it)), 0, at_hour(0))
       .min_by(series => (-series.size, series.map(it => (it.at.minute, -it.marker_id))))

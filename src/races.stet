@@ -88,7 +88,7 @@ export mutation change(user: User, edit db: State, race_id: Text, edited: Edit<S
   Setup { details, markers } = edited.over(Setup(runner.race))
   changed = Race { ..runner.race, details, markers: markers.sorted_by(marker => marker.km.units) }
   check_camps(changed)
-  for logged in runner.entries(db) { check_still_fits(logged.sighting, runner.race, changed) }
+  for logged in runner.entries(db) { check_still_possible(logged.sighting, runner.race, changed) }
   db.races.put(race_id, changed)
   Setup(changed)
 }
@@ -104,8 +104,9 @@ fn check_camps(changed: Race) {
   })
 }
 
-// A time that would be outside its stage blocks nothing, since schedules slip.
-fn check_still_fits(sighting: Sighting, saved: Race, changed: Race) {
+// A logged time has to keep its marker, and stay after the start. One that would be outside its
+// stage blocks nothing, since schedules slip.
+fn check_still_possible(sighting: Sighting, saved: Race, changed: Race) {
   name = saved.marker(sighting.marker_id)?.name else panic("every entry is at a marker")
   if changed.marker(sighting.marker_id) is none {
     fail calls.invalid("{name} has a time in the log. Correct or remove that time first.")

@@ -45,10 +45,10 @@ test "times outside their stage are saved and marked, and count once the restart
   })
 }
 
-test "a time fits from the minute after its stage's start, through the next stage's" {
+test "a time is inside its stage from just after that starts, through the next one's start" {
   play(() => {
     (ann, race_id) = stage_race()
-    (marker_id, at, fits) = each(
+    (marker_id, at, is_inside) = each(
       (2, "02 08:00", true),
       (2, "02 08:01", false),
       (3, "02 08:00", true),
@@ -60,11 +60,11 @@ test "a time fits from the minute after its stage's start, through the next stag
     )
     _ = log_time(ann, race_id, marker_id, at)
     expect ann.send(Server.entries.list(race_id)).map(it => it.standing)
-      == [if fits { :counted } else { :outside_stage }]
+      == [if is_inside { :counted } else { :outside_stage }]
   })
 }
 
-test "times outside their stage can't outvote one that fits, or pass for spare ones" {
+test "times outside their stage can't outvote one that is inside, or pass for spare ones" {
   play(() => {
     (ann, race_id) = stage_race()
     log_all(ann, race_id, [(3, "01 13:00"), (4, "01 11:00"), (5, "01 12:00"), (3, "02 09:00")])

@@ -7,13 +7,13 @@ import ./log_form { LogForm }
 pub view CrewDesk(race_id: Text, diary: Diary, is_preview: Bool) {
   live markers = diary.setup.markers
   live rows = diary.own_entries.map(own => EntryRow(@markers, own.id, own.sighting, own.standing))
-  live slips = @rows.count(row => row.standing is :out_of_line | :outside_stage)
+  live to_check = @rows.count(row => row.mark is :out_of_line | :outside_stage)
 
   <fieldset class="stack" disabled={is_preview}>
     <LogForm race_id={race_id} setup={diary.setup} on.save={await show_any_warning()}/>
   </fieldset>
-  if @slips > 0 {
-    <p id="crew-warning" class="alert warning" role="alert">{warning_about(@slips)}</p>
+  if @to_check > 0 {
+    <p id="crew-warning" class="alert warning" role="alert">{warning_about(@to_check)}</p>
   }
   <details class="card own-entries">
     <summary>"Times you've logged ({@rows.size})"</summary>
@@ -31,7 +31,7 @@ fn show_any_warning() {
   if page.exists("#crew-warning") { Window.scroll_into_view("crew-warning") }
 }
 
-fn warning_about(slips: Int) -> Text {
-  (verb, them) = if slips == 1 { ("doesn't", "it") } else { ("don't", "them") }
-  "{slips.with_noun("time", "times")} of yours {verb} count. Please check {them} in “Times you've logged”, below."
+fn warning_about(count: Int) -> Text {
+  (verb, them) = if count == 1 { ("doesn't", "it") } else { ("don't", "them") }
+  "{count.with_noun("time", "times")} of yours {verb} count. Please check {them} in “Times you've logged”, below."
 }

@@ -4,7 +4,7 @@ import extra/data_table { Column }
 import /share/course { Km, Markers }
 import /share/words
 import /src/model/entry { Sighting }
-import /src/model/marks { Standing }
+import /src/model/marks { Mark }
 import ./entry_forms { EntryActions, EntryEditor }
 import ./name_and_address { NameAndAddress }
 import ./page_buttons { PageButtons }
@@ -15,16 +15,16 @@ pub data EntryRow {
   marker: Text,
   km: Km,
   sighting: Sighting,
-  standing: Standing,
+  mark: Mark,
   author: Text = "",
   author_address: Text = "",
 }
 
 pub EntryRow is fields.Fields
 
-pub fn EntryRow.new(markers: Markers, id: Str, sighting: Sighting, standing: Standing) -> EntryRow {
+pub fn EntryRow.new(markers: Markers, id: Str, sighting: Sighting, mark: Mark) -> EntryRow {
   marker = markers.first_where(it => it.id == sighting.marker_id)
-  EntryRow { id, marker: marker?.name else "", km: marker?.km else 0.0, sighting, standing }
+  EntryRow { id, marker: marker?.name else "", km: marker?.km else 0.0, sighting, mark }
 }
 
 pub view EntryTable(
@@ -53,7 +53,7 @@ pub view EntryTable(
         "km" => <span>{row.marker} <small class="muted">" {words.km(row.km)}"</small></span>
         "sighting.at" => "{when}"
         "author" => <NameAndAddress name={row.author} address={row.author_address}/>
-        "standing" => <StandingBadge standing={row.standing}/>
+        "mark" => <MarkBadge mark={row.mark}/>
         "actions" => <EntryActions
           race_id={race_id}
           id={row.id}
@@ -88,13 +88,13 @@ fn columns(more: [Column]) -> List<Column> {
   ]
 
   listed.extend(more)
-  listed.push(data_table.column("standing", "Status"))
+  listed.push(data_table.column("mark", "Status"))
   listed.push(data_table.actions_column("Actions", width: 96))
   listed
 }
 
-view StandingBadge(standing: Standing) {
-  match standing {
+view MarkBadge(mark: Mark) {
+  match mark {
     :counted => <span class="status success">"Counted"</span>
     :spare => <span class="status">"Another time counts"</span>
     :out_of_line => <span class="status danger">"Doesn't fit"</span>

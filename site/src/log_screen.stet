@@ -9,8 +9,8 @@ import ./race_layout { RaceLayout }
 view LogScreen(race_id: Text) at "/races/{race_id}/log" in RaceLayout {
   live setup = await Server.races.setup(race_id)
   live lines = await Server.entries.list(race_id)
-  live misfits = @lines.count(line => line.standing is :out_of_line)
-  live strays = @lines.count(line => line.standing is :outside_stage)
+  live out_of_line = @lines.count(line => line.standing is :out_of_line)
+  live outside_stage = @lines.count(line => line.standing is :outside_stage)
   live rows = @lines.map(line => EntryRow {
     ..EntryRow(@setup.markers, line.id, line.sighting, line.standing),
     author: line.author,
@@ -18,14 +18,14 @@ view LogScreen(race_id: Text) at "/races/{race_id}/log" in RaceLayout {
   })
 
   <LogForm race_id={race_id} setup={@setup}/>
-  if @misfits > 0 {
+  if @out_of_line > 0 {
     <p class="alert warning">
-      "Your figures leave out {@misfits.with_noun("time", "times")} that would have you running backward. Check the times on either side too, since one of those may be the slip."
+      "Your figures leave out {@out_of_line.with_noun("time", "times")} that would have you running backward. Check the times on either side too, since one of those may be the slip."
     </p>
   }
-  if @strays > 0 {
+  if @outside_stage > 0 {
     <p class="alert warning">
-      "Your figures leave out {@strays.with_noun("time", "times")} marked “Outside its stage”. If the schedule has slipped, move the restart on the Course screen."
+      "Your figures leave out {@outside_stage.with_noun("time", "times")} marked “Outside its stage”. If the schedule has slipped, move the restart on the Course screen."
     </p>
   }
   <div class="card stack">

@@ -6,25 +6,29 @@ import ./progress { Progress, Split }
 import ./race { Race }
 import ./timeline { Passing }
 
-// Whether the series uses a time, or another for its marker, or none for its marker. One that's
-// outside its stage isn't considered at all.
-pub type Standing = counted | spare | out_of_line | outside_stage
+// The server sends a mark by its case's name, in a field that's called `standing`. So those names
+// have to stay, though NOTES.md and the page use the words on the right.
+pub type Mark =
+  | counted        // "Counted": its marker's split is in this minute.
+  | spare          // "Another time counts": that split is in another minute.
+  | out_of_line    // "Doesn't fit": its marker has no split.
+  | outside_stage  // "Outside its stage": the series can't use it at all.
 
-// The standing of each `listed` time. `known` is all that the reader may see, including those.
-pub fn standings(race: Race, known: [Sighting], listed: [Sighting]) -> List<Standing> {
+// The mark of each `listed` time. `known` is all that the reader may see, including those.
+pub fn of_times(race: Race, known: [Sighting], listed: [Sighting]) -> List<Mark> {
   claim result.size == listed.size
-  claim every i in 0..listed.size { is_standing(race, known, listed[i], result[i]) }
+  claim every i in 0..listed.size { is_mark(race, known, listed[i], result[i]) }
 
   (camps, measured) = (stages.camps_of(race.markers), progress.measure(race, known))
-  listed.map(it => standing_of(it, race, camps, measured))
+  listed.map(it => mark_of(it, race, camps, measured))
 }
 
-fn standing_of(sighting: Sighting, race: Race, camps: [Marker], measured: Progress) -> Standing {
+fn mark_of(sighting: Sighting, race: Race, camps: [Marker], measured: Progress) -> Mark {
   proved require camps == stages.camps_of(race.markers)
-  claim is_standing_by(race, measured.splits, sighting, result)
+  claim is_mark_by(race, measured.splits, sighting, result)
 
   km = race.marker(sighting.marker_id)?.km else panic("every entry is at a marker")
-  if not stages.fits(race.details.start, camps, Point { at: sighting.at, km }) {
+  if not stages.is_inside_stage(race.details.start, camps, Point { at: sighting.at, km }) {
     return :outside_stage
   }
 
@@ -39,11 +43,11 @@ pub proof fn order_makes_no_difference(
   typed: [Sighting],
   retyped: [Sighting],
   time: Sighting,
-  first: Standing,
-  second: Standing,
+  first: Mark,
+  second: Mark,
 ) {
   require is_permutation(typed, retyped)
-  require is_standing(race, typed, time, first) and is_standing(race, retyped, time, second)
+  require is_mark(race, typed, time, first) and is_mark(race, retyped, time, second)
   claim first == second
 
   progress.order_makes_no_difference(race, typed, retyped)
@@ -52,7 +56,7 @@ pub proof fn order_makes_no_difference(
 
 // Nobody is told that two times both count if they'd have her running backward, or in two places.
 pub proof fn counted_times_agree(race: Race, known: [Sighting], one: Sighting, other: Sighting) {
-  require is_standing(race, known, one, :counted) and is_standing(race, known, other, :counted)
+  require is_mark(race, known, one, :counted) and is_mark(race, known, other, :counted)
   claim do_agree(race, one, other)
 
   splits_are_in_order(race, known)
@@ -60,7 +64,7 @@ pub proof fn counted_times_agree(race: Race, known: [Sighting], one: Sighting, o
 
 // Nobody is told that a time doesn't fit unless there's another that it disagrees with.
 pub proof fn no_false_alarm(race: Race, known: [Sighting], time: Sighting) {
-  require known.has(time) and is_standing(race, known, time, :out_of_line)
+  require known.has(time) and is_mark(race, known, time, :out_of_line)
   claim any other in known {
     other.marker_id != time.marker_id
       and race.marker(other.marker_id) is not none
@@ -123,21 +127,21 @@ proof fn splits_are_in_order(race: Race, known: [Sighting]) {
 // ## What the marks mean, written without the helpers that work them out
 
 // The time that counts for a marker is its split, in the figures that `known` would give.
-pub spec fn is_standing(race: Race, known: [Sighting], time: Sighting, standing: Standing) -> Bool {
+pub spec fn is_mark(race: Race, known: [Sighting], time: Sighting, mark: Mark) -> Bool {
   opaque
 
   progress.measure(race, known) returns _
-    and is_standing_by(race, progress.measure(race, known).splits, time, standing)
+    and is_mark_by(race, progress.measure(race, known).splits, time, mark)
 }
 
-spec fn is_standing_by(race: Race, splits: [Split], time: Sighting, standing: Standing) -> Bool {
+spec fn is_mark_by(race: Race, splits: [Split], time: Sighting, mark: Mark) -> Bool {
   marker = race.marker(time.marker_id) else return false
-  fits = progress.is_in_its_stage(race, marker, time.at)
-  match standing {
-    :counted => fits and any it in splits { it.marker.id == marker.id and it.at == time.at }
-    :spare => fits and any it in splits { it.marker.id == marker.id and it.at != time.at }
-    :out_of_line => fits and every it in splits { it.marker.id != marker.id }
-    :outside_stage => not fits
+  is_inside = progress.is_in_its_stage(race, marker, time.at)
+  match mark {
+    :counted => is_inside and any it in splits { it.marker.id == marker.id and it.at == time.at }
+    :spare => is_inside and any it in splits { it.marker.id == marker.id and it.at != time.at }
+    :out_of_line => is_inside and every it in splits { it.marker.id != marker.id }
+    :outside_stage => not is_inside
   }
 }
 

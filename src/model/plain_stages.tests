@@ -43,7 +43,7 @@ fn plain_stages(race: Race, typed: [Sighting]) -> List<PlainStage> {
     }
   }
 
-  fitting = typed.filter_map(it => {
+  inside = typed.filter_map(it => {
     marker = try race.markers.first_where(marker => marker.id == it.marker_id)
     number = try found.find_where(stage => marker.km <= stage.end.km)
     is_late = found.get(number + 1) is some(next) and it.at > next.start.at
@@ -54,7 +54,7 @@ fn plain_stages(race: Race, typed: [Sighting]) -> List<PlainStage> {
     }
   })
 
-  series = timeline.longest_forward_series(fitting)
+  series = timeline.longest_forward_series(inside)
   for edit stage in found {
     stage.passed = series.filter(it => stage.start.km < it.marker.km <= stage.end.km)
   }

@@ -41,7 +41,8 @@ pub fn measure(race: Race, sightings: [Sighting]) -> Progress {
     result.splits.last() is some(latest) and expected.minute >= latest.at.minute
   }
 
-  // There's a split as soon as any time fits, and no series of those times is better.
+  // There's a split as soon as any time is inside its stage, and no series of those times is
+  // better.
   claim result.splits.is_empty() == every given in sightings {
     every marker in race.markers {
       marker.id != given.marker_id or not is_in_its_stage(race, marker, given.at)
@@ -117,7 +118,10 @@ fn passings_in(race: Race, sightings: [Sighting]) -> List<Passing> {
 
 fn on_course(race: Race, camps: [Marker], sighting: Sighting) -> Passing? {
   (marker, at) = (try race.marker(sighting.marker_id), sighting.at)
-  if not stages.fits(race.details.start, camps, Point { at, km: marker.km }) { return none }
+  if not stages.is_inside_stage(race.details.start, camps, Point { at, km: marker.km }) {
+    return none
+  }
+
   Passing { marker, at }
 }
 

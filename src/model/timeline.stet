@@ -43,7 +43,7 @@ pub fn longest_forward_series(passings: [Passing]) -> List<Passing> {
   // `best[n]` is the series of n passings that ends soonest, which leaves the most room to go on.
   var best: List<List<Passing>> = [[]]
 
-  // A marker's latest time comes first, so that an earlier one which fits as well replaces it.
+  // A marker's latest time comes first, so that an earlier one which does as well replaces it.
   sorted = passings.sorted_by(passing => (passing.marker.km.units, -passing.at.minute))
   for done, next in sorted {
     // No series of the passings so far is better than the one of its size in `best`.

@@ -26,7 +26,7 @@ test "one time on the wrong day doesn't push out the ones after it" {
   expect longest_forward_series([passing(1, 1450), right[0], right[1]]) == right
 }
 
-test "of two times for one marker, the earlier counts unless only the later fits" {
+test "of two times for one marker, the earlier counts unless only the later moves forward" {
   expect longest_forward_series([passing(1, 12), passing(1, 10)]) == [passing(1, 10)]
   expect longest_forward_series([passing(1, 10), passing(2, 5), passing(2, 20)])
     == [passing(1, 10), passing(2, 20)]

@@ -109,7 +109,7 @@ with serving(sys.argv[1]) as join:
     print("With no camps:")
     check_speeds(ann, race, calls)
 
-    # Every time still fits, so each is compared with every restart.
+    # Every time is still inside its stage, so each is compared with every restart.
     print("With 199 camps:")
     setup = ann.make_camps(race, lambda marker: marker)
     assert len(ann.call("races/full_progress", race_id=race)["splits"]) == 200
