@@ -40,25 +40,31 @@ pub fn own_race_ids(db: State, user: User) -> List<Text> {
   db.races.all_with_key(it => it.runner, user.id).keys()
 }
 
-// Each pass comes after its holder's address.
-pub fn Runner.passes(self, db: State) -> List<(Text, Pass)> {
-  db.passes.all().under(@race_id).to_list().map(((key, pass)) => (key.1, pass))
+// These are saved rows, each with what its key says about it.
+pub data PassRow { address: Text, pass: Pass }
+pub data StretchRow { id: Text, stretch: Stretch }
+pub data CheerRow { id: Text, sender_id: Text, cheer: Cheer }
+
+pub fn Runner.passes(self, db: State) -> List<PassRow> {
+  db.passes.all().under(@race_id).to_list().map((((_, address), pass)) => PassRow { address, pass })
 }
 
-pub fn Runner.pass(self, db: State, id: Str) -> (Text, Pass) {
+pub fn Runner.pass(self, db: State, id: Str) -> PassRow {
   claim if succeeds {
-    result.1.id == id and db.passes.get((@race_id, result.0)) == result.1
+    result.pass.id == id and db.passes.get((@race_id, result.address)) == result.pass
   }
 
-  @passes(db).first_where(((_, pass)) => pass.id == id)
+  @passes(db).first_where(it => it.pass.id == id)
     else fail calls.not_found("That pass has been taken back.")
 }
 
 pub fn Runner.entries(self, db: State) -> List<Entry> { read_entries(db, @reader) }
 
-// Each stretch comes after its id.
-pub fn Runner.stretches(self, db: State) -> List<(Text, Stretch)> {
-  db.stretches.all().under(@race_id).map(row => (row.key().1, opened(row.value(), @reader)))
+pub fn Runner.stretches(self, db: State) -> List<StretchRow> {
+  db.stretches.all().under(@race_id).map(row => {
+    (_, id) = row.key()
+    StretchRow { id, stretch: opened(row.value(), @reader) }
+  })
 }
 
 pub fn Runner.stretch(self, db: State, id: Str) -> Stretch {
@@ -67,11 +73,11 @@ pub fn Runner.stretch(self, db: State, id: Str) -> Stretch {
   opened(stored, @reader)
 }
 
-// Each cheer comes after its sender's id and its own.
-pub fn Runner.cheers(self, db: State) -> List<(Text, Text, Cheer)> {
-  db.cheers.all()
-    .under(@race_id)
-    .map(row => (row.key().1, row.key().2, opened(row.value(), @reader)))
+pub fn Runner.cheers(self, db: State) -> List<CheerRow> {
+  db.cheers.all().under(@race_id).map(row => {
+    (_, sender_id, id) = row.key()
+    CheerRow { id, sender_id, cheer: opened(row.value(), @reader) }
+  })
 }
 
 // ## Followers
@@ -219,7 +225,7 @@ pub fn Runner.as_follower(self, db: State, pass_id: Str, now: Moment) -> Followe
     if succeeds and db.addresses.get(user_id) == result.address { result.holder_id == user_id }
   }
 
-  (address, pass) = @pass(db, pass_id)
+  PassRow { address, pass } = @pass(db, pass_id)
   Follower {
     race_id: @race_id,
     race: @race,

@@ -22,15 +22,13 @@ pub data ReceivedCheer {
 // The latest comes first.
 export query list(user: User, db: State, race_id: Text) -> List<ReceivedCheer> {
   runner = access.runner(db, user, race_id)
-  runner.cheers(db)
-    .sorted_by(it => -it.2.sent_at.ms())
-    .map(((sender_id, id, saved)) => ReceivedCheer {
-      id,
-      sender: account.name_of(db, sender_id),
-      sender_address: account.address_of(db, sender_id),
-      text: saved.text,
-      sent_at: runner.race.clock(saved.sent_at),
-    })
+  runner.cheers(db).sorted_by(row => -row.cheer.sent_at.ms()).map(row => ReceivedCheer {
+    id: row.id,
+    sender: account.name_of(db, row.sender_id),
+    sender_address: account.address_of(db, row.sender_id),
+    text: row.cheer.text,
+    sent_at: runner.race.clock(row.cheer.sent_at),
+  })
 }
 
 export mutation send(user: User, edit db: State, edit tx: Tx, race_id: Text, text: CheerText) {

@@ -3,7 +3,7 @@ import calls { Edit, Seen }
 import email { Email }
 import server/backend { Now, Tx, User }
 import /share/race_time { RaceTime }
-import ./access
+import ./access { PassRow }
 import ./model/pass { Pass, Terms }
 import ./state { State }
 
@@ -13,11 +13,11 @@ pub data GivenPass { key id: Text, address: Text, terms: Terms, is_current: Bool
 
 export query list(user: User, db: State, now: Now, race_id: Text) -> List<GivenPass> {
   runner = access.runner(db, user, race_id)
-  given = runner.passes(db).map(((address, saved)) => GivenPass {
-    id: saved.id,
-    address,
-    terms: saved.terms,
-    is_current: saved.is_current(runner.race.clock(now)),
+  given = runner.passes(db).map(row => GivenPass {
+    id: row.pass.id,
+    address: row.address,
+    terms: row.pass.terms,
+    is_current: row.pass.is_current(runner.race.clock(now)),
   })
 
   given.sorted_by(it => (Int(it.terms.kind), it.terms.name.lower_ascii()))
@@ -57,7 +57,7 @@ export mutation change(
   terms: Edit<Terms>,
 ) -> Terms {
   runner = access.runner(db, user, race_id)
-  (address, saved) = runner.pass(db, id)
+  PassRow { address, pass: saved } = runner.pass(db, id)
   changed = Pass { ..saved, terms: terms.over(saved.terms) }
   if changed.terms.last_day != saved.terms.last_day {
     check_not_over(changed, runner.race.clock(now))
@@ -68,7 +68,7 @@ export mutation change(
 }
 
 export mutation take_back(user: User, edit db: State, race_id: Text, id: Text, seen: Seen<Terms>) {
-  (address, saved) = access.runner(db, user, race_id).pass(db, id)
+  PassRow { address, pass: saved } = access.runner(db, user, race_id).pass(db, id)
   seen.check_unchanged(saved.terms)
   db.passes.remove((race_id, address))
 }

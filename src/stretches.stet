@@ -18,18 +18,19 @@ pub data HiddenFrom { key pass_id: Text, name: Text, address: Text, spans: List<
 export query list(user: User, db: State, race_id: Text) -> List<OwnStretch> {
   saved = access.runner(db, user, race_id).stretches(db)
   saved
-    .map(((id, it)) => OwnStretch { id, details: details_of(it) })
+    .map(row => OwnStretch { id: row.id, details: details_of(row.stretch) })
     .sorted_by(own => own.details.span.from)
 }
 
 export query by_pass(user: User, db: State, race_id: Text) -> List<HiddenFrom> {
   runner = access.runner(db, user, race_id)
   given = runner.passes(db)
-  spans = stretch.hidden_spans(runner.stretches(db).map(it => it.1), given.map(it => it.1.id))
+  spans =
+    stretch.hidden_spans(runner.stretches(db).map(it => it.stretch), given.map(it => it.pass.id))
   listed = List.filled_by(given.size, i => HiddenFrom {
-    pass_id: given[i].1.id,
-    name: given[i].1.terms.name,
-    address: given[i].0,
+    pass_id: given[i].pass.id,
+    name: given[i].pass.terms.name,
+    address: given[i].address,
     spans: spans[i],
   })
 
@@ -80,7 +81,7 @@ export mutation remove(
 // This leaves out any pass that has been taken back, and returns what was saved.
 fn save(edit db: State, runner: Runner, id: Str, details: StretchDetails) -> StretchDetails {
   ticked = Set.of(details.open_to)
-  open_to = runner.passes(db).map(it => it.1.id).filter(pass_id => ticked.has(pass_id))
+  open_to = runner.passes(db).map(it => it.pass.id).filter(pass_id => ticked.has(pass_id))
   saved = Stretch { span: details.span, reason: details.reason, open_to }
   db.stretches.put((runner.race_id, id), Private(runner.race_id, saved))
   details_of(saved)
