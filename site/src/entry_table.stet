@@ -9,33 +9,40 @@ import ./entry_forms { EntryActions, EntryEditor }
 import ./name_and_address { NameAndAddress }
 import ./page_buttons { PageButtons }
 
-// Only the runner's rows have an author.
+pub data Author { name: Text, address: Text }
+
+// Crew only list their own times, so their rows have no author.
 pub data EntryRow {
   id: Text,
   marker: Text,
   km: Km,
   sighting: Sighting,
   mark: Mark,
-  author: Text = "",
-  author_address: Text = "",
+  author: Author?,
 }
 
 pub EntryRow is fields.Fields
 
-pub fn EntryRow.new(markers: Markers, id: Str, sighting: Sighting, mark: Mark) -> EntryRow {
+pub fn EntryRow.new(
+  markers: Markers,
+  id: Str,
+  sighting: Sighting,
+  mark: Mark,
+  author: Author? = none,
+) -> EntryRow {
   marker = markers.first_where(it => it.id == sighting.marker_id)
-  EntryRow { id, marker: marker?.name else "", km: marker?.km else 0.0, sighting, mark }
+  EntryRow { id, marker: marker?.name else "", km: marker?.km else 0.0, sighting, mark, author }
 }
 
 pub view EntryTable(
   race_id: Text,
   markers: Markers,
   rows: List<EntryRow>,
-  more_columns: List<Column> = [],
+  shows_authors: Bool = false,
   is_read_only: Bool = false,
 ) {
   live table =
-    data_table.table(rows, row => row.id, columns(more_columns), default_sort: "-sighting.at")
+    data_table.table(rows, row => row.id, columns(shows_authors), default_sort: "-sighting.at")
   var correcting_id: Text? = none
   live correcting = rows.first_where(it => it.id == @correcting_id)
 
@@ -52,7 +59,9 @@ pub view EntryTable(
       match field {
         "km" => <span>{row.marker} <small class="muted">" {words.km(row.km)}"</small></span>
         "sighting.at" => "{when}"
-        "author" => <NameAndAddress name={row.author} address={row.author_address}/>
+        "author.name" => if row.author is some(author) {
+          <NameAndAddress name={author.name} address={author.address}/>
+        }
         "mark" => <MarkBadge mark={row.mark}/>
         "actions" => <EntryActions
           race_id={race_id}
@@ -80,14 +89,17 @@ pub view EntryTable(
   }
 }
 
-fn columns(more: [Column]) -> List<Column> {
+fn columns(shows_authors: Bool) -> List<Column> {
   var listed: List<Column> = [
     data_table.column("km", "Marker"),
     data_table.column("sighting.at", "Time"),
     data_table.column("sighting.note", "Notes", sortable: false, cell_class: "wrap"),
   ]
 
-  listed.extend(more)
+  if shows_authors {
+    listed.push(data_table.column("author.name", "Logged by", cell_class: "wrap"))
+  }
+
   listed.push(data_table.column("mark", "Status"))
   listed.push(data_table.actions_column("Actions", width: 96))
   listed

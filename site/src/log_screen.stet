@@ -1,8 +1,7 @@
 // Every time that has been logged, for the runner.
-import extra/data_table
 import /src/entries
 import /src/races
-import ./entry_table { EntryRow, EntryTable }
+import ./entry_table { Author, EntryRow, EntryTable }
 import ./log_form { LogForm }
 import ./race_layout { RaceLayout }
 
@@ -11,10 +10,9 @@ view LogScreen(race_id: Text) at "/races/{race_id}/log" in RaceLayout {
   live lines = await Server.entries.list(race_id)
   live out_of_line = @lines.count(line => line.standing is :out_of_line)
   live outside_stage = @lines.count(line => line.standing is :outside_stage)
-  live rows = @lines.map(line => EntryRow {
-    ..EntryRow(@setup.markers, line.id, line.sighting, line.standing),
-    author: line.author,
-    author_address: line.author_address,
+  live rows = @lines.map(line => {
+    author = Author { name: line.author, address: line.author_address }
+    EntryRow(@setup.markers, line.id, line.sighting, line.standing, author: author)
   })
 
   <LogForm race_id={race_id} setup={@setup}/>
@@ -30,11 +28,6 @@ view LogScreen(race_id: Text) at "/races/{race_id}/log" in RaceLayout {
   }
   <div class="card stack">
     <h2>"Every logged time"</h2>
-    <EntryTable
-      race_id={race_id}
-      markers={@setup.markers}
-      rows={@rows}
-      more_columns={[data_table.column("author", "Logged by", cell_class: "wrap")]}
-    />
+    <EntryTable race_id={race_id} markers={@setup.markers} rows={@rows} shows_authors={true}/>
   </div>
 }
