@@ -1,5 +1,6 @@
-// Who may change which rows. Each function compares the State before a change with the State after
-// it, and `State.rules` refuses the change if any returns false.
+// Who may change which rows, and how. Each function compares the State before a change with the
+// State after it, and `State.rules` refuses the change if any returns false.
+import server/private_rows
 import server/saved_state { Tx }
 import ./model/pass { Pass }
 import ./roles { Role }
@@ -59,6 +60,15 @@ pub fn only_true_authors(before: State, after: State, tx: Tx) -> Bool {
     before.entries,
     ((_, author_id, _), _, saved) => saved is none or author_id == tx.user_id,
   )
+}
+
+pub fn only_past_times(before: State, after: State, tx: Tx) -> Bool {
+  after.entries.all_changes(before.entries, ((race_id, _, _), _, saved) => {
+    stored = saved else return true
+    after.races.get(race_id) is some(race)
+      and stored.read(private_rows.read_as(race_id)) is some(logged)
+      and logged.sighting.at <= race.clock(tx.now)
+  })
 }
 
 // Otherwise reaching the limit would tell the crew what has become of a time that they can't see.

@@ -6,7 +6,6 @@ import server/members
 import server/private_rows { Private }
 import server/saved_state
 import server/store
-import /share/stages
 import ./change_rules
 import ./model/cheer { Cheer }
 import ./model/entry { Entry }
@@ -14,6 +13,7 @@ import ./model/pass { Pass }
 import ./model/race { Race }
 import ./model/stretch { Stretch }
 import ./roles { Role }
+import ./row_rules
 
 // A form shows the message that follows each `where`.
 pub type UserName = Text
@@ -117,11 +117,11 @@ pub State is saved_state.Stored {
   fn rules(before: State, after: State, edit tx: saved_state.Tx) {
     // A new table won't compile until it's listed here, as a reminder to give it a rule.
     State {
-      entries,
-      races,
       names: _,
       addresses: _,
+      races: _,
       passes: _,
+      entries: _,
       overruled: _,
       stretches: _,
       cheers: _,
@@ -184,68 +184,24 @@ pub State is saved_state.Stored {
       change_rules.only_own_limit(before, after, tx),
     )
 
-    have_come = entries.all_changes(before.entries, (key, _, saved) => {
-      stored = saved else return true
-      races.get(key.0) is some(its_race)
-        and stored.read(private_rows.read_as(key.0)) is some(logged)
-        and logged.sighting.at <= its_race.clock(tx.now)
-    })
-
-    tx.guard_rule("nobody can log a time that hasn't come yet", have_come)
+    tx.guard_rule(
+      "nobody can log a time that hasn't come yet",
+      change_rules.only_past_times(before, after, tx),
+    )
   }
 
   // These are also tested on the saved rows when a new release starts.
   fn invariants(before: State, after: State, edit checks: saved_state.Checks) {
-    State { races, passes, entries, overruled, stretches, cheers, .. } = after
-
-    are_filed = entries.all_changes(before.entries, (key, _, saved) => {
-      stored = saved else return true
-      stored.read(private_rows.read_as(key.0)) is some(logged)
-        and (logged.author_id, logged.id) == (key.1, key.2)
-        and is_at_marker(races.get(key.0), logged)
-    })
-
-    markers_stay = races.all_changes(before.races, (id, _, changed) => {
-      entries.all().under(id).values().all(stored => {
-        stored.read(private_rows.read_as(id)) is some(logged) and is_at_marker(changed, logged)
-      })
-    })
-
-    checks.guard_rule("every entry is at a marker of its race", are_filed and markers_stay)
-
-    camps_are_sound = races.all_changes(before.races, (_, _, saved) => {
-      changed = saved else return true
-      stages.first_flaw(changed.details.start, changed.markers) is none
-    })
-
-    checks.guard_rule("restarts are in order, and the finish is no camp", camps_are_sound)
-
-    have_races = passes.all_changes(
-      before.passes,
-      (key, _, saved) => saved is none or races.has(key.0),
+    checks.guard_rule(
+      "every entry is at a marker of its race",
+      row_rules.entries_are_at_markers(before, after),
     )
-      and stretches.all_changes(
-        before.stretches,
-        (key, _, saved) => saved is none or (races.has(key.0) and saved?.owner == key.0),
-      )
-      and overruled.all_changes(
-        before.overruled,
-        (key, _, saved) => saved is none or races.has(key.0),
-      )
-      and cheers.all_changes(before.cheers, (key, _, saved) => saved is none or races.has(key.0))
-    none_left = races.all_changes(before.races, (id, _, _) => {
-      races.has(id)
-        or passes.count_under(id)
-            + overruled.count_under(id)
-            + stretches.count_under(id)
-            + cheers.count_under(id)
-          == 0
-    })
 
-    checks.guard_rule("nothing outlives its race", have_races and none_left)
+    checks.guard_rule(
+      "restarts are in order, and the finish is no camp",
+      row_rules.camps_are_sound(before, after),
+    )
+
+    checks.guard_rule("nothing outlives its race", row_rules.rows_have_races(before, after))
   }
-}
-
-fn is_at_marker(its_race: Race?, logged: Entry) -> Bool {
-  its_race is some(found) and found.marker(logged.sighting.marker_id) is not none
 }
