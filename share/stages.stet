@@ -1,7 +1,6 @@
 // How camps divide a course into stages.
 import ./course { Km, Marker, Markers }
-import ./race_time { RaceTime, minutes_a_day }
-import ./span { Span }
+import ./race_time { RaceTime }
 
 // A place on the course, and a time.
 pub data Point { at: RaceTime, km: Km }
@@ -41,22 +40,6 @@ pub fn is_inside_stage(start: RaceTime, markers: [Marker], passed: Point) -> Boo
     camp = marker.camp else return true
     if marker.km < passed.km { passed.at > camp.restart } else { passed.at <= camp.restart }
   })
-}
-
-// Whether a private stretch is so far from the race that its dates are probably a slip. A race has
-// no end, so this allows 21 days for its last stage.
-pub fn looks_outside_race(start: RaceTime, markers: Markers, stretch: Span) -> Bool {
-  spec three_weeks_before = stretch.from.minute - 21 * 24 * 60
-  spec is_long_after = start.minute < three_weeks_before and every marker in markers {
-    if marker.camp is some(camp) { camp.restart.minute < three_weeks_before }
-  }
-
-  claim if are_camps_sound(start, markers) {
-    result == (stretch.until.minute <= start.minute or is_long_after)
-  }
-
-  last_start = stage_start(start, markers, course.length(markers)).at
-  stretch.until <= start or stretch.from.minute > last_start.minute + 21 * minutes_a_day
 }
 
 // What's wrong with a camp.

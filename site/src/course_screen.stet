@@ -7,8 +7,8 @@ import widgets/dialog
 import widgets/toasts
 import /share/words
 import /src/races { Setup }
+import ./clock_options { ClockOptions }
 import ./controls { Field, IconButton, TimeField }
-import ./new_race_screen { ClockOptions }
 import ./race_layout { RaceLayout }
 
 view CourseScreen(race_id: Text) at "/races/{race_id}/course" in RaceLayout {

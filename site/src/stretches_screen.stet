@@ -3,7 +3,7 @@ import calls
 import icons { Icon }
 import locale
 import widgets/dialog
-import /share/stages
+import /share/stretch_dates
 import /share/words
 import /src/races { Setup }
 import /src/stretches { HiddenFrom, OwnStretch }
@@ -84,7 +84,7 @@ view StretchRow(race_id: Text, setup: Setup, own: OwnStretch, followers: List<Hi
         "Hidden from everyone"
         if not @let_in.is_empty() { " but {locale.list(@let_in)}" }
       </small>
-      if stages.looks_outside_race(setup.details.start, setup.markers, own.details.span) {
+      if stretch_dates.looks_outside_race(setup.details.start, setup.markers, own.details.span) {
         <p class="alert warning">"This looks outside your race. Check its dates."</p>
       }
     </div>
