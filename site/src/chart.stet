@@ -4,7 +4,8 @@ import /share/span { Span }
 import /share/stages { Point }
 import /share/words
 import /src/model/arrivals { Stage }
-import /src/model/progress { Progress, Split }
+import /src/model/legs { Split }
+import /src/model/progress { Progress }
 import /src/races { Setup }
 import ./chart_line
 import ./chart_scale { Scale }

@@ -4,7 +4,7 @@ import extra/data_table { Column }
 import /share/course { Km }
 import /share/race_time { RaceTime }
 import /share/words
-import /src/model/progress { Split }
+import /src/model/legs { Split }
 import ./page_buttons { PageButtons }
 import ./stage_words
 

@@ -1,7 +1,7 @@
 // How the figures that camps affect are written.
 import /share/words
 import /src/model/arrivals { Stage }
-import /src/model/progress { Split }
+import /src/model/legs { Split }
 
 // `minutes` goes as far as `split`, or on from it. If an earlier camp has no split, part of the way
 // there wasn't timed.

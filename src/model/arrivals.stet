@@ -3,7 +3,8 @@ import time
 import /share/course { Marker, Markers }
 import /share/race_time { RaceTime }
 import /share/stages { Point }
-import ./progress { Split }
+import ./legs { Split }
+import ./paces
 import ./race { Race }
 
 pub type Arrival =
@@ -16,7 +17,7 @@ pub type Arrival =
 pub data Stage { start: Point, end: Marker, arrival: Arrival }
 
 pub fn stage_by_stage(race: Race, splits: [Split]) -> List<Stage> {
-  proved require every split in splits { progress.is_in_its_stage(race, split.marker, split.at) }
+  proved require every split in splits { legs.is_in_its_stage(race, split.marker, split.at) }
   proved require every split in splits { split.running > 0 and split.timed > 0.0 }
   claim are_true_stages(race, splits, result)
   claim waits_for_restarts(race, splits, result)
@@ -75,7 +76,7 @@ fn arrival_at(end: Marker, start: Point, splits: [Split], previous: Arrival?) ->
   if end.km <= latest.marker.km {
     at = splits.first_where(it => it.marker.km == end.km)?.at else return :no_time
     minutes = at.minute - start.at.minute
-    return :reached(at, minutes, progress.pace_over(end.km - start.km, minutes))
+    return :reached(at, minutes, paces.pace_over(end.km - start.km, minutes))
   }
 
   (arrived, running) = if start.km <= latest.marker.km {
@@ -88,7 +89,7 @@ fn arrival_at(end: Marker, start: Point, splits: [Split], previous: Arrival?) ->
 
   // Her average takes in the rests that she has had on the way, so this allows for more of them.
   left = end.km - max(start.km, latest.marker.km)
-  minutes = progress.nearest(latest.running * left.units, latest.timed.units)
+  minutes = paces.nearest(latest.running * left.units, latest.timed.units)
   leaves = max(arrived.minute, start.at.minute)
   :estimated(RaceTime.at_minute(leaves + minutes) else return :unknown, running + minutes)
 }
@@ -137,7 +138,7 @@ spec fn is_true_arrival(
         split.marker.km == end.km and split.at == at
       })
         and minutes == at.minute - start.at.minute
-        and progress.is_pace(pace, minutes, end.km.units - start.km.units)
+        and paces.is_pace(pace, minutes, end.km.units - start.km.units)
       :no_time => every split in splits { split.marker.km != end.km }
       else => false
     }
@@ -183,7 +184,7 @@ spec fn is_true_estimate(
 ) -> Bool {
   match arrival {
     :estimated(at, running) => at.minute >= leaves
-      and progress.is_rounded(at.minute - leaves, latest.running * tenths, latest.timed.units)
+      and paces.is_rounded(at.minute - leaves, latest.running * tenths, latest.timed.units)
       and running == so_far + at.minute - leaves
     :unknown => latest.running * tenths > (time.max_millis / 60_000 - leaves) * latest.timed.units
     else => false

@@ -2,7 +2,8 @@
 import /share/course { Marker }
 import /share/stages { Point }
 import ./entry { Sighting }
-import ./progress { Progress, Split }
+import ./legs { Split }
+import ./progress { Progress }
 import ./race { Race }
 import ./timeline { Passing }
 
@@ -75,7 +76,7 @@ pub proof fn no_false_alarm(race: Race, known: [Sighting], time: Sighting) {
   splits_are_in_order(race, known)
   splits = progress.measure(race, known).splits
   if race.marker(time.marker_id) is some(marker) {
-    (series, added) = (splits.map(it => progress.passing_of(it)), Passing { marker, at: time.at })
+    (series, added) = (splits.map(it => legs.passing_of(it)), Passing { marker, at: time.at })
     if every it in series { timeline.is_after(it, added) or timeline.is_after(added, it) } {
       spec longer = with_added(series, added)
       prove every it in longer { progress.was_logged(race, known, it) }
@@ -88,8 +89,8 @@ pub proof fn no_false_alarm(race: Race, known: [Sighting], time: Sighting) {
 
     prove any it in splits {
       it.marker.id != marker.id
-        and not timeline.is_after(progress.passing_of(it), added)
-        and not timeline.is_after(added, progress.passing_of(it))
+        and not timeline.is_after(legs.passing_of(it), added)
+        and not timeline.is_after(added, legs.passing_of(it))
     }
 
     prove every it in splits { it.marker.id == marker.id or it.marker.km != marker.km }
@@ -136,7 +137,7 @@ pub spec fn is_mark(race: Race, known: [Sighting], time: Sighting, mark: Mark) -
 
 spec fn is_mark_by(race: Race, splits: [Split], time: Sighting, mark: Mark) -> Bool {
   marker = race.marker(time.marker_id) else return false
-  is_inside = progress.is_in_its_stage(race, marker, time.at)
+  is_inside = legs.is_in_its_stage(race, marker, time.at)
   match mark {
     :counted => is_inside and any it in splits { it.marker.id == marker.id and it.at == time.at }
     :spare => is_inside and any it in splits { it.marker.id == marker.id and it.at != time.at }

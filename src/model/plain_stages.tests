@@ -6,7 +6,8 @@ import /share/race_time { RaceTime, march }
 import /share/stages { Point }
 import ./arrivals { Arrival }
 import ./entry { Sighting }
-import ./progress { Split }
+import ./legs { Split }
+import ./progress
 import ./race { Race, RaceDetails }
 import ./timeline { Passing }
 
