@@ -18,46 +18,26 @@ pub type Finish = unknown | estimated(RaceTime) | reached(RaceTime)
 pub data Progress { splits: List<Split>, stages: List<Stage>, finish: Finish }
 
 pub fn measure(race: Race, sightings: [Sighting]) -> Progress {
-  // Every split is a time that was given, and the chart never goes backward.
-  claim every split in result.splits {
-    any given in sightings { given.marker_id == split.marker.id and given.at == split.at }
-  }
-
-  claim every i in 1..result.splits.size {
-    result.splits[i].marker.km > result.splits[i - 1].marker.km
-      and result.splits[i].at.minute > result.splits[i - 1].at.minute
-  }
-
-  // She's never expected to finish before a time when she was still on the course.
-  claim if result.finish is :estimated(expected) {
-    result.splits.last() is some(latest) and expected.minute >= latest.at.minute
-  }
-
-  // There's a split as soon as any time is inside its stage, and no series of those times is
-  // better.
-  claim result.splits.is_empty() == every given in sightings {
-    every marker in race.markers {
-      marker.id != given.marker_id or not is_in_its_stage(race, marker, given.at)
-    }
-  }
-
+  // The splits are the best series of the times that were given, so the chart never goes backward.
   claim every split in result.splits { was_logged(race, sightings, passing_of(split)) }
-  claim every other: List<Passing> {
-    if timeline.moves_forward(other) and (every it in other { was_logged(race, sightings, it) }) {
-      timeline.is_as_good(result.splits.map(it => passing_of(it)), other)
-    }
-  }
+  claim never_goes_backward(result.splits)
+  claim is_best_series(race, sightings, result.splits)
+  claim result.splits.is_empty() == has_no_usable_time(race, sightings)
 
+  // Each has its own notes, paces and running time, and no night in camp counts as running.
+  claim every split in result.splits { legs.are_notes_at(split.marker, sightings, split.notes) }
   claim legs.has_true_paces(race, result.splits)
   claim every split in result.splits { legs.is_timed_truly(race, result.splits, split) }
   claim if stages.are_camps_sound(race.details.start, race.markers) {
     legs.has_no_time_in_camp(race, result.splits)
   }
 
+  // Each stage has its arrival, and no estimate has her leave a camp before its restart.
   claim arrivals.are_true_stages(race, result.splits, result.stages)
   claim arrivals.waits_for_restarts(race, result.splits, result.stages)
+
+  // The finish is the last stage's arrival. With no camps, that keeps her average pace.
   claim result.stages.last() is some(last) and is_finish_at(last, result.finish)
-  claim every split in result.splits { legs.are_notes_at(split.marker, sightings, split.notes) }
   claim if result.splits.last() is some(latest) {
     (any marker in race.markers { marker.camp is not none })
       or is_true_finish(race, passing_of(latest), result.finish)
@@ -65,11 +45,10 @@ pub fn measure(race: Race, sightings: [Sighting]) -> Progress {
     result.finish is :unknown
   }
 
-  // Nobody is told that she has finished while a marker is still ahead of her.
-  claim if result.finish is :reached(at) {
-    any split in result.splits {
-      split.at == at and every marker in race.markers { marker.km <= split.marker.km }
-    }
+  // Nobody is told that she has finished, or will have, at a time when she's still on the course.
+  claim if result.finish is :reached(at) { is_at_farthest_marker(race, result.splits, at) }
+  claim if result.finish is :estimated(expected) {
+    result.splits.last() is some(latest) and expected.minute >= latest.at.minute
   }
 
   measure_sorted(race, sightings.sorted())
@@ -111,12 +90,42 @@ fn on_course(race: Race, camps: [Marker], sighting: Sighting) -> Passing? {
 
 // ## What the figures mean, written without the helpers that work them out
 
+// It's one of the sightings, at a marker of the race and inside its stage.
 pub spec fn was_logged(race: Race, sightings: [Sighting], passing: Passing) -> Bool {
   race.markers.has(passing.marker)
     and is_in_its_stage(race, passing.marker, passing.at)
     and any given in sightings {
       given.marker_id == passing.marker.id and given.at == passing.at
     }
+}
+
+spec fn never_goes_backward(splits: [Split]) -> Bool {
+  every i in 1..splits.size {
+    splits[i].marker.km > splits[i - 1].marker.km and splits[i].at.minute > splits[i - 1].at.minute
+  }
+}
+
+spec fn is_best_series(race: Race, sightings: [Sighting], splits: [Split]) -> Bool {
+  every other: List<Passing> {
+    if timeline.moves_forward(other) and (every it in other { was_logged(race, sightings, it) }) {
+      timeline.is_as_good(splits.map(it => passing_of(it)), other)
+    }
+  }
+}
+
+// None is both at a marker and inside its stage.
+spec fn has_no_usable_time(race: Race, sightings: [Sighting]) -> Bool {
+  every given in sightings {
+    every marker in race.markers {
+      marker.id != given.marker_id or not is_in_its_stage(race, marker, given.at)
+    }
+  }
+}
+
+spec fn is_at_farthest_marker(race: Race, splits: [Split], at: RaceTime) -> Bool {
+  any split in splits {
+    split.at == at and every marker in race.markers { marker.km <= split.marker.km }
+  }
 }
 
 spec fn is_finish_at(last: Stage, finish: Finish) -> Bool {

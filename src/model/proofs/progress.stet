@@ -8,12 +8,7 @@ proof fn last_stage_ends_the_race(race: Race, splits: [Split], all: [Stage], fin
   require is_finish_at(all[all.size - 1], finish) or all[all.size - 1].arrival is :no_time
   claim is_finish_at(all[all.size - 1], finish)
   claim if splits.is_empty() { finish is :unknown }
-  claim if finish is :reached(at) {
-    any split in splits {
-      split.at == at and every marker in race.markers { marker.km <= split.marker.km }
-    }
-  }
-
+  claim if finish is :reached(at) { is_at_farthest_marker(race, splits, at) }
   claim if splits.last() is some(latest) and (every it in race.markers { it.camp is none }) {
     is_true_finish(race, passing_of(latest), finish)
   }
