@@ -17,7 +17,7 @@ The first screen:
 - Cards and offers have no camp or restart.
 
 What a follower sees:
-- Every figure comes only from the course and the entries that their pass allows. An entry that it doesn't allow changes nothing that they're sent, and nothing shows when it was saved.
+- Every figure comes only from the course and the entries that their pass allows. An entry that it doesn't allow changes nothing that they're sent, so they can't tell when it was saved either.
 - Nobody's figures use a time until their delay has passed. It counts from when she was there, and not from when the time was typed.
 - A pass is good through its last day, until midnight on the race's clock. One that has ended, or been taken back, shows no times and no course.
 - The one exception to those two rules is that she may change the race's clock, after the page's warning. That moves every delay and each pass's end.

@@ -22,14 +22,14 @@ Someone who has no races yet can also press "Try a sample race".
 The proofs are about what the server answers and saves, in calls that return. They trust Stet's store, and that sign-in found the right person. They go by what was typed, so a time that's typed too early is also shown too early.
 
 **What a follower is sent.**
-- Someone can open a race exactly when they hold a pass for it. Anyone else gets the same refusal whether or not it exists.
+- Someone gets a follower's view of a race exactly when they hold a pass for it. Anyone else gets the same refusal whether or not it exists.
 - Their figures come from exactly the times that are as old as their delay, and outside every stretch that's hidden from them. They get those times' notes only if the pass shows notes.
 - Current crew also get their own times outside those stretches, with no delay. Each has a mark, such as "Counted", which goes only by the times that they can see.
 - All that they get besides is the race's name, start, clock and course, the runner's name, and their pass's kind, delay and last day. So no hidden time changes the reply. After their last day they get no times and no course.
 - The runner's preview is just what the holder is sent, provided that no two passes share an id.
 - A pass that they follow gives them a card, which has only parts of that reply. Any other current pass gives them an offer, which has only the race's name and the runner's name and address.
 
-**The figures.** A *split* is the time that counts for a marker.
+**The figures.** A *split* is the time that counts for a marker, and a *leg* is the run that ends at one.
 - The same times give the same figures and marks in any order.
 - The splits are the longest series of times that are inside their stages and always move forward. Each has just its own marker's notes.
 - Each leg is timed from the split before, or from its stage's start. Paces, running times, stages, estimates and marks are worked out as NOTES.md defines them.
@@ -37,11 +37,11 @@ The proofs are about what the server answers and saves, in calls that return. Th
 - Two times that one screen marks "Counted" never disagree, and a time is only marked "Doesn't fit" if it disagrees with another.
 
 **Who can't change what.**
-- Only the runner changes her race, her stretches or a pass, though its holder can follow it or hand it back. Nobody else can turn an offer into a card.
-- Only the runner changes a time, or its author while they're on the crew. Nobody logs or cheers from another's account.
+- Only the runner changes her race, her stretches or a pass, though its holder can follow it or hand it back. Every new pass is an offer, which only its holder can turn into a card.
+- A time is changed only by the runner, or by its author while they have a current crew pass. Nobody logs or cheers from another's account.
 - Nobody joins or is invited at an address that can't be given a pass.
 
-It's also proved that the race's clock reads UTC plus its offset, that only one of the page's own files reads the phone's date, and that the test for a stretch's warning has the edges given under "Limits". Some proofs rely on the restarts being in order and on every pass having a race, which are checked at each save.
+It's also proved that the race's clock reads UTC plus its offset, that no screen reads the phone's date for itself, and that the test for a stretch's warning has the edges given under "Limits". Some proofs rely on the restarts being in order and on every pass having a race, which are checked at each save.
 
 ## What's only tested
 Some rules aren't proved, but are checked at each save. The server refuses a time in the future, an entry with no marker, a row with no race, camps that are out of order, a change to someone else's limit on times, and a name or an address that isn't the user's to set.
@@ -64,7 +64,7 @@ Times and stages:
 
 Privacy:
 - A stretch only gets a warning if it ends by the start, or begins more than 21 days after the last stage starts, and it's saved all the same. A nearer slip, such as the wrong day, gets none, and leaves in sight the times that she meant to hide.
-- Crew can find the edges of a private stretch, even one that's going on now, by logging times and seeing which are listed. They never see anyone else's time inside it.
+- Crew can find the edges of a private stretch, even one that's going on now, by logging times and seeing which are listed. The owner accepts that, and they never see anyone else's time inside it.
 - Changing the race's clock moves every delay and each pass's end. So a follower can see a time early, lose a pass, or get back one that had ended. The page warns the runner first.
 
 Accounts:
